@@ -1,0 +1,47 @@
+// screener --listen HOST:PORT [--data DIR]
+//
+// A relay that spends a sales representative's few daily interruptions on the callers who are worth
+// most. README.md has the protocol and the settings.
+
+import cli
+import net
+import system
+import tasks
+import server/config
+import server/listener
+import server/saved_state
+import ./state { database }
+import ./talk
+
+data Options is cli.Cli {
+  listen: net.Address,  // where the representative and the phone gateway connect
+  data: cli.File?,      // the folder for what's saved (data by default)
+}
+
+fn run_listener(address: net.Address, tokens: config.Tokens) {
+  has_listened = listener.serve(
+    address.host,
+    address.port,
+    talk.options,
+    port => Console.line("listening on {address.line_with_port(port)}"),
+    connection => talk.handle_connection(edit connection, tokens),
+    talk.send_goodbye,
+  )
+  if not has_listened { tasks.quit(1) }
+}
+
+// The exit code is 2 for a bad setting, 3 if the data is in use, 4 if it's damaged, and 1 for any
+// other failure.
+fn main() {
+  system.private_file_modes()  // so that this machine's other users can't read what it saves
+  options = cli.read<Options>("screener")
+  tokens = config.tokens_from_env("TOKENS")
+  if tokens.names().any(name => talk.Role.from_name(name) is none) {
+    fail config.exit_error(2, "each name in TOKENS has to be rep or gateway")
+  }
+
+  data: Path = options.data?.path() else "data"
+  with saved_state.Store = database.open_in(data) {
+    database.upkeep().run(() => run_listener(options.listen, tokens))
+  }
+}

@@ -1,0 +1,17 @@
+// Numbers are compared as text, so only one spelling of each is accepted: the international one.
+import ./refusal { Refusal }
+
+pub type Number = Text where is_international(it)
+
+fn is_international(text: Str) -> Bool {
+  digits = text.strip_prefix("+") else return false
+  1 <= digits.size <= 15 and digits.bytes.all(byte => byte.is_digit())
+}
+
+pub fn parse(word: Str) -> Number fails Refusal { Number.of(word) else fail :number }
+
+expect parse("+15550100") == "+15550100"
+
+test "other spellings are refused" {
+  expect parse(each("", "+", "15550100", "+1-555-0100", "+1234567890123456")) fails :number
+}

@@ -1,0 +1,13 @@
+// Why a command was refused. The client gets "ERR", the case's name and the explanation.
+pub table Refusal | explanation: Str {
+  unknown         | "there's no such command"
+  denied          | "sign in with LOGIN and a valid token"
+  args            | "that command takes other arguments"
+  number          | "a number is + and up to 15 digits"
+  missing         | "there's no such entry"
+  full            | "there's no room for more"
+  long            | "the line is too long"
+  down            | "the change may not have been saved"
+}
+
+pub fn Refusal.reply(self) -> Text { "ERR {@name} ({@explanation})" }
