@@ -68,6 +68,18 @@ test "the always-connect list survives a power failure" {
     expect send("rep", "ALWAYS school") == Refusal.number.reply()
 
     cut_power_and_restart()
-    expect send("rep", "BOOK") == "OK 2\nalways +900 The school\nalways +901"
+    expect send("rep", "BOOK") == "OK 2\nALWAYS +900 The school\nALWAYS +901"
+  })
+}
+
+test "accounts and deals can be added, listed and dropped" {
+  with_server(() => {
+    set_up(["ACCOUNT Acme 30 +100 +101", "DEAL acme Renewal 50 contract price_list"])
+    set_up(["DEAL acme pilot 5", "ACCOUNT bolt 1", "DROP deal acme pilot", "DROP account bolt"])
+    expect send("rep", "ACCOUNT acme") == Refusal.args.reply()
+    expect send("rep", "ACCOUNT acme -1") == Refusal.worth.reply()
+    expect send("rep", "DROP deal acme pilot") == Refusal.missing.reply()
+    expect send("rep", "BOOK")
+      == "OK 2\nACCOUNT acme 30 +100 +101\nDEAL acme renewal 50 contract price-list"
   })
 }

@@ -4,6 +4,8 @@ pub table Refusal | explanation: Str {
   denied          | "sign in with LOGIN and a valid token"
   args            | "that command takes other arguments"
   number          | "a number is + and up to 15 digits"
+  name            | "a name or keyword has a letter or digit, and at most 100 bytes"
+  worth           | "a worth is a whole number from 0 to 1000000000"
   missing         | "there's no such entry"
   full            | "there's no room for more"
   long            | "the line is too long"

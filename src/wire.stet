@@ -1,4 +1,5 @@
 // The shape of the protocol's lines, which is the same for both kinds of client.
+import ./refusal { Refusal }
 
 pub const max_line_size = 2_048
 
@@ -15,6 +16,10 @@ pub fn parse(line: [u8]) -> Request {
 
   (verb, rest) = first_word(text.trim())
   Request { verb: verb.upper_ascii(), rest }
+}
+
+pub fn Request.check_no_arguments(self) fails Refusal {
+  if not @rest.is_empty() { fail :args }
 }
 
 // Returns the first word, and what follows it.
