@@ -6,6 +6,9 @@ pub table Refusal | explanation: Str {
   number          | "a number is + and up to 15 digits"
   name            | "a name or keyword has a letter or digit, and at most 100 bytes"
   worth           | "a worth is a whole number from 0 to 1000000000"
+  time            | "a time is HH:MM, from 00:00 to 24:00"
+  hours           | "hours close after they open, on days from mon to sun"
+  allowance       | "an allowance is a whole number from 0 to 100"
   missing         | "there's no such entry"
   full            | "there's no room for more"
   long            | "the line is too long"

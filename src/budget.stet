@@ -1,0 +1,51 @@
+// One day's interruptions: how many are allowed, and how many have been spent.
+import server/store
+import ./refusal { Refusal }
+
+pub const max_allowance = 100
+
+pub type Allowance = Int where 0 <= it <= max_allowance
+
+pub fn parse_allowance(word: Str) -> Allowance fails Refusal {
+  Allowance.of(word.parse_digits(10) else fail :allowance) else fail :allowance
+}
+
+pub type Budget { pub readonly allowance: Allowance, pub readonly spent: Allowance = 0 }
+  // A day never spends more than its allowance.
+  claim @spent <= @allowance
+
+pub Budget is store.Row, Equal
+
+pub fn Budget.new(allowance: Allowance) -> Budget { Budget { allowance } }
+
+pub fn Budget.left(self) -> Allowance {
+  claim result == @allowance - @spent
+
+  @allowance - @spent
+}
+
+pub fn Budget.spend(edit self) {
+  require @spent < @allowance
+
+  @spent += 1
+}
+
+// What's been spent can't be taken back, so a lower allowance just leaves nothing more to spend.
+pub fn Budget.set_allowance(edit self, allowance: Allowance) {
+  claim @spent == old @spent and @left() == max(allowance - @spent, 0)
+
+  @allowance = max(allowance, @spent)
+}
+
+expect parse_allowance("101") fails :allowance
+
+test "changing the allowance doesn't forget what's been spent" {
+  var budget = Budget(2)
+  budget.spend()
+  budget.spend()
+  budget.set_allowance(1)
+  expect budget.left() == 0
+
+  budget.set_allowance(3)
+  expect budget.left() == 1
+}
