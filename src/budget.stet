@@ -18,11 +18,7 @@ pub Budget is store.Row, Equal
 
 pub fn Budget.new(allowance: Allowance) -> Budget { Budget { allowance } }
 
-pub fn Budget.left(self) -> Allowance {
-  claim result == @allowance - @spent
-
-  @allowance - @spent
-}
+pub fn Budget.left(self) -> Allowance { @allowance - @spent }
 
 pub fn Budget.spend(edit self) {
   require @spent < @allowance
