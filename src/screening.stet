@@ -1,0 +1,85 @@
+// The rules that decide one call.
+import ./hours { Minute }
+import ./phone_number { Number }
+import ./points { Score }
+
+// She's free if her phone is signed in and ready, and is neither ringing nor in a call.
+pub type Presence = free | busy | away
+
+// What became of a call. Only the representative is told.
+pub table Verdict | could_have_rung: Bool {
+  rang            | true
+  closed          | false  // It came outside her hours.
+  away            | false
+  repeat          | true   // This number had already interrupted her that day.
+  spent           | true   // No interruptions were left.
+  low             | true   // Its score was under the bar.
+  busy            | true   // It would have rung, but for another call.
+  imported        | false  // It's from her old phone log, and was never screened.
+}
+
+pub data Call {
+  minute: Minute,
+  number: Number?,  // This is none if the caller withheld it.
+  business: Text,
+  is_always: Bool,
+  score: Score,
+  bar: Score?,  // This is none if there was no bar to clear.
+  verdict: Verdict,
+}
+
+pub fn Call.spent_an_interruption(self) -> Bool { @verdict is :rang and not @is_always }
+
+// Limits a score to what the same number has scored so far today, so that nobody gains by trying
+// one story after another.
+pub fn limit_repeat(score: Score, number: Number?, today: [Call]) -> Score {
+  // Calling again does no better than a first call would, or than any earlier call did.
+  claim result <= score
+  claim every call in today {
+    if call.number == number { result <= call.score }
+  }
+
+  // Nobody is marked down any further than that, or for someone else's call.
+  claim result == score or any call in today { call.number == number and call.score == result }
+
+  var lowest = score
+  for call in today {
+    if call.number == number { lowest = min(lowest, call.score) }
+  }
+
+  lowest
+}
+
+pub data Facts {
+  is_always: Bool,
+  presence: Presence,
+  is_in_hours: Bool,
+  has_interrupted: Bool,
+  score: Score,
+  bar: Score?,  // This is none if no interruptions are left.
+}
+
+pub fn decide(facts: Facts) -> Verdict {
+  // Someone on the always-connect list rings exactly when she's free.
+  claim if facts.is_always { (result is :rang) == (facts.presence is :free) }
+
+  // Anyone else rings exactly when they clear the bar, in her hours, while she's free, for the
+  // first time that day.
+  spec clears_bar = facts.bar is some(bar) and facts.score >= bar
+  spec may_ring = facts.presence is :free and facts.is_in_hours and not facts.has_interrupted
+  claim if not facts.is_always { (result is :rang) == (clears_bar and may_ring) }
+
+  if facts.is_always { return verdict_for(facts.presence) }
+  if not facts.is_in_hours { return :closed }
+  if facts.presence is :away { return :away }
+  if facts.has_interrupted { return :repeat }
+  least = facts.bar else return :spent
+  if facts.score < least { :low } else { verdict_for(facts.presence) }
+}
+
+// What becomes of a call that deserves to ring.
+pub table verdict_for(presence: Presence) -> Verdict {
+  :free => :rang
+  :busy => :busy
+  :away => :away
+}

@@ -1,0 +1,46 @@
+const worthy = Facts {
+  is_always: false,
+  presence: :free,
+  is_in_hours: true,
+  has_interrupted: false,
+  score: 40,
+  bar: 40,
+}
+
+test "a call that ties with the bar rings, and each other one is given its reason" {
+  expect decide(worthy) == :rang
+  expect decide(Facts { ..worthy, score: 39 }) == :low
+  expect decide(Facts { ..worthy, bar: none }) == :spent
+  expect decide(Facts { ..worthy, has_interrupted: true }) == :repeat
+  expect decide(Facts { ..worthy, is_in_hours: false }) == :closed
+  expect decide(Facts { ..worthy, presence: :busy }) == :busy
+}
+
+// The summary doesn't blame the relay for calls that came while she was away.
+test "being away is the reason, whatever the score" {
+  expect decide(Facts { ..worthy, presence: :away, score: each(0, 40) }) == :away
+}
+
+test "the always-connect list ignores the hours, the allowance and the score" {
+  facts = Facts {
+    is_always: true,
+    presence: :free,
+    is_in_hours: false,
+    has_interrupted: true,
+    score: 0,
+    bar: none,
+  }
+
+  expect decide(facts) == :rang
+}
+
+fn scored(number: Number, score: Score) -> Call {
+  Call { minute: 600, number, business: "", is_always: false, score, bar: 99, verdict: :low }
+}
+
+test "a repeat call is held to its own number's lowest score" {
+  today = [scored("+1", 30), scored("+2", 5), scored("+1", 20)]
+  expect limit_repeat(80, "+1", today) == 20
+  expect limit_repeat(10, "+1", today) == 10
+  expect limit_repeat(80, "+3", today) == 80
+}
