@@ -26,6 +26,12 @@ pub fn Budget.spend(edit self) {
   @spent += 1
 }
 
+pub fn Budget.refund(edit self) {
+  require @spent > 0
+
+  @spent -= 1
+}
+
 // What's been spent can't be taken back, so a lower allowance just leaves nothing more to spend.
 pub fn Budget.set_allowance(edit self, allowance: Allowance) {
   claim @spent == old @spent and @left() == max(allowance - @spent, 0)

@@ -1,19 +1,43 @@
 // All that's saved, and the one way to change it.
 import error
+import time { Date }
 import server/rules
 import server/saved_state
 import server/store
 import ./book { Book }
+import ./budget { Allowance, Budget }
+import ./call_log { CallId, CallLog }
+import ./forecast { Forecast }
+import ./hours { Hours, When }
+import ./phone_number { Number }
+import ./points { Score }
 import ./refusal { Refusal }
+import ./screening { Call, Facts, Presence, Verdict }
 
-pub data State { book: Book = Book() }
+pub type State {
+  pub book: Book = Book(),
+  pub hours: Hours = Hours {},
+  pub readonly allowance: Allowance = 5,
+  pub readonly log: CallLog = CallLog(),
+}
 
 pub State is store.Tables
 
 pub const database = saved_state.Database<State>.new()
 
 pub State is saved_state.Stored {
-  fn rules(_before: State, _after: State, edit _tx: saved_state.Tx) {}
+  // This runs after every change, and nothing is saved if a rule is broken.
+  fn rules(before: State, after: State, edit tx: saved_state.Tx) {
+    rings_are_paid_for = after.log.calls.all_changes(
+      before.log.calls,
+      ((date, _), _, _) => after.log.adds_up_on(date),
+    )
+      and after.log.budgets.all_changes(
+        before.log.budgets,
+        (date, _, _) => after.log.adds_up_on(date),
+      )
+    tx.guard_rule("each ordinary call that rang has spent an interruption", rings_are_paid_for)
+  }
 }
 
 // Runs `apply` on a draft of the State, and waits until its edits are on disk. If it's refused,
@@ -24,4 +48,67 @@ pub fn save<T: Copy + Owned>(apply: pure fn(edit State) -> T fails Refusal uses 
     Log.line("can't save a change: {failure}")
     fail Refusal.down
   }
+}
+
+// ## The day's budget
+
+pub fn State.budget_on(self, date: Date) -> Budget {
+  @log.budgets.get(date) else Budget(@allowance)
+}
+
+pub fn State.forecast(self, today: Date) -> Forecast { @log.forecast(today, @hours) }
+
+pub fn State.set_allowance(edit self, today: Date, allowance: Allowance) {
+  @allowance = allowance
+  @log.set_allowance(today, allowance)
+}
+
+// ## Calls
+
+pub data Arrival { at: When, number: Number?, business: Text, is_always: Bool }
+pub data Screened { id: CallId, verdict: Verdict }
+
+// Decides a call and logs it. If it's an ordinary one that should ring, that spends an
+// interruption.
+pub fn State.screen(edit self, arrival: Arrival, presence: Presence) -> Screened fails Refusal {
+  // An ordinary call isn't told to ring unless its day had an interruption left.
+  claim if succeeds and result.verdict is :rang and not arrival.is_always {
+    (old self).budget_on(arrival.at.date).left() > 0
+  }
+
+  Arrival { at, number, business, is_always } = arrival
+  today = @log.calls_on(at.date)
+  score = @score(arrival, today)
+  bar = if is_always {
+    none
+  } else {
+    @forecast(at.date).bar(at.minute, @budget_on(at.date).left())
+  }
+
+  verdict = screening.decide(Facts {
+    is_always,
+    presence,
+    is_in_hours: @hours.covers(at),
+    has_interrupted: today.any(call => call.number == number and call.spent_an_interruption()),
+    score,
+    bar,
+  })
+
+  call = Call { minute: at.minute, number, business, is_always, score, bar, verdict }
+  Screened { id: @log.add(at.date, @allowance, call), verdict }
+}
+
+// A withheld number scores nothing, since its repeat calls couldn't be told from first ones.
+fn State.score(self, arrival: Arrival, today: [Call]) -> Score {
+  number = arrival.number else return 0
+  screening.limit_repeat(@book.score(number, arrival.business), number, today)
+}
+
+pub fn State.withdraw_ring(edit self, id: CallId, presence: Presence) {
+  require presence is not :free
+
+  @log.withdraw_ring(id, presence)
+
+  // If she has just lowered the allowance, this call may be all that held the day's above it.
+  @log.set_allowance(id.0, @allowance)
 }

@@ -1,0 +1,101 @@
+// Each day's calls and its budget. They change together, so that a budget has spent exactly one
+// interruption for each ordinary call that rang.
+import time { Date }
+import server/store
+import ./budget { Allowance, Budget }
+import ./forecast { Forecast, Prospect }
+import ./hours { Hours }
+import ./phone_number { Number }
+import ./refusal { Refusal }
+import ./screening { Call, Presence }
+
+const days_in_forecast = 20
+const max_days = 366
+const max_calls_in_a_day = 2_000
+const max_calls_from_a_number = 50  // in a day, so that one redialer can't fill the log
+
+// The date, and how many calls came before this one on that date.
+pub type CallId = (Date, Int)
+
+pub type CallLog {
+  pub readonly budgets: store.Table<Date, Budget> = store.Table(max_rows: max_days),
+  pub readonly calls: store.Table<CallId, Call> =
+    store.Table(max_rows: max_days * max_calls_in_a_day),
+}
+
+pub CallLog is store.Tables
+
+pub fn CallLog.new() -> CallLog { CallLog {} }
+
+pub fn CallLog.calls_on(self, date: Date) -> List<Call> { @calls.all().under(date).values() }
+
+pub fn CallLog.adds_up_on(self, date: Date) -> Bool {
+  @calls_on(date).count(call => call.spent_an_interruption()) == (@budgets.get(date)?.spent else 0)
+}
+
+// ## Learning from past days
+
+// Uses the latest working days on which anyone called.
+pub fn CallLog.forecast(self, today: Date, schedule: Hours) -> Forecast {
+  dates = @budgets.all().before(today).keys().filter(date => schedule.covers_date(date))
+  Forecast(dates.last_items(days_in_forecast).map(date => @prospects_on(date, schedule)))
+}
+
+// Only a number's first call in her hours counts, or a redialer would look like a crowd and raise
+// the bar for everyone.
+fn CallLog.prospects_on(self, date: Date, schedule: Hours) -> List<Prospect> {
+  var prospects = List<Prospect>(), seen = Set<Number>()
+  for row in @calls.all().under(date) {
+    call = row.value()
+    number = call.number else continue
+    if not call.is_always and schedule.covers_minute(call.minute) and seen.add(number) {
+      prospects.push(Prospect { minute: call.minute, score: call.score })
+    }
+  }
+
+  prospects
+}
+
+// ## Writing
+
+// `allowance` is the day's, if this is its first call.
+pub fn CallLog.add(edit self, date: Date, allowance: Allowance, take call: Call) -> CallId
+    fails Refusal {
+  earlier = @calls_on(date)
+  repeats = earlier.count(other => other.number == call.number)
+  if earlier.size >= max_calls_in_a_day or repeats >= max_calls_from_a_number { fail :full }
+  if not @budgets.has(date) { @make_room_for(date) }
+
+  var budget = @budgets.get(date) else Budget(allowance)
+  if call.spent_an_interruption() { budget.spend() }
+  @budgets.put(date, budget)
+  @calls.insert((date, earlier.size), call)
+  (date, earlier.size)
+}
+
+// Days are forgotten by their number and not by their age, so that a wrong clock can't erase them
+// all.
+fn CallLog.make_room_for(edit self, date: Date) fails Refusal {
+  if @budgets.size() < max_days { return }
+  oldest = @budgets.all().keys()[0]
+  if date < oldest { fail :full }
+  @budgets.remove(oldest)
+  _ = @calls.remove_range(:under(oldest))
+}
+
+// Corrects a call that was logged as ringing, but then found that she was no longer free.
+pub fn CallLog.withdraw_ring(edit self, id: CallId, presence: Presence) {
+  require presence is not :free
+
+  var call = @calls.get(id) else panic("the call was just logged")
+  if call.spent_an_interruption() { _ = @budgets.update(id.0, budget => budget.refund()) }
+  call.verdict = screening.verdict_for(presence)
+  @calls.put(id, call)
+}
+
+// Earlier days keep the allowance that they had.
+pub fn CallLog.set_allowance(edit self, today: Date, allowance: Allowance) {
+  for date in @budgets.all().from(today).keys() {
+    _ = @budgets.update(date, budget => budget.set_allowance(allowance))
+  }
+}

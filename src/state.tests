@@ -1,0 +1,159 @@
+import ./book { Account, Deal }
+
+const monday = Date { year: 2027, month: 1, day: 4 }
+
+fn day(offset: Int) -> Date { monday.plus_days(offset) else panic("it's near 2027") }
+
+// +10, +40 and +90 are worth that much, and 5 more if they say "deal".
+fn sample(allowance: Allowance) -> State {
+  var state = State {}
+  state.set_allowance(monday, allowance)
+  for worth in [10, 40, 90] {
+    state.book.put_account("a{worth}", Account { worth, numbers: [phone_number.parse("+{worth}")] })
+    state.book.put_deal("a{worth}", "deal", Deal { worth: 5, keywords: [] })
+  }
+
+  state
+}
+
+fn arrival(date: Date, hour: Int, number: Number?, business: Str = "") -> Arrival {
+  Arrival { at: When { date, minute: hour * 60 }, number, business, is_always: false }
+}
+
+fn State.call(edit self, date: Date, hour: Int, number: Number?, business: Str = "") -> Verdict {
+  @screen(arrival(date, hour, number, business), :free).verdict
+}
+
+test "the last interruption is saved for a better caller, until that caller's time has passed" {
+  var state = sample(1)
+  expect state.call(monday, 10, "+40") == :rang
+  expect state.call(monday, 14, "+90") == :spent
+
+  expect state.call(day(1), 10, "+40") == :low
+  expect state.call(day(1), 14, "+90") == :rang
+
+  expect state.call(day(2), 10, "+40") == :low
+  expect state.call(day(2), 15, "+10") == :rang
+}
+
+test "a better story doesn't help until the next day" {
+  var state = sample(5)
+  expect state.call(monday, 10, "+777", "hello") == :low
+  expect state.call(monday, 11, "+777", "a90 deal") == :low
+  expect state.call(monday, 11, none, "a90 deal") == :low
+  expect state.call(day(1), 11, "+777", "a90 deal") == :rang
+}
+
+test "one caller can't use up the allowance" {
+  var state = sample(5)
+  expect state.call(monday, 10, "+90") == :rang
+  expect state.call(monday, 11, "+90") == :repeat
+  expect state.budget_on(monday).left() == 4
+}
+
+test "redials, weekends, evenings, today and the always-connect list don't move the bar" {
+  var state = sample(2)
+  for _ in 0..9 { _ = state.call(day(4), 14, "+40") }
+  _ = state.screen(Arrival { ..arrival(day(4), 14, "+90"), is_always: true }, :free)
+  expect state.call(day(4), 18, "+90") == :closed
+  expect state.call(day(5), 14, "+90") == :closed
+  _ = state.call(day(7), 14, "+90")
+
+  forecast = state.forecast(day(7))
+  expect forecast.bar(540, 1) == 40 and forecast.bar(540, 2) == 1
+}
+
+test "only the last twenty working days are in the forecast" {
+  var state = sample(1)
+  _ = state.call(monday, 14, "+90")
+  for offset in 1..=28 { _ = state.call(day(offset), 14, "+777") }
+
+  expect state.forecast(day(28)).bar(540, 1) == 5
+  expect state.forecast(day(29)).bar(540, 1) == 1
+}
+
+test "a redialer runs out of room before anyone else does" {
+  var state = sample(1)
+  for _ in 0..50 { _ = state.call(monday, 10, "+777") }
+
+  expect state.call(monday, 10, "+777") fails :full
+  expect state.call(monday, 10, "+90") == :rang
+}
+
+test "the oldest day makes way for the 367th" {
+  var state = sample(1)
+  for offset in 0..367 { _ = state.call(day(offset), 10, "+90") }
+
+  expect state.log.calls_on(monday).is_empty() and state.log.calls.size() == 366
+  expect state.call(monday, 10, "+90") fails :full
+}
+
+test "a ring that's withdrawn is refunded, unless she has lowered the allowance meanwhile" {
+  var state = sample(1)
+  screened = state.screen(arrival(monday, 10, "+90"), :free)
+  allowance: Allowance = each(0, 1)
+  state.set_allowance(monday, allowance)
+  state.withdraw_ring(screened.id, :busy)
+  expect state.budget_on(monday).left() == allowance
+  expect state.log.calls_on(monday)[0].verdict == :busy
+}
+
+type Small = Int where 0 <= it <= 3
+
+type Step =
+  | call(caller: Small, hour: Small, says_deal: Bool, presence: Presence)
+  | always_call(presence: Presence)
+  | allow(Small)
+  | next_day
+
+// A number's 51st call of the day has to be refused, and no other may be.
+fn State.screen_within_quota(edit self, next: Arrival, presence: Presence) -> Screened? {
+  if @log.calls_on(next.at.date).count(call => call.number == next.number) < 50 {
+    return @screen(next, presence)
+  }
+
+  expect @screen(next, presence) fails :full
+  none
+}
+
+test "whatever happens, the allowance holds and no score rises" (steps: List<Step>) {
+  var state = sample(2), date = monday, allowance = 2, rings = 0, scores = Map<Int, Int>()
+  numbers: List<Number> = ["+10", "+40", "+90", "+777"]
+  for step in steps {
+    match step {
+      :call(caller, hour, says_deal, presence) => {
+        story = if says_deal { "a90 deal" } else { "" }
+        screened = state.screen_within_quota(
+          arrival(date, 9 + 2 * hour, numbers[caller], story),
+          presence,
+        ) else continue
+        if screened.verdict is :rang {
+          rings += 1
+          expect rings <= allowance and presence is :free
+        }
+
+        score = state.log.calls.get(screened.id)?.score else panic("it was logged")
+        expect score <= (scores.get(caller) else score)
+        scores[caller] = score
+      }
+      :always_call(presence) => {
+        screened = state.screen_within_quota(
+          Arrival { ..arrival(date, 3, "+900"), is_always: true },
+          presence,
+        ) else continue
+        expect (screened.verdict is :rang) == (presence is :free)
+      }
+      :allow(count) => {
+        state.set_allowance(date, count)
+        allowance = count
+      }
+      :next_day => {
+        date = date.plus_days(1) else panic("it's near 2027")
+        rings = 0
+        scores.clear()
+      }
+    }
+
+    expect state.budget_on(date).left() == max(allowance - rings, 0)
+  }
+}
