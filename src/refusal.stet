@@ -9,6 +9,8 @@ pub table Refusal | explanation: Str {
   time            | "a time is HH:MM, from 00:00 to 24:00"
   hours           | "hours close after they open, on days from mon to sun"
   allowance       | "an allowance is a whole number from 0 to 100"
+  no_call         | "this connection has no such call"
+  slow            | "the other side hasn't caught up, so that wasn't passed on"
   missing         | "there's no such entry"
   full            | "there's no room for more"
   long            | "the line is too long"

@@ -1,0 +1,145 @@
+// The representative's one phone line, and the notices that each connection has yet to be sent.
+// None of this is saved, since no call outlives its connection.
+import shared_state { SharedState, Table, Tx, Visitor }
+import tasks
+import ./refusal { Refusal }
+import ./screening { Presence }
+
+const max_unsent_speech = 64 << 10
+const notice_added = tasks.Notify.new()
+
+pub type SessionId = distinct Int
+
+// Each case holds the caller.
+type Line = idle | ringing(SessionId) | talking(SessionId)
+
+// Why a caller is no longer on the line.
+pub type Ending = unanswered | hung_up
+
+pub data Outbox { notices: Text = "", ending: Ending? = none }
+
+pub type Switchboard {
+  phone: SessionId? = none,  // the connection of hers that rings
+  line: Line = :idle,
+  outboxes: Table<SessionId, Outbox> = Table(),
+  sessions_opened: Int = 0,
+}
+  // No caller is left on the line once her phone has gone.
+  claim @phone is not none or @line is :idle
+
+fn Switchboard.visit_tables(edit self, edit visitor: Visitor) { @outboxes.visit(edit visitor) }
+
+pub fn new() -> SharedState<Switchboard> {
+  shared_state.new(Switchboard {}, Switchboard.visit_tables)
+}
+
+// ## Sessions
+
+pub fn Switchboard.join(edit self) -> SessionId {
+  @sessions_opened += 1
+  id = SessionId(@sessions_opened)
+  @outboxes.put(id, Outbox {})
+  id
+}
+
+pub fn Switchboard.leave(edit self, edit tx: Tx, id: SessionId) {
+  if @phone == id { @go_away(edit tx) }
+  if @phone is some(phone) and (@line == :ringing(id) or @line == :talking(id)) {
+    @line = :idle
+    @tell(edit tx, phone, "ENDED")
+  }
+
+  @outboxes.remove(id)
+}
+
+// A session's task waits on this for its outbox to fill.
+pub fn news_for(id: SessionId) -> tasks.Notify { notice_added.derive(Int(id)) }
+
+pub fn Switchboard.has_news(self, id: SessionId) -> Bool { @outboxes.at(id) != Outbox {} }
+
+pub fn Switchboard.take_outbox(edit self, id: SessionId) -> Outbox {
+  replace(edit @outboxes.at_to_edit(id), Outbox {})
+}
+
+fn Switchboard.tell(edit self, edit tx: Tx, id: SessionId, notice: Str) {
+  @outboxes.at_to_edit(id).notices.add("* {notice.trim_end()}\n")
+  tx.wake_all(news_for(id))
+}
+
+// ## Her phone
+
+pub fn Switchboard.presence(self) -> Presence {
+  if @phone is none { :away } else if @line is :idle { :free } else { :busy }
+}
+
+// The newest connection wins, since the older one may be dead without anyone knowing yet.
+pub fn Switchboard.make_ready(edit self, edit tx: Tx, id: SessionId) {
+  if @phone is some(older) and older != id {
+    @go_away(edit tx)
+    @tell(edit tx, older, "REPLACED")
+  }
+
+  @phone = id
+}
+
+pub fn Switchboard.go_away(edit self, edit tx: Tx) {
+  @clear_line(edit tx)
+  @phone = none
+}
+
+// ## A call
+
+// Returns how it found her.
+pub fn Switchboard.ring(edit self, edit tx: Tx, caller: SessionId, description: Str) -> Presence {
+  // Her phone rings whenever she's free, and nobody is pushed off the line.
+  claim (result is :free) == (old @phone is not none and old @line is :idle)
+  claim @line == if result is :free { Line.ringing(caller) } else { old @line }
+
+  phone = @phone else return :away
+  if @line is not :idle { return :busy }
+  @line = :ringing(caller)
+  @tell(edit tx, phone, "RING {description}")
+  :free
+}
+
+pub fn Switchboard.answer(edit self, edit tx: Tx, id: SessionId) fails Refusal {
+  if @phone != id { fail :no_call }
+  :ringing(caller) = @line else fail :no_call
+  @line = :talking(caller)
+  @tell(edit tx, caller, "ANSWERED")
+}
+
+pub fn Switchboard.decline(edit self, edit tx: Tx, id: SessionId) fails Refusal {
+  if @phone != id or @line is not :ringing(_) { fail :no_call }
+  @clear_line(edit tx)
+}
+
+// This doesn't decline a ring, or hanging up just after the caller did could turn the next one
+// away.
+pub fn Switchboard.hang_up(edit self, edit tx: Tx, id: SessionId) fails Refusal {
+  if @phone != id or @line is not :talking(_) { fail :no_call }
+  @clear_line(edit tx)
+}
+
+// It's the speaker who is refused when the other side falls behind, so that a caller can't knock
+// her phone off the relay by talking fast.
+pub fn Switchboard.say(edit self, edit tx: Tx, speaker: SessionId, words: Str) fails Refusal {
+  :talking(caller) = @line else fail :no_call
+  phone = @phone else panic("a call needs her phone")
+  if speaker != caller and speaker != phone { fail :no_call }
+  hearer = if speaker == caller { phone } else { caller }
+  if @outboxes.at(hearer).notices.size > max_unsent_speech { fail :slow }
+  @tell(edit tx, hearer, "SAID {words}")
+}
+
+fn Switchboard.clear_line(edit self, edit tx: Tx) {
+  (caller, ending) = match @line {
+    :idle => return
+    :ringing(id) => (id, Ending.unanswered)
+    :talking(id) => (id, Ending.hung_up)
+  }
+
+  @line = :idle
+  @outboxes.at_to_edit(caller).ending = ending
+  tx.wake_all(news_for(caller))
+}
