@@ -1,5 +1,7 @@
 // The representative's commands that read or change what's saved.
 import ./book { Account, Deal }
+import ./budget
+import ./hours { When }
 import ./phone_number
 import ./phrase
 import ./points
@@ -9,26 +11,29 @@ import ./state { database, save }
 import ./wire { Request }
 
 // Returns the reply.
-pub fn run(request: Request) -> Text fails Refusal {
+pub fn run(request: Request, now: When) -> Text fails Refusal {
   match request.verb {
     "BOOK" => {
       request.check_no_arguments()
       wire.listing(reports.book_lines(database.state().book))
     }
     else => {
-      make_change(request)
+      make_change(request, now)
       "OK"
     }
   }
 }
 
-fn make_change(request: Request) fails Refusal {
+fn make_change(request: Request, now: When) fails Refusal {
   words = request.rest.words().list()
   match request.verb {
     "ACCOUNT" => put_account(words)
     "DEAL" => put_deal(words)
     "ALWAYS" => put_always(request.rest)
     "DROP" => drop_entry(words)
+    "ALLOWANCE" =>
+      save(state => state.set_allowance(now.date, budget.parse_allowance(request.rest)))
+    "HOURS" => save(state => { state.hours = hours.parse(words) })
     else => fail :unknown
   }
 }

@@ -1,14 +1,39 @@
-// A connection of the representative's.
+// A connection of the representative's. She may have several, and the last to say READY is her
+// phone.
+import shared_state
+import zone { Zone }
 import server/listener
 import ./commands
-import ./wire
+import ./hours
+import ./refusal { Refusal }
+import ./session { Board }
+import ./switchboard { SessionId }
+import ./wire { Request }
 
-pub fn serve(edit connection: listener.Connection) {
+type Action = ready | away | answer | decline | hangup | say
+
+pub fn serve(edit connection: listener.Connection, home: Zone) {
   connection.idle_timeout = forever  // She may only listen. TCP keepalive drops a dead connection.
+  rep = session.join()
   loop {
-    connection.mark_idle()
-    request = wire.parse(connection.read_line(wire.max_line_size))
-    reply = commands.run(request) catch refusal { refusal.reply() }
+    :request(request) = rep.next_event(edit connection) else panic("only a caller has an Ending")
+    reply = respond(rep.id, request, home) catch refusal { refusal.reply() }
     connection.send("{reply}\n")
   }
+}
+
+fn respond(id: SessionId, request: Request, home: Zone) -> Text fails Refusal {
+  action =
+    Action.from_name(request.verb.lower_ascii()) else return commands.run(request, hours.now(home))
+  if action is not :say { request.check_no_arguments() }
+  shared_state.change(Board, (board, tx) => match action {
+    :ready => board.make_ready(edit tx, id)
+    :away => board.go_away(edit tx)
+    :answer => board.answer(edit tx, id)
+    :decline => board.decline(edit tx, id)
+    :hangup => board.hang_up(edit tx, id)
+    :say => board.say(edit tx, id, request.rest)
+  })
+
+  "OK"
 }

@@ -7,10 +7,13 @@ import cli
 import net
 import system
 import tasks
+import zone { Zone }
 import server/config
 import server/listener
 import server/saved_state
+import ./session { Board }
 import ./state { database }
+import ./switchboard
 import ./talk
 
 data Options is cli.Cli {
@@ -18,13 +21,13 @@ data Options is cli.Cli {
   data: cli.File?,      // the folder for what's saved (data by default)
 }
 
-fn run_listener(address: net.Address, tokens: config.Tokens) {
+fn run_listener(address: net.Address, tokens: config.Tokens, home: Zone) {
   has_listened = listener.serve(
     address.host,
     address.port,
     talk.options,
     port => Console.line("listening on {address.line_with_port(port)}"),
-    connection => talk.handle_connection(edit connection, tokens),
+    connection => talk.handle_connection(edit connection, tokens, home),
     talk.send_goodbye,
   )
   if not has_listened { tasks.quit(1) }
@@ -40,8 +43,9 @@ fn main() {
     fail config.exit_error(2, "each name in TOKENS has to be rep or gateway")
   }
 
+  home = zone.local(system.time_zone()) catch e { fail config.exit_error(2, "{e}") }
   data: Path = options.data?.path() else "data"
-  with saved_state.Store = database.open_in(data) {
-    database.upkeep().run(() => run_listener(options.listen, tokens))
+  with saved_state.Store = database.open_in(data), Board = switchboard.new() {
+    database.upkeep().run(() => run_listener(options.listen, tokens, home))
   }
 }

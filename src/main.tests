@@ -1,17 +1,55 @@
 // These tests run the real main on a simulated network, disk and clock.
-import server/scenarios { checkpoint, close, power_loss, send_sigterm, start, write_bytes }
+import time
+import server/scenarios {
+  checkpoint, close, move_clock, power_loss, send_sigterm, set_disk_fault, start, wait, write_bytes,
+}
 import ./refusal { Refusal }
 
 with scenarios
 
 const rep_token = "rep-0123456789abcdef"
+const gateway_token = "gateway-0123456789abcdef"
 
-// Starts the server, signs the representative in on the connection "rep", and runs `scenario`.
+// Starts the server at 10:00 on a Monday in New York, signs the representative in on the connection
+// "rep", and runs `scenario`.
 fn with_server(scenario: fn()) {
-  scenarios.run(main, settings: ["--listen", "127.0.0.1:8090", "TOKENS=rep:{rep_token}"], () => {
+  tokens = "TOKENS=rep:{rep_token},gateway:{gateway_token}"
+  scenarios.run(main, settings: ["--listen", "127.0.0.1:8090", "TZ=EST5", tokens], () => {
+    set_clock("2027-01-04", "10:00")
     sign_in("rep")
     scenario()
   })
+}
+
+// As above, and her phone is ready. +100 to +103 are worth 30, and +900 always rings through.
+fn at_her_desk(allowance: Int, scenario: fn()) {
+  with_server(() => {
+    set_up(["ACCOUNT acme 30 +100 +101 +102 +103", "ALWAYS +900", "ALLOWANCE {allowance}", "READY"])
+    scenario()
+  })
+}
+
+fn set_clock(date: Str, hour_and_minute: Str) {
+  target = time.parse("{date}T{hour_and_minute}:00-05:00") else panic("that isn't a time")
+  move_clock(Duration.from_ms(target.ms() - checkpoint().at))
+}
+
+fn receive(connection: Str) -> Text {
+  write_bytes(connection, "", 1s).bytes().utf8_lossy().trim_end()
+}
+
+// Places a call on a new connection, and returns the reply to it.
+fn dial(connection: Str, call: Str) -> Text {
+  greeting = send(connection, "LOGIN {gateway_token}")
+  if greeting == "OK gateway" { send(connection, "CALL {call}") } else { greeting }
+}
+
+// Places a call that has to ring, and gives up before she answers.
+fn ring_and_give_up(connection: Str, number: Str) {
+  expect dial(connection, number) == "OK ringing"
+  expect receive("rep").starts_with("* RING {number} ")
+  close(connection)
+  expect receive("rep") == "* ENDED"
 }
 
 // Sends a line on the named connection, which stays open, and returns what arrives.
@@ -81,5 +119,63 @@ test "accounts and deals can be added, listed and dropped" {
     expect send("rep", "DROP deal acme pilot") == Refusal.missing.reply()
     expect send("rep", "BOOK")
       == "OK 2\nACCOUNT acme 30 +100 +101\nDEAL acme renewal 50 contract price-list"
+  })
+}
+
+// ## Calls
+
+test "a call rings, is answered, carries speech both ways and ends" {
+  at_her_desk(1, () => {
+    set_up(["DEAL acme renewal 50"])
+    expect dial("ann", "+100 About the renewal") == "OK ringing"
+    expect receive("rep") == "* RING +100 80 About the renewal"
+    set_up(["ANSWER", "SAY Hello, Ann"])
+    expect receive("ann") == "* ANSWERED\n* SAID Hello, Ann"
+
+    wait(5m)
+    expect send("ann", "SAY We'll sign.\r* RING") == "OK"
+    expect receive("rep") == "* SAID We'll sign. * RING"
+    expect send("rep", "HANGUP") == "OK\n* ENDED"
+    goodbye = write_bytes("ann", "", 5s)
+    expect goodbye.bytes() == "* ENDED\n" and goodbye.is_closed()
+  })
+}
+
+test "a ring that isn't taken goes to voicemail" {
+  at_her_desk(1, () => {
+    expect dial("ann", "+100") == "OK ringing"
+    match each("ignore", "disconnect", "DECLINE", "AWAY") {
+      "ignore" => wait(30s)
+      "disconnect" => close("rep")
+      command => expect send("rep", command) == "* RING +100 30\nOK\n* ENDED"
+    }
+
+    expect receive("ann") == "* VOICEMAIL"
+  })
+}
+
+test "the allowance outlasts a power failure, and starts again at her midnight" {
+  at_her_desk(1, () => {
+    ring_and_give_up("ann", "+100")
+    cut_power_and_restart()
+    set_up(["READY", "HOURS 00:00 24:00"])
+    set_clock("2027-01-04", "23:58")
+    expect dial("bo", "+101") == "OK voicemail"
+    ring_and_give_up("school", "+900")
+
+    set_clock("2027-01-05", "00:00")
+    ring_and_give_up("cy", "+102")
+
+    set_clock("2027-01-04", "23:58")
+    expect dial("di", "+103") == "OK voicemail"
+  })
+}
+
+test "the gateway has none of her commands" {
+  at_her_desk(1, () => {
+    expect send("spy", "LOGIN {gateway_token}") == "OK gateway"
+    expect send("spy", "BOOK") == Refusal.unknown.reply()
+    expect dial("ann", "+100") == "OK ringing"
+    expect send("ann", "ANSWER") == Refusal.unknown.reply()
   })
 }

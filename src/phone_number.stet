@@ -10,6 +10,16 @@ fn is_international(text: Str) -> Bool {
 
 pub fn parse(word: Str) -> Number fails Refusal { Number.of(word) else fail :number }
 
+// Returns none for a number that was withheld.
+pub fn parse_caller(word: Str) -> Number? fails Refusal {
+  if word == "withheld" { none } else { parse(word) }
+}
+
+pub fn show(caller: Number?) -> Text {
+  if caller is some(number) { number } else { "withheld" }
+}
+
+expect show(parse_caller("withheld")) == "withheld"
 expect parse("+15550100") == "+15550100"
 
 test "other spellings are refused" {

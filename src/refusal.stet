@@ -1,6 +1,6 @@
 // Why a command was refused. The client gets "ERR", the case's name and the explanation.
 pub table Refusal | explanation: Str {
-  unknown         | "there's no such command"
+  unknown         | "there's no such command here"
   denied          | "sign in with LOGIN and a valid token"
   args            | "that command takes other arguments"
   number          | "a number is + and up to 15 digits"

@@ -13,6 +13,7 @@ import ./phone_number { Number }
 import ./points { Score }
 import ./refusal { Refusal }
 import ./screening { Call, Facts, Presence, Verdict }
+import ./wire
 
 pub type State {
   pub book: Book = Book(),
@@ -66,7 +67,14 @@ pub fn State.set_allowance(edit self, today: Date, allowance: Allowance) {
 // ## Calls
 
 pub data Arrival { at: When, number: Number?, business: Text, is_always: Bool }
-pub data Screened { id: CallId, verdict: Verdict }
+pub data Screened { id: CallId, score: Score, verdict: Verdict }
+
+// Reads a caller's number, followed by their business.
+pub fn State.parse_arrival(self, at: When, text: Str) -> Arrival fails Refusal {
+  (word, business) = wire.first_word(text)
+  number = phone_number.parse_caller(word)
+  Arrival { at, number, business, is_always: number is some(known) and @book.always.has(known) }
+}
 
 // Decides a call and logs it. If it's an ordinary one that should ring, that spends an
 // interruption.
@@ -95,7 +103,7 @@ pub fn State.screen(edit self, arrival: Arrival, presence: Presence) -> Screened
   })
 
   call = Call { minute: at.minute, number, business, is_always, score, bar, verdict }
-  Screened { id: @log.add(at.date, @allowance, call), verdict }
+  Screened { id: @log.add(at.date, @allowance, call), score, verdict }
 }
 
 // A withheld number scores nothing, since its repeat calls couldn't be told from first ones.

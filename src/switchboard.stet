@@ -44,11 +44,7 @@ pub fn Switchboard.join(edit self) -> SessionId {
 
 pub fn Switchboard.leave(edit self, edit tx: Tx, id: SessionId) {
   if @phone == id { @go_away(edit tx) }
-  if @phone is some(phone) and (@line == :ringing(id) or @line == :talking(id)) {
-    @line = :idle
-    @tell(edit tx, phone, "ENDED")
-  }
-
+  if @line == :ringing(id) or @line == :talking(id) { @clear_line(edit tx) }
   @outboxes.remove(id)
 }
 
@@ -102,6 +98,10 @@ pub fn Switchboard.ring(edit self, edit tx: Tx, caller: SessionId, description: 
   :free
 }
 
+pub fn Switchboard.stop_ringing(edit self, edit tx: Tx, caller: SessionId) {
+  if @line == :ringing(caller) { @clear_line(edit tx) }
+}
+
 pub fn Switchboard.answer(edit self, edit tx: Tx, id: SessionId) fails Refusal {
   if @phone != id { fail :no_call }
   :ringing(caller) = @line else fail :no_call
@@ -142,4 +142,5 @@ fn Switchboard.clear_line(edit self, edit tx: Tx) {
   @line = :idle
   @outboxes.at_to_edit(caller).ending = ending
   tx.wake_all(news_for(caller))
+  @tell(edit tx, @phone else panic("a call needs her phone"), "ENDED")
 }

@@ -55,7 +55,7 @@ test "a newer phone takes over, and stays when the older one leaves" {
   expect board.presence() == :busy
 
   board.make_ready(edit tx, laptop)
-  expect board.take_outbox(phone).notices == "* REPLACED\n"
+  expect board.take_outbox(phone).notices == "* ENDED\n* REPLACED\n"
   expect board.take_outbox(ann).ending == :hung_up
   board.leave(edit tx, phone)
   expect board.presence() == :free

@@ -2,14 +2,16 @@
 // commands it has from then on.
 import net
 import tasks
+import zone { Zone }
 import server/auth_throttle
 import server/config
 import server/listener
 import ./desk
+import ./gateway
 import ./refusal { Refusal }
 import ./wire
 
-pub type Role = rep
+pub type Role = rep | gateway
 
 pub const options: listener.Options = listener.Options {
   files_per_connection: 0,
@@ -17,15 +19,15 @@ pub const options: listener.Options = listener.Options {
   shutdown_timeout: 4s,
 }
 
-pub fn handle_connection(edit connection: listener.Connection, tokens: config.Tokens) {
-  connection.mark_idle()
-  request = wire.parse(connection.read_line(wire.max_line_size))
+pub fn handle_connection(edit connection: listener.Connection, tokens: config.Tokens, home: Zone) {
+  request = wire.read_request(edit connection)
   role = sign_in(connection.socket, request, tokens)
     else return connection.send("{Refusal.denied.reply()}\n")
 
   connection.send("OK {role.name}\n")
   match role {
-    :rep => desk.serve(edit connection)
+    :rep => desk.serve(edit connection, home)
+    :gateway => gateway.serve(edit connection, home)
   }
 }
 

@@ -1,10 +1,16 @@
 // The shape of the protocol's lines, which is the same for both kinds of client.
+import server/listener
 import ./refusal { Refusal }
 
 pub const max_line_size = 2_048
 
 // A line from a client: its first word in capitals, and the rest.
 pub data Request { verb: Text, rest: Text }
+
+pub fn read_request(edit connection: listener.Connection) -> Request {
+  connection.mark_idle()  // A shutdown doesn't wait for a connection that is between requests.
+  parse(connection.read_line(max_line_size))
+}
 
 // A caller's words end up on the representative's terminal, where a control character could make
 // them pass for a line of the relay's own. So each becomes a space.

@@ -1,0 +1,118 @@
+// A connection from the phone gateway, which carries one call. What it's sent never says why a call
+// didn't ring, so a caller can't learn the bar or what's in the book.
+import shared_state
+import tasks
+import zone { Zone }
+import server/listener
+import ./hours { When }
+import ./phone_number
+import ./refusal { Refusal }
+import ./screening { Presence }
+import ./session { Board, Session }
+import ./state { Arrival, database, save, Screened }
+import ./switchboard { Ending, SessionId }
+import ./wire { Request }
+
+const ring_time = 30s
+
+// How long an always-connect call waits for the disk before it goes on without being logged.
+const always_log_time = 2s
+
+pub fn serve(edit connection: listener.Connection, home: Zone) {
+  request = wire.read_request(edit connection)
+  carry_call(edit connection, request, hours.now(home)) catch Refusal(refusal) {
+    connection.send("{refusal.reply()}\n")
+  }
+}
+
+fn carry_call(edit connection: listener.Connection, request: Request, now: When) {
+  if request.verb != "CALL" { fail Refusal.unknown }
+  arrival = database.state().parse_arrival(now, request.rest)
+  caller = session.join()
+  if put_through(caller.id, arrival) {
+    connection.send("OK ringing\n")
+    ending = tasks.cancel_when(() => relay(edit connection, caller), () => time_the_ring(caller.id))
+    if ending is :hung_up { return }
+  } else {
+    connection.send("OK voicemail\n")
+  }
+}
+
+// ## Getting through
+
+// Returns true if her phone is now ringing for this caller.
+fn put_through(caller: SessionId, arrival: Arrival) -> Bool fails Refusal {
+  // An always-connect call always tries her phone, whatever has gone wrong with the disk.
+  claim if arrival.is_always { succeeds and ring called }
+
+  // Any other rings only once a verdict that it should has been saved.
+  claim before ring(_, _, _) {
+    arrival.is_always or screen_and_save returned Screened { verdict: :rang, .. }
+  }
+
+  if arrival.is_always {
+    presence = ring(caller, arrival, "always")
+    _ = tasks.limit_waits(always_log_time, () => screen_and_save(arrival, presence)) catch refusal {
+      Log.line("an always-connect call may not have been logged: {refusal.name}")
+    }
+
+    return presence is :free
+  }
+
+  // The line isn't held during the save, or an always-connect caller could find it busy with a call
+  // that never rings.
+  screened = screen_and_save(arrival, session.presence())
+  if screened.verdict is not :rang { return false }
+  presence = ring(caller, arrival, "{screened.score}")
+  if presence is :free { return true }
+  save(state => state.withdraw_ring(screened.id, presence)) catch refusal {
+    Log.line("an interruption may have been spent on a call that didn't ring: {refusal.name}")
+  }
+
+  false
+}
+
+fn screen_and_save(arrival: Arrival, presence: Presence) -> Screened fails Refusal {
+  save(state => state.screen(arrival, presence))
+}
+
+fn ring(caller: SessionId, arrival: Arrival, worth: Str) -> Presence {
+  description = "{phone_number.show(arrival.number)} {worth} {arrival.business}"
+  shared_state.change(Board, (board, tx) => board.ring(edit tx, caller, description))
+}
+
+// ## On the line
+
+// This doesn't return by itself, since that would cancel the call.
+fn time_the_ring(caller: SessionId) {
+  if tasks.sleep(ring_time) is not :woke { return }
+  shared_state.change(Board, (board, tx) => board.stop_ringing(edit tx, caller))
+  _ = tasks.sleep(forever)
+}
+
+fn relay(edit connection: listener.Connection, caller: Session) -> Ending {
+  connection.idle_timeout = forever  // A caller may listen for as long as she cares to talk.
+  loop {
+    request = match caller.next_event(edit connection) {
+      :request(next) => next
+      :call_ended(ending) => {
+        connection.send(if ending is :unanswered { "* VOICEMAIL\n" } else { "* ENDED\n" })
+        return ending
+      }
+    }
+
+    if request.verb == "HANGUP" {
+      connection.send("OK\n")
+      return :hung_up
+    }
+
+    reply = say(caller.id, request) catch refusal { refusal.reply() }
+    connection.send("{reply}\n")
+  }
+}
+
+fn say(caller: SessionId, request: Request) -> Text fails Refusal {
+  if request.verb != "SAY" { fail :unknown }
+  shared_state.change(Board, (board, tx) => board.say(edit tx, caller, request.rest))
+  "OK"
+}
