@@ -15,50 +15,50 @@ import ./wire { Request }
 
 const ring_time = 30s
 
-// How long an always-connect call waits for the disk before it goes on without being logged.
-const always_log_time = 2s
-
 pub fn serve(edit connection: listener.Connection, home: Zone) {
   request = wire.read_request(edit connection)
-  carry_call(edit connection, request, hours.now(home)) catch Refusal(refusal) {
+  carry_call(edit connection, parse_call(request, hours.now(home))) catch Refusal(refusal) {
     connection.send("{refusal.reply()}\n")
   }
 }
 
-fn carry_call(edit connection: listener.Connection, request: Request, now: When) {
-  if request.verb != "CALL" { fail Refusal.unknown }
-  arrival = database.state().parse_arrival(now, request.rest)
-  caller = session.join()
-  if put_through(caller.id, arrival) {
-    connection.send("OK ringing\n")
-    ending = tasks.cancel_when(() => relay(edit connection, caller), () => time_the_ring(caller.id))
-    if ending is :hung_up { return }
-  } else {
-    connection.send("OK voicemail\n")
-  }
+fn parse_call(request: Request, now: When) -> Arrival fails Refusal {
+  if request.verb != "CALL" { fail :unknown }
+  database.state().parse_arrival(now, request.rest)
 }
 
 // ## Getting through
 
-// Returns true if her phone is now ringing for this caller.
-fn put_through(caller: SessionId, arrival: Arrival) -> Bool fails Refusal {
-  // An always-connect call always tries her phone, whatever has gone wrong with the disk.
-  claim if arrival.is_always { succeeds and ring called }
+fn carry_call(edit connection: listener.Connection, arrival: Arrival) {
+  // An always-connect call tries her phone before anything is saved, so no disk can hold it up.
+  claim if arrival.is_always { ring called }
+  claim before screen_and_save(_, _) { not arrival.is_always or ring called }
 
   // Any other rings only once a verdict that it should has been saved.
   claim before ring(_, _, _) {
     arrival.is_always or screen_and_save returned Screened { verdict: :rang, .. }
   }
 
-  if arrival.is_always {
-    presence = ring(caller, arrival, "always")
-    _ = tasks.limit_waits(always_log_time, () => screen_and_save(arrival, presence)) catch refusal {
-      Log.line("an always-connect call may not have been logged: {refusal.name}")
-    }
-
-    return presence is :free
+  caller = session.join()
+  if not arrival.is_always {
+    return attend(edit connection, caller, ring_if_worthy(caller.id, arrival))
   }
 
+  presence = ring(caller.id, arrival, "always")
+  _ = tasks.all(
+    () => attend(edit connection, caller, presence is :free),
+    () => log_always_call(arrival, presence),
+  )
+}
+
+fn log_always_call(arrival: Arrival, presence: Presence) {
+  _ = tasks.uncanceled(1m, () => screen_and_save(arrival, presence)) catch refusal {
+    Log.line("an always-connect call may not have been logged: {refusal.name}")
+  }
+}
+
+// Returns true if her phone is now ringing for this ordinary caller.
+fn ring_if_worthy(caller: SessionId, arrival: Arrival) -> Bool fails Refusal {
   // The line isn't held during the save, or an always-connect caller could find it busy with a call
   // that never rings.
   screened = screen_and_save(arrival, session.presence())
@@ -83,6 +83,22 @@ fn ring(caller: SessionId, arrival: Arrival, worth: Str) -> Presence {
 
 // ## On the line
 
+fn attend(edit connection: listener.Connection, caller: Session, is_ringing: Bool) {
+  if is_ringing {
+    ending = tasks.cancel_when(() => relay(edit connection, caller), () => time_the_ring(caller.id))
+    if ending is :hung_up { return }
+  } else {
+    connection.send("OK voicemail\n")
+  }
+}
+
+// This frees her line as soon as the caller has gone, even if the call is still being logged.
+unique type OnLine { caller: SessionId } cleanup release_line(caller)
+
+fn release_line(caller: SessionId) {
+  shared_state.change(Board, (board, tx) => board.release_line(edit tx, caller))
+}
+
 // This doesn't return by itself, since that would cancel the call.
 fn time_the_ring(caller: SessionId) {
   if tasks.sleep(ring_time) is not :woke { return }
@@ -92,6 +108,8 @@ fn time_the_ring(caller: SessionId) {
 
 fn relay(edit connection: listener.Connection, caller: Session) -> Ending {
   connection.idle_timeout = forever  // A caller may listen for as long as she cares to talk.
+  _on_line = OnLine { caller: caller.id }
+  connection.send("OK ringing\n")
   loop {
     request = match caller.next_event(edit connection) {
       :request(next) => next

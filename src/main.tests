@@ -1,4 +1,5 @@
 // These tests run the real main on a simulated network, disk and clock.
+import tasks
 import time
 import server/scenarios {
   checkpoint, close, move_clock, power_loss, send_sigterm, set_disk_fault, start, wait, write_bytes,
@@ -177,5 +178,75 @@ test "the gateway has none of her commands" {
     expect send("spy", "BOOK") == Refusal.unknown.reply()
     expect dial("ann", "+100") == "OK ringing"
     expect send("ann", "ANSWER") == Refusal.unknown.reply()
+  })
+}
+
+// ## Races and faults
+
+test "of three callers at once, one rings and only that one is paid for" {
+  at_her_desk(2, () => {
+    replies = simulate(only: [], () => tasks.map_index(3, i => dial("caller-{i}", "+10{i}")))
+    expect replies.sorted() == ["OK ringing", "OK voicemail", "OK voicemail"]
+    expect send("rep", "DECLINE").count("* RING") == 1
+
+    ring_and_give_up("di", "+103")
+    expect dial("ed", "+555 from Acme") == "OK voicemail"
+  })
+}
+
+test "an always-connect call rings whatever is wrong with the disk" {
+  at_her_desk(0, () => {
+    set_disk_fault(each(:full, :error, :slow(20s)))
+    expect dial("school", "+900 It's about Sam") == "OK ringing"
+    expect send("rep", "ANSWER") == "* RING +900 always It's about Sam\nOK"
+    expect receive("school") == "* ANSWERED"
+
+    close("school")
+    expect receive("rep") == "* ENDED"
+    ring_and_give_up("school-again", "+900")
+  })
+}
+
+test "an ordinary call that can't be paid for doesn't ring" {
+  at_her_desk(1, () => {
+    set_disk_fault(:full)
+    expect dial("ann", "+100") == Refusal.down.reply()
+    expect receive("rep") == ""
+
+    set_disk_fault(:ok)
+    ring_and_give_up("bo", "+101")
+  })
+}
+
+test "a call that's still being saved doesn't block an always-connect call, and is refunded" {
+  at_her_desk(1, () => {
+    set_disk_fault(:slow(1s))
+    replies = tasks.all(
+      () => dial("ann", "+100"),
+      () => {
+        wait(300ms)
+        dial("school", "+900")
+      },
+    )
+    expect replies == ("OK voicemail", "OK ringing")
+    expect send("rep", "DECLINE") == "* RING +900 always\nOK\n* ENDED"
+    ring_and_give_up("ann-again", "+100")
+  })
+}
+
+test "whatever fails, one interruption never pays for two rings" {
+  at_her_desk(1, () => {
+    (reply, heard) = simulate(() => tasks.all(() => dial("ann", "+100"), () => receive("rep")))
+    power_loss()
+    start([])
+    sign_in("phone")
+    expect send("phone", "READY") == "OK"
+
+    second = dial("bo", "+101")
+    if reply == "OK ringing" or heard.contains("RING") {
+      expect second == "OK voicemail"
+    } else {
+      expect second is "OK voicemail" | "OK ringing"  // It may have been saved just before a crash.
+    }
   })
 }

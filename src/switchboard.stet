@@ -44,7 +44,7 @@ pub fn Switchboard.join(edit self) -> SessionId {
 
 pub fn Switchboard.leave(edit self, edit tx: Tx, id: SessionId) {
   if @phone == id { @go_away(edit tx) }
-  if @line == :ringing(id) or @line == :talking(id) { @clear_line(edit tx) }
+  @release_line(edit tx, id)
   @outboxes.remove(id)
 }
 
@@ -100,6 +100,10 @@ pub fn Switchboard.ring(edit self, edit tx: Tx, caller: SessionId, description: 
 
 pub fn Switchboard.stop_ringing(edit self, edit tx: Tx, caller: SessionId) {
   if @line == :ringing(caller) { @clear_line(edit tx) }
+}
+
+pub fn Switchboard.release_line(edit self, edit tx: Tx, caller: SessionId) {
+  if @line == :ringing(caller) or @line == :talking(caller) { @clear_line(edit tx) }
 }
 
 pub fn Switchboard.answer(edit self, edit tx: Tx, id: SessionId) fails Refusal {
