@@ -7,21 +7,26 @@ import ./phrase
 import ./points
 import ./refusal { Refusal }
 import ./reports
-import ./state { database, save }
+import ./state { database, save, State }
 import ./wire { Request }
 
 // Returns the reply.
 pub fn run(request: Request, now: When) -> Text fails Refusal {
-  match request.verb {
-    "BOOK" => {
-      request.check_no_arguments()
-      wire.listing(reports.book_lines(database.state().book))
-    }
-    else => {
-      make_change(request, now)
-      "OK"
-    }
+  if look_up(database.state(), request) is some(lines) { return wire.listing(lines) }
+  make_change(request, now)
+  "OK"
+}
+
+// Returns none if the request isn't a query.
+fn look_up(saved: State, request: Request) -> List<Text>? fails Refusal {
+  lines = match request.verb {
+    "BOOK" => reports.book_lines(saved.book)
+    "MESSAGES" => reports.message_lines(saved.inbox)
+    else => return none
   }
+
+  request.check_no_arguments()
+  lines
 }
 
 fn make_change(request: Request, now: When) fails Refusal {
@@ -34,6 +39,7 @@ fn make_change(request: Request, now: When) fails Refusal {
     "ALLOWANCE" =>
       save(state => state.set_allowance(now.date, budget.parse_allowance(request.rest)))
     "HOURS" => save(state => { state.hours = hours.parse(words) })
+    "DELETE" => save(state => state.inbox.delete(request.rest.to_int() else fail Refusal.args))
     else => fail :unknown
   }
 }

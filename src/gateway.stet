@@ -5,6 +5,7 @@ import tasks
 import zone { Zone }
 import server/listener
 import ./hours { When }
+import ./inbox { Message }
 import ./phone_number
 import ./refusal { Refusal }
 import ./screening { Presence }
@@ -14,6 +15,7 @@ import ./switchboard { Ending, SessionId }
 import ./wire { Request }
 
 const ring_time = 30s
+const time_to_leave_a_message = 5m
 
 pub fn serve(edit connection: listener.Connection, home: Zone) {
   request = wire.read_request(edit connection)
@@ -41,12 +43,12 @@ fn carry_call(edit connection: listener.Connection, arrival: Arrival) {
 
   caller = session.join()
   if not arrival.is_always {
-    return attend(edit connection, caller, ring_if_worthy(caller.id, arrival))
+    return attend(edit connection, caller, arrival, ring_if_worthy(caller.id, arrival))
   }
 
   presence = ring(caller.id, arrival, "always")
   _ = tasks.all(
-    () => attend(edit connection, caller, presence is :free),
+    () => attend(edit connection, caller, arrival, presence is :free),
     () => log_always_call(arrival, presence),
   )
 }
@@ -83,13 +85,20 @@ fn ring(caller: SessionId, arrival: Arrival, worth: Str) -> Presence {
 
 // ## On the line
 
-fn attend(edit connection: listener.Connection, caller: Session, is_ringing: Bool) {
+fn attend(
+  edit connection: listener.Connection,
+  caller: Session,
+  arrival: Arrival,
+  is_ringing: Bool,
+) {
   if is_ringing {
     ending = tasks.cancel_when(() => relay(edit connection, caller), () => time_the_ring(caller.id))
     if ending is :hung_up { return }
   } else {
     connection.send("OK voicemail\n")
   }
+
+  take_message(edit connection, arrival)
 }
 
 // This frees her line as soon as the caller has gone, even if the call is still being logged.
@@ -133,4 +142,36 @@ fn say(caller: SessionId, request: Request) -> Text fails Refusal {
   if request.verb != "SAY" { fail :unknown }
   shared_state.change(Board, (board, tx) => board.say(edit tx, caller, request.rest))
   "OK"
+}
+
+// ## Voicemail
+
+fn take_message(edit connection: listener.Connection, arrival: Arrival) {
+  connection.idle_timeout = time_to_leave_a_message
+  loop {
+    // A refusal doesn't end the call, since it may be of a SAY that was already on its way.
+    finish_call(wire.read_request(edit connection), arrival) catch Refusal(refusal) {
+      connection.send("{refusal.reply()}\n")
+      continue
+    }
+
+    return connection.send("OK\n")
+  }
+}
+
+fn finish_call(request: Request, arrival: Arrival) fails Refusal {
+  match request.verb {
+    "MESSAGE" => {
+      message = Message {
+        at: arrival.at,
+        number: arrival.number,
+        business: arrival.business,
+        words: request.rest,
+      }
+
+      save(state => state.inbox.add(message))
+    }
+    "HANGUP" => {}
+    else => fail :unknown
+  }
 }

@@ -152,6 +152,8 @@ test "a ring that isn't taken goes to voicemail" {
     }
 
     expect receive("ann") == "* VOICEMAIL"
+    expect send("ann", "SAY Hello?") == Refusal.unknown.reply()
+    expect send("ann", "MESSAGE Call me") == "OK"
   })
 }
 
@@ -248,5 +250,35 @@ test "whatever fails, one interruption never pays for two rings" {
     } else {
       expect second is "OK voicemail" | "OK ringing"  // It may have been saved just before a crash.
     }
+  })
+}
+
+// ## Messages
+
+test "a message waits without interrupting her, until she deletes it" {
+  at_her_desk(1, () => {
+    expect dial("ann", "withheld Toner") == "OK voicemail"
+    goodbye = write_bytes("ann", "MESSAGE It's on sale\n", 5s)
+    expect goodbye.bytes() == "OK\n" and goodbye.is_closed()
+    expect dial("bo", "+555") == "OK voicemail"
+    expect send("bo", "HANGUP") == "OK"
+
+    expect send("rep", "MESSAGES") == "OK 1\n1 2027-01-04 10:00 withheld (Toner) It's on sale"
+    set_up(["DELETE 1"])
+    expect send("rep", "MESSAGES") == "OK 0"
+  })
+}
+
+test "whatever fails, a message that was confirmed is kept" {
+  with_server(() => {
+    expect dial("ann", "+100 Order") == "OK voicemail"
+    reply = simulate(() => send("ann", "MESSAGE Call me"))
+    power_loss()
+    start([])
+    sign_in("laptop")
+
+    listing = send("laptop", "MESSAGES")
+    was_kept = listing == "OK 1\n1 2027-01-04 10:00 +100 (Order) Call me"
+    expect was_kept or (listing == "OK 0" and reply != "OK")
   })
 }

@@ -1,5 +1,8 @@
 // The lines that the representative is shown.
 import ./book { Book }
+import ./hours { show_minute }
+import ./inbox { Inbox, Message }
+import ./phone_number
 
 // Each line is the command that would make that entry.
 pub fn book_lines(book: Book) -> List<Text> {
@@ -12,4 +15,11 @@ pub fn book_lines(book: Book) -> List<Text> {
 
   always = book.always.all().to_list().map(((number, person)) => "ALWAYS {number} {person.name}")
   accounts + deals + always
+}
+
+pub fn message_lines(inbox: Inbox) -> List<Text> {
+  inbox.messages.all().map(row => {
+    Message { at, number, business, words } = row.value()
+    "{row.key()} {at.date} {show_minute(at.minute)} {phone_number.show(number)} ({business}) {words}"
+  })
 }

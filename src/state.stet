@@ -9,6 +9,7 @@ import ./budget { Allowance, Budget }
 import ./call_log { CallId, CallLog }
 import ./forecast { Forecast }
 import ./hours { Hours, When }
+import ./inbox { Inbox }
 import ./phone_number { Number }
 import ./points { Score }
 import ./refusal { Refusal }
@@ -17,6 +18,7 @@ import ./wire
 
 pub type State {
   pub book: Book = Book(),
+  pub inbox: Inbox = Inbox(),
   pub hours: Hours = Hours {},
   pub readonly allowance: Allowance = 5,
   pub readonly log: CallLog = CallLog(),

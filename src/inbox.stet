@@ -1,0 +1,30 @@
+// The messages that callers have left. Each stays until she deletes it.
+import server/store
+import ./hours { When }
+import ./phone_number { Number }
+import ./refusal { Refusal }
+
+const max_messages = 10_000
+
+pub data Message { at: When, number: Number?, business: Text, words: Text }
+
+pub type Inbox {
+  pub readonly messages: store.Table<Int, Message> = store.Table(max_rows: max_messages),
+  // No id is used twice, so repeating a DELETE can't remove a newer message.
+  last_id: Int = 0,
+}
+
+pub Inbox is store.Tables
+
+pub fn Inbox.new() -> Inbox { Inbox {} }
+
+pub fn Inbox.add(edit self, take message: Message) fails Refusal {
+  if @messages.size() >= max_messages { fail :full }
+  @last_id += 1
+  @messages.insert(@last_id, message)
+}
+
+pub fn Inbox.delete(edit self, id: Int) fails Refusal {
+  if not @messages.has(id) { fail :missing }
+  @messages.remove(id)
+}
