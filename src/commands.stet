@@ -1,4 +1,5 @@
 // The representative's commands that read or change what's saved.
+import time { Date }
 import ./book { Account, Deal }
 import ./budget
 import ./hours { When }
@@ -7,26 +8,34 @@ import ./phrase
 import ./points
 import ./refusal { Refusal }
 import ./reports
+import ./session
 import ./state { database, save, State }
 import ./wire { Request }
 
 // Returns the reply.
 pub fn run(request: Request, now: When) -> Text fails Refusal {
-  if look_up(database.state(), request) is some(lines) { return wire.listing(lines) }
+  if look_up(database.state(), request, now) is some(lines) { return wire.listing(lines) }
   make_change(request, now)
   "OK"
 }
 
 // Returns none if the request isn't a query.
-fn look_up(saved: State, request: Request) -> List<Text>? fails Refusal {
+fn look_up(saved: State, request: Request, now: When) -> List<Text>? fails Refusal {
   lines = match request.verb {
     "BOOK" => reports.book_lines(saved.book)
     "MESSAGES" => reports.message_lines(saved.inbox)
+    "STATUS" => reports.status_lines(saved, now, session.presence())
+    "BARS" => reports.bar_lines(saved, now.date)
+    "CALLS" => return saved.log.calls_on(date_asked_for(request, now)).map(reports.call_line)
     else => return none
   }
 
   request.check_no_arguments()
   lines
+}
+
+fn date_asked_for(request: Request, now: When) -> Date fails Refusal {
+  if request.rest.is_empty() { now.date } else { hours.parse_date(request.rest) }
 }
 
 fn make_change(request: Request, now: When) fails Refusal {
@@ -40,6 +49,7 @@ fn make_change(request: Request, now: When) fails Refusal {
       save(state => state.set_allowance(now.date, budget.parse_allowance(request.rest)))
     "HOURS" => save(state => { state.hours = hours.parse(words) })
     "DELETE" => save(state => state.inbox.delete(request.rest.to_int() else fail Refusal.args))
+    "IMPORT" => import_call(request.rest, now.date)
     else => fail :unknown
   }
 }
@@ -73,4 +83,12 @@ fn drop_entry(words: [Str]) fails Refusal {
     ["always", number] => state.book.drop_always(phone_number.parse(number))
     else => fail Refusal.args
   })
+}
+
+fn import_call(arguments: Str, today: Date) fails Refusal {
+  (date, after_date) = wire.first_word(arguments)
+  (minute, call) = wire.first_word(after_date)
+  at = When { date: hours.parse_date(date), minute: hours.parse_minute(minute) }
+  if at.date >= today { fail :not_past }
+  save(state => state.import_call(state.parse_arrival(at, call)))
 }

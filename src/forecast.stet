@@ -33,7 +33,12 @@ pub fn Forecast.bar(self, now: Minute, left: Allowance) -> Score? {
   claim if result is some(bar) { bar >= 1 }
 
   if left == 0 { return none }
-  max(@interruption_values(now)[left - 1].ceil_div(millionths), 1)
+  @bars(now)[left - 1]
+}
+
+// Returns the bars for one interruption left, for two, and so on.
+pub fn Forecast.bars(self, now: Minute) -> List<Score> {
+  @interruption_values(now).map(value => max(value.ceil_div(millionths), 1))
 }
 
 // At the same time of day, having more interruptions left never raises the bar.

@@ -39,6 +39,8 @@ pub fn parse(words: [Str]) -> Hours fails Refusal {
   Hours { opens, closes, weekdays: Weekday.all.filter(day => weekdays.has(day)) }
 }
 
+pub fn parse_date(word: Str) -> Date fails Refusal { Date.parse(word) else fail :date }
+
 pub fn parse_minute(word: Str) -> Minute fails Refusal {
   [hour_digits, minute_digits] = word.split(':').list() else fail :time
   if hour_digits.size > 2 or minute_digits.size != 2 { fail :time }

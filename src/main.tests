@@ -282,3 +282,45 @@ test "whatever fails, a message that was confirmed is kept" {
     expect was_kept or (listing == "OK 0" and reply != "OK")
   })
 }
+
+// ## Learning from past days
+
+test "imported days set the bar, which falls as the day runs out" {
+  at_her_desk(2, () => {
+    set_up(["ACCOUNT bolt 100 +200 +201", "HOURS 10:00 13:00"])
+    set_up(["IMPORT 2026-12-30 11:30 +200", "IMPORT 2026-12-30 12:30 +201"])
+    set_up(["IMPORT 2026-12-31 10:30 +200 Prices"])
+    expect send("rep", "IMPORT 2027-01-04 09:00 +200") == Refusal.not_past.reply()
+    expect send("rep", "IMPORT 2026-02-30 09:00 +200") == Refusal.date.reply()
+    expect send("rep", "CALLS 2026-12-31")
+      == "OK 1\n10:30 +200 imported score=100 bar=none (Prices)"
+
+    // At 10:00, three calls worth 100 each have an even chance. One or more come 7 times in 8.
+    expect send("rep", "BARS") == """
+      OK 4
+       left   1   2
+      10:00  88  50
+      11:00  75  25
+      12:00  50   1
+      """
+
+    expect dial("ann", "+100 Early") == "OK voicemail"
+    set_clock("2027-01-04", "11:00")
+    ring_and_give_up("bo", "+101")
+    expect send("rep", "CALLS") == """
+      OK 2
+      10:00 +100 low score=30 bar=50 (Early)
+      11:00 +101 rang score=30 bar=25 ()
+      """
+    expect send("rep", "STATUS") == """
+      OK 7
+      now 2027-01-04 11:00
+      phone free
+      hours 10:00 13:00 mon tue wed thu fri
+      allowance 2
+      left 1
+      bar 75
+      history 2 days
+      """
+  })
+}

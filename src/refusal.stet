@@ -11,6 +11,8 @@ pub table Refusal | explanation: Str {
   allowance       | "an allowance is a whole number from 0 to 100"
   no_call         | "this connection has no such call"
   slow            | "the other side hasn't caught up, so that wasn't passed on"
+  date            | "a date is YYYY-MM-DD"
+  not_past        | "only calls from before today can be imported"
   missing         | "there's no such entry"
   full            | "there's no room for more"
   long            | "the line is too long"

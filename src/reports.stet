@@ -1,8 +1,13 @@
 // The lines that the representative is shown.
+import time { Date }
+import unicode
 import ./book { Book }
-import ./hours { show_minute }
+import ./hours { show_minute, When }
 import ./inbox { Inbox, Message }
 import ./phone_number
+import ./points { Score }
+import ./screening { Call, Presence }
+import ./state { State }
 
 // Each line is the command that would make that entry.
 pub fn book_lines(book: Book) -> List<Text> {
@@ -22,4 +27,49 @@ pub fn message_lines(inbox: Inbox) -> List<Text> {
     Message { at, number, business, words } = row.value()
     "{row.key()} {at.date} {show_minute(at.minute)} {phone_number.show(number)} ({business}) {words}"
   })
+}
+
+pub fn status_lines(saved: State, now: When, presence: Presence) -> List<Text> {
+  schedule = saved.hours
+  weekdays = schedule.weekdays.map(day => day.name).join(" ")
+  left = saved.budget_on(now.date).left()
+  forecast = saved.forecast(now.date)
+  bar = if schedule.covers(now) { forecast.bar(now.minute, left) } else { none }
+  [
+    "now {now.date} {show_minute(now.minute)}",
+    "phone {presence.name}",
+    "hours {show_minute(schedule.opens)} {show_minute(schedule.closes)} {weekdays}",
+    "allowance {saved.allowance}",
+    "left {left}",
+    "bar {show_bar(bar)}",
+    "history {forecast.days.with_noun("day", "days")}",
+  ]
+}
+
+// A table of today's bars, with a row for each hour and a column for each number of interruptions
+// left.
+pub fn bar_lines(saved: State, today: Date) -> List<Text> {
+  forecast = saved.forecast(today)
+  var rows: List<List<Text>> = [["left"]]
+  for left in 1..=saved.allowance { rows[0].push("{left}") }
+
+  for minute in saved.hours.opens..saved.hours.closes by 60 {
+    var row: List<Text> = [show_minute(minute)]
+    for bar in forecast.bars(minute).first_items(saved.allowance) { row.push("{bar}") }
+
+    rows.push(row)
+  }
+
+  aligned = unicode.format_table(rows, List.filled(saved.allowance + 1, unicode.Align.right))
+  aligned.lines().map(line => "{line}")
+}
+
+pub fn call_line(call: Call) -> Text {
+  worth = if call.is_always { "always" } else { "score={call.score} bar={show_bar(call.bar)}" }
+  caller = phone_number.show(call.number)
+  "{show_minute(call.minute)} {caller} {call.verdict.name} {worth} ({call.business})"
+}
+
+fn show_bar(bar: Score?) -> Text {
+  if bar is some(least) { "{least}" } else { "none" }
 }

@@ -108,6 +108,23 @@ pub fn State.screen(edit self, arrival: Arrival, presence: Presence) -> Screened
   Screened { id: @log.add(at.date, @allowance, call), score, verdict }
 }
 
+// Logs a call that came before the relay was in use, so that the forecast can learn from it.
+pub fn State.import_call(edit self, arrival: Arrival) fails Refusal {
+  Arrival { at, number, business, is_always } = arrival
+  score = @score(arrival, @log.calls_on(at.date))
+  call = Call {
+    minute: at.minute,
+    number,
+    business,
+    is_always,
+    score,
+    bar: none,
+    verdict: :imported,
+  }
+
+  _ = @log.add(at.date, @allowance, call)
+}
+
 // A withheld number scores nothing, since its repeat calls couldn't be told from first ones.
 fn State.score(self, arrival: Arrival, today: [Call]) -> Score {
   number = arrival.number else return 0
