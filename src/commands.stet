@@ -27,6 +27,7 @@ fn look_up(saved: State, request: Request, now: When) -> List<Text>? fails Refus
     "STATUS" => reports.status_lines(saved, now, session.presence())
     "BARS" => reports.bar_lines(saved, now.date)
     "CALLS" => return saved.log.calls_on(date_asked_for(request, now)).map(reports.call_line)
+    "SUMMARY" => return reports.summary_lines(saved, date_asked_for(request, now))
     else => return none
   }
 

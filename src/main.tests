@@ -324,3 +324,29 @@ test "imported days set the bar, which falls as the day runs out" {
       """
   })
 }
+
+// ## The summary
+
+test "the summary compares the day with hindsight, by the allowance that the day had" {
+  at_her_desk(1, () => {
+    set_up(["ACCOUNT bolt 100 +200"])
+    ring_and_give_up("ann", "+100")
+    ring_and_give_up("school", "+900")
+    expect dial("bo", "+200 A big order") == "OK voicemail"
+    expect send("bo", "MESSAGE Call me") == "OK"
+
+    set_clock("2027-01-05", "08:00")
+    close("rep")
+    sign_in("rep")
+    set_up(["ALLOWANCE 9"])
+    expect send("rep", "SUMMARY 2027-01-04") == """
+      OK 6
+      2027-01-04: 3 calls, 1 from the always-connect list
+      interruptions: 1 of 1
+      points: 30 of the 100 that were possible in hindsight (30%)
+      messages waiting: 1
+      regret 10:00 +100 rang score=30 bar=1 ()
+      missed 10:00 +200 spent score=100 bar=none (A big order)
+      """
+  })
+}

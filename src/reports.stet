@@ -2,6 +2,7 @@
 import time { Date }
 import unicode
 import ./book { Book }
+import ./hindsight
 import ./hours { show_minute, When }
 import ./inbox { Inbox, Message }
 import ./phone_number
@@ -62,6 +63,22 @@ pub fn bar_lines(saved: State, today: Date) -> List<Text> {
 
   aligned = unicode.format_table(rows, List.filled(saved.allowance + 1, unicode.Align.right))
   aligned.lines().map(line => "{line}")
+}
+
+pub fn summary_lines(saved: State, date: Date) -> List<Text> {
+  calls = saved.log.calls_on(date)
+  always = calls.count(call => call.is_always)
+  budget = saved.budget_on(date)
+  review = hindsight.review(calls, budget.allowance)
+  (won, possible) = (review.points_won, review.points_possible)
+  share = if possible == 0 { "" } else { " ({100 * won / possible}%)" }
+  totals: List<Text> = [
+    "{date}: {calls.size.with_noun("call", "calls")}, {always} from the always-connect list",
+    "interruptions: {budget.spent} of {budget.allowance}",
+    "points: {won} of the {possible} that were possible in hindsight{share}",
+    "messages waiting: {saved.inbox.messages.size()}",
+  ]
+  totals + review.choices.map(((judgment, call)) => "{judgment.name.pad_end(6)} {call_line(call)}")
 }
 
 pub fn call_line(call: Call) -> Text {
