@@ -1,12 +1,15 @@
 // A connection of the representative's. She may have several, and the last to say READY is her
 // phone.
 import shared_state
+import tasks
 import zone { Zone }
 import server/listener
 import ./commands
 import ./hours
 import ./refusal { Refusal }
-import ./session { Board }
+import ./reports
+import ./session { Board, Session }
+import ./state { database }
 import ./switchboard { SessionId }
 import ./wire { Request }
 
@@ -15,6 +18,31 @@ type Action = ready | away | answer | decline | hangup | say
 pub fn serve(edit connection: listener.Connection, home: Zone) {
   connection.idle_timeout = forever  // She may only listen. TCP keepalive drops a dead connection.
   rep = session.join()
+  tasks.cancel_when(
+    () => answer_requests(edit connection, rep, home),
+    () => send_summaries(rep.id, home),
+  )
+}
+
+// Sends the day's summary whenever closing time passes. It keeps looking at the clock, because the
+// clock and her hours can both be changed during a long sleep.
+fn send_summaries(id: SessionId, home: Zone) {
+  var last_look = hours.now(home)
+  while tasks.sleep(20s) is :woke {
+    now = hours.now(home)
+    saved = database.state()
+    if saved.hours.closed_between(last_look, now) {
+      lines = reports.summary_lines(saved, last_look.date)
+      shared_state.change(Board, (board, tx) => {
+        for line in lines { board.tell(edit tx, id, "SUMMARY {line}") }
+      })
+    }
+
+    last_look = now
+  }
+}
+
+fn answer_requests(edit connection: listener.Connection, rep: Session, home: Zone) {
   loop {
     :request(request) = rep.next_event(edit connection) else panic("only a caller has an Ending")
     reply = respond(rep.id, request, home) catch refusal { refusal.reply() }

@@ -29,6 +29,13 @@ pub fn Hours.covers_minute(self, minute: Minute) -> Bool { @opens <= minute < @c
 
 pub fn Hours.covers(self, at: When) -> Bool { @covers_date(at.date) and @covers_minute(at.minute) }
 
+// Returns true if `earlier` is on a working day that was still to close, and by `later` it has.
+pub fn Hours.closed_between(self, earlier: When, later: When) -> Bool {
+  @covers_date(earlier.date)
+    and earlier.minute < @closes
+    and (later.date, later.minute) >= (earlier.date, @closes)
+}
+
 // Reads words such as "08:30 16:00 mon wed". The weekdays can be left out.
 pub fn parse(words: [Str]) -> Hours fails Refusal {
   [first, second, ..] = words else fail :args

@@ -31,3 +31,15 @@ test "her clock follows her time zone" {
   delhi = now(tzdata.load("Asia/Kolkata") else panic("it's a real zone"))
   expect time.days_between(utc.date, delhi.date) * 1440 + delhi.minute - utc.minute == 330
 }
+
+test "a day that runs until midnight closes as the next begins, and a day off never closes" {
+  late = Hours { closes: 1440 }
+  expect late.closed_between(
+    When { date: friday, minute: 1439 },
+    When { date: saturday, minute: 0 },
+  )
+  expect not Hours {}.closed_between(
+    When { date: saturday, minute: 1019 },
+    When { date: saturday, minute: 1020 },
+  )
+}

@@ -350,3 +350,23 @@ test "the summary compares the day with hindsight, by the allowance that the day
       """
   })
 }
+
+test "the summary arrives by itself, once, at closing time" {
+  at_her_desk(2, () => {
+    ring_and_give_up("ann", "+100")
+    set_clock("2027-01-04", "16:58")
+    wait(1m)
+    expect receive("rep") == ""
+
+    wait(5m)
+    expect receive("rep") == """
+      * SUMMARY 2027-01-04: 1 call, 0 from the always-connect list
+      * SUMMARY interruptions: 1 of 2
+      * SUMMARY points: 30 of the 30 that were possible in hindsight (100%)
+      * SUMMARY messages waiting: 0
+      * SUMMARY right  10:00 +100 rang score=30 bar=1 ()
+      """
+    expect dial("bo", "+101") == "OK voicemail"
+    ring_and_give_up("school", "+900")
+  })
+}

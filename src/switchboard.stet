@@ -57,7 +57,7 @@ pub fn Switchboard.take_outbox(edit self, id: SessionId) -> Outbox {
   replace(edit @outboxes.at_to_edit(id), Outbox {})
 }
 
-fn Switchboard.tell(edit self, edit tx: Tx, id: SessionId, notice: Str) {
+pub fn Switchboard.tell(edit self, edit tx: Tx, id: SessionId, notice: Str) {
   @outboxes.at_to_edit(id).notices.add("* {notice.trim_end()}\n")
   tx.wake_all(news_for(id))
 }
