@@ -1,0 +1,136 @@
+#!/usr/bin/env python3
+"""Runs the built relay with a full book, a full day of calls and the longest lines.
+
+An argument is the number of full past days to import, which is 1 by default. The forecast uses 20.
+"""
+import datetime
+import os
+import socket
+import subprocess
+import sys
+import time
+from concurrent.futures import ThreadPoolExecutor
+
+PORT = int(os.environ["PORT"])
+TOKENS = {"rep": "rep-0123456789abcdef", "gateway": "gateway-0123456789abcdef"}
+PAST_DAYS = int(sys.argv[1]) if len(sys.argv) > 1 else 1
+
+# The relay is given a zone where it's about noon, so that the date can't change during the run.
+UTC_NOW = datetime.datetime.now(datetime.timezone.utc)
+ZONE = f"NOON{UTC_NOW.hour - 12:+}"
+
+
+class Client:
+    def __init__(self, role):
+        self.socket = socket.create_connection(("127.0.0.1", PORT), timeout=120)
+        self.lines = self.socket.makefile(encoding="utf-8")
+        self.expect(f"LOGIN {TOKENS[role]}", f"OK {role}")
+
+    def read(self):
+        return self.lines.readline().rstrip("\n")
+
+    def ask(self, line):
+        self.socket.sendall(line.encode() + b"\n")
+        return self.read()
+
+    def expect(self, line, expected="OK"):
+        reply = self.ask(line)
+        assert reply == expected, (line[:60], reply)
+
+    def listing(self, line):
+        began = time.monotonic()
+        lines = [self.read() for _ in range(int(self.ask(line)[len("OK "):]))]
+        print(f"{line}: {len(lines)} lines in {time.monotonic() - began:.3f} s")
+        return lines
+
+
+def longest(start, filler):
+    return start + filler * ((2048 - len(start)) // len(filler))
+
+
+def send_all(commands):
+    def send_share(first):
+        client = Client("rep")
+        for command in commands[first::16]:
+            client.expect(command)
+
+    with ThreadPoolExecutor(16) as pool:
+        list(pool.map(send_share, range(16)))
+
+
+def fill(rep):
+    rep.expect("HOURS 00:00 24:00 mon tue wed thu fri sat sun")
+    rep.expect("ALLOWANCE 100")
+
+    # Scores that fall through the evening give the forecast the most work.
+    send_all([f"ACCOUNT a{i} {i} +1{i}" for i in range(2000)])
+    for age in range(1, PAST_DAYS + 1):
+        date = UTC_NOW.date() - datetime.timedelta(age)
+        send_all([longest(f"IMPORT {date} 23:{59 - i // 40} +1{i}", " words") for i in range(2000)])
+
+    send_all([longest(f"ACCOUNT a{i} 1000000000 +1{i}", " +999999999999999") for i in range(5000)])
+    send_all([longest(f"DEAL a{i} deal 1000000000", " some-keyword") for i in range(5000)])
+    send_all([longest(f"ALWAYS +2{i}", " name") for i in range(1000)])
+    for command in ["ACCOUNT extra 1", "DEAL a0 extra 1", "ALWAYS +3"]:
+        assert rep.ask(command).startswith("ERR full ")
+
+
+def spend_the_allowance(rep):
+    rep.expect("READY")
+    names = " ".join(f"a{i}" for i in range(400))
+    began = time.monotonic()
+    for i in range(100):
+        caller = Client("gateway")
+        caller.expect(longest(f"CALL +1{i} {names}", " x"), "OK ringing")
+        assert rep.read().startswith(f"* RING +1{i} 1000000000 ")
+        rep.expect("ANSWER")
+        assert caller.read() == "* ANSWERED"
+        caller.expect("SAY " + "x" * 2044)
+        assert rep.read() == "* SAID " + "x" * 2044
+        caller.expect("HANGUP")
+        assert rep.read() == "* ENDED"
+
+    print(f"a whole call: {(time.monotonic() - began) / 100:.3f} s")
+
+
+def leave_message(i):
+    caller = Client("gateway")
+    caller.expect(longest(f"CALL +1{i} deal", " words"), "OK voicemail")
+    caller.expect(longest("MESSAGE", " words"))
+
+
+def check(rep):
+    fill(rep)
+    spend_the_allowance(rep)
+    with ThreadPoolExecutor(50) as pool:
+        list(pool.map(leave_message, range(100, 2000)))
+
+    assert len(rep.listing("BOOK")) == 11000
+    assert len(rep.listing("CALLS")) == 2000
+    assert len(rep.listing("MESSAGES")) == 1900
+    assert len(rep.listing("BARS")) == 25
+    assert "left 0" in rep.listing("STATUS")
+    assert rep.listing("SUMMARY")[2].endswith("(50%)")
+
+    # The day's log is full, which doesn't stop the always-connect list.
+    assert Client("gateway").ask("CALL +14999").startswith("ERR full ")
+    Client("gateway").expect("CALL +20", "OK ringing")
+
+
+def main():
+    tokens = ",".join(f"{role}:{token}" for role, token in TOKENS.items())
+    server = subprocess.Popen(
+        [os.environ["PROGRAM"], "--listen", f"127.0.0.1:{PORT}"],
+        env={**os.environ, "TOKENS": tokens, "TZ": ZONE},
+        stdout=subprocess.PIPE,
+    )
+    try:
+        assert server.stdout.readline().startswith(b"listening")
+        check(Client("rep"))
+        server.terminate()
+        assert server.wait(30) == 0
+    finally:
+        server.kill()
+
+
+main()
