@@ -1,4 +1,6 @@
+import random
 import ./book { Account, Deal }
+import ./hindsight
 
 const monday = Date { year: 2027, month: 1, day: 4 }
 
@@ -156,4 +158,32 @@ test "whatever happens, the allowance holds and no score rises" (steps: List<Ste
 
     expect state.budget_on(date).left() == max(allowance - rings, 0)
   }
+}
+
+test "over three months, it comes close to hindsight and far ahead of first come, first served" {
+  var state = State {}, rng = random.new(1), won = 0, possible = 0, first_come = 0
+  numbers = List.filled_by(200, i => phone_number.parse("+{i}"))
+  for i, number in numbers {
+    state.book.put_account("a{i}", Account { worth: 1 + i * i, numbers: [number] })
+  }
+
+  for date in monday.through(day(90)).filter(date => state.hours.covers_date(date)) {
+    for minute in 540..1020 {
+      if rng.below(20) != 0 { continue }
+      at = When { date, minute }
+      _ = state.screen(
+        Arrival { at, number: numbers[rng.below(200)], business: "", is_always: false },
+        :free,
+      )
+    }
+
+    calls = state.log.calls_on(date)
+    review = hindsight.review(calls, 5)
+    won += review.points_won
+    possible += review.points_possible
+    first_come += calls.first_items(5).sum(call => call.score)
+  }
+
+  expect 100 * won >= 90 * possible and won <= possible
+  expect 100 * first_come <= 55 * possible
 }
