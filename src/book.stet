@@ -35,10 +35,11 @@ pub fn Book.score(self, number: Number, business: Str) -> Score {
   var best: Score = 0
   for row in @accounts.all() {
     name = row.key()
-    account = row.value()
-    is_known = account.numbers.has(number)
+
+    // `value()` would copy every number in the book on every call.
+    (worth, is_known) = row.read(account => (account.worth, account.numbers.has(number)))
     if is_known or statement.mentions(name) {
-      full = account.worth + @best_deal(name, statement)
+      full = worth + @best_deal(name, statement)
       best = max(best, if is_known { full } else { full / 2 })
     }
   }
