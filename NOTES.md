@@ -12,5 +12,17 @@
 3. At the same hour, having more interruptions left never raises the bar.
 4. Calling again never gets anyone a better score than they had earlier that day, or than a first call would get.
 5. A message that the caller was told is saved stays until I delete it.
-6. I have one call at a time. Only that caller hears me, and no caller learns my accounts, their score or the bar.
+6. I have one call at a time. Only that caller hears me, and no caller is told my accounts, their score or the bar.
 7. My summary's "best in hindsight" really is the best that the allowance could have bought.
+
+## Other rules
+- A score that ties with the bar rings.
+- A new allowance applies at once. If it's less than the day has spent, nothing is left, and the summary shows what was spent as that day's allowance.
+- An ordinary call is charged to the date on which it arrived. If it can't be saved, it gets `ERR down` and doesn't ring. A crash between the save and the ring loses that interruption.
+- An always-connect call that can't be saved, or is over a quota, rings anyway, and is missing from CALLS and the summary.
+- A past day counts toward the forecast only if somebody called, so that holidays and outages don't look like quiet days.
+- A call keeps the score that it got when it came or was imported, whatever happens to the book afterward.
+- Imported calls are taken to have come in the order that they're imported, which decides which of a number's calls is a repeat.
+- Her hours can't run past midnight.
+- AWAY, or READY on another connection, ends the call that she's in.
+- Control characters in a line become spaces.

@@ -1,2 +1,94 @@
 # A budget for interruptions
-A call screener that spends a sales representative's few daily interruptions on the callers who are worth most. SPEC.md describes it.
+A call screener that spends a sales representative's few daily interruptions on the callers who are worth most, allowing for who is likely to call later. It's a TCP server with a line protocol. A phone gateway places each call, with the caller's number and words as text, and the relay either rings her or takes a message. In the evening it compares its choices with the best ones in hindsight.
+
+## Running it
+    stet build
+    REP=$(openssl rand -hex 16) GATEWAY=$(openssl rand -hex 16)
+    echo "rep: $REP gateway: $GATEWAY"
+    TOKENS=rep:$REP,gateway:$GATEWAY tmp/main --listen 127.0.0.1:7000
+
+It saves to ./data, or to `--data DIR`. Set TZ if her time zone isn't the machine's. There's no encryption, so use a tunnel to reach it from another machine.
+
+Connect twice with any line client, such as `nc 127.0.0.1 7000`. Here, what's typed follows `rep>` or `gateway>`, and what arrives follows `rep<` or `gateway<`.
+
+    rep> LOGIN <her token>
+    rep< OK rep
+    rep> HOURS 00:00 24:00 mon tue wed thu fri sat sun
+    rep< OK
+    rep> ACCOUNT acme 30 +15550100
+    rep< OK
+    rep> DEAL acme renewal 50 contract
+    rep< OK
+    rep> READY
+    rep< OK
+    gateway> LOGIN <its token>
+    gateway< OK gateway
+    gateway> CALL +15550100 It's about our contract
+    gateway< OK ringing
+    rep< * RING +15550100 80 It's about our contract
+    rep> ANSWER
+    rep< OK
+    gateway< * ANSWERED
+    gateway> SAY We're ready to sign.
+    gateway< OK
+    rep< * SAID We're ready to sign.
+    gateway> HANGUP
+    gateway< OK
+    rep< * ENDED
+
+## How it decides
+**The score.** A call from one of an account's numbers scores the account's worth, plus the best of its deals that the caller mentions, by name or keyword. A caller who only names the account gets half. Just the best account counts. A number never scores more than it did earlier that day, and a withheld one scores 0.
+
+**The bar.** Each number's first call on each of the last 20 working days is taken to have a 1 in 20 chance of coming again today, at the same time (or 1 in n, with only n days to go on). The bar is what the rest of the day could be expected to lose by having one interruption fewer, and is never under 1. So it falls as the hours pass, and rises as interruptions are spent. With no history, any call that scores is good enough, so IMPORT an old phone log if there is one.
+
+**The call.** An ordinary call rings if it reaches the bar in her hours while she's free, and that number hasn't already interrupted her that day. A ring spends an interruption, and lasts 30 seconds. People on the always-connect list ring whenever she's free, at any hour, and spend nothing. Anyone who doesn't get through can leave a message.
+
+**Hindsight** gives the day's allowance to the best callers, one call each, leaving out those who came after hours or while she was away. The summary marks each choice `right`, `regret` or `missed`.
+
+## The protocol
+Each command is a line of UTF-8, and the first is `LOGIN token`. The reply is `OK …` or `ERR word (why)`, and a listing is `OK n` followed by n lines. A line that begins with `*` is a notice, which can arrive before any reply. After `ERR down` or no reply, a change may or may not have been saved.
+
+| Her commands | |
+|-|-|
+| `ACCOUNT name worth [number…]` | Adds or replaces an account. Write a name of two words as `blue-harbor`, and a number as `+` and digits |
+| `DEAL account name worth [keyword…]` | Adds or replaces a deal |
+| `ALWAYS number [name]` | Adds to the always-connect list |
+| `DROP account name`, `DROP deal account name`, `DROP always number` | Removes one of those. An account's deals go with it |
+| `ALLOWANCE n` | Sets the interruptions for a day, at first 5 |
+| `HOURS 09:00 17:00 [mon…]` | Sets her hours, at first those. The days are mon to fri unless given |
+| `IMPORT date time number business` | Logs a call from before today, as in `IMPORT 2027-01-04 14:30 +15550100 The renewal` |
+| `BOOK`, `STATUS`, `BARS` | Lists the book, how today stands, or the bar for each hour and each count of interruptions left |
+| `CALLS [date]`, `SUMMARY [date]` | Lists a day's calls with their reasons, or its summary. If she's connected at closing time, the summary also comes as `* SUMMARY` notices |
+| `MESSAGES`, `DELETE id` | Lists the messages, or deletes one |
+| `READY`, `AWAY` | Makes this connection her phone, or stops all ringing. The phone gets `* RING number score business` (with `always` for a score, if they're on the list), `* SAID words`, `* ENDED`, and `* REPLACED` if another connection takes over |
+| `ANSWER`, `DECLINE`, `SAY words`, `HANGUP` | Handles a call |
+
+| The gateway's, with a connection for each call | |
+|-|-|
+| `CALL number business` | Gets `OK ringing` or `OK voicemail`. The number may be `withheld`. After a ring comes `* ANSWERED` or `* VOICEMAIL` |
+| `SAY words` | Speaks, once she has answered. Her side comes as `* SAID words` and `* ENDED` |
+| `MESSAGE words` | Leaves a message at voicemail, within five minutes, and ends the call |
+| `HANGUP` | Ends the call, as closing the connection does |
+
+**Limits.** A line has up to 2,048 bytes, a worth is up to a billion, and an allowance up to 100. There's room for 5,000 accounts, 5,000 deals, 1,000 always-connect numbers and 10,000 messages. The log keeps 366 days, each of up to 2,000 calls and 50 from one number (all withheld ones count as one). Past that, an ordinary call gets `ERR full`.
+
+## What's proved, and what isn't
+Proved for all inputs:
+- With the same history and at the same time of day, more interruptions left never means a higher bar.
+- An ordinary call rings only after a verdict that it should has been saved, and gets that verdict only if its day has an interruption left. A day's count of spent interruptions never passes its allowance.
+- A call that was found to be on the always-connect list tries her phone before anything is saved, and trying her phone takes the line exactly when she's free. Finding the number on the list, and sending the notice, are only tested.
+- The limit on a repeat call leaves it no higher than a first call's score, or than any of that number's earlier calls that it's given. That every call goes through this limit, with all of the day's calls, is only tested.
+
+Checked on every save: a day has spent exactly one interruption for each ordinary call that's logged as ringing.
+
+Only tested: the scores, that the bar is the best one for its forecast and that hindsight is the best possible (both against exhaustive searches), that the allowance and confirmed messages survive crashes and power cuts, callers who race, who hears what, and signing in. In a test of three months of random calls, the relay wins 93% of hindsight's points, where first come, first served wins 43%.
+
+## The code
+| In src/ | |
+|-|-|
+| book, phrase, points, phone_number | What a call is worth |
+| forecast, budget, hours, screening | The bar, and the verdict on a call |
+| state, call_log, inbox | What's saved |
+| hindsight, reports | What she's shown |
+| switchboard, session | Her one line, and each connection's notices |
+| main, talk, wire, refusal, desk, commands, gateway | The protocol |

@@ -1,5 +1,5 @@
 // A connection from the phone gateway, which carries one call. What it's sent never says why a call
-// didn't ring, so a caller can't learn the bar or what's in the book.
+// didn't ring, since that would give away the bar or what's in the book.
 import shared_state
 import tasks
 import zone { Zone }
