@@ -4,6 +4,7 @@ import shared_state
 import tasks
 import zone { Zone }
 import server/listener
+import server/saved_state
 import ./hours { When }
 import ./inbox { Message }
 import ./phone_number
@@ -75,6 +76,9 @@ fn ring_if_worthy(caller: SessionId, arrival: Arrival) -> Bool fails Refusal {
 }
 
 fn screen_and_save(arrival: Arrival, presence: Presence) -> Screened fails Refusal {
+  // No verdict comes back unless the store has confirmed the change.
+  claim if succeeds { saved_state.Database.change returned _ }
+
   save(state => state.screen(arrival, presence))
 }
 
