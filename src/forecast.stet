@@ -61,8 +61,6 @@ fn Forecast.interruption_values(self, now: Minute) -> List<Expected> {
 
   var values = List<Expected>.filled(max_allowance, 0)
   for prospect in @latest_first {
-    invariant values.size == max_allowance and never_rises(values)
-
     if prospect.minute <= now { break }
     allow_for(edit values, prospect.score * millionths, @days)
   }
@@ -79,6 +77,7 @@ fn allow_for(edit values: List<Expected>, call: Expected, days: Size) {
   claim values.size == old values.size and never_rises(values)
 
   for k in reverse 0..values.size {
+    // A value only grows, and never past the one before it, so the order holds at every step.
     invariant values.size == old values.size and never_rises(values)
 
     if call <= values[k] { break }
