@@ -6,6 +6,7 @@ import ./budget { Allowance, Budget }
 import ./forecast { Forecast, Prospect }
 import ./hours { Hours }
 import ./phone_number { Number }
+import ./points { Score }
 import ./refusal { Refusal }
 import ./screening { Call, Presence }
 
@@ -27,10 +28,38 @@ pub CallLog is store.Tables
 
 pub fn CallLog.new() -> CallLog { CallLog {} }
 
-pub fn CallLog.calls_on(self, date: Date) -> List<Call> { @calls.all().under(date).values() }
+pub fn CallLog.calls_on(self, date: Date) -> List<Call> {
+  // It has all of that day's calls, and no others.
+  claim every id: CallId {
+    if id.0 == date and @calls.row(id) is some(call) { result.has(call) }
+  }
+
+  claim every call in result {
+    any id: CallId { id.0 == date and @calls.row(id) == call }
+  }
+
+  @calls.all().under(date).values()
+}
 
 pub fn CallLog.adds_up_on(self, date: Date) -> Bool {
   @calls_on(date).count(call => call.spent_an_interruption()) == (@budgets.get(date)?.spent else 0)
+}
+
+// A day is forgotten only when it's the oldest in a full log.
+pub spec fn CallLog.has_forgotten(self, was: CallLog, date: Date) -> Bool {
+  was.budgets.row(date) is not none
+    and @budgets.row(date) is none
+    and was.budgets.count_in(:all) >= 366
+    and every other: Date { was.budgets.row(other) is none or date <= other }
+}
+
+// None of this number's calls on that date scored less than `score`.
+pub spec fn CallLog.has_no_score_under(self, score: Score, date: Date, number: Number?) -> Bool {
+  every id: CallId {
+    if id.0 == date and @calls.row(id) is some(call) and call.number == number {
+      score <= call.score
+    }
+  }
 }
 
 // ## Learning from past days
@@ -61,6 +90,22 @@ fn CallLog.prospects_on(self, date: Date, schedule: Hours) -> List<Prospect> {
 // `allowance` is the day's, if this is its first call.
 pub fn CallLog.add(edit self, date: Date, allowance: Allowance, take call: Call) -> CallId
     fails Refusal {
+  // The call is logged as it was given, in a new place under its date.
+  claim if succeeds {
+    result.0 == date and (old @calls).row(result) is none and @calls.row(result) == old call
+  }
+
+  // Every other call stays as it was, unless its whole day makes way for this one.
+  claim if succeeds {
+    every id: CallId {
+      if @has_forgotten(old self, id.0) {
+        id.0 < date and @calls.row(id) is none
+      } else {
+        id == result or @calls.row(id) == (old @calls).row(id)
+      }
+    }
+  }
+
   earlier = @calls_on(date)
   repeats = earlier.count(other => other.number == call.number)
   if earlier.size >= max_calls_in_a_day or repeats >= max_calls_from_a_number { fail :full }
@@ -76,11 +121,24 @@ pub fn CallLog.add(edit self, date: Date, allowance: Allowance, take call: Call)
 // Days are forgotten by their number and not by their age, so that a wrong clock can't erase them
 // all.
 fn CallLog.make_room_for(edit self, date: Date) fails Refusal {
+  proved require @budgets.row(date) is none
+  claim every day: Date {
+    @budgets.row(day) == (old @budgets).row(day) or (@has_forgotten(old self, day) and day < date)
+  }
+
+  claim every id: CallId {
+    @calls.row(id) == if @has_forgotten(old self, id.0) { none } else { (old @calls).row(id) }
+  }
+
   if @budgets.size() < max_days { return }
   oldest = @budgets.all().keys()[0]
+  prove every other: Date { @budgets.row(other) is none or oldest <= other }
   if date < oldest { fail :full }
+  prove oldest < date
   @budgets.remove(oldest)
   _ = @calls.remove_range(:under(oldest))
+  prove every id: CallId { id.0 == oldest or @calls.row(id) == (old @calls).row(id) }
+  prove every id: CallId { id.0 != oldest or @calls.row(id) is none }
 }
 
 // Corrects a call that was logged as ringing, but then found that she was no longer free.

@@ -7,6 +7,7 @@ import server/store
 import ./book { Book }
 import ./budget { Allowance, Budget }
 import ./call_log { CallId, CallLog }
+import ./change_rules
 import ./forecast { Forecast }
 import ./hours { Hours, When }
 import ./inbox { Inbox }
@@ -40,6 +41,9 @@ pub State is saved_state.Stored {
         (date, _, _) => after.log.adds_up_on(date),
       )
     tx.guard_rule("each ordinary call that rang has spent an interruption", rings_are_paid_for)
+
+    proved require change_rules.keeps_scores(before.log, after.log)
+    proved require change_rules.repeats_score_no_more(before.log, after.log)
   }
 }
 
@@ -67,6 +71,8 @@ pub fn State.set_allowance(edit self, today: Date, allowance: Allowance) {
 }
 
 // ## Calls
+//
+// The changes are `inline` so that the proofs of `State.rules` see all that they do.
 
 pub data Arrival { at: When, number: Number?, business: Text, is_always: Bool }
 pub data Screened { id: CallId, score: Score, verdict: Verdict }
@@ -80,7 +86,25 @@ pub fn State.parse_arrival(self, at: When, text: Str) -> Arrival fails Refusal {
 
 // Decides a call and logs it. If it's an ordinary one that should ring, that spends an
 // interruption.
-pub fn State.screen(edit self, arrival: Arrival, presence: Presence) -> Screened fails Refusal {
+pub inline fn State.screen(edit self, arrival: Arrival, presence: Presence) -> Screened
+    fails Refusal {
+  // What's logged is this call, with the score that it's due and the verdict that's returned.
+  claim if succeeds {
+    @log.calls.row(result.id) is some(call)
+      and is_record_of(arrival, result.id, call)
+      and (old self).is_due(arrival, call.score)
+      and (call.score, call.verdict) == (result.score, result.verdict)
+  }
+
+  // An ordinary call is told to ring exactly when its logged score reaches its logged bar, in her
+  // hours, while she's free, and its number hasn't interrupted her that day.
+  claim if succeeds and not arrival.is_always and @log.calls.row(result.id) is some(call) {
+    clears_bar = call.bar is some(bar) and call.score >= bar
+    may_ring = presence is :free and (old @hours).covers(arrival.at)
+    (result.verdict is :rang)
+      == (clears_bar and may_ring and not (old self).has_interrupted(arrival))
+  }
+
   // An ordinary call isn't told to ring unless its day had an interruption left.
   claim if succeeds and result.verdict is :rang and not arrival.is_always {
     (old self).budget_on(arrival.at.date).left() > 0
@@ -109,7 +133,18 @@ pub fn State.screen(edit self, arrival: Arrival, presence: Presence) -> Screened
 }
 
 // Logs a call that came before the relay was in use, so that the forecast can learn from it.
-pub fn State.import_call(edit self, arrival: Arrival) fails Refusal {
+pub inline fn State.import_call(edit self, arrival: Arrival) fails Refusal {
+  // It's scored as any other call is, and isn't taken to have rung.
+  claim if succeeds {
+    any id: CallId {
+      (old @log).calls.row(id) is none
+        and @log.calls.row(id) is some(call)
+        and is_record_of(arrival, id, call)
+        and (old self).is_due(arrival, call.score)
+        and call.verdict is :imported
+    }
+  }
+
   Arrival { at, number, business, is_always } = arrival
   score = @score(arrival, @log.calls_on(at.date))
   call = Call {
@@ -138,4 +173,38 @@ pub fn State.withdraw_ring(edit self, id: CallId, presence: Presence) {
 
   // If she has just lowered the allowance, this call may be all that held the day's above it.
   @log.set_allowance(id.0, @allowance)
+}
+
+// ## Terms for the claims
+
+spec fn is_record_of(arrival: Arrival, id: CallId, call: Call) -> Bool {
+  (id.0, call.minute) == (arrival.at.date, arrival.at.minute)
+    and (call.number, call.business) == (arrival.number, arrival.business)
+    and call.is_always == arrival.is_always
+}
+
+// A call is due the least of what a first call would score and what its number has scored that day.
+spec fn State.is_due(self, arrival: Arrival, score: Score) -> Bool {
+  number = arrival.number else return score == 0
+  first_score = @book.score(number, arrival.business)
+  is_an_earlier_score = any id: CallId {
+    id.0 == arrival.at.date
+      and @log.calls.row(id) is some(call)
+      and call.number == number
+      and call.score == score
+  }
+
+  score <= first_score
+    and @log.has_no_score_under(score, arrival.at.date, number)
+    and (score == first_score or is_an_earlier_score)
+}
+
+spec fn State.has_interrupted(self, arrival: Arrival) -> Bool {
+  any id: CallId {
+    id.0 == arrival.at.date
+      and @log.calls.row(id) is some(call)
+      and call.number == arrival.number
+      and call.verdict is :rang
+      and not call.is_always
+  }
 }

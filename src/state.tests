@@ -46,6 +46,21 @@ test "a better story doesn't help until the next day" {
   expect state.call(day(1), 11, "+777", "a90 deal") == :rang
 }
 
+test "a repeat call is held down by a call that was imported, away, after hours or always-connect" {
+  var state = sample(5)
+  first = arrival(monday, 10, "+90", "hello")
+  match each("imported", "away", "closed", "always") {
+    "imported" => state.import_call(first)
+    "away" => _ = state.screen(first, :away)
+    "closed" => _ = state.screen(arrival(monday, 8, "+90", "hello"), :free)
+    else => _ = state.screen(Arrival { ..first, is_always: true }, :free)
+  }
+
+  state.book.put_account("a90", Account { worth: 900, numbers: ["+90"] })
+  expect state.screen(arrival(monday, 11, "+90", "deal"), :free).score == 90
+  expect state.screen(arrival(day(1), 11, "+90", "deal"), :free).score == 905
+}
+
 test "one caller can't use up the allowance" {
   var state = sample(5)
   expect state.call(monday, 10, "+90") == :rang
