@@ -10,7 +10,12 @@ pub fn parse_allowance(word: Str) -> Allowance fails Refusal {
   Allowance.of(word.parse_digits(10) else fail :allowance) else fail :allowance
 }
 
-pub type Budget { pub readonly allowance: Allowance, pub readonly spent: Allowance = 0 }
+pub type Budget {
+  pub readonly allowance: Allowance,
+  pub readonly spent: Allowance = 0,
+  // What she set, if that was less than the day had spent. A refund falls back toward it.
+  lowered_to: Allowance? = none,
+}
   // A day never spends more than its allowance.
   claim @spent <= @allowance
 
@@ -19,6 +24,9 @@ pub Budget is store.Row, Equal
 pub fn Budget.new(allowance: Allowance) -> Budget { Budget { allowance } }
 
 pub fn Budget.left(self) -> Allowance { @allowance - @spent }
+
+// Returns the allowance that she set for the day.
+pub fn Budget.chosen(self) -> Allowance { @lowered_to else @allowance }
 
 pub fn Budget.spend(edit self) {
   require @spent < @allowance
@@ -30,6 +38,7 @@ pub fn Budget.refund(edit self) {
   require @spent > 0
 
   @spent -= 1
+  @set_allowance(@chosen())
 }
 
 // What's been spent can't be taken back, so a lower allowance just leaves nothing more to spend.
@@ -37,6 +46,7 @@ pub fn Budget.set_allowance(edit self, allowance: Allowance) {
   claim @spent == old @spent and @left() == max(allowance - @spent, 0)
 
   @allowance = max(allowance, @spent)
+  @lowered_to = if allowance < @spent { allowance } else { none }
 }
 
 expect parse_allowance("101") fails :allowance
@@ -50,4 +60,14 @@ test "changing the allowance doesn't forget what's been spent" {
 
   budget.set_allowance(3)
   expect budget.left() == 1
+}
+
+test "a refund doesn't reopen an allowance that she has lowered" {
+  var budget = Budget(3)
+  for _ in 0..3 { budget.spend() }
+  budget.set_allowance(1)
+  for (allowance, left) in [(2, 0), (1, 0), (1, 1)] {
+    budget.refund()
+    expect (budget.allowance, budget.left(), budget.chosen()) == (allowance, left, 1)
+  }
 }

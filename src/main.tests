@@ -236,6 +236,27 @@ test "a call that's still being saved doesn't block an always-connect call, and 
   })
 }
 
+test "a refund just after midnight doesn't give yesterday the new day's allowance" {
+  at_her_desk(1, () => {
+    set_up(["HOURS 00:00 24:00"])
+    sign_in("laptop")
+    set_clock("2027-01-04", "23:59")
+    set_disk_fault(:slow(2s))
+    (reply, _) = tasks.all(
+      () => dial("ann", "+100"),
+      () => {
+        wait(300ms)
+        set_clock("2027-01-05", "00:00")
+        set_up(["AWAY"])
+        expect send("laptop", "ALLOWANCE 9") == "OK"
+      },
+    )
+    expect reply == "OK voicemail"
+    expect send("rep", "CALLS 2027-01-04") == "OK 1\n23:59 +100 away score=30 bar=1 ()"
+    expect send("rep", "SUMMARY 2027-01-04").lines()[2] == "interruptions: 0 of 1"
+  })
+}
+
 test "whatever fails, one interruption never pays for two rings" {
   at_her_desk(1, () => {
     (reply, heard) = simulate(() => tasks.all(() => dial("ann", "+100"), () => receive("rep")))

@@ -170,9 +170,6 @@ pub fn State.withdraw_ring(edit self, id: CallId, presence: Presence) {
   require presence is not :free
 
   @log.withdraw_ring(id, presence)
-
-  // If she has just lowered the allowance, this call may be all that held the day's above it.
-  @log.set_allowance(id.0, @allowance)
 }
 
 // ## Terms for the claims
