@@ -18,35 +18,47 @@ pub type Budget {
 }
   // A day never spends more than its allowance.
   claim @spent <= @allowance
+  // That's the one she set, unless she set it to less than had already been spent.
+  claim if @lowered_to is some(chosen) { chosen < @spent and @allowance == @spent }
 
 pub Budget is store.Row, Equal
 
 pub fn Budget.new(allowance: Allowance) -> Budget { Budget { allowance } }
 
-pub fn Budget.left(self) -> Allowance { @allowance - @spent }
+pub fn Budget.left(self) -> Allowance {
+  claim result == max(@chosen() - @spent, 0) and @allowance == max(@chosen(), @spent)
+
+  @allowance - @spent
+}
 
 // Returns the allowance that she set for the day.
 pub fn Budget.chosen(self) -> Allowance { @lowered_to else @allowance }
 
 pub fn Budget.spend(edit self) {
   require @spent < @allowance
+  claim @spent == old @spent + 1 and @chosen() == (old self).chosen() and @spent <= @chosen()
 
   @spent += 1
 }
 
 pub fn Budget.refund(edit self) {
   require @spent > 0
+  claim @spent == old @spent - 1 and @chosen() == (old self).chosen()
 
-  @spent -= 1
-  @set_allowance(@chosen())
+  self = Budget.after_spending(@spent - 1, @chosen())
 }
 
 // What's been spent can't be taken back, so a lower allowance just leaves nothing more to spend.
 pub fn Budget.set_allowance(edit self, allowance: Allowance) {
   claim @spent == old @spent and @left() == max(allowance - @spent, 0)
+  claim @chosen() == allowance
 
-  @allowance = max(allowance, @spent)
-  @lowered_to = if allowance < @spent { allowance } else { none }
+  self = Budget.after_spending(@spent, allowance)
+}
+
+fn Budget.after_spending(spent: Allowance, chosen: Allowance) -> Budget {
+  lowered_to = if chosen < spent { chosen } else { none }
+  Budget { allowance: max(chosen, spent), spent, lowered_to }
 }
 
 expect parse_allowance("101") fails :allowance

@@ -45,23 +45,6 @@ pub fn CallLog.adds_up_on(self, date: Date) -> Bool {
   @calls_on(date).count(call => call.spent_an_interruption()) == (@budgets.get(date)?.spent else 0)
 }
 
-// A day is forgotten only when it's the oldest in a full log.
-pub spec fn CallLog.has_forgotten(self, was: CallLog, date: Date) -> Bool {
-  was.budgets.row(date) is not none
-    and @budgets.row(date) is none
-    and was.budgets.count_in(:all) >= 366
-    and every other: Date { was.budgets.row(other) is none or date <= other }
-}
-
-// None of this number's calls on that date scored less than `score`.
-pub spec fn CallLog.has_no_score_under(self, score: Score, date: Date, number: Number?) -> Bool {
-  every id: CallId {
-    if id.0 == date and @calls.row(id) is some(call) and call.number == number {
-      score <= call.score
-    }
-  }
-}
-
 // ## Learning from past days
 
 // Uses the latest working days on which anyone called.
@@ -106,6 +89,25 @@ pub fn CallLog.add(edit self, date: Date, allowance: Allowance, take call: Call)
     }
   }
 
+  // The day pays for the call if it's an ordinary one that rings, and no other day is touched.
+  claim if succeeds {
+    was = (old @budgets).row(date) else Budget(allowance)
+    @budgets.row(date) is some(budget)
+      and budget.chosen() == was.chosen()
+      and budget.spent == was.spent + Int((old call).spent_an_interruption())
+      and (budget.spent == was.spent or budget.spent <= budget.chosen())
+  }
+
+  claim if succeeds {
+    every day: Date {
+      day == date
+        or @budgets.row(day) == (old @budgets).row(day)
+        or (@has_forgotten(old self, day) and day < date)
+    }
+  }
+
+  claim if succeeds and (old self).pays_for_rings() { @pays_for_rings() }
+
   earlier = @calls_on(date)
   repeats = earlier.count(other => other.number == call.number)
   if earlier.size >= max_calls_in_a_day or repeats >= max_calls_from_a_number { fail :full }
@@ -115,6 +117,19 @@ pub fn CallLog.add(edit self, date: Date, allowance: Allowance, take call: Call)
   if call.spent_an_interruption() { budget.spend() }
   @budgets.put(date, budget)
   @calls.insert((date, earlier.size), call)
+  proof rings_differ_at(old self, self, date, earlier.size)
+  prove every day: Date {
+    if @has_forgotten(old self, day) { @rings_on(day) == 0 }
+  }
+
+  prove every day: Date {
+    if day != date and not @has_forgotten(old self, day) {
+      @rings_on(day) == (old self).rings_on(day)
+    }
+  } by {
+    rings_differ_at(old self, self, day, 0)
+  }
+
   (date, earlier.size)
 }
 
@@ -145,15 +160,124 @@ fn CallLog.make_room_for(edit self, date: Date) fails Refusal {
 pub fn CallLog.withdraw_ring(edit self, id: CallId, presence: Presence) {
   require presence is not :free
 
+  // Only that call changes, and its day gets back just what the call had cost.
+  claim (old @calls).row(id) is some(was)
+    and @calls.row(id) == Call { ..was, verdict: screening.verdict_for(presence) }
+  claim @calls.differs_only_at(old @calls, id)
+  claim every day: Date {
+    if day == id.0
+        and (old @calls).row(id) is some(call)
+        and call.spent_an_interruption()
+        and (old @budgets).row(day) is some(was) {
+      @budgets.row(day) is some(budget)
+        and budget.chosen() == was.chosen()
+        and budget.spent == was.spent - 1
+    } else {
+      @budgets.row(day) == (old @budgets).row(day)
+    }
+  }
+
+  claim if (old self).pays_for_rings() { @pays_for_rings() }
+
   var call = @calls.get(id) else panic("the call was just logged")
   if call.spent_an_interruption() { _ = @budgets.update(id.0, budget => budget.refund()) }
   call.verdict = screening.verdict_for(presence)
   @calls.put(id, call)
+  prove if (old self).pays_for_rings() {
+    @rings_on(id.0) == (old self).rings_on(id.0) - Int((old self).has_ring(id.0, id.1))
+      and @rings_on(id.0) >= 0
+  } by {
+    rings_differ_at(old self, self, id.0, id.1)
+  }
+
+  prove every day: Date {
+    if day != id.0 { @rings_on(day) == (old self).rings_on(day) }
+  } by {
+    rings_differ_at(old self, self, day, 0)
+  }
 }
 
 // Earlier days keep the allowance that they had.
 pub fn CallLog.set_allowance(edit self, today: Date, allowance: Allowance) {
-  for date in @budgets.all().from(today).keys() {
+  claim identical(@calls, old @calls)
+  claim every day: Date {
+    if day >= today and (old @budgets).row(day) is some(was) {
+      @budgets.row(day) is some(budget)
+        and budget.chosen() == allowance
+        and budget.spent == was.spent
+    } else {
+      @budgets.row(day) == (old @budgets).row(day)
+    }
+  }
+
+  dates = @budgets.all().keys().filter(date => date >= today)
+  for done, date in dates {
+    invariant identical(@calls, old @calls)
+    invariant every day: Date {
+      if dates[..done].has(day) and (old @budgets).row(day) is some(was) {
+        @budgets.row(day) is some(budget)
+          and budget.chosen() == allowance
+          and budget.spent == was.spent
+      } else {
+        @budgets.row(day) == (old @budgets).row(day)
+      }
+    }
+
     _ = @budgets.update(date, budget => budget.set_allowance(allowance))
   }
+}
+
+// ## Terms for the claims
+
+// A day is forgotten only when it's the oldest in a full log.
+pub spec fn CallLog.has_forgotten(self, was: CallLog, date: Date) -> Bool {
+  was.budgets.row(date) is not none
+    and @budgets.row(date) is none
+    and was.budgets.count_in(:all) >= 366
+    and every other: Date { was.budgets.row(other) is none or date <= other }
+}
+
+// None of this number's calls on that date scored less than `score`.
+pub spec fn CallLog.has_no_score_under(self, score: Score, date: Date, number: Number?) -> Bool {
+  every id: CallId {
+    if id.0 == date and @calls.row(id) is some(call) and call.number == number {
+      score <= call.score
+    }
+  }
+}
+
+// Each day has spent one interruption for every ordinary call that's logged as ringing.
+pub spec fn CallLog.pays_for_rings(self) -> Bool {
+  all_are_counted = every id: CallId { @calls.row(id) is none or 0 <= id.1 < max_calls_in_a_day }
+  all_are_counted and every date: Date { @rings_on(date) == (@budgets.row(date)?.spent else 0) }
+}
+
+spec fn CallLog.rings_on(self, date: Date) -> Int {
+  opaque
+  range_list(0, max_calls_in_a_day).count(place => @has_ring(date, place))
+}
+
+spec fn CallLog.has_ring(self, date: Date, place: Int) -> Bool {
+  0 <= place < max_calls_in_a_day
+    and @calls.row((date, place)) is some(call)
+    and call.verdict is :rang
+    and not call.is_always
+}
+
+// If two logs agree on all of a day's calls but one, their counts differ by just that call.
+proof fn rings_differ_at(was: CallLog, now: CallLog, date: Date, at: Int) {
+  require 0 <= at < max_calls_in_a_day
+  require every place in 0..max_calls_in_a_day {
+    place == at or now.has_ring(date, place) == was.has_ring(date, place)
+  }
+
+  claim now.rings_on(date) - was.rings_on(date)
+    == Int(now.has_ring(date, at)) - Int(was.has_ring(date, at))
+
+  count_differs_at(
+    range_list(0, max_calls_in_a_day),
+    at,
+    place => now.has_ring(date, place),
+    place => was.has_ring(date, place),
+  )
 }

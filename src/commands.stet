@@ -1,7 +1,7 @@
 // The representative's commands that read or change what's saved.
 import time { Date }
 import ./book { Account, Deal }
-import ./budget
+import ./budget { Allowance }
 import ./hours { When }
 import ./phone_number
 import ./phrase
@@ -40,14 +40,18 @@ fn date_asked_for(request: Request, now: When) -> Date fails Refusal {
 }
 
 fn make_change(request: Request, now: When) fails Refusal {
+  // An allowance is set only by her ALLOWANCE, to the number that she gave, from today on.
+  claim before set_allowance(from, count) {
+    request.verb == "ALLOWANCE" and from == now.date and request.rest.parse_digits(10) == count
+  }
+
   words = request.rest.words().list()
   match request.verb {
     "ACCOUNT" => put_account(words)
     "DEAL" => put_deal(words)
     "ALWAYS" => put_always(request.rest)
     "DROP" => drop_entry(words)
-    "ALLOWANCE" =>
-      save(state => state.set_allowance(now.date, budget.parse_allowance(request.rest)))
+    "ALLOWANCE" => set_allowance(now.date, budget.parse_allowance(request.rest))
     "HOURS" => save(state => { state.hours = hours.parse(words) })
     "DELETE" => save(state => state.inbox.delete(request.rest.to_int() else fail Refusal.args))
     "IMPORT" => import_call(request.rest, now.date)
@@ -84,6 +88,13 @@ fn drop_entry(words: [Str]) fails Refusal {
     ["always", number] => state.book.drop_always(phone_number.parse(number))
     else => fail Refusal.args
   })
+}
+
+fn set_allowance(today: Date, allowance: Allowance) fails Refusal {
+  claim before State.set_allowance(_, from, count) { from == today and count == allowance }
+  claim if succeeds { State.set_allowance called }
+
+  save(state => state.set_allowance(today, allowance))
 }
 
 fn import_call(arguments: Str, today: Date) fails Refusal {

@@ -11,9 +11,10 @@ import ./phone_number
 import ./refusal { Refusal }
 import ./screening { Presence }
 import ./session { Board, Session }
-import ./state { Arrival, database, save, Screened }
-import ./switchboard { Ending, SessionId }
+import ./state { Arrival, database, save, Screened, State }
+import ./switchboard { Ending, SessionId, Switchboard }
 import ./wire { Request }
+import ./call_log { CallId }
 
 const ring_time = 30s
 const time_to_leave_a_message = 5m
@@ -42,6 +43,8 @@ fn carry_call(edit connection: listener.Connection, arrival: Arrival) {
     arrival.is_always or screen_and_save returned Screened { verdict: :rang, .. }
   }
 
+  claim ring.calls.size <= 1
+
   caller = session.join()
   if not arrival.is_always {
     return attend(edit connection, caller, arrival, ring_if_worthy(caller.id, arrival))
@@ -62,27 +65,51 @@ fn log_always_call(arrival: Arrival, presence: Presence) {
 
 // Returns true if her phone is now ringing for this ordinary caller.
 fn ring_if_worthy(caller: SessionId, arrival: Arrival) -> Bool fails Refusal {
+  // One saved verdict pays for one ring at most.
+  claim ring.calls.size <= 1 and screen_and_save.calls.size == 1
+
+  // The interruption is refunded only if that call found her busy or away, and so never rang.
+  claim before refund(id, presence) {
+    presence is not :free
+      and ring returned presence
+      and any screen_and_save returned screened { screened.id == id }
+  }
+
+  claim if succeeds { result == ring returned :free }
+  claim if succeeds and not result {
+    after ring(_, _, _) returned _ { refund called }
+  }
+
   // The line isn't held during the save, or an always-connect caller could find it busy with a call
   // that never rings.
   screened = screen_and_save(arrival, session.presence())
   if screened.verdict is not :rang { return false }
   presence = ring(caller, arrival, "{screened.score}")
   if presence is :free { return true }
-  save(state => state.withdraw_ring(screened.id, presence)) catch refusal {
+  refund(screened.id, presence)
+  false
+}
+
+fn refund(id: CallId, presence: Presence) {
+  claim before State.withdraw_ring(_, withdrawn, _) { withdrawn == id }
+
+  save(state => state.withdraw_ring(id, presence)) catch refusal {
     Log.line("an interruption may have been spent on a call that didn't ring: {refusal.name}")
   }
-
-  false
 }
 
 fn screen_and_save(arrival: Arrival, presence: Presence) -> Screened fails Refusal {
   // No verdict comes back unless the store has confirmed the change.
   claim if succeeds { saved_state.Database.change returned _ }
+  claim before State.screen(_, judged, found) { judged == arrival and found == presence }
+  claim if succeeds { State.screen returned result }
 
   save(state => state.screen(arrival, presence))
 }
 
 fn ring(caller: SessionId, arrival: Arrival, worth: Str) -> Presence {
+  claim Switchboard.ring returned result
+
   description = "{phone_number.show(arrival.number)} {worth} {arrival.business}"
   shared_state.change(Board, (board, tx) => board.ring(edit tx, caller, description))
 }

@@ -11,10 +11,21 @@ import zone { Zone }
 import server/config
 import server/listener
 import server/saved_state
+import ./budget
+import ./commands
+import ./gateway
 import ./session { Board }
 import ./state { database }
 import ./switchboard
 import ./talk
+
+// Her phone rings, and an interruption is refunded, only by the routes that gateway.stet has claims
+// about. Only her ALLOWANCE sets an allowance.
+claim never uses switchboard.Switchboard.ring except [gateway.ring]
+claim never uses gateway.ring except [gateway.carry_call]
+claim never uses budget.Budget.refund except [gateway.refund]
+claim never uses gateway.refund except [gateway.ring_if_worthy]
+claim never uses budget.Budget.set_allowance except [commands.set_allowance]
 
 data Options is cli.Cli {
   listen: net.Address,  // where the representative and the phone gateway connect

@@ -1,4 +1,6 @@
 // All that's saved, and the one way to change it.
+part change_rules
+
 import error
 import time { Date }
 import server/rules
@@ -7,7 +9,6 @@ import server/store
 import ./book { Book }
 import ./budget { Allowance, Budget }
 import ./call_log { CallId, CallLog }
-import ./change_rules
 import ./forecast { Forecast }
 import ./hours { Hours, When }
 import ./inbox { Inbox }
@@ -42,8 +43,11 @@ pub State is saved_state.Stored {
       )
     tx.guard_rule("each ordinary call that rang has spent an interruption", rings_are_paid_for)
 
-    proved require change_rules.keeps_scores(before.log, after.log)
-    proved require change_rules.repeats_score_no_more(before.log, after.log)
+    proved require keeps_allowances(before, after)
+    proved require spends_within_allowances(before.log, after.log)
+    proved require if before.log.pays_for_rings() { after.log.pays_for_rings() }
+    proved require keeps_scores(before.log, after.log)
+    proved require repeats_score_no_more(before.log, after.log)
   }
 }
 
@@ -65,7 +69,17 @@ pub fn State.budget_on(self, date: Date) -> Budget {
 
 pub fn State.forecast(self, today: Date) -> Forecast { @log.forecast(today, @hours) }
 
-pub fn State.set_allowance(edit self, today: Date, allowance: Allowance) {
+pub inline fn State.set_allowance(edit self, today: Date, allowance: Allowance) {
+  // It applies at once, and leaves past days alone.
+  claim @allowance == allowance
+  claim every date: Date {
+    if date >= today {
+      @budget_on(date).chosen() == allowance
+    } else {
+      @log.budgets.row(date) == (old @log).budgets.row(date)
+    }
+  }
+
   @allowance = allowance
   @log.set_allowance(today, allowance)
 }
@@ -103,6 +117,12 @@ pub inline fn State.screen(edit self, arrival: Arrival, presence: Presence) -> S
     may_ring = presence is :free and (old @hours).covers(arrival.at)
     (result.verdict is :rang)
       == (clears_bar and may_ring and not (old self).has_interrupted(arrival))
+  }
+
+  // Its day spends one interruption if it's an ordinary call that's told to ring, and else none.
+  claim if succeeds {
+    cost = Int(result.verdict is :rang and not arrival.is_always)
+    @budget_on(arrival.at.date).spent == (old self).budget_on(arrival.at.date).spent + cost
   }
 
   // An ordinary call isn't told to ring unless its day had an interruption left.
