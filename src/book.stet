@@ -87,11 +87,19 @@ pub fn Book.drop_deal(edit self, account: Phrase, name: Phrase) fails Refusal {
 }
 
 pub fn Book.put_always(edit self, number: Number, name: Str) fails Refusal {
+  claim if succeeds {
+    @always.row(number) is not none and @always.differs_only_at(old @always, number)
+  }
+
   if @always.size() >= max_always and not @always.has(number) { fail :full }
   @always.put(number, Person { name })
 }
 
 pub fn Book.drop_always(edit self, number: Number) fails Refusal {
+  claim if succeeds {
+    @always.row(number) is none and @always.differs_only_at(old @always, number)
+  }
+
   if not @always.has(number) { fail :missing }
   @always.remove(number)
 }

@@ -20,6 +20,10 @@ const ring_time = 30s
 const time_to_leave_a_message = 5m
 
 pub fn serve(edit connection: listener.Connection, home: Zone) {
+  // The call that's read is the one that's carried, before anything is sent or saved.
+  claim before carry_call(_, arrival) { parse_call returned arrival }
+  claim after parse_call(_, _) returned arrival { carry_call(arrival: arrival) called }
+
   request = wire.read_request(edit connection)
   carry_call(edit connection, parse_call(request, hours.now(home))) catch Refusal(refusal) {
     connection.send("{refusal.reply()}\n")
@@ -27,6 +31,12 @@ pub fn serve(edit connection: listener.Connection, home: Zone) {
 }
 
 fn parse_call(request: Request, now: When) -> Arrival fails Refusal {
+  claim if succeeds {
+    any saved_state.Database<State>.state(_) returned saved {
+      result == saved.parse_arrival(now, request.rest)
+    }
+  }
+
   if request.verb != "CALL" { fail :unknown }
   database.state().parse_arrival(now, request.rest)
 }
@@ -44,6 +54,10 @@ fn carry_call(edit connection: listener.Connection, arrival: Arrival) {
   }
 
   claim ring.calls.size <= 1
+
+  // It's this call that rings and is logged, so an always-connect one is never charged.
+  claim before ring(_, ringing, _) { ringing == arrival }
+  claim before screen_and_save(logged, _) { logged == arrival }
 
   caller = session.join()
   if not arrival.is_always {
@@ -67,6 +81,11 @@ fn log_always_call(arrival: Arrival, presence: Presence) {
 fn ring_if_worthy(caller: SessionId, arrival: Arrival) -> Bool fails Refusal {
   // One saved verdict pays for one ring at most.
   claim ring.calls.size <= 1 and screen_and_save.calls.size == 1
+
+  // She's shown the score that was judged.
+  claim before ring(_, _, worth) {
+    any screen_and_save returned screened { worth == "{screened.score}" }
+  }
 
   // The interruption is refunded only if that call found her busy or away, and so never rang.
   claim before refund(id, presence) {
@@ -108,7 +127,7 @@ fn screen_and_save(arrival: Arrival, presence: Presence) -> Screened fails Refus
 }
 
 fn ring(caller: SessionId, arrival: Arrival, worth: Str) -> Presence {
-  claim Switchboard.ring returned result
+  claim Switchboard.ring(caller: caller) returned result
 
   description = "{phone_number.show(arrival.number)} {worth} {arrival.business}"
   shared_state.change(Board, (board, tx) => board.ring(edit tx, caller, description))

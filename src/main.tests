@@ -174,6 +174,19 @@ test "the allowance outlasts a power failure, and starts again at her midnight" 
   })
 }
 
+test "a number rings through for as long as it's on the list, and spends nothing" {
+  at_her_desk(1, () => {
+    set_up(["ALWAYS +901", "ACCOUNT school 5 +900", "DROP account school", "DROP always +901"])
+
+    // The log has room for only 50 of these.
+    for i in 0..51 { ring_and_give_up("school-{i}", "+900") }
+    expect send("rep", "STATUS").lines()[5] == "left 1"
+    expect dial("ex", "+901") == "OK voicemail"
+    expect dial("almost", "+9000") == "OK voicemail"
+    expect dial("impostor", "withheld +900") == "OK voicemail"
+  })
+}
+
 test "the gateway has none of her commands" {
   at_her_desk(1, () => {
     expect send("spy", "LOGIN {gateway_token}") == "OK gateway"
@@ -206,6 +219,26 @@ test "an always-connect call rings whatever is wrong with the disk" {
     close("school")
     expect receive("rep") == "* ENDED"
     ring_and_give_up("school-again", "+900")
+  })
+}
+
+test "a change that's waiting for the disk holds up a ring only on its own connection" {
+  at_her_desk(0, () => {
+    sign_in("laptop")
+    set_disk_fault(:slow(20s))
+    editor = each("laptop", "rep")
+    expect send(editor, "ACCOUNT bolt 5") == ""
+    expect dial("school", "+900") == "OK ringing"
+    if editor == "laptop" {
+      expect receive("rep") == "* RING +900 always"
+    } else {
+      expect receive("rep") == ""
+      wait(15s)
+      expect receive("rep") == "OK\n* RING +900 always"
+    }
+
+    set_up(["ANSWER"])
+    expect receive("school") == "* ANSWERED"
   })
 }
 

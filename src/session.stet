@@ -2,7 +2,7 @@
 import shared_state { SharedState }
 import server/listener
 import ./screening { Presence }
-import ./switchboard { Ending, SessionId, Switchboard }
+import ./switchboard { Ending, Outbox, SessionId, Switchboard }
 import ./wire { Request }
 
 pub shared port Board = SharedState<Switchboard>
@@ -24,9 +24,17 @@ pub type Event = request(Request) | call_ended(Ending)
 
 // Passes notices on to the client, until it sends a request or its call ends.
 pub fn Session.next_event(self, edit connection: listener.Connection) -> Event {
+  // It sends this session's own notices, all that it takes, and nothing else.
+  claim before take_outbox(owner) { owner == @id }
+  claim before listener.Connection.send(_, bytes) {
+    last take_outbox returned outbox and bytes == outbox.notices.bytes
+  }
+
+  claim listener.Connection.send.calls.size == take_outbox.calls.size
+
   id = @id
   loop {
-    outbox = shared_state.change(Board, (board, _) => board.take_outbox(id))
+    outbox = take_outbox(id)
     connection.send(outbox.notices)
     if outbox.ending is some(ending) { return :call_ended(ending) }
 
@@ -38,4 +46,10 @@ pub fn Session.next_event(self, edit connection: listener.Connection) -> Event {
     ) else continue
     return :request(wire.parse(line))
   }
+}
+
+fn take_outbox(id: SessionId) -> Outbox {
+  claim Switchboard.take_outbox(id: id) returned result
+
+  shared_state.change(Board, (board, _) => board.take_outbox(id))
 }

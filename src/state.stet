@@ -93,6 +93,20 @@ pub data Screened { id: CallId, score: Score, verdict: Verdict }
 
 // Reads a caller's number, followed by their business.
 pub fn State.parse_arrival(self, at: When, text: Str) -> Arrival fails Refusal {
+  // A call is always-connect exactly when the number that it gave is on the list.
+  claim if succeeds {
+    result.is_always == (result.number is some(known) and @book.always.row(known) is not none)
+  }
+
+  claim if succeeds {
+    result.at == at and (phone_number.show(result.number), result.business) == wire.first_word(text)
+  }
+
+  // No number on the list is refused.
+  claim every known: Number {
+    if wire.first_word(text).0 == known { succeeds and result.number == known }
+  }
+
   (word, business) = wire.first_word(text)
   number = phone_number.parse_caller(word)
   Arrival { at, number, business, is_always: number is some(known) and @book.always.has(known) }

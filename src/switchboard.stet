@@ -54,13 +54,21 @@ pub fn news_for(id: SessionId) -> tasks.Notify { notice_added.derive(Int(id)) }
 pub fn Switchboard.has_news(self, id: SessionId) -> Bool { @outboxes.at(id) != Outbox {} }
 
 pub fn Switchboard.take_outbox(edit self, id: SessionId) -> Outbox {
+  claim (old @outboxes).get(id) == result and @outboxes.get(id) == Outbox {}
+  claim @changes_only(old self, id)
+
   replace(edit @outboxes.at_to_edit(id), Outbox {})
 }
 
 pub fn Switchboard.tell(edit self, edit tx: Tx, id: SessionId, notice: Str) {
-  @outboxes.at_to_edit(id).notices.add("* {notice.trim_end()}\n")
+  claim @has_told(old self, id, notice) and @changes_only(old self, id)
+  claim (@phone, @line, @sessions_opened) == (old @phone, old @line, old @sessions_opened)
+
+  @outboxes.at_to_edit(id).notices.add(notice_line(notice))
   tx.wake_all(news_for(id))
 }
+
+fn notice_line(notice: Str) -> Text { "* {notice.trim_end()}\n" }
 
 // ## Her phone
 
@@ -91,12 +99,23 @@ pub fn Switchboard.ring(edit self, edit tx: Tx, caller: SessionId, description: 
   claim (result is :free) == (old @phone is not none and old @line is :idle)
   claim @line == if result is :free { Line.ringing(caller) } else { old @line }
 
+  // The ring goes to her phone, and to nobody else.
+  claim if result is :free {
+    old @phone is some(phone)
+      and @has_told(old self, phone, ring_notice(description))
+      and @changes_only(old self, phone)
+  } else {
+    identical(self, old self)
+  }
+
   phone = @phone else return :away
   if @line is not :idle { return :busy }
   @line = :ringing(caller)
-  @tell(edit tx, phone, "RING {description}")
+  @tell(edit tx, phone, ring_notice(description))
   :free
 }
+
+fn ring_notice(description: Str) -> Text { "RING {description}" }
 
 pub fn Switchboard.stop_ringing(edit self, edit tx: Tx, caller: SessionId) {
   if @line == :ringing(caller) { @clear_line(edit tx) }
@@ -147,4 +166,20 @@ fn Switchboard.clear_line(edit self, edit tx: Tx) {
   @outboxes.at_to_edit(caller).ending = ending
   tx.wake_all(news_for(caller))
   @tell(edit tx, @phone else panic("a call needs her phone"), "ENDED")
+}
+
+// ## Terms for the claims
+
+// This session's outbox has gained the notice, and nothing else.
+spec fn Switchboard.has_told(self, was: Switchboard, id: SessionId, notice: Str) -> Bool {
+  was.outboxes.get(id) is some(earlier)
+    and @outboxes.get(id) is some(outbox)
+    and outbox.notices == earlier.notices + notice_line(notice)
+    and outbox.ending == earlier.ending
+}
+
+spec fn Switchboard.changes_only(self, was: Switchboard, id: SessionId) -> Bool {
+  every other: SessionId {
+    other == id or @outboxes.get(other) == was.outboxes.get(other)
+  }
 }
