@@ -49,16 +49,37 @@ pub fn CallLog.adds_up_on(self, date: Date) -> Bool {
 
 // Uses the latest working days on which anyone called.
 pub fn CallLog.forecast(self, today: Date, schedule: Hours) -> Forecast {
-  dates = @budgets.all().before(today).keys().filter(date => schedule.covers_date(date))
-  Forecast(dates.last_items(days_in_forecast).map(date => @prospects_on(date, schedule)))
+  dates = @dates_before(today).filter(date => schedule.covers_date(date))
+  latest = dates.last_items(days_in_forecast)
+  Forecast(latest.map(date => prospects_among(@calls_on(date), schedule)))
+}
+
+fn CallLog.dates_before(self, today: Date) -> List<Date> {
+  claim every date: Date {
+    result.has(date) == (date < today and @budgets.row(date) is not none)
+  }
+
+  claim every later in 0..result.size {
+    every earlier in 0..later { result[earlier] < result[later] }
+  }
+
+  @budgets.all().keys().filter(date => date < today)
+}
+
+// Nothing about today moves the forecast, whether it's the allowance, what's spent or who called.
+pub proof fn forecast_ignores_today(a: CallLog, b: CallLog, today: Date, schedule: Hours) {
+  require a.has_same_past(b, today)
+
+  claim a.forecast(today, schedule) == b.forecast(today, schedule)
+
+  same_members_sorted(a.dates_before(today), b.dates_before(today), (x, y) => x < y)
 }
 
 // Only a number's first call in her hours counts, or a redialer would look like a crowd and raise
 // the bar for everyone.
-fn CallLog.prospects_on(self, date: Date, schedule: Hours) -> List<Prospect> {
+fn prospects_among(calls: [Call], schedule: Hours) -> List<Prospect> {
   var prospects = List<Prospect>(), seen = Set<Number>()
-  for row in @calls.all().under(date) {
-    call = row.value()
+  for call in calls {
     number = call.number else continue
     if not call.is_always and schedule.covers_minute(call.minute) and seen.add(number) {
       prospects.push(Prospect { minute: call.minute, score: call.score })
@@ -235,6 +256,15 @@ pub spec fn CallLog.has_forgotten(self, was: CallLog, date: Date) -> Bool {
     and @budgets.row(date) is none
     and was.budgets.count_in(:all) >= 366
     and every other: Date { was.budgets.row(other) is none or date <= other }
+}
+
+pub spec fn CallLog.has_same_past(self, other: CallLog, today: Date) -> Bool {
+  every date: Date {
+    if date < today {
+      (@budgets.row(date) is none) == (other.budgets.row(date) is none)
+        and @calls_on(date) == other.calls_on(date)
+    }
+  }
 }
 
 // None of this number's calls on that date scored less than `score`.

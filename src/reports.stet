@@ -3,7 +3,7 @@ import time { Date }
 import unicode
 import ./book { Book }
 import ./hindsight
-import ./hours { show_minute, When }
+import ./hours { Minute, show_minute, When }
 import ./inbox { Inbox, Message }
 import ./phone_number
 import ./points { Score }
@@ -31,6 +31,10 @@ pub fn message_lines(inbox: Inbox) -> List<Text> {
 }
 
 pub fn status_lines(saved: State, now: When, presence: Presence) -> List<Text> {
+  // It shows what's left, and in her hours, the bar that a call would now be held to.
+  claim result.has("left {saved.budget_on(now.date).left()}")
+  claim result.has("bar {show_bar(if saved.hours.covers(now) { saved.bar(now) } else { none })}")
+
   schedule = saved.hours
   weekdays = schedule.weekdays.map(day => day.name).join(" ")
   left = saved.budget_on(now.date).left()
@@ -50,19 +54,41 @@ pub fn status_lines(saved: State, now: When, presence: Presence) -> List<Text> {
 // A table of today's bars, with a row for each hour and a column for each number of interruptions
 // left.
 pub fn bar_lines(saved: State, today: Date) -> List<Text> {
-  forecast = saved.forecast(today)
   var rows: List<List<Text>> = [["left"]]
   for left in 1..=saved.allowance { rows[0].push("{left}") }
 
-  for minute in saved.hours.opens..saved.hours.closes by 60 {
-    var row: List<Text> = [show_minute(minute)]
-    for bar in forecast.bars(minute).first_items(saved.allowance) { row.push("{bar}") }
+  for row in hourly_bars(saved, today) {
+    var cells: List<Text> = [show_minute(row.minute)]
+    for bar in row.bars { cells.push("{bar}") }
 
-    rows.push(row)
+    rows.push(cells)
   }
 
   aligned = unicode.format_table(rows, List.filled(saved.allowance + 1, unicode.Align.right))
   aligned.lines().map(line => "{line}")
+}
+
+data BarRow { minute: Minute, bars: List<Score> }
+
+fn hourly_bars(saved: State, today: Date) -> List<BarRow> {
+  // Each is the bar that a call would be held to at that minute, with that many left.
+  claim every row in result {
+    row.bars.size == saved.allowance
+      and every i, bar in row.bars { saved.forecast(today).bar(row.minute, i + 1) == bar }
+  }
+
+  // No row rises from left to right.
+  claim every row in result {
+    every i in 1..row.bars.size { row.bars[i] <= row.bars[i - 1] }
+  }
+
+  forecast = saved.forecast(today)
+  var rows = List<BarRow>()
+  for minute in saved.hours.opens..saved.hours.closes by 60 {
+    rows.push(BarRow { minute, bars: copy forecast.bars(minute).first_items(saved.allowance) })
+  }
+
+  rows
 }
 
 pub fn summary_lines(saved: State, date: Date) -> List<Text> {

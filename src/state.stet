@@ -69,6 +69,21 @@ pub fn State.budget_on(self, date: Date) -> Budget {
 
 pub fn State.forecast(self, today: Date) -> Forecast { @log.forecast(today, @hours) }
 
+// Returns none if no interruptions are left.
+pub fn State.bar(self, at: When) -> Score? {
+  @forecast(at.date).bar(at.minute, @budget_on(at.date).left())
+}
+
+// With the same hours and past days, and at the same time, more left never means a higher bar.
+pub proof fn more_left_never_raises_the_bar(fewer: State, more: State, at: When) {
+  require fewer.hours == more.hours and fewer.log.has_same_past(more.log, at.date)
+  require fewer.budget_on(at.date).left() <= more.budget_on(at.date).left()
+
+  claim if fewer.bar(at) is some(high) { more.bar(at) is some(low) and low <= high }
+
+  call_log.forecast_ignores_today(fewer.log, more.log, at.date, fewer.hours)
+}
+
 pub inline fn State.set_allowance(edit self, today: Date, allowance: Allowance) {
   // It applies at once, and leaves past days alone.
   claim @allowance == allowance
@@ -124,7 +139,12 @@ pub inline fn State.screen(edit self, arrival: Arrival, presence: Presence) -> S
       and (call.score, call.verdict) == (result.score, result.verdict)
   }
 
-  // An ordinary call is told to ring exactly when its logged score reaches its logged bar, in her
+  // An ordinary call is logged with the bar for its minute and for what its day had left.
+  claim if succeeds and not arrival.is_always {
+    @log.calls.row(result.id) is some(call) and call.bar == (old self).bar(arrival.at)
+  }
+
+  // It's told to ring exactly when its logged score reaches its logged bar, in her
   // hours, while she's free, and its number hasn't interrupted her that day.
   claim if succeeds and not arrival.is_always and @log.calls.row(result.id) is some(call) {
     clears_bar = call.bar is some(bar) and call.score >= bar
@@ -147,12 +167,7 @@ pub inline fn State.screen(edit self, arrival: Arrival, presence: Presence) -> S
   Arrival { at, number, business, is_always } = arrival
   today = @log.calls_on(at.date)
   score = @score(arrival, today)
-  bar = if is_always {
-    none
-  } else {
-    @forecast(at.date).bar(at.minute, @budget_on(at.date).left())
-  }
-
+  bar = if is_always { none } else { @bar(at) }
   verdict = screening.decide(Facts {
     is_always,
     presence,

@@ -1,6 +1,7 @@
 import random
 import ./book { Account, Deal }
 import ./hindsight
+import ./reports
 
 const monday = Date { year: 2027, month: 1, day: 4 }
 
@@ -173,6 +174,36 @@ test "whatever happens, the allowance holds and no score rises" (steps: List<Ste
 
     expect state.budget_on(date).left() == max(allowance - rings, 0)
   }
+}
+
+// A past call: how many days ago, from whom, and when.
+type History = List<(Small, Small, Small)> where it.size <= 40
+
+test "BARS and STATUS show the bar that a call gets, however many calls have rung" (
+  history: History,
+  hour: Small,
+) {
+  var state = sample(3)
+  numbers: List<Number> = ["+10", "+40", "+90", "+777"]
+  for (age, caller, when) in history {
+    state.import_call(arrival(day(3 - age), 9 + 2 * when, numbers[caller], "a90 deal"))
+  }
+
+  at = When { date: day(4), minute: (9 + hour) * 60 }
+  table = reports.bar_lines(state, at.date)
+  shown = table[1 + hour].words().list()
+  expect shown.size == 4 and shown[0] == hours.show_minute(at.minute)
+
+  state.book.put_account("big", Account { worth: 1_000, numbers: ["+1", "+2", "+3"] })
+  for left in reverse 1..=3 {
+    expect reports.status_lines(state, at, :free).has("bar {shown[left]}")
+    screened = state.screen(arrival(at.date, 9 + hour, phone_number.parse("+{left}")), :free)
+    expect screened.verdict == :rang
+    expect state.log.calls.get(screened.id)?.bar == shown[left].to_int()
+    expect reports.bar_lines(state, at.date) == table
+  }
+
+  expect reports.status_lines(state, at, :free).has("bar none")
 }
 
 test "over three months, it comes close to hindsight and far ahead of first come, first served" {
