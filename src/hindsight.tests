@@ -1,3 +1,4 @@
+import random
 import ./phone_number { Number }
 import ./points { Score }
 import ./screening { Verdict }
@@ -53,4 +54,20 @@ test "the best total is that of the best of all possible choices" (
   }
 
   expect review(calls, allowance).points_possible == best_total
+}
+
+test "on a full day, the best are the highest scorers, one call each" {
+  var rng = random.new(1), calls = List<Call>(), highest = List.filled(300, 0)
+  for _ in 0..2_000 {
+    (caller, score) = (rng.below(300), rng.below(500))  // Many of the best scores tie.
+    verdict = rng.choice([Verdict.low, :spent, :busy, :repeat, :away]) else panic("it has some")
+    calls.push(Call { ..call_from(0, score, verdict), number: phone_number.parse("+{caller}") })
+    if verdict is not :away { highest[caller] = max(highest[caller], score) }
+  }
+
+  allowance: Allowance = each(0, 1, 5, 100)
+  expected = highest.sorted().last_items(allowance)
+  day = review(calls, allowance)
+  expect day.points_possible == expected.sum()
+  expect day.choices.map(((_, call)) => Int(call.score)).sorted() == expected
 }

@@ -92,19 +92,27 @@ fn hourly_bars(saved: State, today: Date) -> List<BarRow> {
 }
 
 pub fn summary_lines(saved: State, date: Date) -> List<Text> {
+  // The points are those of a review of all of that day's calls, with that day's allowance.
+  spec day = hindsight.review(saved.log.calls_on(date), saved.budget_on(date).allowance)
+  claim result.size == 4 + day.choices.size
+    and result[2] == points_line(day.points_won, day.points_possible)
+
   calls = saved.log.calls_on(date)
   always = calls.count(call => call.is_always)
   budget = saved.budget_on(date)
   review = hindsight.review(calls, budget.allowance)
-  (won, possible) = (review.points_won, review.points_possible)
-  share = if possible == 0 { "" } else { " ({100 * won / possible}%)" }
   totals: List<Text> = [
     "{date}: {calls.size.with_noun("call", "calls")}, {always} from the always-connect list",
     "interruptions: {budget.spent} of {budget.allowance}",
-    "points: {won} of the {possible} that were possible in hindsight{share}",
+    points_line(review.points_won, review.points_possible),
     "messages waiting: {saved.inbox.messages.size()}",
   ]
   totals + review.choices.map(((judgment, call)) => "{judgment.name.pad_end(6)} {call_line(call)}")
+}
+
+fn points_line(won: Int, possible: Int) -> Text {
+  share = if possible == 0 { "" } else { " ({100 * won / possible}%)" }
+  "points: {won} of the {possible} that were possible in hindsight{share}"
 }
 
 pub fn call_line(call: Call) -> Text {

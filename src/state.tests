@@ -134,7 +134,9 @@ fn State.screen_within_quota(edit self, next: Arrival, presence: Presence) -> Sc
   none
 }
 
-test "whatever happens, the allowance holds and no score rises" (steps: List<Step>) {
+test "whatever happens, the allowance holds, no score rises and hindsight isn't beaten" (
+  steps: List<Step>,
+) {
   var state = sample(2), date = monday, allowance = 2, rings = 0, scores = Map<Int, Int>()
   numbers: List<Number> = ["+10", "+40", "+90", "+777"]
   for step in steps {
@@ -173,6 +175,8 @@ test "whatever happens, the allowance holds and no score rises" (steps: List<Ste
     }
 
     expect state.budget_on(date).left() == max(allowance - rings, 0)
+    review = hindsight.review(state.log.calls_on(date), state.budget_on(date).allowance)
+    expect review.points_won <= review.points_possible
   }
 }
 
