@@ -47,3 +47,26 @@ spec fn repeats_score_no_more(before: CallLog, after: CallLog) -> Bool {
     }
   }
 }
+
+// ## Messages
+
+// No message is ever edited. One is removed only by a change that does nothing else, and so never
+// to make room, or along with its day or its account.
+spec fn keeps_messages(before: State, after: State) -> Bool {
+  (was, now) = (before.inbox.messages, after.inbox.messages)
+  changes_nothing_else = identical(after, State { ..before, inbox: after.inbox })
+  every id: Int {
+    was.row(id) is none
+      or now.row(id) == was.row(id)
+      or (now.row(id) is none and now.differs_only_at(was, id) and changes_nothing_else)
+  }
+}
+
+// So a DELETE that's repeated can't remove a newer message.
+spec fn never_reuses_a_message_id(before: Inbox, after: Inbox) -> Bool {
+  before.last_id <= after.last_id and every id: Int {
+    if before.messages.row(id) is none and after.messages.row(id) is not none {
+      before.last_id < id <= after.last_id
+    }
+  }
+}

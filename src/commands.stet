@@ -3,6 +3,7 @@ import time { Date }
 import ./book { Account, Deal }
 import ./budget { Allowance }
 import ./hours { When }
+import ./inbox { Inbox }
 import ./phone_number
 import ./phrase
 import ./points
@@ -45,6 +46,9 @@ fn make_change(request: Request, now: When) fails Refusal {
     request.verb == "ALLOWANCE" and from == now.date and request.rest.parse_digits(10) == count
   }
 
+  // A message is deleted only by her DELETE of its id.
+  claim before delete_message(id) { request.verb == "DELETE" and request.rest.to_int() == id }
+
   words = request.rest.words().list()
   match request.verb {
     "ACCOUNT" => put_account(words)
@@ -53,7 +57,7 @@ fn make_change(request: Request, now: When) fails Refusal {
     "DROP" => drop_entry(words)
     "ALLOWANCE" => set_allowance(now.date, budget.parse_allowance(request.rest))
     "HOURS" => save(state => { state.hours = hours.parse(words) })
-    "DELETE" => save(state => state.inbox.delete(request.rest.to_int() else fail Refusal.args))
+    "DELETE" => delete_message(request.rest.to_int() else fail :args)
     "IMPORT" => import_call(request.rest, now.date)
     else => fail :unknown
   }
@@ -95,6 +99,12 @@ fn set_allowance(today: Date, allowance: Allowance) fails Refusal {
   claim if succeeds { State.set_allowance called }
 
   save(state => state.set_allowance(today, allowance))
+}
+
+fn delete_message(id: Int) fails Refusal {
+  claim before Inbox.delete(_, deleted) { deleted == id }
+
+  save(state => state.inbox.delete(id))
 }
 
 fn import_call(arguments: Str, today: Date) fails Refusal {

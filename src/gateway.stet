@@ -6,7 +6,7 @@ import zone { Zone }
 import server/listener
 import server/saved_state
 import ./hours { When }
-import ./inbox { Message }
+import ./inbox { Inbox, Message }
 import ./phone_number
 import ./refusal { Refusal }
 import ./screening { Presence }
@@ -197,6 +197,11 @@ fn say(caller: SessionId, request: Request) -> Text fails Refusal {
 // ## Voicemail
 
 fn take_message(edit connection: listener.Connection, arrival: Arrival) {
+  // The caller is told OK only for a request that was carried out.
+  claim before listener.Connection.send(_, bytes) {
+    if bytes.starts_with("OK") { last finish_call returned _ }
+  }
+
   connection.idle_timeout = time_to_leave_a_message
   loop {
     // A refusal doesn't end the call, since it may be of a SAY that was already on its way.
@@ -210,6 +215,16 @@ fn take_message(edit connection: listener.Connection, arrival: Arrival) {
 }
 
 fn finish_call(request: Request, arrival: Arrival) fails Refusal {
+  // A message is carried out only once the store has confirmed it, in the caller's own words.
+  claim if succeeds and request.verb == "MESSAGE" {
+    saved_state.Database.change returned _ and Inbox.add returned _
+  }
+
+  claim before Inbox.add(_, message) {
+    (message.at, message.number) == (arrival.at, arrival.number)
+      and (message.business, message.words) == (arrival.business, request.rest)
+  }
+
   match request.verb {
     "MESSAGE" => {
       message = Message {

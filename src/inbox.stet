@@ -11,7 +11,7 @@ pub data Message { at: When, number: Number?, business: Text, words: Text }
 pub type Inbox {
   pub readonly messages: store.Table<Int, Message> = store.Table(max_rows: max_messages),
   // No id is used twice, so repeating a DELETE can't remove a newer message.
-  last_id: Int = 0,
+  pub readonly last_id: Int = 0,
 }
 
 pub Inbox is store.Tables
@@ -19,12 +19,27 @@ pub Inbox is store.Tables
 pub fn Inbox.new() -> Inbox { Inbox {} }
 
 pub fn Inbox.add(edit self, take message: Message) fails Refusal {
+  // It's refused only if the inbox is full, and never takes another message's place.
+  claim fails == ((old @messages).size() >= 10_000)
+  claim if succeeds {
+    @last_id == old @last_id + 1
+      and (old @messages).row(@last_id) is none
+      and @messages.row(@last_id) == old message
+      and @messages.differs_only_at(old @messages, @last_id)
+  }
+
   if @messages.size() >= max_messages { fail :full }
   @last_id += 1
   @messages.insert(@last_id, message)
 }
 
 pub fn Inbox.delete(edit self, id: Int) fails Refusal {
+  claim fails == ((old @messages).row(id) is none)
+  claim @last_id == old @last_id
+  claim if succeeds {
+    @messages.row(id) is none and @messages.differs_only_at(old @messages, id)
+  }
+
   if not @messages.has(id) { fail :missing }
   @messages.remove(id)
 }

@@ -13,19 +13,27 @@ import server/listener
 import server/saved_state
 import ./budget
 import ./commands
+import ./desk
 import ./gateway
+import ./inbox
 import ./session { Board }
 import ./state { database }
 import ./switchboard
 import ./talk
 
 // Her phone rings, and an interruption is refunded, only by the routes that gateway.stet has claims
-// about. Only her ALLOWANCE sets an allowance.
+// about.
 claim never uses switchboard.Switchboard.ring except [gateway.ring]
 claim never uses gateway.ring except [gateway.carry_call]
 claim never uses budget.Budget.refund except [gateway.refund]
 claim never uses gateway.refund except [gateway.ring_if_worthy]
+
+// Only her own commands set an allowance or delete a message.
 claim never uses budget.Budget.set_allowance except [commands.set_allowance]
+claim never uses inbox.Inbox.delete except [commands.delete_message]
+claim never uses commands.set_allowance except [commands.make_change]
+claim never uses commands.delete_message except [commands.make_change]
+claim never uses commands.make_change except [desk.serve]
 
 data Options is cli.Cli {
   listen: net.Address,  // where the representative and the phone gateway connect

@@ -337,6 +337,63 @@ test "whatever fails, a message that was confirmed is kept" {
   })
 }
 
+// Leaves a message for each of these words, from a number that's worth nothing.
+fn leave_messages(words: [Str]) {
+  for word in words {
+    expect dial(word, "+555") == "OK voicemail"
+    expect send(word, "MESSAGE {word}") == "OK"
+  }
+}
+
+// Returns the id and the words of each message that she's shown.
+fn listed_messages(connection: Str) -> List<Text> {
+  send(connection, "MESSAGES").lines()[1..].map(line => {
+    words = line.words().list()
+    "{words[0]} {words[words.size - 1]}"
+  })
+}
+
+test "messages outlast every other change, a year's wait and a power failure" {
+  at_her_desk(1, () => {
+    set_up(["ACCOUNT tiny 0 +555"])
+    leave_messages(["one", "two", "three"])
+    set_up(["DELETE 3", "DELETE 1", "DROP account tiny", "DROP always +900", "ALLOWANCE 2"])
+    set_up(["HOURS 08:00 20:00", "IMPORT 2026-12-31 10:00 +555", "DEAL acme renewal 5"])
+    ring_and_give_up("ann", "+100")
+    set_clock("2028-02-01", "10:00")
+    cut_power_and_restart()
+
+    leave_messages(["four"])
+    for id in [1, 3] { expect send("rep", "DELETE {id}") == Refusal.missing.reply() }
+    expect listed_messages("rep") == ["2 two", "4 four"]
+  })
+}
+
+test "whatever fails, messages left at once during a DELETE are kept if they were confirmed" {
+  with_server(() => {
+    leave_messages(["stale", "wanted"])
+    callers = ["ann", "bo", "cy"]
+    for caller in callers { expect dial(caller, "+555") == "OK voicemail" }
+
+    (replies, deleted) = simulate(
+      () => tasks.all(
+        () => tasks.map(callers, caller => send(caller, "MESSAGE {caller}")),
+        () => send("rep", "DELETE 1"),
+      )
+    )
+    power_loss()
+    start([])
+    sign_in("laptop")
+
+    listed = listed_messages("laptop")
+    expect listed.has("2 wanted") and not (deleted == "OK" and listed.has("1 stale"))
+    for i, caller in callers {
+      copies = listed.count(line => line.ends_with(" {caller}"))
+      expect copies == 1 or (copies == 0 and replies[i] != "OK")
+    }
+  })
+}
+
 // ## Learning from past days
 
 test "imported days set the bar, which falls as the day runs out" {

@@ -24,6 +24,8 @@ pub fn book_lines(book: Book) -> List<Text> {
 }
 
 pub fn message_lines(inbox: Inbox) -> List<Text> {
+  claim result.size == inbox.messages.size()
+
   inbox.messages.all().map(row => {
     Message { at, number, business, words } = row.value()
     "{row.key()} {at.date} {show_minute(at.minute)} {phone_number.show(number)} ({business}) {words}"

@@ -48,6 +48,8 @@ pub State is saved_state.Stored {
     proved require if before.log.pays_for_rings() { after.log.pays_for_rings() }
     proved require keeps_scores(before.log, after.log)
     proved require repeats_score_no_more(before.log, after.log)
+    proved require keeps_messages(before, after)
+    proved require never_reuses_a_message_id(before.inbox, after.inbox)
   }
 }
 
