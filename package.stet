@@ -5,3 +5,6 @@ limits src/main.stet
   may listen on $--listen
   may read $BACKUP_SENT, /etc/localtime, /usr/share/zoneinfo
   may edit $--data, data
+  // These could put a notice in a caller's outbox, or take one from hers.
+  only src/desk may use src/switchboard.Switchboard.tell
+  only src/session may use src/switchboard.Switchboard.take_outbox

@@ -10,12 +10,16 @@ import ./refusal { Refusal }
 import ./reports
 import ./session { Board, Session }
 import ./state { database }
-import ./switchboard { SessionId }
+import ./switchboard { SessionId, Switchboard }
 import ./wire { Request }
 
 type Action = ready | away | answer | decline | hangup | say
 
 pub fn serve(edit connection: listener.Connection, home: Zone) {
+  // Only this connection, which is hers, is made her phone or sent the summary.
+  claim before Switchboard.make_ready(_, _, id) { is_this_session(id) }
+  claim before send_summaries(id, _) { is_this_session(id) }
+
   connection.idle_timeout = forever  // She may only listen. TCP keepalive drops a dead connection.
   rep = session.join()
   tasks.cancel_when(
@@ -24,9 +28,15 @@ pub fn serve(edit connection: listener.Connection, home: Zone) {
   )
 }
 
+spec fn is_this_session(id: SessionId) -> Bool {
+  any session.join returned rep { rep.id == id }
+}
+
 // Sends the day's summary whenever closing time passes. It keeps looking at the clock, because the
 // clock and her hours can both be changed during a long sleep.
 fn send_summaries(id: SessionId, home: Zone) {
+  claim before Switchboard.tell(_, _, hearer, _) { hearer == id }
+
   var last_look = hours.now(home)
   while tasks.sleep(20s) is :woke {
     now = hours.now(home)

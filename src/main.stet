@@ -35,6 +35,9 @@ claim never uses commands.set_allowance except [commands.make_change]
 claim never uses commands.delete_message except [commands.make_change]
 claim never uses commands.make_change except [desk.serve]
 
+// Only a connection of hers can become her phone.
+claim never uses switchboard.Switchboard.make_ready except [desk.serve]
+
 data Options is cli.Cli {
   listen: net.Address,  // where the representative and the phone gateway connect
   data: cli.File?,      // the folder for what's saved (data by default)

@@ -26,6 +26,21 @@ pub type Switchboard {
 }
   // No caller is left on the line once her phone has gone.
   claim @phone is not none or @line is :idle
+  // No id is handed out twice.
+  claim every id: SessionId { not @outboxes.has(id) or Int(id) <= @sessions_opened }
+  // The line has to be cleared before another caller can have it.
+  claim every method {
+    (old self).caller() is none or @caller() is none or @caller() == (old self).caller()
+  }
+  // A call is put through only by her answering it, and only READY makes a connection her phone.
+  claim every method except [answer] { @line is not :talking(_) or @line == old @line }
+  claim every method except [make_ready] { @phone is none or @phone == old @phone }
+  // Notices go only to her phone. The three exceptions each claim whom they tell.
+  claim every method except [answer, say, tell] {
+    every id: SessionId {
+      id == old @phone or @notices(id).is_empty() or @notices(id) == (old self).notices(id)
+    }
+  }
 
 fn Switchboard.visit_tables(edit self, edit visitor: Visitor) { @outboxes.visit(edit visitor) }
 
@@ -36,6 +51,8 @@ pub fn new() -> SharedState<Switchboard> {
 // ## Sessions
 
 pub fn Switchboard.join(edit self) -> SessionId {
+  claim not (old @outboxes).has(result) and @outboxes.get(result) == Outbox {}
+
   @sessions_opened += 1
   id = SessionId(@sessions_opened)
   @outboxes.put(id, Outbox {})
@@ -126,6 +143,16 @@ pub fn Switchboard.release_line(edit self, edit tx: Tx, caller: SessionId) {
 }
 
 pub fn Switchboard.answer(edit self, edit tx: Tx, id: SessionId) fails Refusal {
+  // Only her phone can answer, and only the caller who's ringing is told.
+  claim succeeds == (old @phone == id and old @line is :ringing(_))
+  claim if succeeds and old @line is :ringing(caller) {
+    @line == :talking(caller)
+      and @has_told(old self, caller, "ANSWERED")
+      and @changes_only(old self, caller)
+  } else {
+    identical(self, old self)
+  }
+
   if @phone != id { fail :no_call }
   :ringing(caller) = @line else fail :no_call
   @line = :talking(caller)
@@ -147,13 +174,26 @@ pub fn Switchboard.hang_up(edit self, edit tx: Tx, id: SessionId) fails Refusal 
 // It's the speaker who is refused when the other side falls behind, so that a caller can't knock
 // her phone off the relay by talking fast.
 pub fn Switchboard.say(edit self, edit tx: Tx, speaker: SessionId, words: Str) fails Refusal {
+  // Words go just as they were said, from one side of an answered call to the other.
+  claim if succeeds {
+    old @line is :talking(caller)
+      and old @phone is some(phone)
+      and (speaker == phone or speaker == caller)
+      and @has_told(old self, if speaker == phone { caller } else { phone }, said_notice(words))
+      and @changes_only(old self, if speaker == phone { caller } else { phone })
+  } else {
+    identical(self, old self)
+  }
+
   :talking(caller) = @line else fail :no_call
   phone = @phone else panic("a call needs her phone")
   if speaker != caller and speaker != phone { fail :no_call }
   hearer = if speaker == caller { phone } else { caller }
   if @outboxes.at(hearer).notices.size > max_unsent_speech { fail :slow }
-  @tell(edit tx, hearer, "SAID {words}")
+  @tell(edit tx, hearer, said_notice(words))
 }
+
+fn said_notice(words: Str) -> Text { "SAID {words}" }
 
 fn Switchboard.clear_line(edit self, edit tx: Tx) {
   (caller, ending) = match @line {
@@ -181,5 +221,16 @@ spec fn Switchboard.has_told(self, was: Switchboard, id: SessionId, notice: Str)
 spec fn Switchboard.changes_only(self, was: Switchboard, id: SessionId) -> Bool {
   every other: SessionId {
     other == id or @outboxes.get(other) == was.outboxes.get(other)
+  }
+}
+
+spec fn Switchboard.notices(self, id: SessionId) -> [u8] {
+  if @outboxes.get(id) is some(outbox) { outbox.notices.bytes } else { [] }
+}
+
+spec fn Switchboard.caller(self) -> SessionId? {
+  match @line {
+    :idle => none
+    :ringing(id) | :talking(id) => id
   }
 }
