@@ -94,6 +94,9 @@ fn prospects_among(calls: [Call], schedule: Hours) -> List<Prospect> {
 // `allowance` is the day's, if this is its first call.
 pub fn CallLog.add(edit self, date: Date, allowance: Allowance, take call: Call) -> CallId
     fails Refusal {
+  claim fails == (old self).is_full_for(date, (old call).number)
+  claim if fails { fails :full }
+
   // The call is logged as it was given, in a new place under its date.
   claim if succeeds {
     result.0 == date and (old @calls).row(result) is none and @calls.row(result) == old call
@@ -158,6 +161,8 @@ pub fn CallLog.add(edit self, date: Date, allowance: Allowance, take call: Call)
 // all.
 fn CallLog.make_room_for(edit self, date: Date) fails Refusal {
   proved require @budgets.row(date) is none
+  claim fails == (old self).is_too_old(date)
+  claim if fails { fails :full }
   claim every day: Date {
     @budgets.row(day) == (old @budgets).row(day) or (@has_forgotten(old self, day) and day < date)
   }
@@ -249,6 +254,17 @@ pub fn CallLog.set_allowance(edit self, today: Date, allowance: Allowance) {
 }
 
 // ## Terms for the claims
+
+// These are the limits in README.md.
+pub spec fn CallLog.is_full_for(self, date: Date, number: Number?) -> Bool {
+  calls = @calls_on(date)
+  calls.size >= 2_000 or calls.count(call => call.number == number) >= 50 or @is_too_old(date)
+}
+
+spec fn CallLog.is_too_old(self, date: Date) -> Bool {
+  @budgets.count_in(:all) >= 366
+    and every other: Date { @budgets.row(other) is none or date < other }
+}
 
 // A day is forgotten only when it's the oldest in a full log.
 pub spec fn CallLog.has_forgotten(self, was: CallLog, date: Date) -> Bool {

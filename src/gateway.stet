@@ -1,5 +1,6 @@
 // A connection from the phone gateway, which carries one call. What it's sent never says why a call
-// didn't ring, since that would give away the bar or what's in the book.
+// didn't ring, since that would give away the bar or what's in the book. So the code that decides a
+// call can't use the connection, and the code that talks to the caller can't read what's saved.
 import shared_state
 import tasks
 import zone { Zone }
@@ -24,10 +25,22 @@ pub fn serve(edit connection: listener.Connection, home: Zone) {
   claim before carry_call(_, arrival) { parse_call returned arrival }
   claim after parse_call(_, _) returned arrival { carry_call(arrival: arrival) called }
 
+  // All that passes from the decision to the caller is whether her phone rang, or a refusal.
+  claim never uses network except [wire.read_request, attend, refuse]
+  claim never uses saved_state.Store except [parse_call, screen_and_save, refund, finish_call]
+  claim before attend(_, _, _, is_ringing) { is_ringing == ring returned :free }
+  claim before attend(_, _, arrival, _) { parse_call returned arrival }
+
   request = wire.read_request(edit connection)
   carry_call(edit connection, parse_call(request, hours.now(home))) catch Refusal(refusal) {
-    connection.send("{refusal.reply()}\n")
+    refuse(edit connection, refusal)
   }
+}
+
+fn refuse(edit connection: listener.Connection, refusal: Refusal) {
+  claim never uses saved_state.Store
+
+  connection.send("{refusal.reply()}\n")
 }
 
 fn parse_call(request: Request, now: When) -> Arrival fails Refusal {
@@ -36,6 +49,11 @@ fn parse_call(request: Request, now: When) -> Arrival fails Refusal {
       result == saved.parse_arrival(now, request.rest)
     }
   }
+
+  // Whether it's refused depends only on the request.
+  claim fails :unknown == (request.verb != "CALL")
+  claim fails
+    == (request.verb != "CALL" or phone_number.parse_caller(wire.first_word(request.rest).0) fails)
 
   if request.verb != "CALL" { fail :unknown }
   database.state().parse_arrival(now, request.rest)
@@ -58,6 +76,14 @@ fn carry_call(edit connection: listener.Connection, arrival: Arrival) {
   // It's this call that rings and is logged, so an always-connect one is never charged.
   claim before ring(_, ringing, _) { ringing == arrival }
   claim before screen_and_save(logged, _) { logged == arrival }
+
+  // It's refused only if it couldn't be logged.
+  claim if fails Refusal(refusal) { screen_and_save failed refusal }
+
+  // The caller speaks only as themselves.
+  claim before Switchboard.say(_, _, speaker, _) {
+    any session.join returned own { own.id == speaker }
+  }
 
   caller = session.join()
   if not arrival.is_always {
@@ -122,8 +148,13 @@ fn screen_and_save(arrival: Arrival, presence: Presence) -> Screened fails Refus
   claim if succeeds { saved_state.Database.change returned _ }
   claim before State.screen(_, judged, found) { judged == arrival and found == presence }
   claim if succeeds { State.screen returned result }
+  claim if fails refusal { save<Screened> failed refusal }
 
-  save(state => state.screen(arrival, presence))
+  save(state => {
+    claim if fails refusal { State.screen failed refusal }
+
+    state.screen(arrival, presence)
+  })
 }
 
 fn ring(caller: SessionId, arrival: Arrival, worth: Str) -> Presence {
@@ -141,6 +172,8 @@ fn attend(
   arrival: Arrival,
   is_ringing: Bool,
 ) {
+  claim never uses saved_state.Store except [finish_call]
+
   if is_ringing {
     ending = tasks.cancel_when(() => relay(edit connection, caller), () => time_the_ring(caller.id))
     if ending is :hung_up { return }
@@ -206,7 +239,7 @@ fn take_message(edit connection: listener.Connection, arrival: Arrival) {
   loop {
     // A refusal doesn't end the call, since it may be of a SAY that was already on its way.
     finish_call(wire.read_request(edit connection), arrival) catch Refusal(refusal) {
-      connection.send("{refusal.reply()}\n")
+      refuse(edit connection, refusal)
       continue
     }
 
@@ -220,6 +253,8 @@ fn finish_call(request: Request, arrival: Arrival) fails Refusal {
     saved_state.Database.change returned _ and Inbox.add returned _
   }
 
+  claim never uses saved_state.Store except [save]
+  claim if fails refusal { refusal is :unknown or save<()> failed refusal }
   claim before Inbox.add(_, message) {
     (message.at, message.number) == (arrival.at, arrival.number)
       and (message.business, message.words) == (arrival.business, request.rest)
@@ -234,7 +269,11 @@ fn finish_call(request: Request, arrival: Arrival) fails Refusal {
         words: request.rest,
       }
 
-      save(state => state.inbox.add(message))
+      save(state => {
+        claim if fails refusal { Inbox.add failed refusal }
+
+        state.inbox.add(message)
+      })
     }
     "HANGUP" => {}
     else => fail :unknown

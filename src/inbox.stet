@@ -21,6 +21,7 @@ pub fn Inbox.new() -> Inbox { Inbox {} }
 pub fn Inbox.add(edit self, take message: Message) fails Refusal {
   // It's refused only if the inbox is full, and never takes another message's place.
   claim fails == ((old @messages).size() >= 10_000)
+  claim if fails { fails :full }
   claim if succeeds {
     @last_id == old @last_id + 1
       and (old @messages).row(@last_id) is none

@@ -196,6 +196,87 @@ test "the gateway has none of her commands" {
   })
 }
 
+// ## What a caller can learn
+
+// Sends each line on a new connection of the gateway's, and returns every byte that comes back.
+fn transcript(lines: [Str]) -> Text {
+  var heard = ""
+  for line in ["LOGIN {gateway_token}"] + lines.map(line => "{line}") {
+    heard.add(overhear(if line.is_empty() { "" } else { "{line}\n" }))
+  }
+
+  heard
+}
+
+fn overhear(bytes: Str) -> Text {
+  reply = write_bytes("spy", bytes, 1s)
+  reply.bytes().utf8_lossy() + if reply.is_closed() { "(closed)" } else { "" }
+}
+
+const unknown_line = "ERR unknown (there's no such command here)\n"
+
+test "a caller who doesn't get through hears the same, whatever the reason" {
+  at_her_desk(1, () => {
+    match each("stranger", "under the bar", "spent", "repeat", "busy", "away", "closed") {
+      "stranger" => set_up(["DROP account acme"])
+      "under the bar" => set_up(["ACCOUNT bolt 100 +200", "IMPORT 2026-12-31 16:00 +200"])
+      "spent" => set_up(["ALLOWANCE 0", "DEAL acme renewal 50"])
+      "repeat" => {
+        set_up(["ALLOWANCE 2"])
+        ring_and_give_up("earlier", "+100")
+      }
+      "busy" => expect dial("school", "+900") == "OK ringing"
+      "away" => set_up(["AWAY"])
+      else => set_up(["HOURS 11:00 12:00"])
+    }
+
+    expect transcript(["CALL +100 Acme renewal", "", "SAY Hi", "STATUS", "BOOK", "MESSAGE Bye"])
+      == "OK gateway\nOK voicemail\n{unknown_line.repeat(3)}OK\n(closed)"
+  })
+}
+
+test "a caller who gets through hears the same, whatever their score and the bar" {
+  at_her_desk(1, () => {
+    match each("account", "deal", "name", "high bar", "always") {
+      "account" => {}
+      "deal" => set_up(["DEAL acme renewal 50", "ALLOWANCE 9"])
+      "name" => set_up(["ACCOUNT acme 30"])
+      "high bar" => set_up(["IMPORT 2026-12-31 16:00 +101"])
+      else => set_up(["ALWAYS +100", "ALLOWANCE 0"])
+    }
+
+    expect transcript(["CALL +100 Acme renewal", "BARS"])
+      == "OK gateway\nOK ringing\n{unknown_line}"
+    expect receive("rep").starts_with("* RING +100 ")
+    set_up(["ANSWER", "SAY Hello"])
+
+    // She's sent all of her secrets while the caller is on the line.
+    for query in ["BOOK", "STATUS", "BARS", "CALLS"] {
+      expect send("rep", query).starts_with("OK ")
+    }
+
+    set_clock("2027-01-04", "17:00")
+    wait(20s)
+    expect receive("rep").starts_with("* SUMMARY ")
+
+    expect send("rep", "HANGUP") == "OK\n* ENDED"
+    expect overhear("") == "* ANSWERED\n* SAID Hello\n* ENDED\n(closed)"
+  })
+}
+
+test "a redialer is refused at the same call, in or out of her book" {
+  at_her_desk(0, () => {
+    number = each("+100", "+555")
+    for i in 0..50 {
+      expect dial("try-{i}", number) == "OK voicemail"
+      close("try-{i}")
+    }
+
+    expect transcript(["CALL {number}"])
+      == "OK gateway\nERR full (there's no room for more)\n(closed)"
+  })
+}
+
 // ## Races and faults
 
 test "of three callers at once, one rings and only that one is paid for" {

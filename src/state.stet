@@ -119,7 +119,9 @@ pub fn State.parse_arrival(self, at: When, text: Str) -> Arrival fails Refusal {
     result.at == at and (phone_number.show(result.number), result.business) == wire.first_word(text)
   }
 
-  // No number on the list is refused.
+  // It's refused only for how the number is written, and so never for one that's on the list.
+  claim fails == phone_number.parse_caller(wire.first_word(text).0) fails
+  claim if fails { fails :number }
   claim every known: Number {
     if wire.first_word(text).0 == known { succeeds and result.number == known }
   }
@@ -133,6 +135,10 @@ pub fn State.parse_arrival(self, at: When, text: Str) -> Arrival fails Refusal {
 // interruption.
 pub inline fn State.screen(edit self, arrival: Arrival, presence: Presence) -> Screened
     fails Refusal {
+  // Whether it's refused has nothing to do with the book, the score or the bar.
+  claim fails == (old @log).is_full_for(arrival.at.date, arrival.number)
+  claim if fails { fails :full }
+
   // What's logged is this call, with the score that it's due and the verdict that's returned.
   claim if succeeds {
     @log.calls.row(result.id) is some(call)
