@@ -562,3 +562,131 @@ test "the summary arrives by itself, once, at closing time" {
     ring_and_give_up("school", "+900")
   })
 }
+
+// ## The whole relay against a plain model
+
+type Few = Int where 0 <= it <= 3
+
+type Step =
+  | call(caller: Few, says_deal: Bool, stays: Bool)
+  | hang_up
+  | allow(Few)
+  | set_worth(Few)
+  | list(caller: Few, is_always: Bool)
+  | set_ready(Bool)
+  | delete(Few)
+  | next_hour
+  | next_day
+  | power_cut
+
+type Steps = List<Step> where it.size <= 20
+
+// The rules in NOTES.md, for callers +100 to +103 of one account. It shares no code with the relay.
+data Model {
+  day: Int = 4,
+  hour: Int = 10,
+  allowance: Int = 2,
+  worth: Int = 30,
+  always: Set<Int> = Set(),
+  is_ready: Bool = true,
+  on_line: Text? = none,          // the connection of the caller who has the line
+  rung: Set<Int> = Set(),         // who has interrupted her today
+  scores: Map<Int, Int> = Map(),  // each caller's latest score today
+  messages: List<Text> = [],
+  messages_left: Int = 0,
+}
+
+fn Model.left(self) -> Int { max(@allowance - @rung.size, 0) }
+
+// The bar is read from STATUS, since forecast.tests has the model of that.
+fn Model.place_call(edit self, name: Str, caller: Int, says_deal: Bool) -> Bool {
+  bar = send("rep", "STATUS").lines()[6].trim_prefix("bar ").to_int()
+  first_score = @worth + if says_deal { 50 } else { 0 }
+  score = min(first_score, @scores.get(caller) else first_score)
+  @scores[caller] = score
+
+  is_always = @always.has(caller)
+  is_worthy = @left() > 0 and not @rung.has(caller) and bar is some(least) and score >= least
+  rings = @is_ready and @on_line is none and (is_always or is_worthy)
+  business = if says_deal { "renewal" } else { "hello" }
+  expect dial(name, "+10{caller} {business}") == if rings { "OK ringing" } else { "OK voicemail" }
+  if not rings {
+    expect send(name, "MESSAGE {name}") == "OK"
+    @messages_left += 1
+    @messages.push("{@messages_left} {name}")
+    return false
+  }
+
+  shown = if is_always { "always" } else { "{score}" }
+  expect receive("rep") == "* RING +10{caller} {shown} {business}"
+  if not is_always { @rung.add(caller) }
+  @on_line = name
+  true
+}
+
+fn Model.hang_up(edit self) {
+  close(@on_line.take() else return)
+  expect receive("rep") == "* ENDED"
+}
+
+fn Model.take_step(edit self, step: Step, name: Str) {
+  match step {
+    :call(caller, says_deal, stays) => {
+      if @place_call(name, caller, says_deal) and not stays { @hang_up() }
+    }
+    :hang_up => @hang_up()
+    :allow(count) => {
+      set_up(["ALLOWANCE {count}"])
+      @allowance = count
+    }
+    :set_worth(level) => {
+      @worth = 30 * level
+      set_up(["ACCOUNT acme {@worth} +100 +101 +102 +103"])
+    }
+    :list(caller, true) => if @always.add(caller) { set_up(["ALWAYS +10{caller}"]) }
+    :list(caller, false) => if @always.swap_remove(caller) { set_up(["DROP always +10{caller}"]) }
+    :set_ready(is_ready) => {
+      @hang_up()
+      set_up([if is_ready { "READY" } else { "AWAY" }])
+      @is_ready = is_ready
+    }
+    :delete(index) => if index < @messages.size {
+      set_up(["DELETE {@messages.remove(index).cut(' ').0}"])
+    }
+    :next_hour => @move_to(@day, min(@hour + 1, 16))
+    :next_day => {
+      @move_to(@day + 1, 10)
+      @rung.clear()
+      @scores.clear()
+    }
+    :power_cut => {
+      cut_power_and_restart()
+      @on_line = none
+      if @is_ready { set_up(["READY"]) }
+    }
+  }
+}
+
+// She signs in again, so that no summary arrives for the day that's skipped.
+fn Model.move_to(edit self, day: Int, hour: Int) {
+  @hang_up()
+  close("rep")
+  (@day, @hour) = (day, hour)
+  set_clock("2027-01-{day.zero_pad(2)}", "{hour}:00")
+  sign_in("rep")
+  if @is_ready { set_up(["READY"]) }
+}
+
+test "the relay agrees with a plain model of her rules" (steps: Steps) {
+  with_server(() => {
+    set_up(["HOURS 09:00 17:00 mon tue wed thu fri sat sun", "ALLOWANCE 2", "READY"])
+    set_up(["ACCOUNT acme 30 +100 +101 +102 +103", "DEAL acme renewal 50"])
+    set_up(["IMPORT 2026-12-31 11:30 +100 renewal"])
+    var model = Model {}
+    for i, step in steps {
+      model.take_step(step, "caller-{i}")
+      expect send("rep", "STATUS").lines()[5] == "left {model.left()}"
+      expect listed_messages("rep") == model.messages
+    }
+  })
+}

@@ -30,6 +30,18 @@ test "only the two who are in a call hear each other" {
   expect not board.has_news(bo) and not board.has_news(laptop)
 }
 
+test "only her phone can end a call, and only a ring can be answered or declined" {
+  var board = ringing(), tx = Tx.for_test()
+  other = each(laptop, ann, bo)
+  expect board.decline(edit tx, other) fails :no_call
+
+  board.answer(edit tx, phone)
+  expect board.hang_up(edit tx, other) fails :no_call
+  expect board.answer(edit tx, phone) fails :no_call
+  expect board.decline(edit tx, phone) fails :no_call
+  expect board.presence() == :busy
+}
+
 test "hanging up too late doesn't turn the next caller away" {
   var board = ringing(), tx = Tx.for_test()
   board.answer(edit tx, phone)
