@@ -29,7 +29,12 @@ pub fn serve(edit connection: listener.Connection, home: Zone) {
   claim never uses network except [wire.read_request, attend, refuse]
   claim never uses saved_state.Store except [parse_call, screen_and_save, refund, finish_call]
   claim before attend(_, _, _, is_ringing) { is_ringing == ring returned :free }
-  claim before attend(_, _, arrival, _) { parse_call returned arrival }
+  claim before attend(_, _, blank, _) {
+    any parse_call returned arrival {
+      (blank.at, blank.number) == (arrival.at, arrival.number)
+        and (blank.business, blank.words) == (arrival.business, "")
+    }
+  }
 
   request = wire.read_request(edit connection)
   carry_call(edit connection, parse_call(request, hours.now(home))) catch Refusal(refusal) {
@@ -86,13 +91,16 @@ fn carry_call(edit connection: listener.Connection, arrival: Arrival) {
   }
 
   caller = session.join()
+
+  // `attend` isn't given the Arrival, which says whether the caller is on her list.
+  blank = Message { at: arrival.at, number: arrival.number, business: arrival.business, words: "" }
   if not arrival.is_always {
-    return attend(edit connection, caller, arrival, ring_if_worthy(caller.id, arrival))
+    return attend(edit connection, caller, blank, ring_if_worthy(caller.id, arrival))
   }
 
   presence = ring(caller.id, arrival, "always")
   _ = tasks.all(
-    () => attend(edit connection, caller, arrival, presence is :free),
+    () => attend(edit connection, caller, blank, presence is :free),
     () => log_always_call(arrival, presence),
   )
 }
@@ -166,12 +174,7 @@ fn ring(caller: SessionId, arrival: Arrival, worth: Str) -> Presence {
 
 // ## On the line
 
-fn attend(
-  edit connection: listener.Connection,
-  caller: Session,
-  arrival: Arrival,
-  is_ringing: Bool,
-) {
+fn attend(edit connection: listener.Connection, caller: Session, blank: Message, is_ringing: Bool) {
   claim never uses saved_state.Store except [finish_call]
 
   if is_ringing {
@@ -181,7 +184,7 @@ fn attend(
     connection.send("OK voicemail\n")
   }
 
-  take_message(edit connection, arrival)
+  take_message(edit connection, blank)
 }
 
 // This frees her line as soon as the caller has gone, even if the call is still being logged.
@@ -229,7 +232,7 @@ fn say(caller: SessionId, request: Request) -> Text fails Refusal {
 
 // ## Voicemail
 
-fn take_message(edit connection: listener.Connection, arrival: Arrival) {
+fn take_message(edit connection: listener.Connection, blank: Message) {
   // The caller is told OK only for a request that was carried out.
   claim before listener.Connection.send(_, bytes) {
     if bytes.starts_with("OK") { last finish_call returned _ }
@@ -238,7 +241,7 @@ fn take_message(edit connection: listener.Connection, arrival: Arrival) {
   connection.idle_timeout = time_to_leave_a_message
   loop {
     // A refusal doesn't end the call, since it may be of a SAY that was already on its way.
-    finish_call(wire.read_request(edit connection), arrival) catch Refusal(refusal) {
+    finish_call(wire.read_request(edit connection), blank) catch Refusal(refusal) {
       refuse(edit connection, refusal)
       continue
     }
@@ -247,34 +250,24 @@ fn take_message(edit connection: listener.Connection, arrival: Arrival) {
   }
 }
 
-fn finish_call(request: Request, arrival: Arrival) fails Refusal {
+fn finish_call(request: Request, blank: Message) fails Refusal {
   // A message is carried out only once the store has confirmed it, in the caller's own words.
   claim if succeeds and request.verb == "MESSAGE" {
     saved_state.Database.change returned _ and Inbox.add returned _
   }
 
+  claim before Inbox.add(_, message) { message == Message { ..blank, words: request.rest } }
+
+  // Whether it's refused depends on nothing that's saved but the inbox.
   claim never uses saved_state.Store except [save]
   claim if fails refusal { refusal is :unknown or save<()> failed refusal }
-  claim before Inbox.add(_, message) {
-    (message.at, message.number) == (arrival.at, arrival.number)
-      and (message.business, message.words) == (arrival.business, request.rest)
-  }
 
   match request.verb {
-    "MESSAGE" => {
-      message = Message {
-        at: arrival.at,
-        number: arrival.number,
-        business: arrival.business,
-        words: request.rest,
-      }
+    "MESSAGE" => save(state => {
+      claim if fails refusal { Inbox.add failed refusal }
 
-      save(state => {
-        claim if fails refusal { Inbox.add failed refusal }
-
-        state.inbox.add(message)
-      })
-    }
+      state.inbox.add(Message { ..blank, words: request.rest })
+    })
     "HANGUP" => {}
     else => fail :unknown
   }
