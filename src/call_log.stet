@@ -141,6 +141,8 @@ pub fn CallLog.add(edit self, date: Date, allowance: Allowance, take call: Call)
   if call.spent_an_interruption() { budget.spend() }
   @budgets.put(date, budget)
   @calls.insert((date, earlier.size), call)
+
+  // This day's rings move by this call, a forgotten day has none, and the rest keep theirs.
   proof rings_differ_at(old self, self, date, earlier.size)
   prove every day: Date {
     if @has_forgotten(old self, day) { @rings_on(day) == 0 }
@@ -218,8 +220,6 @@ pub fn CallLog.withdraw_ring(edit self, id: CallId, presence: Presence) {
 
   prove every day: Date {
     if day != id.0 { @rings_on(day) == (old self).rings_on(day) }
-  } by {
-    rings_differ_at(old self, self, day, 0)
   }
 }
 
@@ -238,7 +238,6 @@ pub fn CallLog.set_allowance(edit self, today: Date, allowance: Allowance) {
 
   dates = @budgets.all().keys().filter(date => date >= today)
   for done, date in dates {
-    invariant identical(@calls, old @calls)
     invariant every day: Date {
       if dates[..done].has(day) and (old @budgets).row(day) is some(was) {
         @budgets.row(day) is some(budget)

@@ -6,6 +6,7 @@ import tasks
 import zone { Zone }
 import server/listener
 import server/saved_state
+import ./call_log { CallId }
 import ./hours { When }
 import ./inbox { Inbox, Message }
 import ./phone_number
@@ -15,7 +16,6 @@ import ./session { Board, Session }
 import ./state { Arrival, database, save, Screened, State }
 import ./switchboard { Ending, SessionId, Switchboard }
 import ./wire { Request }
-import ./call_log { CallId }
 
 const ring_time = 30s
 const time_to_leave_a_message = 5m

@@ -71,12 +71,11 @@ fn best_calls(calls: [Call], allowance: Allowance) -> List<Int> {
     .filled_by(calls.size, index => index)
     .sorted_by(index => (-calls[index].score, calls[index].verdict is not :rang))
   var best = List<Int>()
-  prove every at in ranked { 0 <= at < calls.size }
-  prove every at in 0..calls.size { ranked.has(at) }
   prove every j in 0..ranked.size {
     every i in 0..j { calls[ranked[i]].score >= calls[ranked[j]].score }
   }
 
+  // If the allowance runs out, this is the score of the best call that wasn't looked at.
   spec var cutoff = 0
   for done, index in ranked {
     invariant cutoff == 0 and best.size <= allowance
@@ -86,6 +85,7 @@ fn best_calls(calls: [Call], allowance: Allowance) -> List<Int> {
       every later in done..ranked.size { calls[at].score >= calls[ranked[later]].score }
     }
 
+    // A call is passed over only if one from its number that's as good has been chosen.
     invariant every earlier in 0..done {
       passed = calls[ranked[earlier]]
       if could_be_bought(passed) and passed.score > 0 {

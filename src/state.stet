@@ -43,6 +43,7 @@ pub State is saved_state.Stored {
       )
     tx.guard_rule("each ordinary call that rang has spent an interruption", rings_are_paid_for)
 
+    // These are proved for every change, and never run. change_rules.stet says what they mean.
     proved require keeps_allowances(before, after)
     proved require spends_within_allowances(before.log, after.log)
     proved require if before.log.pays_for_rings() { after.log.pays_for_rings() }

@@ -23,7 +23,6 @@ proof fn wins_above_cutoff(chosen: [Call], rivals: [Call], cutoff: Int) {
   rest = rivals[..rivals.size - 1]
   if chosen.find_where(call => call.number == rival.number and call.score >= rival.score)
       is some(at) {
-    prove every call in rest { is_outscored(call, chosen.without(at), cutoff) }
     wins_above_cutoff(chosen.without(at), rest, cutoff)
   } else {
     wins_above_cutoff(chosen, rest, cutoff)
