@@ -73,15 +73,43 @@ Each command is a line of UTF-8, and the first is `LOGIN token`. The reply is `O
 **Limits.** A line has up to 2,048 bytes, a worth is up to a billion, and an allowance up to 100. There's room for 5,000 accounts, 5,000 deals, 1,000 always-connect numbers and 10,000 messages. The log keeps 366 days, each of up to 2,000 calls and 50 from one number (all withheld ones count as one). Past that, an ordinary call gets `ERR full`.
 
 ## What's proved, and what isn't
-Proved for all inputs:
-- With the same history and at the same time of day, more interruptions left never means a higher bar.
-- An ordinary call rings only after a verdict that it should has been saved, and gets that verdict only if its day has an interruption left. A day's count of spent interruptions never passes its allowance.
-- A call that was found to be on the always-connect list tries her phone before anything is saved, and trying her phone takes the line exactly when she's free. Finding the number on the list, and sending the notice, are only tested.
-- The limit on a repeat call leaves it no higher than a first call's score, or than any of that number's earlier calls that it's given. That every call goes through this limit, with all of the day's calls, is only tested.
+The numbers are those of the rules in NOTES.md. The proofs are about code that doesn't panic, and take Stet's store and listener at their word. What's proved of every change also covers any command that's added later.
 
-Checked on every save: a day has spent exactly one interruption for each ordinary call that's logged as ringing.
+**1. The allowance**
+- Proved: An ordinary call rings at most once, and only after its verdict and the interruption that pays for it have been saved. It gets that verdict exactly when it reaches the bar, in her hours, while she's free, and its number hasn't interrupted her that day. It's refunded only if it then found her busy or away.
+- Proved of every change: A day has spent one interruption for each ordinary call that's logged as ringing, and its spending never rises past the allowance that she set. Only ALLOWANCE changes that, and never for a past day.
+- Checked on every save: The same count of rings, for the days that the change touches.
+- Only tested: Which day it is, and that the count survives crashes and power cuts.
 
-Only tested: the scores, that the bar is the best one for its forecast and that hindsight is the best possible (both against exhaustive searches), that the allowance and confirmed messages survive crashes and power cuts, callers who race, who hears what, and signing in. In a test of three months of random calls, the relay wins 93% of hindsight's points, where first come, first served wins 43%.
+**2. The always-connect list**
+- Proved: A call is always-connect exactly when its number is on the saved list. It tries her phone before anything is saved, takes the line exactly when she's free, and spends nothing. The ring is then put in her phone's outbox, and a connection sends all that it takes from its outbox.
+- Only tested: That her commands edit the list as she asks, the wording of the ring, and that her connection wakes to send it. It doesn't while it's waiting for a save of its own (NOTES.md).
+
+**3. The bar**
+- Proved: With the same hours and past days, and at the same time, more interruptions left never means a higher bar. That's the bar that a call is judged by and logged with, and that STATUS shows. The numbers that BARS is made from are those bars too, and no row of them rises.
+- Only tested: That logging today's calls doesn't reorder a past day's, how BARS is laid out, and that the bar is the best one for its forecast (against an exhaustive search).
+
+**4. Repeat calls**
+- Proved: The score that's judged and logged is the least of what a first call would get and of all that the number has logged that day. That goes for imported calls too, and a withheld number gets 0.
+- Proved of every change: A new call scores no more than its number's others that day, and a logged call keeps its score until its day is the oldest in a full log.
+- Only tested: What a first call scores.
+
+**5. Messages**
+- Proved: A MESSAGE gets OK only once the store has confirmed it, with the caller's words. The inbox refuses one only when it's full. Its `delete` removes only the id that she gave, and is reached only by her DELETE.
+- Proved of every change: No message is edited and no id is used twice. A change that removes a message removes just that one, and edits nothing outside the inbox.
+- Only tested: That messages survive crashes and power cuts, and how MESSAGES shows them.
+
+**6. Who hears what**
+- Proved: The line has one caller at a time, and speech passes only between that caller and her phone, once she has answered. The switchboard gives a caller no notices but that speech and the answer. Only a connection of hers becomes her phone or is sent the summary.
+- Proved: The code that talks to a caller is given only their own call's details and whether it rang, and its one use of what's saved is to leave a message. A call is refused only for how it's written, or because it couldn't be logged, and whether the log has room doesn't depend on the book, the score or the bar.
+- Only tested: Signing in, that the store passes a refusal on unchanged, and that the bytes a caller is sent are the same across books, scores and bars.
+- Not checked: How long a reply takes, which grows with the book and with what the caller mentions.
+
+**7. Hindsight**
+- Proved, for a day of any size: No choice of calls that the day's allowance could have bought beats the summary's best. The calls that it marks `right` or `missed` are such a choice, and add up to that total. Those that it marks `right` or `regret` are the ordinary calls that rang, and add up to the points won.
+- Only tested: That a call that rang wins a tie, that the points won never pass the best, and the summary's wording.
+
+The whole server is also tested against a plain model of rules 1, 2, 4 and 5, and with callers who race. In a test of three months of random calls, the relay wins 93% of hindsight's points, where first come, first served wins 43%.
 
 ## The code
 | In src/ | |
@@ -89,6 +117,7 @@ Only tested: the scores, that the bar is the best one for its forecast and that 
 | book, phrase, points, phone_number | What a call is worth |
 | forecast, budget, hours, screening | The bar, and the verdict on a call |
 | state, call_log, inbox | What's saved |
-| hindsight, reports | What she's shown |
+| change_rules | What's proved of every change to it |
+| hindsight, proofs/hindsight, reports | What she's shown |
 | switchboard, session | Her one line, and each connection's notices |
 | main, talk, wire, refusal, desk, commands, gateway | The protocol |
