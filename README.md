@@ -76,8 +76,8 @@ Each command is a line of UTF-8, and the first is `LOGIN token`. The reply is `O
 The numbers are those of the rules in NOTES.md. The proofs are about code that doesn't panic, and take Stet's store and listener at their word. What's proved of every change also covers any command that's added later.
 
 **1. The allowance**
-- Proved: An ordinary call rings at most once, and only after its verdict and the interruption that pays for it have been saved. It gets that verdict exactly when it reaches the bar, in her hours, while she's free, and its number hasn't interrupted her that day. It's refunded only if it then found her busy or away.
-- Proved of every change: A day has spent one interruption for each ordinary call that's logged as ringing, and its spending never rises past the allowance that she set. Only ALLOWANCE changes that, and never for a past day.
+- Proved: An ordinary call rings at most once, and only after its verdict and the interruption that pays for it have been saved. It gets that verdict exactly when it reaches the bar, in her hours, while she's free, and its number hasn't interrupted her that day. It's refunded only if it then found her busy or away. ALLOWANCE applies at once, and leaves past days alone.
+- Proved of every change: A day has spent one interruption for each ordinary call that's logged as ringing, and its spending never rises past the allowance that she set. A day starts with her allowance, and no change that logs or refunds a call alters it.
 - Checked on every save: The same count of rings, for the days that the change touches.
 - Only tested: Which day it is, and that the count survives crashes and power cuts.
 
@@ -100,7 +100,7 @@ The numbers are those of the rules in NOTES.md. The proofs are about code that d
 - Only tested: That messages survive crashes and power cuts, and how MESSAGES shows them.
 
 **6. Who hears what**
-- Proved: The line has one caller at a time, and speech passes only between that caller and her phone, once she has answered. The switchboard gives a caller no notices but that speech and the answer. Only a connection of hers becomes her phone or is sent the summary.
+- Proved: The line has one caller at a time, and speech passes only between that caller and her phone, once she has answered. The switchboard passes a caller nothing but that speech, her answering and the end of the call. Only a connection of hers becomes her phone or is sent the summary.
 - Proved: The code that talks to a caller is given only their own call's details and whether it rang, and its one use of what's saved is to leave a message. A call is refused only for how it's written, or because it couldn't be logged, and whether the log has room doesn't depend on the book, the score or the bar.
 - Only tested: Signing in, that the store passes a refusal on unchanged, and that the bytes a caller is sent are the same across books, scores and bars.
 - Not checked: How long a reply takes, which grows with the book and with what the caller mentions.
