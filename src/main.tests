@@ -303,23 +303,31 @@ test "an always-connect call rings whatever is wrong with the disk" {
   })
 }
 
-test "a change that's waiting for the disk holds up a ring only on its own connection" {
+test "a change that's waiting for the disk doesn't hold up a ring, on any connection of hers" {
   at_her_desk(0, () => {
     sign_in("laptop")
-    set_disk_fault(:slow(20s))
-    editor = each("laptop", "rep")
-    expect send(editor, "ACCOUNT bolt 5") == ""
+    set_disk_fault(:slow(40s))
+    expect send(each("laptop", "rep"), "ACCOUNT bolt 5") == ""
     expect dial("school", "+900") == "OK ringing"
-    if editor == "laptop" {
-      expect receive("rep") == "* RING +900 always"
-    } else {
-      expect receive("rep") == ""
-      wait(15s)
-      expect receive("rep") == "OK\n* RING +900 always"
-    }
+    expect receive("rep") == "* RING +900 always"
 
-    set_up(["ANSWER"])
+    _ = send("rep", "ANSWER")
     expect receive("school") == "* ANSWERED"
+  })
+}
+
+test "what she says during a save goes to the caller that she answered, and not to the next" {
+  at_her_desk(1, () => {
+    expect dial("ann", "+100") == "OK ringing"
+    set_disk_fault(:slow(20s))
+    _ = send("rep", "ACCOUNT bolt 5\nANSWER\nSAY Ann, your price is 5")
+    heard_by_ann = receive("ann")
+    close("ann")
+
+    expect dial("school", "+900") == "OK ringing"
+    wait(20s)
+    expect receive("school") == ""
+    expect heard_by_ann == "* ANSWERED\n* SAID Ann, your price is 5"
   })
 }
 
