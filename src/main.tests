@@ -331,6 +331,73 @@ test "what she says during a save goes to the caller that she answered, and not 
   })
 }
 
+type Errand = add | drop | list | typo
+type Errands = List<Errand> where it.size <= 20
+type Milliseconds = Int where 0 <= it <= 45_000
+
+// The connection "rep", with all that it has been sent and the replies that it should be.
+data Phone { heard: Text = "", replies: List<Text> = [], has_listed_901: Bool = false }
+
+fn Phone.write(edit self, lines: Str) {
+  @heard.add(write_bytes("rep", lines, 1s).bytes().utf8_lossy())
+}
+
+// Sends the errands and then `action`, without waiting for any reply.
+fn Phone.act_after(edit self, errands: [Errand], action: Str) {
+  var lines = ""
+  for errand in errands {
+    (line, reply) = match errand {
+      :add => ("ALWAYS +901", "OK")
+      :drop if @has_listed_901 => ("DROP always +901", "OK")
+      :drop => ("DROP always +901", Refusal.missing.reply())
+      :list if @has_listed_901 => ("BOOK", "OK 2\nALWAYS +900\nALWAYS +901")
+      :list => ("BOOK", "OK 1\nALWAYS +900")
+      :typo => ("BOKO", Refusal.unknown.reply())
+    }
+
+    if errand is :add | :drop { @has_listed_901 = errand is :add }
+    lines.add("{line}\n")
+    @replies.push(reply)
+  }
+
+  @replies.push("OK")
+  @write("{lines}{action}\n")
+}
+
+fn Phone.expect_notice(edit self, notice: Str) {
+  @write("")
+  expect @heard.lines().last_where(line => line.starts_with("*")) == notice
+}
+
+test "whatever she has sent and however slow the disk, her phone keeps up and replies stay in order" (
+  errands: (Errands, Errands, Errands, Errands),
+  delay: Milliseconds,
+) {
+  with_server(() => {
+    set_up(["ALWAYS +900", "READY"])
+    set_disk_fault(:slow(Duration.from_ms(delay)))
+    var phone = Phone {}
+    phone.act_after(errands.0, "READY")
+    expect dial("school", "+900") == "OK ringing"
+    phone.expect_notice("* RING +900 always")
+
+    phone.act_after(errands.1, "ANSWER")
+    expect receive("school") == "* ANSWERED"
+    phone.act_after(errands.2, "SAY Hello")
+    expect receive("school") == "* SAID Hello"
+    expect send("school", "SAY Hi") == "OK"
+    phone.expect_notice("* SAID Hi")
+    phone.act_after(errands.3, "HANGUP")
+    expect receive("school") == "* ENDED"
+
+    set_disk_fault(:ok)
+    wait(Duration.from_ms(delay))
+    phone.expect_notice("* ENDED")
+    replies = phone.heard.lines().filter(line => not line.starts_with("*"))
+    expect replies.join("\n") == phone.replies.join("\n")
+  })
+}
+
 test "an ordinary call that can't be paid for doesn't ring" {
   at_her_desk(1, () => {
     set_disk_fault(:full)
