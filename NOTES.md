@@ -3,7 +3,7 @@
 ## Open questions
 - **Which protocol do callers use?** The spec names none. Here a phone gateway signs in over TCP, vouches for the caller's number, and passes on speech as lines of text. There's no audio.
 - **Is a ring that she doesn't answer an interruption?** Here it is, since it has already broken her concentration. So she should say AWAY when she leaves her desk.
-- **When is she free?** Here, when her phone is READY and is neither ringing nor in a call. An always-connect caller doesn't push another caller off the line. A connection handles one command at a time, so a change that she makes on her phone's own connection holds up a ring until it's saved, and a disk that stalls for 30 seconds would lose that call. Changes on another connection don't.
+- **When is she free?** Here, when her phone is READY and is neither ringing nor in a call. An always-connect caller doesn't push another caller off the line.
 - **How long is a repeat call held against a number?** Here, until midnight. A caller who has better business in the afternoon keeps the morning's score, and so does a colleague who shares the number.
 
 ## Rules that must always hold
@@ -25,4 +25,5 @@
 - Imported calls are taken to have come in the order that they're imported, which decides which of a number's calls is a repeat.
 - Her hours can't run past midnight.
 - AWAY, or READY on another connection, ends the call that she's in.
+- Replies come in the order of the commands. But on her phone's connection, READY, AWAY, ANSWER, DECLINE, SAY and HANGUP take effect without waiting for earlier changes to be saved, unless 10,000 lines are already waiting.
 - Control characters in a line become spaces.

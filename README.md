@@ -83,7 +83,7 @@ The numbers are those of the rules in NOTES.md. The proofs are about code that d
 
 **2. The always-connect list**
 - Proved: A call is always-connect exactly when its number is on the saved list. It tries her phone before anything is saved, takes the line exactly when she's free, and spends nothing. The ring is then put in her phone's outbox, and a connection sends all that it takes from its outbox.
-- Only tested: That her commands edit the list as she asks, the wording of the ring, and that her connection wakes to send it. It doesn't while it's waiting for a save of its own (NOTES.md).
+- Only tested: That her commands edit the list as she asks, the wording of the ring, and that her connection sends it and takes her answer at once, even while a change of hers is being saved.
 
 **3. The bar**
 - Proved: With the same hours and past days, and at the same time, more interruptions left never means a higher bar. That's the bar that a call is judged by and logged with, and that STATUS shows. The numbers that BARS is made from are those bars too, and no row of them rises.

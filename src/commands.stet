@@ -10,18 +10,11 @@ import ./points
 import ./refusal { Refusal }
 import ./reports
 import ./session
-import ./state { database, save, State }
+import ./state { save, State }
 import ./wire { Request }
 
-// Returns the reply.
-pub fn run(request: Request, now: When) -> Text fails Refusal {
-  if look_up(database.state(), request, now) is some(lines) { return wire.listing(lines) }
-  make_change(request, now)
-  "OK"
-}
-
 // Returns none if the request isn't a query.
-fn look_up(saved: State, request: Request, now: When) -> List<Text>? fails Refusal {
+pub fn look_up(saved: State, request: Request, now: When) -> List<Text>? fails Refusal {
   lines = match request.verb {
     "BOOK" => reports.book_lines(saved.book)
     "MESSAGES" => reports.message_lines(saved.inbox)
@@ -40,7 +33,7 @@ fn date_asked_for(request: Request, now: When) -> Date fails Refusal {
   if request.rest.is_empty() { now.date } else { hours.parse_date(request.rest) }
 }
 
-fn make_change(request: Request, now: When) fails Refusal {
+pub fn make_change(request: Request, now: When) fails Refusal {
   // An allowance is set only by her ALLOWANCE, to the number that she gave, from today on.
   claim before set_allowance(from, count) {
     request.verb == "ALLOWANCE" and from == now.date and request.rest.parse_digits(10) == count

@@ -4,8 +4,9 @@ import shared_state
 import tasks
 import zone { Zone }
 import server/listener
+import server/saved_state
 import ./commands
-import ./hours
+import ./hours { When }
 import ./refusal { Refusal }
 import ./reports
 import ./session { Board, Session }
@@ -13,7 +14,16 @@ import ./state { database }
 import ./switchboard { SessionId, Switchboard }
 import ./wire { Request }
 
+// How many requests are read ahead of a change that's being saved.
+pub const max_backlog = 10_000
+
 type Action = ready | away | answer | decline | hangup | say
+
+// Something that she sent, waiting for its turn to be replied to.
+type Turn =
+  | command(Request)
+  | done(reply: Text)  // An Action, which was carried out as soon as it was read.
+  | end(listener.EndReason)
 
 pub fn serve(edit connection: listener.Connection, home: Zone) {
   // Only this connection, which is hers, is made her phone or sent the summary.
@@ -31,6 +41,8 @@ pub fn serve(edit connection: listener.Connection, home: Zone) {
 spec fn is_this_session(id: SessionId) -> Bool {
   any session.join returned rep { rep.id == id }
 }
+
+// ## The summary
 
 // Sends the day's summary whenever closing time passes. It keeps looking at the clock, because the
 // clock and her hours can both be changed during a long sleep.
@@ -52,17 +64,36 @@ fn send_summaries(id: SessionId, home: Zone) {
   }
 }
 
+// ## Requests
+
 fn answer_requests(edit connection: listener.Connection, rep: Session, home: Zone) {
+  var backlog = Deque<Turn>()
   loop {
-    :request(request) = rep.next_event(edit connection) else panic("only a caller has an Ending")
-    reply = respond(rep.id, request, home) catch refusal { refusal.reply() }
+    if backlog.is_empty() {
+      :request(request) = rep.next_event(edit connection) else panic("only a caller has an Ending")
+      backlog.push_back(receive(rep.id, request))
+    }
+
+    reply = match backlog.pop_front() else panic("it isn't empty") {
+      :command(request) => run_command(edit connection, rep, edit backlog, request, hours.now(home))
+      :done(reply) => reply
+      :end(reason) => {
+        connection.mark_idle()  // or the last replies would be taken for an unfinished one
+        fail reason
+      }
+    }
+
     connection.send("{reply}\n")
   }
 }
 
-fn respond(id: SessionId, request: Request, home: Zone) -> Text fails Refusal {
-  action =
-    Action.from_name(request.verb.lower_ascii()) else return commands.run(request, hours.now(home))
+fn receive(id: SessionId, take request: Request) -> Turn {
+  action = Action.from_name(request.verb.lower_ascii()) else return :command(request)
+  act(id, action, request) catch refusal { return :done(refusal.reply()) }
+  :done("OK")
+}
+
+fn act(id: SessionId, action: Action, request: Request) fails Refusal {
   if action is not :say { request.check_no_arguments() }
   shared_state.change(Board, (board, tx) => match action {
     :ready => board.make_ready(edit tx, id)
@@ -72,6 +103,74 @@ fn respond(id: SessionId, request: Request, home: Zone) -> Text fails Refusal {
     :hangup => board.hang_up(edit tx, id)
     :say => board.say(edit tx, id, request.rest)
   })
+}
 
+// Returns the reply.
+fn run_command(
+  edit connection: listener.Connection,
+  rep: Session,
+  edit backlog: Deque<Turn>,
+  request: Request,
+  now: When,
+) -> Text {
+  _ = rep.send_notices(edit connection)
+  found = commands.look_up(database.state(), request, now) catch refusal { return refusal.reply() }
+  if found is some(lines) { return wire.listing(lines) }
+
+  with Saving = Progress {} {
+    (_, reply) = tasks.all(
+      () => mind_the_phone(edit connection, rep, edit backlog),
+      () => {
+        outcome = make_change(request, now)
+        Saving.finish(rep.id)
+        outcome
+      },
+    )
+    reply
+  }
+}
+
+fn make_change(request: Request, now: When) -> Text {
+  commands.make_change(request, now) catch refusal { return refusal.reply() }
   "OK"
+}
+
+// ## While a change is being saved
+
+shared port Saving = Progress { finish, is_finished }
+
+type Progress { has_finished: Bool = false }
+
+fn Progress.is_finished(self) -> Bool { @has_finished }
+
+fn Progress.finish(edit self, waiter: SessionId) {
+  @has_finished = true
+  switchboard.news_for(waiter).wake_all()
+}
+
+// Keeps notices flowing, and lets her handle a call, however long the disk takes. Only her phone
+// reads ahead, so that a READY can't put her on call before the changes that she sent first.
+fn mind_the_phone(edit connection: listener.Connection, rep: Session, edit backlog: Deque<Turn>) {
+  claim never uses saved_state.Store
+
+  while not Saving.is_finished() {
+    _ = rep.send_notices(edit connection)
+    is_phone = shared_state.read(Board, board => board.is_phone(rep.id))
+    if is_phone and backlog.size < max_backlog {
+      read_ahead(edit connection, rep, edit backlog)
+    } else if not switchboard.news_for(rep.id)
+        .wait_until(forever, () => rep.has_news() or Saving.is_finished()) {
+      return
+    }
+  }
+}
+
+fn read_ahead(edit connection: listener.Connection, rep: Session, edit backlog: Deque<Turn>) {
+  request = rep.read_request_or(edit connection, () => Saving.is_finished()) catch reason {
+    // What she has already sent is still carried out, but she can no longer answer a call here.
+    shared_state.change(Board, (board, tx) => board.stop_being_phone(edit tx, rep.id))
+    return backlog.push_back(:end(reason))
+  }
+
+  backlog.push_back(receive(rep.id, request else return))
 }

@@ -306,8 +306,9 @@ test "an always-connect call rings whatever is wrong with the disk" {
 test "a change that's waiting for the disk doesn't hold up a ring, on any connection of hers" {
   at_her_desk(0, () => {
     sign_in("laptop")
-    set_disk_fault(:slow(40s))
+    set_disk_fault(:slow(55s))
     expect send(each("laptop", "rep"), "ACCOUNT bolt 5") == ""
+    wait(each(0s, 35s))  // Her silence mustn't be taken for a request that's too slow to arrive.
     expect dial("school", "+900") == "OK ringing"
     expect receive("rep") == "* RING +900 always"
 
@@ -328,6 +329,59 @@ test "what she says during a save goes to the caller that she answered, and not 
     wait(20s)
     expect receive("school") == ""
     expect heard_by_ann == "* ANSWERED\n* SAID Ann, your price is 5"
+  })
+}
+
+test "a READY waits for the changes that she sent ahead of it" {
+  at_her_desk(1, () => {
+    set_up(["AWAY"])
+    set_disk_fault(:slow(20s))
+    expect send("rep", "ALWAYS +901\nREADY") == ""
+    expect dial("school", "+900") == "OK voicemail"
+    wait(20s)
+    expect receive("rep") == "OK\nOK"
+  })
+}
+
+test "a phone that's cut off during a save stops ringing, and its earlier commands are carried out" {
+  at_her_desk(1, () => {
+    set_disk_fault(:slow(20s))
+    is_closed = each(true, false)
+    expect send(
+      "rep",
+      "ALWAYS +901\nALWAYS +902" + if is_closed { "" } else { "\n{"a".repeat(2_049)}" },
+    ) == ""
+    if is_closed { close("rep") }
+    expect dial("school", "+900") == "OK voicemail"
+
+    set_disk_fault(:ok)
+    wait(20s)
+    if not is_closed { expect receive("rep") == "OK\nOK\n{Refusal.long.reply()}" }
+    sign_in("laptop")
+    expect send("laptop", "BOOK").ends_with("ALWAYS +901\nALWAYS +902")
+  })
+}
+
+test "a shutdown finishes the change that her phone is waiting for" {
+  at_her_desk(1, () => {
+    set_disk_fault(:slow(1s))
+    expect write_bytes("rep", "ALWAYS +901\nALLOWANCE x\n", 200ms).bytes() == ""
+    since = checkpoint()
+    send_sigterm()
+    expect since.exit_codes() == [0]
+    expect receive("rep") == "OK\n{Refusal.allowance.reply()}"
+  })
+}
+
+test "her phone still rings when it has read as far ahead as it will" {
+  at_her_desk(0, () => {
+    set_disk_fault(:slow(20s))
+    expect send("rep", "ALWAYS +901{"\nREADY".repeat(desk.max_backlog)}\nAWAY") == ""
+    expect dial("school", "+900") == "OK ringing"
+    expect receive("rep") == "* RING +900 always"
+
+    wait(20s)
+    expect receive("rep") == "{"OK\n".repeat(desk.max_backlog + 2)}* ENDED"
   })
 }
 

@@ -60,7 +60,7 @@ pub fn Switchboard.join(edit self) -> SessionId {
 }
 
 pub fn Switchboard.leave(edit self, edit tx: Tx, id: SessionId) {
-  if @phone == id { @go_away(edit tx) }
+  @stop_being_phone(edit tx, id)
   @release_line(edit tx, id)
   @outboxes.remove(id)
 }
@@ -93,6 +93,8 @@ pub fn Switchboard.presence(self) -> Presence {
   if @phone is none { :away } else if @line is :idle { :free } else { :busy }
 }
 
+pub fn Switchboard.is_phone(self, id: SessionId) -> Bool { @phone == id }
+
 // The newest connection wins, since the older one may be dead without anyone knowing yet.
 pub fn Switchboard.make_ready(edit self, edit tx: Tx, id: SessionId) {
   if @phone is some(older) and older != id {
@@ -106,6 +108,10 @@ pub fn Switchboard.make_ready(edit self, edit tx: Tx, id: SessionId) {
 pub fn Switchboard.go_away(edit self, edit tx: Tx) {
   @clear_line(edit tx)
   @phone = none
+}
+
+pub fn Switchboard.stop_being_phone(edit self, edit tx: Tx, id: SessionId) {
+  if @phone == id { @go_away(edit tx) }
 }
 
 // ## A call
