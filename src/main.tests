@@ -53,6 +53,14 @@ fn ring_and_give_up(connection: Str, number: Str) {
   expect receive("rep") == "* ENDED"
 }
 
+// Places that many calls, which have to go to voicemail, and leaves no message.
+fn redial(number: Str, times: Int) {
+  for _ in 0..times {
+    expect dial("redialer", number) == "OK voicemail"
+    close("redialer")
+  }
+}
+
 // Sends a line on the named connection, which stays open, and returns what arrives.
 fn send(connection: Str, line: Str) -> Text {
   write_bytes(connection, "{line}\n", 5s).bytes().utf8_lossy().trim_end()
@@ -264,16 +272,12 @@ test "a caller who gets through hears the same, whatever their score and the bar
   })
 }
 
-test "a redialer is refused at the same call, in or out of her book" {
+test "a redialer's 51st call goes to voicemail like the rest, in or out of her book" {
   at_her_desk(0, () => {
-    number = each("+100", "+555")
-    for i in 0..50 {
-      expect dial("try-{i}", number) == "OK voicemail"
-      close("try-{i}")
-    }
-
-    expect transcript(["CALL {number}"])
-      == "OK gateway\nERR full (there's no room for more)\n(closed)"
+    set_up(["AWAY"])
+    number = each("+100", "+555", "+900")
+    redial(number, 50)
+    expect transcript(["CALL {number}", "HANGUP"]) == "OK gateway\nOK voicemail\nOK\n(closed)"
   })
 }
 
@@ -452,13 +456,15 @@ test "whatever she has sent and however slow the disk, her phone keeps up and re
   })
 }
 
-test "an ordinary call that can't be paid for doesn't ring" {
+test "an ordinary call that can't be paid for doesn't ring, and goes to voicemail" {
   at_her_desk(1, () => {
     set_disk_fault(:full)
-    expect dial("ann", "+100") == Refusal.down.reply()
+    expect dial("ann", "+100") == "OK voicemail"
     expect receive("rep") == ""
+    expect send("ann", "MESSAGE Call me") == Refusal.down.reply()
 
     set_disk_fault(:ok)
+    expect send("ann", "MESSAGE Call me") == "OK"
     ring_and_give_up("bo", "+101")
   })
 }
@@ -530,6 +536,15 @@ test "a message waits without interrupting her, until she deletes it" {
     expect send("rep", "MESSAGES") == "OK 1\n1 2027-01-04 10:00 withheld (Toner) It's on sale"
     set_up(["DELETE 1"])
     expect send("rep", "MESSAGES") == "OK 0"
+  })
+}
+
+test "one redialer who withholds their number doesn't stop another such caller leaving a message" {
+  at_her_desk(1, () => {
+    redial("withheld", 50)
+    expect dial("clinic", "withheld") == "OK voicemail"
+    expect send("clinic", "MESSAGE results") == "OK"
+    expect listed_messages("rep") == ["1 results"]
   })
 }
 
