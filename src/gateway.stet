@@ -25,6 +25,9 @@ pub fn serve(edit connection: listener.Connection, home: Zone) {
   claim before carry_call(_, arrival) { parse_call returned arrival }
   claim after parse_call(_, _) returned arrival { carry_call(arrival: arrival) called }
 
+  // Whatever is full or broken, no caller is turned away without a ring or voicemail.
+  claim after parse_call(_, _) returned _ { attend called }
+
   // All that passes from the decision to the caller is whether her phone rang, or a refusal.
   claim never uses network except [wire.read_request, attend, refuse]
   claim never uses saved_state.Store except [parse_call, screen_and_save, refund, finish_call]
