@@ -22,27 +22,29 @@ const time_to_leave_a_message = 5m
 
 pub fn serve(edit connection: listener.Connection, home: Zone) {
   // The call that's read is the one that's carried, before anything is sent or saved.
-  claim before carry_call(_, arrival) { parse_call returned arrival }
-  claim after parse_call(_, _) returned arrival { carry_call(arrival: arrival) called }
+  claim before carry_call(_, carried) { parse_call returned carried }
+  claim after parse_call(_, _) returned parsed { carry_call(arrival: parsed) called }
 
   // Whatever is full or broken, no caller is turned away without a ring or voicemail.
   claim after parse_call(_, _) returned _ { attend called }
 
-  // All that passes from the decision to the caller is whether her phone rang, or a refusal.
+  // All that passes from the decision to the caller is whether her phone rang.
   claim never uses network except [wire.read_request, attend, refuse]
   claim never uses saved_state.Store except [parse_call, screen_and_save, refund, finish_call]
   claim before attend(_, _, _, is_ringing) { is_ringing == ring returned :free }
   claim before attend(_, _, blank, _) {
-    any parse_call returned arrival {
-      (blank.at, blank.number) == (arrival.at, arrival.number)
-        and (blank.business, blank.words) == (arrival.business, "")
+    any parse_call returned parsed {
+      (blank.at, blank.number) == (parsed.at, parsed.number)
+        and (blank.business, blank.words) == (parsed.business, "")
     }
   }
 
   request = wire.read_request(edit connection)
-  carry_call(edit connection, parse_call(request, hours.now(home))) catch Refusal(refusal) {
-    refuse(edit connection, refusal)
+  arrival = parse_call(request, hours.now(home)) catch refusal {
+    return refuse(edit connection, refusal)
   }
+
+  carry_call(edit connection, arrival)
 }
 
 fn refuse(edit connection: listener.Connection, refusal: Refusal) {
@@ -85,9 +87,6 @@ fn carry_call(edit connection: listener.Connection, arrival: Arrival) {
   claim before ring(_, ringing, _) { ringing == arrival }
   claim before screen_and_save(logged, _) { logged == arrival }
 
-  // It's refused only if it couldn't be logged.
-  claim if fails Refusal(refusal) { screen_and_save failed refusal }
-
   // The caller speaks only as themselves.
   claim before Switchboard.say(_, _, speaker, _) {
     any session.join returned own { own.id == speaker }
@@ -115,7 +114,7 @@ fn log_always_call(arrival: Arrival, presence: Presence) {
 }
 
 // Returns true if her phone is now ringing for this ordinary caller.
-fn ring_if_worthy(caller: SessionId, arrival: Arrival) -> Bool fails Refusal {
+fn ring_if_worthy(caller: SessionId, arrival: Arrival) -> Bool {
   // One saved verdict pays for one ring at most.
   claim ring.calls.size <= 1 and screen_and_save.calls.size == 1
 
@@ -131,14 +130,18 @@ fn ring_if_worthy(caller: SessionId, arrival: Arrival) -> Bool fails Refusal {
       and any screen_and_save returned screened { screened.id == id }
   }
 
-  claim if succeeds { result == ring returned :free }
-  claim if succeeds and not result {
+  claim result == ring returned :free
+  claim if not result {
     after ring(_, _, _) returned _ { refund called }
   }
 
   // The line isn't held during the save, or an always-connect caller could find it busy with a call
   // that never rings.
-  screened = screen_and_save(arrival, session.presence())
+  screened = screen_and_save(arrival, session.presence()) catch refusal {
+    Log.line("a call went to voicemail, and may not have been logged: {refusal.name}")
+    return false
+  }
+
   if screened.verdict is not :rang { return false }
   presence = ring(caller, arrival, "{screened.score}")
   if presence is :free { return true }

@@ -5,6 +5,7 @@ import ./phone_number { Number }
 import ./refusal { Refusal }
 
 const max_messages = 10_000
+const max_messages_from_a_number = 50  // in a day, so that one redialer can't fill the inbox
 
 pub data Message { at: When, number: Number?, business: Text, words: Text }
 
@@ -19,8 +20,8 @@ pub Inbox is store.Tables
 pub fn Inbox.new() -> Inbox { Inbox {} }
 
 pub fn Inbox.add(edit self, take message: Message) fails Refusal {
-  // It's refused only if the inbox is full, and never takes another message's place.
-  claim fails == ((old @messages).size() >= 10_000)
+  // It's refused only at the limits in README.md, and never takes another message's place.
+  claim fails == ((old @messages).size() >= 10_000 or (old self).count_like(old message) >= 50)
   claim if fails { fails :full }
   claim if succeeds {
     @last_id == old @last_id + 1
@@ -29,9 +30,23 @@ pub fn Inbox.add(edit self, take message: Message) fails Refusal {
       and @messages.differs_only_at(old @messages, @last_id)
   }
 
-  if @messages.size() >= max_messages { fail :full }
+  if @messages.size() >= max_messages or @count_like(message) >= max_messages_from_a_number {
+    fail :full
+  }
+
   @last_id += 1
   @messages.insert(@last_id, message)
+}
+
+// Counts the messages that are waiting from the same number on the same day.
+fn Inbox.count_like(self, message: Message) -> Int {
+  var count = 0
+  for row in @messages.all() {
+    (number, date) = row.read(other => (other.number, other.at.date))
+    if number == message.number and date == message.at.date { count += 1 }
+  }
+
+  count
 }
 
 pub fn Inbox.delete(edit self, id: Int) fails Refusal {

@@ -112,8 +112,9 @@ def check(rep):
     assert "left 0" in rep.listing("STATUS")
     assert rep.listing("SUMMARY")[2].endswith("(50%)")
 
-    # The day's log is full, which doesn't stop the always-connect list.
-    assert Client("gateway").ask("CALL +14999").startswith("ERR full ")
+    # The day's log is full, which doesn't stop voicemail or the always-connect list.
+    leave_message(4999)
+    assert len(rep.listing("CALLS")) == 2000
     Client("gateway").expect("CALL +20", "OK ringing")
 
 
