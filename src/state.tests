@@ -98,6 +98,15 @@ test "a redialer runs out of room before anyone else does" {
   expect state.call(monday, 10, "+90") == :rang
 }
 
+test "forty redialers don't keep her best customer from ringing" {
+  var state = sample(1)
+  for i in 0..2_000 {
+    _ = state.call(monday, 9, phone_number.parse("+777{i % 40}"))
+  }
+
+  expect state.call(monday, 10, "+90") == :rang
+}
+
 test "the oldest day makes way for the 367th" {
   var state = sample(1)
   for offset in 0..367 { _ = state.call(day(offset), 10, "+90") }
