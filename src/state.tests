@@ -107,6 +107,32 @@ test "forty redialers don't keep her best customer from ringing" {
   expect state.call(monday, 10, "+90") == :rang
 }
 
+// What becomes of a day of calls from her own numbers, with a repeat among them.
+fn State.screen_her_own_callers(edit self) -> List<(Score, Verdict)> {
+  @book.put_always("+900", "")
+  ["+10", "+10 deal", "+900", "+90 deal", "+40"].map(text => {
+    screened = @screen(@parse_arrival(When { date: monday, minute: 600 }, text), :free)
+    (screened.score, screened.verdict)
+  })
+}
+
+test "no flood of strangers who don't get through changes what happens to her own callers" {
+  set_time_limit(120s)
+  (strangers, story, is_imported) = (each(100, 4_000), each("", "a90 deal"), each(false, true))
+  var quiet = sample(2), flooded = sample(2)
+  for i in 0..4_000 {
+    number = if i % 7 == 0 { none } else { phone_number.parse("+777{i % strangers}") }
+    junk = arrival(monday, 9, number, story)
+    (if is_imported {
+      flooded.import_call(junk)
+    } else {
+      _ = flooded.screen(junk, :busy)
+    }) catch :full {}
+  }
+
+  expect flooded.screen_her_own_callers() == quiet.screen_her_own_callers()
+}
+
 test "the oldest day makes way for the 367th" {
   var state = sample(1)
   for offset in 0..367 { _ = state.call(day(offset), 10, "+90") }
