@@ -70,7 +70,7 @@ Each command is a line of UTF-8, and the first is `LOGIN token`. The reply is `O
 | `MESSAGE words` | Leaves a message at voicemail, within five minutes, and ends the call |
 | `HANGUP` | Ends the call, as closing the connection does |
 
-**Limits.** A line has up to 2,048 bytes, a worth is up to a billion, and an allowance up to 100. There's room for 5,000 accounts, 5,000 deals, 1,000 always-connect numbers and 10,000 messages, of which one number can have 50 waiting from one day. The log keeps 366 days, each of up to 2,000 calls and 50 from one number. Past that, an ordinary call goes to voicemail without being logged. All withheld numbers count as one.
+**Limits.** A line has up to 2,048 bytes, a worth is up to a billion, and an allowance up to 100. There's room for 5,000 accounts, 5,000 deals, 1,000 always-connect numbers and 10,000 messages, of which one number can have 50 waiting from one day. The log keeps 366 days, each of up to 3,000 calls and 50 from one number. A day's last 1,000 places are kept for the numbers in her book. Past that, an ordinary call goes to voicemail without being logged. All withheld numbers count as one.
 
 ## What's proved, and what isn't
 The numbers are those of the rules in NOTES.md. The proofs are about code that doesn't panic, and take Stet's store and listener at their word. What's proved of every change also covers any command that's added later.

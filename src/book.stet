@@ -25,6 +25,17 @@ pub Book is store.Tables
 
 pub fn Book.new() -> Book { Book {} }
 
+// Returns true for a number that's on the always-connect list or belongs to an account.
+pub fn Book.knows(self, caller: Number?) -> Bool {
+  number = caller else return false
+  if @always.has(number) { return true }
+  for row in @accounts.all() {
+    if row.read(account => account.numbers.has(number)) { return true }
+  }
+
+  false
+}
+
 // ## Scoring
 
 // A call gets an account's full worth if it comes from one of the account's numbers, and half if it

@@ -24,6 +24,13 @@ test "a deal counts only for its own account" {
   expect sample().score("+200", "Our contract") == 21
 }
 
+test "the book knows an account's numbers and the always-connect list, and no others" {
+  var book = sample()
+  book.put_always("+900", "")
+  expect book.knows(each("+100", "+101", "+200", "+900"))
+  expect not book.knows("+10") and not book.knows(none)
+}
+
 test "reciting names doesn't add up" {
   expect sample().score("+999", "acme acme renewal contract training blue harbor") == 40
 }

@@ -12,8 +12,9 @@ import ./screening { Call, Presence }
 
 const days_in_forecast = 20
 const max_days = 366
-const max_calls_in_a_day = 2_000
-const max_calls_from_a_number = 50  // in a day, so that one redialer can't fill the log
+const max_calls_in_a_day = 3_000
+const places_kept_for_known_numbers = 1_000  // so that a flood of strangers can't shut them out
+const max_calls_from_a_number = 50           // in a day, so that one redialer can't fill the log
 
 // The date, and how many calls came before this one on that date.
 pub type CallId = (Date, Int)
@@ -91,10 +92,16 @@ fn prospects_among(calls: [Call], schedule: Hours) -> List<Prospect> {
 
 // ## Writing
 
-// `allowance` is the day's, if this is its first call.
-pub fn CallLog.add(edit self, date: Date, allowance: Allowance, take call: Call) -> CallId
-    fails Refusal {
-  claim fails == (old self).is_full_for(date, (old call).number)
+// `allowance` is the day's, if this is its first call. `is_known` says that its number is in her
+// book.
+pub fn CallLog.add(
+  edit self,
+  date: Date,
+  allowance: Allowance,
+  take call: Call,
+  is_known: Bool,
+) -> CallId fails Refusal {
+  claim fails == (old self).is_full_for(date, (old call).number, is_known)
   claim if fails { fails :full }
 
   // The call is logged as it was given, in a new place under its date.
@@ -134,7 +141,8 @@ pub fn CallLog.add(edit self, date: Date, allowance: Allowance, take call: Call)
 
   earlier = @calls_on(date)
   repeats = earlier.count(other => other.number == call.number)
-  if earlier.size >= max_calls_in_a_day or repeats >= max_calls_from_a_number { fail :full }
+  places = max_calls_in_a_day - if is_known { 0 } else { places_kept_for_known_numbers }
+  if earlier.size >= places or repeats >= max_calls_from_a_number { fail :full }
   if not @budgets.has(date) { @make_room_for(date) }
 
   var budget = @budgets.get(date) else Budget(allowance)
@@ -255,9 +263,10 @@ pub fn CallLog.set_allowance(edit self, today: Date, allowance: Allowance) {
 // ## Terms for the claims
 
 // These are the limits in README.md.
-pub spec fn CallLog.is_full_for(self, date: Date, number: Number?) -> Bool {
+pub spec fn CallLog.is_full_for(self, date: Date, number: Number?, is_known: Bool) -> Bool {
   calls = @calls_on(date)
-  calls.size >= 2_000 or calls.count(call => call.number == number) >= 50 or @is_too_old(date)
+  places = if is_known { 3_000 } else { 2_000 }
+  calls.size >= places or calls.count(call => call.number == number) >= 50 or @is_too_old(date)
 }
 
 spec fn CallLog.is_too_old(self, date: Date) -> Bool {

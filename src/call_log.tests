@@ -13,7 +13,7 @@ test "a ring that wasn't paid for doesn't add up" {
   }
 
   var log = CallLog()
-  _ = log.add(date, 1, call)
+  _ = log.add(date, 1, call, is_known: false)
   expect log.adds_up_on(date)
 
   log.calls.insert((date, 1), call)

@@ -136,8 +136,9 @@ pub fn State.parse_arrival(self, at: When, text: Str) -> Arrival fails Refusal {
 // interruption.
 pub inline fn State.screen(edit self, arrival: Arrival, presence: Presence) -> Screened
     fails Refusal {
-  // Whether it's refused has nothing to do with the book, the score or the bar.
-  claim fails == (old @log).is_full_for(arrival.at.date, arrival.number)
+  // It's refused only if the log has no room for its number.
+  claim fails
+    == (old @log).is_full_for(arrival.at.date, arrival.number, (old @book).knows(arrival.number))
   claim if fails { fails :full }
 
   // What's logged is this call, with the score that it's due and the verdict that's returned.
@@ -187,7 +188,7 @@ pub inline fn State.screen(edit self, arrival: Arrival, presence: Presence) -> S
   })
 
   call = Call { minute: at.minute, number, business, is_always, score, bar, verdict }
-  Screened { id: @log.add(at.date, @allowance, call), score, verdict }
+  Screened { id: @log.add(at.date, @allowance, call, @book.knows(number)), score, verdict }
 }
 
 // Logs a call that came before the relay was in use, so that the forecast can learn from it.
@@ -215,7 +216,7 @@ pub inline fn State.import_call(edit self, arrival: Arrival) fails Refusal {
     verdict: :imported,
   }
 
-  _ = @log.add(at.date, @allowance, call)
+  _ = @log.add(at.date, @allowance, call, @book.knows(number))
 }
 
 // A withheld number scores nothing, since its repeat calls couldn't be told from first ones.

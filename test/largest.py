@@ -63,10 +63,10 @@ def fill(rep):
     rep.expect("ALLOWANCE 100")
 
     # Scores that fall through the evening give the forecast the most work.
-    send_all([f"ACCOUNT a{i} {i} +1{i}" for i in range(2000)])
+    send_all([f"ACCOUNT a{i} {i} +1{i}" for i in range(3000)])
     for age in range(1, PAST_DAYS + 1):
         date = UTC_NOW.date() - datetime.timedelta(age)
-        send_all([longest(f"IMPORT {date} 23:{59 - i // 40} +1{i}", " words") for i in range(2000)])
+        send_all([longest(f"IMPORT {date} 23:{59 - i // 60} +1{i}", " words") for i in range(3000)])
 
     send_all([longest(f"ACCOUNT a{i} 1000000000 +1{i}", " +999999999999999") for i in range(5000)])
     send_all([longest(f"DEAL a{i} deal 1000000000", " some-keyword") for i in range(5000)])
@@ -103,18 +103,18 @@ def check(rep):
     fill(rep)
     spend_the_allowance(rep)
     with ThreadPoolExecutor(50) as pool:
-        list(pool.map(leave_message, range(100, 2000)))
+        list(pool.map(leave_message, range(100, 3000)))
 
     assert len(rep.listing("BOOK")) == 11000
-    assert len(rep.listing("CALLS")) == 2000
-    assert len(rep.listing("MESSAGES")) == 1900
+    assert len(rep.listing("CALLS")) == 3000
+    assert len(rep.listing("MESSAGES")) == 2900
     assert len(rep.listing("BARS")) == 25
     assert "left 0" in rep.listing("STATUS")
     assert rep.listing("SUMMARY")[2].endswith("(50%)")
 
     # The day's log is full, which doesn't stop voicemail or the always-connect list.
     leave_message(4999)
-    assert len(rep.listing("CALLS")) == 2000
+    assert len(rep.listing("CALLS")) == 3000
     Client("gateway").expect("CALL +20", "OK ringing")
 
 
