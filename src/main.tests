@@ -485,6 +485,19 @@ test "a call that's still being saved doesn't block an always-connect call, and 
   })
 }
 
+test "a caller who gives up while the call is being saved doesn't interrupt her, and can call back" {
+  at_her_desk(1, () => {
+    set_disk_fault(:slow(20s))
+    expect dial("ann", "+100") == ""
+    close("ann")
+    set_disk_fault(:ok)
+    wait(20s)
+    expect receive("rep") == ""
+    expect send("rep", "CALLS") == "OK 1\n10:00 +100 gone score=30 bar=1 ()"
+    ring_and_give_up("ann-again", "+100")
+  })
+}
+
 test "a refund just after midnight doesn't give yesterday the new day's allowance" {
   at_her_desk(1, () => {
     set_up(["HOURS 00:00 24:00"])
