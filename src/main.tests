@@ -498,6 +498,38 @@ test "a caller who gives up while the call is being saved doesn't interrupt her,
   })
 }
 
+type Waiting = stay | speak | say_hangup | disconnect
+type Waitings = List<Waiting> where it.size <= 3
+
+test "whatever a caller does during the save, she's interrupted exactly if they're still there" (
+  steps: Waitings,
+  is_sent_with_the_call: Bool,
+) {
+  at_her_desk(1, () => {
+    set_disk_fault(:slow(20s))
+    expect send("ann", "LOGIN {gateway_token}") == "OK gateway"
+    var unsent = "CALL +100\n"
+    for step in steps {
+      if not is_sent_with_the_call { _ = write_bytes("ann", replace(edit unsent, ""), 1s) }
+      match step {
+        :stay => {}
+        :speak => unsent.add("SAY Don't HANGUP\n")
+        :say_hangup => unsent.add("hangup\r\n")
+        :disconnect => break
+      }
+    }
+
+    _ = write_bytes("ann", unsent, 1s)
+    if steps.has(:disconnect) { close("ann") }
+    set_disk_fault(:ok)
+    wait(20s)
+
+    is_there = steps.all(step => step is :stay | :speak)
+    expect receive("rep") == if is_there { "* RING +100 30" } else { "" }
+    expect send("rep", "STATUS").lines()[5] == if is_there { "left 0" } else { "left 1" }
+  })
+}
+
 test "a refund just after midnight doesn't give yesterday the new day's allowance" {
   at_her_desk(1, () => {
     set_up(["HOURS 00:00 24:00"])
