@@ -18,7 +18,7 @@
 ## Other rules
 - A score that ties with the bar rings.
 - A new allowance applies at once. If it's less than the day has spent, nothing is left, and the summary shows what was spent as that day's allowance. Past days keep the allowance that they had.
-- An ordinary call is charged to the date on which it arrived. If it can't be saved, it goes to voicemail. A crash between the save and the ring loses that interruption. If she's no longer free once it's saved, it goes to voicemail and is refunded.
+- An ordinary call is charged to the date on which it arrived. If it can't be saved, it goes to voicemail. A crash between the save and the ring loses that interruption. If she's no longer free once it's saved, it goes to voicemail and is refunded. If the caller has hung up by then, it's refunded and logged as `gone`, and the summary may mark it `missed`.
 - A call that can't be saved, or that the log has no room for, is missing from CALLS and the summary, and isn't held against a later one. An always-connect call rings anyway.
 - A past day counts toward the forecast only if somebody called, so that holidays and outages don't look like quiet days.
 - A call keeps the score that it got when it came or was imported, whatever happens to the book afterward.

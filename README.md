@@ -76,10 +76,10 @@ Each command is a line of UTF-8, and the first is `LOGIN token`. The reply is `O
 The numbers are those of the rules in NOTES.md. The proofs are about code that doesn't panic, and take Stet's store and listener at their word. What's proved of every change also covers any command that's added later.
 
 **1. The allowance**
-- Proved: An ordinary call rings at most once, and only after its verdict and the interruption that pays for it have been saved. It gets that verdict exactly when it reaches the bar, in her hours, while she's free, and its number hasn't interrupted her that day. It's refunded only if it then found her busy or away. ALLOWANCE applies at once, and leaves past days alone.
+- Proved: An ordinary call rings at most once, and only after its verdict and the interruption that pays for it have been saved. It gets that verdict exactly when it reaches the bar, in her hours, while she's free, and its number hasn't interrupted her that day. It's refunded only if it never rang, because it then found her busy or away, or found that the caller had hung up. ALLOWANCE applies at once, and leaves past days alone.
 - Proved of every change: A day has spent one interruption for each ordinary call that's logged as ringing, and its spending never rises past the allowance that she set. A day starts with her allowance, and no change that logs or refunds a call alters it.
 - Checked on every save: The same count of rings, for the days that the change touches.
-- Only tested: Which day it is, and that the count survives crashes and power cuts.
+- Only tested: Which day it is, noticing that a caller has hung up, and that the count survives crashes and power cuts.
 
 **2. The always-connect list**
 - Proved: A call is always-connect exactly when its number is on the saved list. It tries her phone before anything is saved, takes the line exactly when she's free, and spends nothing. The ring is then put in her phone's outbox, and a connection sends all that it takes from its outbox.

@@ -8,7 +8,7 @@ import ./hours { Hours }
 import ./phone_number { Number }
 import ./points { Score }
 import ./refusal { Refusal }
-import ./screening { Call, Presence }
+import ./screening { Call, Verdict }
 
 const days_in_forecast = 20
 const max_days = 366
@@ -192,13 +192,12 @@ fn CallLog.make_room_for(edit self, date: Date) fails Refusal {
   prove every id: CallId { id.0 != oldest or @calls.row(id) is none }
 }
 
-// Corrects a call that was logged as ringing, but then found that she was no longer free.
-pub fn CallLog.withdraw_ring(edit self, id: CallId, presence: Presence) {
-  require presence is not :free
+// Corrects a call that was logged as ringing, but then didn't.
+pub fn CallLog.withdraw_ring(edit self, id: CallId, verdict: Verdict) {
+  require verdict is not :rang
 
   // Only that call changes, and its day gets back just what the call had cost.
-  claim (old @calls).row(id) is some(was)
-    and @calls.row(id) == Call { ..was, verdict: screening.verdict_for(presence) }
+  claim (old @calls).row(id) is some(was) and @calls.row(id) == Call { ..was, verdict }
   claim @calls.differs_only_at(old @calls, id)
   claim every day: Date {
     if day == id.0
@@ -217,7 +216,7 @@ pub fn CallLog.withdraw_ring(edit self, id: CallId, presence: Presence) {
 
   var call = @calls.get(id) else panic("the call was just logged")
   if call.spent_an_interruption() { _ = @budgets.update(id.0, budget => budget.refund()) }
-  call.verdict = screening.verdict_for(presence)
+  call.verdict = verdict
   @calls.put(id, call)
   prove if (old self).pays_for_rings() {
     @rings_on(id.0) == (old self).rings_on(id.0) - Int((old self).has_ring(id.0, id.1))

@@ -1,6 +1,6 @@
 // A connection from the phone gateway, which carries one call. What it's sent never says why a call
 // didn't ring, since that would give away the bar or what's in the book. So the code that decides a
-// call can't use the connection, and the code that talks to the caller can't read what's saved.
+// call can't send on the connection, and the code that talks to the caller can't read what's saved.
 import shared_state
 import tasks
 import zone { Zone }
@@ -11,7 +11,7 @@ import ./hours { When }
 import ./inbox { Inbox, Message }
 import ./phone_number
 import ./refusal { Refusal }
-import ./screening { Presence }
+import ./screening { Presence, Verdict }
 import ./session { Board, Session }
 import ./state { Arrival, database, save, Screened, State }
 import ./switchboard { Ending, SessionId, Switchboard }
@@ -29,7 +29,7 @@ pub fn serve(edit connection: listener.Connection, home: Zone) {
   claim after parse_call(_, _) returned _ { attend called }
 
   // All that passes from the decision to the caller is whether her phone rang.
-  claim never uses network except [wire.read_request, attend, refuse]
+  claim never uses network except [wire.read_request, has_hung_up, attend, refuse]
   claim never uses saved_state.Store except [parse_call, screen_and_save, refund, finish_call]
   claim before attend(_, _, _, is_ringing) { is_ringing == ring returned :free }
   claim before attend(_, _, blank, _) {
@@ -97,7 +97,8 @@ fn carry_call(edit connection: listener.Connection, arrival: Arrival) {
   // `attend` isn't given the Arrival, which says whether the caller is on her list.
   blank = Message { at: arrival.at, number: arrival.number, business: arrival.business, words: "" }
   if not arrival.is_always {
-    return attend(edit connection, caller, blank, ring_if_worthy(caller.id, arrival))
+    is_ringing = ring_if_worthy(edit connection, caller.id, arrival)
+    return attend(edit connection, caller, blank, is_ringing)
   }
 
   presence = ring(caller.id, arrival, "always")
@@ -114,7 +115,11 @@ fn log_always_call(arrival: Arrival, presence: Presence) {
 }
 
 // Returns true if her phone is now ringing for this ordinary caller.
-fn ring_if_worthy(caller: SessionId, arrival: Arrival) -> Bool {
+fn ring_if_worthy(
+  edit connection: listener.Connection,
+  caller: SessionId,
+  arrival: Arrival,
+) -> Bool {
   // One saved verdict pays for one ring at most.
   claim ring.calls.size <= 1 and screen_and_save.calls.size == 1
 
@@ -123,16 +128,24 @@ fn ring_if_worthy(caller: SessionId, arrival: Arrival) -> Bool {
     any screen_and_save returned screened { worth == "{screened.score}" }
   }
 
-  // The interruption is refunded only if that call found her busy or away, and so never rang.
-  claim before refund(id, presence) {
-    presence is not :free
-      and ring returned presence
-      and any screen_and_save returned screened { screened.id == id }
+  // She isn't rung for a caller who was found to have gone.
+  claim before ring(_, _, _) { has_hung_up returned false }
+
+  // The interruption is refunded only if that call never rang: its caller had gone, or it found her
+  // busy or away.
+  claim before refund(id, verdict) {
+    any screen_and_save returned screened { screened.id == id }
+      and ring never returned :free
+      and if has_hung_up returned true {
+        verdict is :gone
+      } else {
+        any ring returned found { verdict == screening.verdict_for(found) }
+      }
   }
 
   claim result == ring returned :free
   claim if not result {
-    after ring(_, _, _) returned _ { refund called }
+    after screen_and_save(_, _) returned Screened { verdict: :rang, .. } { refund called }
   }
 
   // The line isn't held during the save, or an always-connect caller could find it busy with a call
@@ -143,16 +156,30 @@ fn ring_if_worthy(caller: SessionId, arrival: Arrival) -> Bool {
   }
 
   if screened.verdict is not :rang { return false }
-  presence = ring(caller, arrival, "{screened.score}")
-  if presence is :free { return true }
-  refund(screened.id, presence)
+  verdict = if has_hung_up(edit connection, caller) {
+    Verdict.gone
+  } else {
+    screening.verdict_for(ring(caller, arrival, "{screened.score}"))
+  }
+
+  if verdict is :rang { return true }
+  refund(screened.id, verdict)
   false
 }
 
-fn refund(id: CallId, presence: Presence) {
+// Looks at what has arrived, without waiting or taking any of it.
+fn has_hung_up(edit connection: listener.Connection, caller: SessionId) -> Bool {
+  claim never uses listener.Connection.send
+
+  found = connection.wait_for(switchboard.news_for(caller), 0s, () => false) catch _ { return true }
+  lines = connection.buffered().split('\n').list()
+  found is :peer_closed or lines[..lines.size - 1].any(line => wire.parse(line).verb == "HANGUP")
+}
+
+fn refund(id: CallId, verdict: Verdict) {
   claim before State.withdraw_ring(_, withdrawn, _) { withdrawn == id }
 
-  save(state => state.withdraw_ring(id, presence)) catch refusal {
+  save(state => state.withdraw_ring(id, verdict)) catch refusal {
     Log.line("an interruption may have been spent on a call that didn't ring: {refusal.name}")
   }
 }

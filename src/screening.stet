@@ -16,6 +16,7 @@ pub table Verdict | could_have_rung: Bool {
   low             | true   // Its score was under the bar.
   busy            | true   // It would have rung, but for another call.
   imported        | false  // It's from her old phone log, and was never screened.
+  gone            | true   // It would have rung, but the caller hung up while it was being saved.
 }
 
 pub data Call {

@@ -225,10 +225,10 @@ fn State.score(self, arrival: Arrival, today: [Call]) -> Score {
   screening.limit_repeat(@book.score(number, arrival.business), number, today)
 }
 
-pub fn State.withdraw_ring(edit self, id: CallId, presence: Presence) {
-  require presence is not :free
+pub fn State.withdraw_ring(edit self, id: CallId, verdict: Verdict) {
+  require verdict is not :rang
 
-  @log.withdraw_ring(id, presence)
+  @log.withdraw_ring(id, verdict)
 }
 
 // ## Terms for the claims
