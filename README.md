@@ -79,7 +79,7 @@ The numbers are those of the rules in NOTES.md. The proofs are about code that d
 - Proved: An ordinary call rings at most once, and only after its verdict and the interruption that pays for it have been saved. It gets that verdict exactly when it reaches the bar, in her hours, while she's free, and its number hasn't interrupted her that day. It's refunded only if it never rang, because it then found her busy or away, or found that the caller had hung up. ALLOWANCE applies at once, and leaves past days alone.
 - Proved of every change: A day has spent one interruption for each ordinary call that's logged as ringing, and its spending never rises past the allowance that she set. A day starts with her allowance, and no change that logs or refunds a call alters it.
 - Checked on every save: The same count of rings, for the days that the change touches.
-- Only tested: Which day it is, noticing that a caller has hung up, and that the count survives crashes and power cuts.
+- Only tested: Which day it is, which times are in her hours, noticing that a caller has hung up, and that the count survives crashes and power cuts.
 
 **2. The always-connect list**
 - Proved: A call is always-connect exactly when its number is on the saved list. It tries her phone before anything is saved, takes the line exactly when she's free, and spends nothing. The ring is then put in her phone's outbox, and a connection sends all that it takes from its outbox.
@@ -106,7 +106,7 @@ The numbers are those of the rules in NOTES.md. The proofs are about code that d
 - Not checked: How long a reply takes, which grows with the book and with what the caller mentions.
 
 **7. Hindsight**
-- Proved, for a day of any size: No choice of calls that the day's allowance could have bought beats the summary's best. The calls that it marks `right` or `missed` are such a choice, and add up to that total. Those that it marks `right` or `regret` are the ordinary calls that rang, and add up to the points won.
+- Proved, for a day of any size: No choice of calls that the day's allowance could have bought beats the summary's best. The calls that it marks `right` or `missed` are such a choice, and add up to that total. Those that it marks `right` or `regret` are the ordinary calls that are logged as ringing, and add up to the points won. An ordinary call is logged as one that couldn't have been bought exactly when it came after hours or while she was away, or if her going away got it refunded.
 - Only tested: That a call that rang wins a tie, that the points won never pass the best, and the summary's wording.
 
 The whole server is also tested against a plain model of rules 1, 2, 4 and 5, and with callers who race. In a test of three months of random calls, the relay wins 93% of hindsight's points, where first come, first served wins 43%.

@@ -123,6 +123,9 @@ fn ring_if_worthy(
   // One saved verdict pays for one ring at most.
   claim ring.calls.size <= 1 and screen_and_save.calls.size == 1
 
+  // The call is judged by how the switchboard found her.
+  claim before screen_and_save(_, found) { Switchboard.presence returned found }
+
   // She's shown the score that was judged.
   claim before ring(_, _, worth) {
     any screen_and_save returned screened { worth == "{screened.score}" }

@@ -70,6 +70,11 @@ pub fn decide(facts: Facts) -> Verdict {
   spec may_ring = facts.presence is :free and facts.is_in_hours and not facts.has_interrupted
   claim if not facts.is_always { (result is :rang) == (clears_bar and may_ring) }
 
+  // Hindsight leaves out an ordinary call exactly when it came after hours or while she was away.
+  claim if not facts.is_always {
+    (result is :closed | :away | :imported) == (not facts.is_in_hours or facts.presence is :away)
+  }
+
   if facts.is_always { return verdict_for(facts.presence) }
   if not facts.is_in_hours { return :closed }
   if facts.presence is :away { return :away }

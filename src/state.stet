@@ -163,6 +163,12 @@ pub inline fn State.screen(edit self, arrival: Arrival, presence: Presence) -> S
       == (clears_bar and may_ring and not (old self).has_interrupted(arrival))
   }
 
+  // It's logged as one that hindsight leaves out exactly when it's after hours or she's away.
+  claim if succeeds and not arrival.is_always {
+    (result.verdict is :closed | :away | :imported)
+      == (not (old @hours).covers(arrival.at) or presence is :away)
+  }
+
   // Its day spends one interruption if it's an ordinary call that's told to ring, and else none.
   claim if succeeds {
     cost = Int(result.verdict is :rang and not arrival.is_always)

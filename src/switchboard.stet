@@ -90,6 +90,9 @@ fn notice_line(notice: Str) -> Text { "* {notice.trim_end()}\n" }
 // ## Her phone
 
 pub fn Switchboard.presence(self) -> Presence {
+  claim (result is :away) == (@phone is none)
+  claim (result is :free) == (@phone is not none and @line is :idle)
+
   if @phone is none { :away } else if @line is :idle { :free } else { :busy }
 }
 
