@@ -5,6 +5,12 @@
 - **Is a ring that she doesn't answer an interruption?** Here it is, since it has already broken her concentration. So she should say AWAY when she leaves her desk.
 - **When is she free?** Here, when her phone is READY and is neither ringing nor in a call. An always-connect caller doesn't push another caller off the line.
 - **How long is a repeat call held against a number?** Here, until midnight. A caller who has better business in the afternoon keeps the morning's score, and so does a colleague who shares the number.
+- **Is "the same hour" a moment or sixty minutes?** Here, the same minute. The bar falls within an hour, so 10:55 with one interruption left can have a lower bar than 10:00 with two.
+- **Should the bar wait for someone who has already called today?** Here it does, since the forecast looks only at past days. If her best customer usually calls at 16:00 but rang at 10:00, an interruption is still saved for a call that can't ring. Leaving them out would make the bar depend on who has called, which rule 3 would have to allow for.
+- **Could hindsight have taken a call that came during another?** Here it could, even during an always-connect call, since the log doesn't say how long a call lasted.
+- **Should ANSWER and DECLINE name the caller?** Here they apply to whoever is ringing when they arrive. If one caller gives up and another rings while her ANSWER is on its way, she gets the second. Naming the caller would change the protocol.
+- **How much junk should the inbox take?** Here, 50 messages a day from a number, and withheld numbers can't be told apart, so one such caller can use up the 50 for all of them. A robodialer with 200 numbers could fill it, and she deletes one message at a time. Keeping room for her accounts would show a caller whether they're in her book.
+- **Must a reply's timing hide the book?** Here it doesn't. Naming an account with 20 deals made a reply about 0.1 ms slower, which only a gateway could measure. A fixed delay would hide that, and slow every call.
 
 ## Rules that must always hold
 1. Ordinary calls never ring my phone more often than the day's allowance, even if they come at once or the server crashes.
@@ -17,12 +23,13 @@
 
 ## Other rules
 - A score that ties with the bar rings.
-- A new allowance applies at once. If it's less than the day has spent, nothing is left, and the summary shows what was spent as that day's allowance. Past days keep the allowance that they had.
-- An ordinary call is charged to the date on which it arrived. If it can't be saved, it goes to voicemail. A crash between the save and the ring loses that interruption. If she's no longer free once it's saved, it goes to voicemail and is refunded. If the caller has hung up by then, it's refunded and logged as `gone`, and the summary may mark it `missed`.
+- A new allowance applies at once. If it's less than the day has spent, nothing is left, and the summary shows what was spent as that day's allowance. Past days keep the allowance that they had, though one with no calls shows the current allowance, and an imported one shows the allowance when it was imported.
+- An ordinary call is charged to the date on which it arrived. It waits for as long as the save takes, and if it can't be saved, it goes to voicemail. A crash between the save and the ring loses that interruption. If she's no longer free once it's saved, it goes to voicemail and is refunded. If the caller has hung up by then, it's refunded and logged as `gone`, and the summary may mark it `missed`.
 - A call that can't be saved, or that the log has no room for, is missing from CALLS and the summary, and isn't held against a later one. An always-connect call rings anyway.
 - A past day counts toward the forecast only if somebody called, so that holidays and outages don't look like quiet days.
 - A call keeps the score that it got when it came or was imported, whatever happens to the book afterward.
 - Imported calls are taken to have come in the order that they're imported, which decides which of a number's calls is a repeat.
+- Case and punctuation in a name are ignored, so `c++` and `c#` are the same account, and adding one replaces the other.
 - Her hours can't run past midnight.
 - AWAY, or READY on another connection, ends the call that she's in.
 - Replies come in the order of the commands. But on her phone's connection, READY, AWAY, ANSWER, DECLINE, SAY and HANGUP take effect without waiting for earlier changes to be saved, unless 10,000 lines are already waiting.
