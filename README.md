@@ -106,7 +106,7 @@ The numbers are those of the rules in NOTES.md. The proofs are about code that d
 - Not checked: How long a reply takes, which grows with the book and with what the caller mentions.
 
 **7. Hindsight**
-- Proved, for a day of any size: No choice of calls that the day's allowance could have bought beats the summary's best. The calls that it marks `right` or `missed` are such a choice, and add up to that total. Those that it marks `right` or `regret` are the ordinary calls that are logged as ringing, and add up to the points won. An ordinary call is logged as one that couldn't have been bought exactly when it came after hours or while she was away, or if her going away got it refunded.
+- Proved, for a day of any size: No choice of calls that the day's allowance could have bought beats the summary's best. The calls that it marks `right` or `missed` are such a choice, and add up to that total. Those that it marks `right` or `regret` are the ordinary calls that are logged as ringing, and add up to the points won. Screening puts an ordinary call out of hindsight's reach exactly when it came after hours or while she was away. Imported calls are out of its reach too, and so is one that's refunded because she had just gone away.
 - Only tested: That a call that rang wins a tie, that the points won never pass the best, and the summary's wording.
 
 The whole server is also tested against a plain model of rules 1, 2, 4 and 5, and with callers who race. In a test of three months of random calls, the relay wins 93% of hindsight's points, where first come, first served wins 43%.
