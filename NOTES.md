@@ -1,16 +1,9 @@
 # Notes
 
 ## Open questions
-- **Which protocol do callers use?** The spec names none. Here a phone gateway signs in over TCP, vouches for the caller's number, and passes on speech as lines of text. There's no audio.
-- **Is a ring that she doesn't answer an interruption?** Here it is, since it has already broken her concentration. So she should say AWAY when she leaves her desk.
-- **When is she free?** Here, when her phone is READY and is neither ringing nor in a call. An always-connect caller doesn't push another caller off the line.
-- **How long is a repeat call held against a number?** Here, until midnight. A caller who has better business in the afternoon keeps the morning's score, and so does a colleague who shares the number.
-- **Is "the same hour" a moment or sixty minutes?** Here, the same minute. The bar falls within an hour, so 10:55 with one interruption left can have a lower bar than 10:00 with two.
-- **Should the bar wait for someone who has already called today?** Here it does, since the forecast looks only at past days. If her best customer usually calls at 16:00 but rang at 10:00, an interruption is still saved for a call that can't ring. Leaving them out would make the bar depend on who has called, which rule 3 would have to allow for.
 - **Could hindsight have taken a call that came during another?** Here it could, even during an always-connect call, since the log doesn't say how long a call lasted.
 - **Should ANSWER and DECLINE name the caller?** Here they apply to whoever is ringing when they arrive. If one caller gives up and another rings while her ANSWER is on its way, she gets the second. Naming the caller would change the protocol.
-- **How much junk should the inbox take?** Here, 50 messages a day from a number, and withheld numbers can't be told apart, so one such caller can use up the 50 for all of them. A robodialer with 200 numbers could fill it, and she deletes one message at a time. Keeping room for her accounts would show a caller whether they're in her book.
-- **Must a reply's timing hide the book?** Here it doesn't. Naming an account with 20 deals made a reply about 0.1 ms slower, which only a gateway could measure. A fixed delay would hide that, and slow every call.
+- **How much junk should the inbox take?** Here, 50 messages a day from a number, so a robodialer with 200 numbers could fill it, and she deletes one message at a time. Keeping room for her accounts would show a caller whether they're in her book.
 
 ## Rules that must always hold
 1. Ordinary calls never ring my phone more often than the day's allowance, even if they come at once or the server crashes.
@@ -22,6 +15,14 @@
 7. My summary's "best in hindsight" really is the best that the allowance could have bought.
 
 ## Other rules
+- Callers come through a text gateway, which vouches for their numbers. There's no audio.
+- A ring that she doesn't answer is spent, so she should say AWAY when she leaves her desk.
+- She's free when her phone is READY and is neither ringing nor in a call. Nobody is pushed off the line, even for an always-connect caller.
+- A repeat is held against a number until midnight, even if the caller has better business by then, or is a colleague who shares the number.
+- "The same hour" in rule 3 is the same minute. The bar falls within an hour, so 10:55 with one interruption left can have a lower bar than 10:00 with two.
+- The forecast doesn't leave out those who have already called today, so an interruption may be saved for a regular who has already rung.
+- Withheld callers share one limit, so one of them can use up the day's 50 messages for all.
+- A reply's timing needn't hide the book.
 - A score that ties with the bar rings.
 - A new allowance applies at once. If it's less than the day has spent, nothing is left, and the summary shows what was spent as that day's allowance. Past days keep the allowance that they had, though one with no calls shows the current allowance, and an imported one shows the allowance when it was imported.
 - An ordinary call is charged to the date on which it arrived. It waits for as long as the save takes, and if it can't be saved, it goes to voicemail. A crash between the save and the ring loses that interruption. If she's no longer free once it's saved, it goes to voicemail and is refunded. If the caller has hung up by then, it's refunded and logged as `gone`, and the summary may mark it `missed`.
