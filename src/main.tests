@@ -30,6 +30,14 @@ fn at_her_desk(allowance: Int, scenario: fn()) {
   })
 }
 
+// Her phone is ready. +1100 is worth 100, +1200 is worth 10, and +1900 always rings through.
+fn with_two_accounts(scenario: fn()) {
+  with_server(() => {
+    set_up(["ACCOUNT acme 100 +1100", "ACCOUNT bolt 10 +1200", "ALWAYS +1900 school", "READY"])
+    scenario()
+  })
+}
+
 fn set_clock(date: Str, hour_and_minute: Str) {
   target = time.parse("{date}T{hour_and_minute}:00-05:00") else panic("that isn't a time")
   move_clock(Duration.from_ms(target.ms() - checkpoint().at))
@@ -45,10 +53,15 @@ fn dial(connection: Str, call: Str) -> Text {
   if greeting == "OK gateway" { send(connection, "CALL {call}") } else { greeting }
 }
 
-// Places a call that has to ring, and gives up before she answers.
-fn ring_and_give_up(connection: Str, number: Str) {
+// Places a call that has to ring.
+fn ring(connection: Str, number: Str) {
   expect dial(connection, number) == "OK ringing"
   expect receive("rep").starts_with("* RING {number} ")
+}
+
+// Places a call that has to ring, and gives up before she answers.
+fn ring_and_give_up(connection: Str, number: Str) {
+  ring(connection, number)
   close(connection)
   expect receive("rep") == "* ENDED"
 }
@@ -162,6 +175,49 @@ test "a ring that isn't taken goes to voicemail" {
     expect receive("ann") == "* VOICEMAIL"
     expect send("ann", "SAY Hello?") == Refusal.unknown.reply()
     expect send("ann", "MESSAGE Call me") == "OK"
+  })
+}
+
+test "an ANSWER for a caller who has given up doesn't put the next one through" {
+  with_two_accounts(() => {
+    ring_and_give_up("customer", "+1100")
+    ring("school", "+1900")
+    expect send("rep", "ANSWER +1100") == Refusal.no_call.reply()
+    expect send("rep", "SAY Your price is 5") == Refusal.no_call.reply()
+    expect receive("school") == ""
+
+    expect send("rep", "ANSWER +1900") == "OK"
+    expect receive("school") == "* ANSWERED"
+  })
+}
+
+test "a DECLINE for a caller who has given up doesn't turn the next one away" {
+  with_two_accounts(() => {
+    ring_and_give_up("customer", "+1100")
+    ring("school", "+1900")
+    expect send("rep", "DECLINE +1100") == Refusal.no_call.reply()
+    expect receive("school") == ""
+
+    expect send("rep", "DECLINE +1900") == "OK\n* ENDED"
+    expect receive("school") == "* VOICEMAIL"
+  })
+}
+
+test "an ANSWER or a DECLINE that's badly written leaves the call ringing" {
+  with_two_accounts(() => {
+    ring("customer", "+1100")
+    for verb in ["ANSWER", "DECLINE"] {
+      for word in ["acme", "1100", "withheld"] {
+        expect send("rep", "{verb} {word}") == Refusal.number.reply()
+      }
+
+      expect send("rep", "{verb} +1100 +1900") == Refusal.args.reply()
+    }
+
+    expect send("rep", "HANGUP +1100") == Refusal.args.reply()
+    expect receive("customer") == ""
+    expect send("rep", "ANSWER") == "OK"
+    expect receive("customer") == "* ANSWERED"
   })
 }
 
