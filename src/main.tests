@@ -221,6 +221,43 @@ test "an ANSWER or a DECLINE that's badly written leaves the call ringing" {
   })
 }
 
+// Each number begins the next, so that nothing short of the whole number tells them apart.
+test "a command that names a number acts at once if that number is ringing, and else does nothing" {
+  set_time_limit(120s)
+  (caller, named) = (each("+10", "+100"), each("+1", "+10", "+100"))
+  (verb, stage) = (each("ANSWER", "DECLINE"), each("ringing", "saving", "talking", "laptop"))
+  with_server(() => {
+    set_up(["ACCOUNT acme 30 +1 +10", "ALWAYS +100", "READY"])
+    ring_and_give_up("earlier", "+1")
+    ring("caller", caller)
+    desk = if stage == "laptop" { "laptop" } else { "rep" }
+    match stage {
+      "saving" => {
+        set_disk_fault(:slow(20s))
+        expect send("rep", "ALWAYS +901") == ""
+      }
+      "talking" => {
+        set_up(["ANSWER"])
+        expect receive("caller") == "* ANSWERED"
+      }
+      "laptop" => sign_in("laptop")
+      else => {}
+    }
+
+    is_meant = named == caller and stage is "ringing" | "saving"
+    reply = send(desk, "{verb} {named}")
+    outcome = if verb == "ANSWER" { "* ANSWERED" } else { "* VOICEMAIL" }
+    expect receive("caller") == if is_meant { outcome } else { "" }
+    if is_meant { return }
+
+    // The call goes on from where it was.
+    if stage != "saving" { expect reply == Refusal.no_call.reply() }
+    _ = send("rep", "ANSWER\nSAY Hello")
+    greeting = if stage == "talking" { "" } else { "* ANSWERED\n" }
+    expect receive("caller") == "{greeting}* SAID Hello"
+  })
+}
+
 test "the allowance outlasts a power failure, and starts again at her midnight" {
   at_her_desk(1, () => {
     ring_and_give_up("ann", "+100")
@@ -814,6 +851,7 @@ type Few = Int where 0 <= it <= 3
 
 type Step =
   | call(caller: Few, says_deal: Bool, stays: Bool)
+  | pick_up(is_answer: Bool, named: Few?)
   | hang_up
   | allow(Few)
   | set_worth(Few)
@@ -826,6 +864,8 @@ type Step =
 
 type Steps = List<Step> where it.size <= 20
 
+data OnLine { connection: Text, caller: Int, is_answered: Bool = false }
+
 // The rules in NOTES.md, for callers +100 to +103 of one account. It shares no code with the relay.
 data Model {
   day: Int = 4,
@@ -834,7 +874,7 @@ data Model {
   worth: Int = 30,
   always: Set<Int> = Set(),
   is_ready: Bool = true,
-  on_line: Text? = none,          // the connection of the caller who has the line
+  on_line: OnLine? = none,
   rung: Set<Int> = Set(),         // who has interrupted her today
   scores: Map<Int, Int> = Map(),  // each caller's latest score today
   messages: List<Text> = [],
@@ -865,12 +905,25 @@ fn Model.place_call(edit self, name: Str, caller: Int, says_deal: Bool) -> Bool 
   shown = if is_always { "always" } else { "{score}" }
   expect receive("rep") == "* RING +10{caller} {shown} {business}"
   if not is_always { @rung.add(caller) }
-  @on_line = name
+  @on_line = OnLine { connection: name, caller }
   true
 }
 
+fn Model.pick_up(edit self, is_answer: Bool, named: Few?) {
+  verb = if is_answer { "ANSWER" } else { "DECLINE" }
+  reply = send("rep", if named is some(caller) { "{verb} +10{caller}" } else { verb })
+  if @on_line is some(call) and not call.is_answered and (named is none or named == call.caller) {
+    expect reply == if is_answer { "OK" } else { "OK\n* ENDED" }
+    expect receive(call.connection) == if is_answer { "* ANSWERED" } else { "* VOICEMAIL" }
+    @on_line = if is_answer { OnLine { ..call, is_answered: true } } else { none }
+  } else {
+    expect reply == Refusal.no_call.reply()
+    if @on_line is some(call) { expect receive(call.connection) == "" }
+  }
+}
+
 fn Model.hang_up(edit self) {
-  close(@on_line.take() else return)
+  close(@on_line.take()?.connection else return)
   expect receive("rep") == "* ENDED"
 }
 
@@ -879,6 +932,7 @@ fn Model.take_step(edit self, step: Step, name: Str) {
     :call(caller, says_deal, stays) => {
       if @place_call(name, caller, says_deal) and not stays { @hang_up() }
     }
+    :pick_up(is_answer, named) => @pick_up(is_answer, named)
     :hang_up => @hang_up()
     :allow(count) => {
       set_up(["ALLOWANCE {count}"])
