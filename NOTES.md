@@ -2,7 +2,6 @@
 
 ## Open questions
 - **Could hindsight have taken a call that came during another?** Here it could, even during an always-connect call, since the log doesn't say how long a call lasted.
-- **Should ANSWER and DECLINE name the caller?** Here they apply to whoever is ringing when they arrive. If one caller gives up and another rings while her ANSWER is on its way, she gets the second. Naming the caller would change the protocol.
 - **How much junk should the inbox take?** Here, 50 messages a day from a number, so a robodialer with 200 numbers could fill it, and she deletes one message at a time. Keeping room for her accounts would show a caller whether they're in her book.
 
 ## Rules that must always hold
@@ -11,7 +10,7 @@
 3. At the same hour, having more interruptions left never raises the bar.
 4. Calling again never gets anyone a better score than they had earlier that day, or than a first call would get.
 5. A message that the caller was told is saved stays until I delete it.
-6. I have one call at a time. Only that caller hears me, and no caller is told my accounts, their score or the bar.
+6. I have one call at a time. Only that caller hears me, and an ANSWER or DECLINE that names a number never touches a call from any other. No caller is told my accounts, their score or the bar.
 7. My summary's "best in hindsight" really is the best that the allowance could have bought.
 
 ## Other rules
@@ -34,4 +33,5 @@
 - Her hours can't run past midnight.
 - AWAY, or READY on another connection, ends the call that she's in.
 - Replies come in the order of the commands. But on her phone's connection, READY, AWAY, ANSWER, DECLINE, SAY and HANGUP take effect without waiting for earlier changes to be saved, unless 10,000 lines are already waiting.
+- `ANSWER withheld` and `DECLINE withheld` get `ERR number`, since a withheld number never rings.
 - Control characters in a line become spaces.

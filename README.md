@@ -26,7 +26,7 @@ Connect twice with any line client, such as `nc 127.0.0.1 7000`. Here, what's ty
     gateway> CALL +15550100 It's about our contract
     gateway< OK ringing
     rep< * RING +15550100 80 It's about our contract
-    rep> ANSWER
+    rep> ANSWER +15550100
     rep< OK
     gateway< * ANSWERED
     gateway> SAY We're ready to sign.
@@ -61,7 +61,8 @@ Each command is a line of UTF-8, and the first is `LOGIN token`. The reply is `O
 | `CALLS [date]`, `SUMMARY [date]` | Lists a day's calls with their reasons, or its summary. If she's connected at closing time, the summary also comes as `* SUMMARY` notices |
 | `MESSAGES`, `DELETE id` | Lists the messages, or deletes one |
 | `READY`, `AWAY` | Makes this connection her phone, or stops all ringing. The phone gets `* RING number score business` (with `always` for a score, if they're on the list), `* SAID words`, `* ENDED`, and `* REPLACED` if another connection takes over |
-| `ANSWER`, `DECLINE`, `SAY words`, `HANGUP` | Handles a call |
+| `ANSWER [number]`, `DECLINE [number]` | Takes a call, or sends it to voicemail. With the number that the ring showed, it acts only if that number is ringing now, and otherwise gets `ERR no_call`. Without one, it acts on whoever is ringing when it arrives, who may be a newer caller |
+| `SAY words`, `HANGUP` | Speaks, or ends the call that she has answered |
 
 | The gateway's, with a connection for each call | |
 |-|-|
@@ -101,6 +102,7 @@ The numbers are those of the rules in NOTES.md. The proofs are about code that d
 
 **6. Who hears what**
 - Proved: The line has one caller at a time, and speech passes only between that caller and her phone, once she has answered. The switchboard passes a caller nothing but that speech, her answering and the end of the call. Only a connection of hers becomes her phone or is sent the summary.
+- Proved: An ANSWER or DECLINE that names a number is given to the switchboard with that number. There it succeeds exactly when it's from her phone and the call that's ringing came from that number. It then touches no other caller, and otherwise changes nothing.
 - Proved: The code that talks to a caller is given only their own call's details and whether it rang, and its one use of what's saved is to leave a message. A call is refused only for how it's written.
 - Only tested: Signing in, that the store passes a refusal on unchanged, and that the bytes a caller is sent are the same across books, scores and bars.
 - Not checked: How long a reply takes, which grows with the book and with what the caller mentions.

@@ -7,6 +7,7 @@ import server/listener
 import server/saved_state
 import ./commands
 import ./hours { When }
+import ./phone_number { Number }
 import ./refusal { Refusal }
 import ./reports
 import ./session { Board, Session }
@@ -94,15 +95,30 @@ fn receive(id: SessionId, take request: Request) -> Turn {
 }
 
 fn act(id: SessionId, action: Action, request: Request) fails Refusal {
-  if action is not :say { request.check_no_arguments() }
+  // The switchboard is given the number that she wrote, and none only if she wrote nothing.
+  claim before Switchboard.answer(_, _, _, meant) { is_written_as(meant, request.rest) }
+  claim before Switchboard.decline(_, _, _, meant) { is_written_as(meant, request.rest) }
+
+  if action is :ready | :away | :hangup { request.check_no_arguments() }
+  named = if action is :answer | :decline { parse_named(request.rest) } else { none }
   shared_state.change(Board, (board, tx) => match action {
     :ready => board.make_ready(edit tx, id)
     :away => board.go_away(edit tx)
-    :answer => board.answer(edit tx, id)
-    :decline => board.decline(edit tx, id)
+    :answer => board.answer(edit tx, id, named)
+    :decline => board.decline(edit tx, id, named)
     :hangup => board.hang_up(edit tx, id)
     :say => board.say(edit tx, id, request.rest)
   })
+}
+
+// Returns none if she named no number.
+fn parse_named(arguments: Str) -> Number? fails Refusal {
+  if arguments.has(' ') { fail :args }
+  if arguments.is_empty() { none } else { phone_number.parse(arguments) }
+}
+
+spec fn is_written_as(named: Number?, arguments: Str) -> Bool {
+  if named is some(number) { arguments == number } else { arguments.is_empty() }
 }
 
 // Returns the reply.

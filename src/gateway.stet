@@ -14,7 +14,7 @@ import ./refusal { Refusal }
 import ./screening { Presence, Verdict }
 import ./session { Board, Session }
 import ./state { Arrival, database, save, Screened, State }
-import ./switchboard { Ending, SessionId, Switchboard }
+import ./switchboard { Caller, Ending, SessionId, Switchboard }
 import ./wire { Request }
 
 const ring_time = 30s
@@ -201,10 +201,11 @@ fn screen_and_save(arrival: Arrival, presence: Presence) -> Screened fails Refus
   })
 }
 
-fn ring(caller: SessionId, arrival: Arrival, worth: Str) -> Presence {
-  claim Switchboard.ring(caller: caller) returned result
+fn ring(id: SessionId, arrival: Arrival, worth: Str) -> Presence {
+  claim Switchboard.ring(caller: Caller { id, number: arrival.number }) returned result
 
-  description = "{phone_number.show(arrival.number)} {worth} {arrival.business}"
+  caller = Caller { id, number: arrival.number }
+  description = "{worth} {arrival.business}"
   shared_state.change(Board, (board, tx) => board.ring(edit tx, caller, description))
 }
 

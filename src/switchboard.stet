@@ -2,6 +2,7 @@
 // None of this is saved, since no call outlives its connection.
 import shared_state { SharedState, Table, Tx, Visitor }
 import tasks
+import ./phone_number { Number }
 import ./refusal { Refusal }
 import ./screening { Presence }
 
@@ -10,8 +11,9 @@ const notice_added = tasks.Notify.new()
 
 pub type SessionId = distinct Int
 
-// Each case holds the caller.
-type Line = idle | ringing(SessionId) | talking(SessionId)
+pub data Caller { id: SessionId, number: Number? }
+
+type Line = idle | ringing(Caller) | talking(Caller)
 
 // Why a caller is no longer on the line.
 pub type Ending = unanswered | hung_up
@@ -120,15 +122,15 @@ pub fn Switchboard.stop_being_phone(edit self, edit tx: Tx, id: SessionId) {
 // ## A call
 
 // Returns how it found her.
-pub fn Switchboard.ring(edit self, edit tx: Tx, caller: SessionId, description: Str) -> Presence {
+pub fn Switchboard.ring(edit self, edit tx: Tx, caller: Caller, description: Str) -> Presence {
   // Her phone rings whenever she's free, and nobody is pushed off the line.
   claim (result is :free) == (old @phone is not none and old @line is :idle)
   claim @line == if result is :free { Line.ringing(caller) } else { old @line }
 
-  // The ring goes to her phone, and to nobody else.
+  // The ring shows that caller's number, and goes to her phone and nobody else.
   claim if result is :free {
     old @phone is some(phone)
-      and @has_told(old self, phone, ring_notice(description))
+      and @has_told(old self, phone, ring_notice(caller, description))
       and @changes_only(old self, phone)
   } else {
     identical(self, old self)
@@ -137,40 +139,60 @@ pub fn Switchboard.ring(edit self, edit tx: Tx, caller: SessionId, description: 
   phone = @phone else return :away
   if @line is not :idle { return :busy }
   @line = :ringing(caller)
-  @tell(edit tx, phone, ring_notice(description))
+  @tell(edit tx, phone, ring_notice(caller, description))
   :free
 }
 
-fn ring_notice(description: Str) -> Text { "RING {description}" }
-
-pub fn Switchboard.stop_ringing(edit self, edit tx: Tx, caller: SessionId) {
-  if @line == :ringing(caller) { @clear_line(edit tx) }
+fn ring_notice(caller: Caller, description: Str) -> Text {
+  "RING {phone_number.show(caller.number)} {description}"
 }
 
-pub fn Switchboard.release_line(edit self, edit tx: Tx, caller: SessionId) {
-  if @line == :ringing(caller) or @line == :talking(caller) { @clear_line(edit tx) }
+pub fn Switchboard.stop_ringing(edit self, edit tx: Tx, id: SessionId) {
+  if @line is :ringing(caller) and caller.id == id { @clear_line(edit tx) }
 }
 
-pub fn Switchboard.answer(edit self, edit tx: Tx, id: SessionId) fails Refusal {
-  // Only her phone can answer, and only the caller who's ringing is told.
-  claim succeeds == (old @phone == id and old @line is :ringing(_))
+pub fn Switchboard.release_line(edit self, edit tx: Tx, id: SessionId) {
+  if @line is :ringing(caller) | :talking(caller) and caller.id == id { @clear_line(edit tx) }
+}
+
+// `named` is the number that she means, or none for whoever is ringing.
+pub fn Switchboard.answer(edit self, edit tx: Tx, id: SessionId, named: Number?) fails Refusal {
+  // Only her phone can answer, and only the caller that she means is told.
+  claim succeeds == (old @phone == id and (old self).is_ringing_for(named))
   claim if succeeds and old @line is :ringing(caller) {
     @line == :talking(caller)
-      and @has_told(old self, caller, "ANSWERED")
-      and @changes_only(old self, caller)
+      and @has_told(old self, caller.id, "ANSWERED")
+      and @changes_only(old self, caller.id)
   } else {
     identical(self, old self)
   }
 
-  if @phone != id { fail :no_call }
-  :ringing(caller) = @line else fail :no_call
+  caller = @caller_meant(id, named)
   @line = :talking(caller)
-  @tell(edit tx, caller, "ANSWERED")
+  @tell(edit tx, caller.id, "ANSWERED")
 }
 
-pub fn Switchboard.decline(edit self, edit tx: Tx, id: SessionId) fails Refusal {
-  if @phone != id or @line is not :ringing(_) { fail :no_call }
+pub fn Switchboard.decline(edit self, edit tx: Tx, id: SessionId, named: Number?) fails Refusal {
+  // Only her phone can decline, and only the caller that she means goes to voicemail.
+  claim succeeds == (old @phone == id and (old self).is_ringing_for(named))
+  claim if succeeds and old @line is :ringing(caller) {
+    @line is :idle
+      and @outboxes.get(caller.id)?.ending == Ending.unanswered
+      and every other: SessionId {
+        other == caller.id or other == id or @outboxes.get(other) == (old @outboxes).get(other)
+      }
+  } else {
+    identical(self, old self)
+  }
+
+  _ = @caller_meant(id, named)
   @clear_line(edit tx)
+}
+
+fn Switchboard.caller_meant(self, id: SessionId, named: Number?) -> Caller fails Refusal {
+  :ringing(caller) = @line else fail :no_call
+  if @phone != id or (named is not none and named != caller.number) { fail :no_call }
+  caller
 }
 
 // This doesn't decline a ring, or hanging up just after the caller did could turn the next one
@@ -185,7 +207,7 @@ pub fn Switchboard.hang_up(edit self, edit tx: Tx, id: SessionId) fails Refusal 
 pub fn Switchboard.say(edit self, edit tx: Tx, speaker: SessionId, words: Str) fails Refusal {
   // Words go just as they were said, from one side of an answered call to the other.
   claim if succeeds {
-    old @line is :talking(caller)
+    old @line is :talking(Caller { id: caller, .. })
       and old @phone is some(phone)
       and (speaker == phone or speaker == caller)
       and @has_told(old self, if speaker == phone { caller } else { phone }, said_notice(words))
@@ -194,7 +216,7 @@ pub fn Switchboard.say(edit self, edit tx: Tx, speaker: SessionId, words: Str) f
     identical(self, old self)
   }
 
-  :talking(caller) = @line else fail :no_call
+  :talking(Caller { id: caller, .. }) = @line else fail :no_call
   phone = @phone else panic("a call needs her phone")
   if speaker != caller and speaker != phone { fail :no_call }
   hearer = if speaker == caller { phone } else { caller }
@@ -205,15 +227,15 @@ pub fn Switchboard.say(edit self, edit tx: Tx, speaker: SessionId, words: Str) f
 fn said_notice(words: Str) -> Text { "SAID {words}" }
 
 fn Switchboard.clear_line(edit self, edit tx: Tx) {
-  (caller, ending) = match @line {
+  (id, ending) = match @line {
     :idle => return
-    :ringing(id) => (id, Ending.unanswered)
-    :talking(id) => (id, Ending.hung_up)
+    :ringing(caller) => (caller.id, Ending.unanswered)
+    :talking(caller) => (caller.id, Ending.hung_up)
   }
 
   @line = :idle
-  @outboxes.at_to_edit(caller).ending = ending
-  tx.wake_all(news_for(caller))
+  @outboxes.at_to_edit(id).ending = ending
+  tx.wake_all(news_for(id))
   @tell(edit tx, @phone else panic("a call needs her phone"), "ENDED")
 }
 
@@ -237,9 +259,13 @@ spec fn Switchboard.notices(self, id: SessionId) -> [u8] {
   if @outboxes.get(id) is some(outbox) { outbox.notices.bytes } else { [] }
 }
 
-spec fn Switchboard.caller(self) -> SessionId? {
+spec fn Switchboard.is_ringing_for(self, named: Number?) -> Bool {
+  @line is :ringing(caller) and if named is some(number) { caller.number == number }
+}
+
+spec fn Switchboard.caller(self) -> Caller? {
   match @line {
     :idle => none
-    :ringing(id) | :talking(id) => id
+    :ringing(caller) | :talking(caller) => caller
   }
 }

@@ -83,7 +83,7 @@ def spend_the_allowance(rep):
         caller = Client("gateway")
         caller.expect(longest(f"CALL +1{i} {names}", " x"), "OK ringing")
         assert rep.read().startswith(f"* RING +1{i} 1000000000 ")
-        rep.expect("ANSWER")
+        rep.expect(f"ANSWER +1{i}")
         assert caller.read() == "* ANSWERED"
         caller.expect("SAY " + "x" * 2044)
         assert rep.read() == "* SAID " + "x" * 2044
