@@ -1,0 +1,103 @@
+#!/usr/bin/env python3
+"""Fills the built relay's inbox with the longest messages, first from strangers and then from the
+numbers in her book."""
+import contextlib
+import datetime
+import os
+import socket
+import subprocess
+from concurrent.futures import ThreadPoolExecutor
+
+PORT = int(os.environ["PORT"])
+TOKENS = {"rep": "rep-0123456789abcdef", "gateway": "gateway-0123456789abcdef"}
+FULL = "ERR full (there's no room for more)"
+
+# The relay is given a zone where it's about noon, so that the date can't change during the run.
+ZONE = f"NOON{datetime.datetime.now(datetime.timezone.utc).hour - 12:+}"
+
+
+@contextlib.contextmanager
+def relay():
+    tokens = ",".join(f"{role}:{token}" for role, token in TOKENS.items())
+    server = subprocess.Popen(
+        [os.environ["PROGRAM"], "--listen", f"127.0.0.1:{PORT}"],
+        env={**os.environ, "TOKENS": tokens, "TZ": ZONE},
+        stdout=subprocess.PIPE,
+        stderr=subprocess.DEVNULL,  # It gets a line for each call that the day's log has no room for.
+    )
+    try:
+        assert server.stdout.readline().startswith(b"listening")
+        yield
+    finally:
+        server.kill()
+        server.wait()
+
+
+def talk(role, *lines):
+    """Sends the lines on a new connection, and returns all that comes back."""
+    with socket.create_connection(("127.0.0.1", PORT), timeout=120) as connection:
+        replies = connection.makefile(encoding="utf-8")
+        heard = []
+        for line in [f"LOGIN {TOKENS[role]}", *lines]:
+            connection.sendall(line.encode() + b"\n")
+            heard.append(replies.readline().rstrip("\n"))
+
+        if lines[-1] == "MESSAGES":
+            heard += [replies.readline() for _ in range(int(heard[-1][len("OK "):]))]
+        assert heard[0] == f"OK {role}"
+        return heard[1:]
+
+
+def set_up(*commands):
+    assert talk("rep", *commands) == ["OK"] * len(commands)
+
+
+def messages():
+    return talk("rep", "MESSAGES")[1:]
+
+
+def leave_message(number):
+    call, message = f"CALL {number} ".ljust(2048, "x"), "MESSAGE ".ljust(2048, "x")
+    greeting, reply = talk("gateway", call, message)
+    assert greeting == "OK voicemail", greeting
+    return reply
+
+
+def leave_at_once(numbers):
+    with ThreadPoolExecutor(50) as pool:
+        return list(pool.map(leave_message, numbers))
+
+
+def strangers_leave_room():
+    set_up("HOURS 00:00 24:00 mon tue wed thu fri sat sun", "AWAY")
+    set_up("ACCOUNT acme 100 +1100", "ACCOUNT bolt 10 +1200", "ALWAYS +1900 school")
+    assert leave_at_once([f"+7{i}" for i in range(200)] * 50) == ["OK"] * 10_000
+    for number, expected in [("+555", FULL), ("withheld", FULL), ("+1100", "OK"), ("+1900", "OK")]:
+        reply = leave_message(number)
+        assert reply == expected, (number, reply)
+
+
+def her_callers_fill_the_rest():
+    earlier = messages()
+    assert len(earlier) == 10_002
+    assert " +1900 " in earlier.pop()
+    set_up("DELETE 10002")
+
+    # Of 1,050 callers who race for the last 999 places, exactly that many get one.
+    numbers = [f"+8{i}" for i in range(21)]
+    set_up(f"ACCOUNT many 1 {' '.join(numbers)}")
+    replies = leave_at_once(numbers * 50)
+    assert (replies.count("OK"), replies.count(FULL)) == (999, 51)
+    assert leave_message("+1900") == FULL
+
+    set_up("DELETE 1")
+    assert leave_message("+555") == FULL
+    assert leave_message("+1900") == "OK"
+    later = messages()
+    assert len(later) == 11_000 and later[:10_000] == earlier[1:]
+
+
+with relay():
+    strangers_leave_room()
+with relay():
+    her_callers_fill_the_rest()
