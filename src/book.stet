@@ -27,6 +27,8 @@ pub fn Book.new() -> Book { Book {} }
 
 // Returns true for a number that's on the always-connect list or belongs to an account.
 pub fn Book.knows(self, caller: Number?) -> Bool {
+  claim result == (caller is some(known) and (@always.row(known) is not none or @lists(known)))
+
   number = caller else return false
   if @always.has(number) { return true }
   for row in @accounts.all() {
@@ -34,6 +36,12 @@ pub fn Book.knows(self, caller: Number?) -> Bool {
   }
 
   false
+}
+
+spec fn Book.lists(self, number: Number) -> Bool {
+  any name: Phrase {
+    @accounts.row(name) is some(account) and account.numbers.has(number)
+  }
 }
 
 // ## Scoring

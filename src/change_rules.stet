@@ -62,6 +62,16 @@ spec fn keeps_messages(before: State, after: State) -> Bool {
   }
 }
 
+// However many messages strangers leave, they never take one of the inbox's last 1,000 places.
+spec fn keeps_room_for_her_callers(before: State, after: State) -> Bool {
+  (was, now) = (before.inbox.messages, after.inbox.messages)
+  every id: Int {
+    if was.row(id) is none and now.row(id) is some(message) {
+      now.size() <= 10_000 or before.book.knows(message.number)
+    }
+  }
+}
+
 // So a DELETE that's repeated can't remove a newer message.
 spec fn never_reuses_a_message_id(before: Inbox, after: Inbox) -> Bool {
   before.last_id <= after.last_id and every id: Int {

@@ -295,13 +295,14 @@ fn finish_call(request: Request, blank: Message) fails Refusal {
 
   claim before Inbox.add(_, message) { message == Message { ..blank, words: request.rest } }
 
-  // Whether it's refused depends on nothing that's saved but the inbox.
+  // It's refused only if it can't be saved, or the inbox has no room for its number.
   claim never uses saved_state.Store except [save]
   claim if fails refusal { refusal is :unknown or save<()> failed refusal }
 
   match request.verb {
     "MESSAGE" => save(state => {
       claim if fails refusal { Inbox.add failed refusal }
+      claim fails == (old state).inbox.is_full_for(blank, (old state).book.knows(blank.number))
 
       state.inbox.add(Message { ..blank, words: request.rest })
     })

@@ -59,3 +59,11 @@ pub fn Inbox.delete(edit self, id: Int) fails Refusal {
   if not @messages.has(id) { fail :missing }
   @messages.remove(id)
 }
+
+// ## Terms for the claims
+
+// These are the limits in README.md. Under 10,000 messages, `is_known` makes no difference.
+pub spec fn Inbox.is_full_for(self, message: Message, is_known: Bool) -> Bool {
+  places = if is_known { 11_000 } else { 10_000 }
+  @messages.size() >= places or @count_like(message) >= 50
+}

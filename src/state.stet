@@ -50,6 +50,7 @@ pub State is saved_state.Stored {
     proved require keeps_scores(before.log, after.log)
     proved require repeats_score_no_more(before.log, after.log)
     proved require keeps_messages(before, after)
+    proved require keeps_room_for_her_callers(before, after)
     proved require never_reuses_a_message_id(before.inbox, after.inbox)
   }
 }
