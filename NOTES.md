@@ -2,15 +2,14 @@
 
 ## Open questions
 - **Could hindsight have taken a call that came during another?** Here it could, even during an always-connect call, since the log doesn't say how long a call lasted.
-- **How much junk should the inbox take?** Here, 50 messages a day from a number, so a robodialer with 200 numbers could fill it, and she deletes one message at a time. Keeping room for her accounts would show a caller whether they're in her book.
 
 ## Rules that must always hold
 1. Ordinary calls never ring my phone more often than the day's allowance, even if they come at once or the server crashes.
 2. People on my always-connect list ring through whenever I'm free, and cost me none of the allowance.
 3. At the same hour, having more interruptions left never raises the bar.
 4. Calling again never gets anyone a better score than they had earlier that day, or than a first call would get.
-5. A message that the caller was told is saved stays until I delete it.
-6. I have one call at a time. Only that caller hears me, and an ANSWER or DECLINE that names a number never touches a call from any other. No caller is told my accounts, their score or the bar.
+5. A message that the caller was told is saved stays until I delete it, and none is removed to make room. No flood of strangers' messages keeps a number in my book from leaving one.
+6. I have one call at a time. Only that caller hears me, and an ANSWER or DECLINE that names a number never touches a call from any other. No caller is told my accounts, their score or the bar, except that with 10,000 messages waiting, callers can tell whether I know their own number.
 7. My summary's "best in hindsight" really is the best that the allowance could have bought.
 
 ## Other rules

@@ -71,7 +71,7 @@ Each command is a line of UTF-8, and the first is `LOGIN token`. The reply is `O
 | `MESSAGE words` | Leaves a message at voicemail, within five minutes, and ends the call |
 | `HANGUP` | Ends the call, as closing the connection does |
 
-**Limits.** A line has up to 2,048 bytes, a worth is up to a billion, and an allowance up to 100. There's room for 5,000 accounts, 5,000 deals, 1,000 always-connect numbers and 10,000 messages, of which one number can have 50 waiting from one day. The log keeps 366 days, each of up to 3,000 calls and 50 from one number. A day's last 1,000 places are kept for the numbers in her book. Past that, an ordinary call goes to voicemail without being logged. All withheld numbers count as one.
+**Limits.** A line has up to 2,048 bytes, a worth is up to a billion, and an allowance up to 100. There's room for 5,000 accounts, 5,000 deals, 1,000 always-connect numbers and 11,000 messages, of which one number can have 50 waiting from one day. Once 10,000 are waiting, a message is taken only from a number that's an account's or always-connect when it's left, so a caller can then tell whether she knows their number. The log keeps 366 days, each of up to 3,000 calls and 50 from one number. A day's last 1,000 places are kept for the numbers in her book. Past that, an ordinary call goes to voicemail without being logged. All withheld numbers count as one.
 
 ## What's proved, and what isn't
 The numbers are those of the rules in NOTES.md. The proofs are about code that doesn't panic, and take Stet's store and listener at their word. What's proved of every change also covers any command that's added later.
@@ -96,14 +96,14 @@ The numbers are those of the rules in NOTES.md. The proofs are about code that d
 - Only tested: What a first call scores.
 
 **5. Messages**
-- Proved: Every well-formed call is handed on to ring or to voicemail, whatever is full or can't be saved. A MESSAGE gets OK only once the store has confirmed it, with the caller's words. The inbox refuses one only when it's full or has counted 50 from that number that day. Its `delete` removes only the id that she gave, and is reached only by her DELETE.
-- Proved of every change: No message is edited and no id is used twice. A change that removes a message removes just that one, and edits nothing outside the inbox.
+- Proved: Every well-formed call is handed on to ring or to voicemail, whatever is full or can't be saved. A MESSAGE gets OK only once the store has confirmed it, with the caller's words. The inbox refuses one exactly when 11,000 are waiting, when 10,000 are and the number isn't in her book, or when it has counted 50 from that number that day. Its `delete` removes only the id that she gave, and is reached only by her DELETE.
+- Proved of every change: No message is edited and no id is used twice. A stranger's message never takes one of the last 1,000 places. A change that removes a message removes just that one, and edits nothing outside the inbox.
 - Only tested: That count, that messages survive crashes and power cuts, and how MESSAGES shows them.
 
 **6. Who hears what**
 - Proved: The line has one caller at a time, and speech passes only between that caller and her phone, once she has answered. The switchboard passes a caller nothing but that speech, her answering and the end of the call. Only a connection of hers becomes her phone or is sent the summary.
 - Proved: An ANSWER or DECLINE that names a number is given to the switchboard with that number. There it succeeds exactly when it's from her phone and the call that's ringing came from that number. It then touches no other caller, and otherwise changes nothing.
-- Proved: The code that talks to a caller is given only their own call's details and whether it rang, and its one use of what's saved is to leave a message. A call is refused only for how it's written.
+- Proved: The code that talks to a caller is given only their own call's details and whether it rang, and its one use of what's saved is to leave a message. A call is refused only for how it's written. With fewer than 10,000 messages waiting, the book has no say in whether the inbox takes one.
 - Only tested: Signing in, that the store passes a refusal on unchanged, and that the bytes a caller is sent are the same across books, scores and bars.
 - Not checked: How long a reply takes, which grows with the book and with what the caller mentions.
 

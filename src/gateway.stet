@@ -293,7 +293,7 @@ fn finish_call(request: Request, blank: Message) fails Refusal {
     saved_state.Database.change returned _ and Inbox.add returned _
   }
 
-  claim before Inbox.add(_, message) { message == Message { ..blank, words: request.rest } }
+  claim before Inbox.add(_, message, _) { message == Message { ..blank, words: request.rest } }
 
   // It's refused only if it can't be saved, or the inbox has no room for its number.
   claim never uses saved_state.Store except [save]
@@ -304,7 +304,7 @@ fn finish_call(request: Request, blank: Message) fails Refusal {
       claim if fails refusal { Inbox.add failed refusal }
       claim fails == (old state).inbox.is_full_for(blank, (old state).book.knows(blank.number))
 
-      state.inbox.add(Message { ..blank, words: request.rest })
+      state.inbox.add(Message { ..blank, words: request.rest }, state.book)
     })
     "HANGUP" => {}
     else => fail :unknown

@@ -1,11 +1,13 @@
 // The messages that callers have left. Each stays until she deletes it.
 import server/store
+import ./book { Book }
 import ./hours { When }
 import ./phone_number { Number }
 import ./refusal { Refusal }
 
-const max_messages = 10_000
-const max_messages_from_a_number = 50  // in a day, so that one redialer can't fill the inbox
+const max_messages = 11_000
+const places_kept_for_known_numbers = 1_000  // so that a flood of strangers can't shut them out
+const max_messages_from_a_number = 50        // in a day, so that one redialer can't fill the inbox
 
 pub data Message { at: When, number: Number?, business: Text, words: Text }
 
@@ -19,9 +21,9 @@ pub Inbox is store.Tables
 
 pub fn Inbox.new() -> Inbox { Inbox {} }
 
-pub fn Inbox.add(edit self, take message: Message) fails Refusal {
+pub fn Inbox.add(edit self, take message: Message, book: Book) fails Refusal {
   // It's refused only at the limits in README.md, and never takes another message's place.
-  claim fails == ((old @messages).size() >= 10_000 or (old self).count_like(old message) >= 50)
+  claim fails == (old self).is_full_for(old message, book.knows((old message).number))
   claim if fails { fails :full }
   claim if succeeds {
     @last_id == old @last_id + 1
@@ -30,9 +32,10 @@ pub fn Inbox.add(edit self, take message: Message) fails Refusal {
       and @messages.differs_only_at(old @messages, @last_id)
   }
 
-  if @messages.size() >= max_messages or @count_like(message) >= max_messages_from_a_number {
-    fail :full
-  }
+  // Searching a large book is slow, so it's left until it matters.
+  room = max_messages - @messages.size()
+  has_room = room > places_kept_for_known_numbers or (room > 0 and book.knows(message.number))
+  if not has_room or @count_like(message) >= max_messages_from_a_number { fail :full }
 
   @last_id += 1
   @messages.insert(@last_id, message)

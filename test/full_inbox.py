@@ -33,34 +33,36 @@ def relay():
         server.wait()
 
 
-def talk(role, *lines):
-    """Sends the lines on a new connection, and returns all that comes back."""
-    with socket.create_connection(("127.0.0.1", PORT), timeout=120) as connection:
-        replies = connection.makefile(encoding="utf-8")
-        heard = []
-        for line in [f"LOGIN {TOKENS[role]}", *lines]:
-            connection.sendall(line.encode() + b"\n")
-            heard.append(replies.readline().rstrip("\n"))
+class Client:
+    def __init__(self, role):
+        self.socket = socket.create_connection(("127.0.0.1", PORT), timeout=120)
+        self.lines = self.socket.makefile(encoding="utf-8")
+        assert self.ask(f"LOGIN {TOKENS[role]}") == f"OK {role}"
 
-        if lines[-1] == "MESSAGES":
-            heard += [replies.readline() for _ in range(int(heard[-1][len("OK "):]))]
-        assert heard[0] == f"OK {role}"
-        return heard[1:]
+    def ask(self, line):
+        self.socket.sendall(line.encode() + b"\n")
+        return self.lines.readline().rstrip("\n")
 
 
 def set_up(*commands):
-    assert talk("rep", *commands) == ["OK"] * len(commands)
+    rep = Client("rep")
+    for command in commands:
+        assert rep.ask(command) == "OK", command
 
 
 def messages():
-    return talk("rep", "MESSAGES")[1:]
+    rep = Client("rep")
+    return [rep.lines.readline() for _ in range(int(rep.ask("MESSAGES")[len("OK "):]))]
+
+
+def reach_voicemail(number):
+    caller = Client("gateway")
+    assert caller.ask(f"CALL {number} ".ljust(2048, "x")) == "OK voicemail"
+    return caller
 
 
 def leave_message(number):
-    call, message = f"CALL {number} ".ljust(2048, "x"), "MESSAGE ".ljust(2048, "x")
-    greeting, reply = talk("gateway", call, message)
-    assert greeting == "OK voicemail", greeting
-    return reply
+    return reach_voicemail(number).ask("MESSAGE ".ljust(2048, "x"))
 
 
 def leave_at_once(numbers):
@@ -97,7 +99,15 @@ def her_callers_fill_the_rest():
     assert len(later) == 11_000 and later[:10_000] == earlier[1:]
 
 
+def the_book_is_read_when_the_message_is_left():
+    dropped, added = reach_voicemail("+1200"), reach_voicemail("+1300")
+    set_up("DELETE 2", "ACCOUNT bolt 10 +1300")
+    assert dropped.ask("MESSAGE Hello") == FULL
+    assert added.ask("MESSAGE Hello") == "OK"
+
+
 with relay():
     strangers_leave_room()
 with relay():
     her_callers_fill_the_rest()
+    the_book_is_read_when_the_message_is_left()
