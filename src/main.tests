@@ -825,6 +825,59 @@ test "the summary compares the day with hindsight, by the allowance that the day
   })
 }
 
+// With an allowance of 1, +1100 calls while she's talking to the school, and +1200 rings afterward.
+fn miss_a_customer_for_the_school() {
+  set_up(["ALLOWANCE 1"])
+  ring("school", "+1900")
+  set_up(["ANSWER +1900"])
+  expect dial("acme", "+1100") == "OK voicemail"
+  expect send("rep", "HANGUP") == "OK\n* ENDED"
+  ring_and_give_up("bolt", "+1200")
+}
+
+// Returns the line of points, and the lines that judge calls.
+fn hindsight() -> List<Text> {
+  lines = send("rep", "SUMMARY").lines()
+  ([lines[3]] + lines[5..]).map(line => "{line}")
+}
+
+test "hindsight leaves out a call that came during an always-connect call" {
+  with_two_accounts(() => {
+    miss_a_customer_for_the_school()
+    expect hindsight() == [
+      "points: 10 of the 10 that were possible in hindsight (100%)",
+      "right  10:00 +1200 rang score=10 bar=1 ()",
+    ]
+    expect send("rep", "CALLS").lines()[2] == "10:00 +1100 engaged score=100 bar=1 ()"
+  })
+}
+
+test "hindsight counts that caller if they call again once she's free" {
+  with_two_accounts(() => {
+    miss_a_customer_for_the_school()
+    expect dial("acme-again", "+1100") == "OK voicemail"
+    expect hindsight() == [
+      "points: 10 of the 100 that were possible in hindsight (10%)",
+      "regret 10:00 +1200 rang score=10 bar=1 ()",
+      "missed 10:00 +1100 spent score=100 bar=none ()",
+    ]
+  })
+}
+
+test "hindsight counts a call that came during an ordinary call" {
+  with_two_accounts(() => {
+    set_up(["ALLOWANCE 2"])
+    ring("bolt", "+1200")
+    set_up(["ANSWER +1200"])
+    expect dial("acme", "+1100") == "OK voicemail"
+    expect hindsight() == [
+      "points: 10 of the 110 that were possible in hindsight (9%)",
+      "right  10:00 +1200 rang score=10 bar=1 ()",
+      "missed 10:00 +1100 busy score=100 bar=1 ()",
+    ]
+  })
+}
+
 test "the summary arrives by itself, once, at closing time" {
   at_her_desk(2, () => {
     ring_and_give_up("ann", "+100")
