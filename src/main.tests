@@ -381,6 +381,7 @@ test "of three callers at once, one rings and only that one is paid for" {
     replies = simulate(only: [], () => tasks.map_index(3, i => dial("caller-{i}", "+10{i}")))
     expect replies.sorted() == ["OK ringing", "OK voicemail", "OK voicemail"]
     expect send("rep", "DECLINE").count("* RING") == 1
+    expect not send("rep", "CALLS").contains("engaged")
 
     ring_and_give_up("di", "+103")
     expect dial("ed", "+555 from Acme") == "OK voicemail"
@@ -574,6 +575,7 @@ test "a call that's still being saved doesn't block an always-connect call, and 
     )
     expect replies == ("OK voicemail", "OK ringing")
     expect send("rep", "DECLINE") == "* RING +900 always\nOK\n* ENDED"
+    expect send("rep", "CALLS").lines()[1] == "10:00 +100 engaged score=30 bar=1 ()"
     ring_and_give_up("ann-again", "+100")
   })
 }
@@ -841,6 +843,11 @@ fn hindsight() -> List<Text> {
   ([lines[3]] + lines[5..]).map(line => "{line}")
 }
 
+fn last_verdict() -> Text {
+  lines = send("rep", "CALLS").lines()
+  lines[lines.size - 1].words().list()[2]
+}
+
 test "hindsight leaves out a call that came during an always-connect call" {
   with_two_accounts(() => {
     miss_a_customer_for_the_school()
@@ -875,6 +882,41 @@ test "hindsight counts a call that came during an ordinary call" {
       "right  10:00 +1200 rang score=10 bar=1 ()",
       "missed 10:00 +1100 busy score=100 bar=1 ()",
     ]
+  })
+}
+
+test "a call is engaged exactly if it's ordinary, in her hours, and an always-connect one has the line" {
+  set_time_limit(120s)
+  (holder, stage) = (each("+900", "+101"), each("ringing", "talking", "list edited", "ended"))
+  standing = each("busy", "low", "spent", "repeat", "closed", "always")
+  at_her_desk(5, () => {
+    if standing == "repeat" { ring_and_give_up("earlier", "+100") }
+    ring("holder", holder)
+    match stage {
+      "talking" => set_up(["ANSWER"])
+      "list edited" => set_up(["DROP always +900", "ALWAYS +101"])
+      "ended" => {
+        expect send("rep", "DECLINE") == "OK\n* ENDED"
+        ring("next", "+102")
+      }
+      else => {}
+    }
+
+    match standing {
+      "low" => set_up(["DROP account acme"])
+      "spent" => set_up(["ALLOWANCE 0"])
+      "closed" => set_up(["HOURS 11:00 12:00"])
+      "always" => set_up(["ALWAYS +100"])
+      else => {}
+    }
+
+    expect dial("ann", "+100") == "OK voicemail"
+    expect send("rep", "STATUS").lines()[2] == "phone busy"
+
+    is_engaged = holder == "+900" and stage != "ended" and standing is not "closed" | "always"
+    verdict = if is_engaged { "engaged" } else if standing == "always" { "busy" } else { standing }
+    expect last_verdict() == verdict
+    if is_engaged { expect hindsight().all(line => not line.contains("engaged")) }
   })
 }
 
@@ -917,7 +959,7 @@ type Step =
 
 type Steps = List<Step> where it.size <= 20
 
-data OnLine { connection: Text, caller: Int, is_answered: Bool = false }
+data OnLine { connection: Text, caller: Int, is_always: Bool, is_answered: Bool = false }
 
 // The rules in NOTES.md, for callers +100 to +103 of one account. It shares no code with the relay.
 data Model {
@@ -928,13 +970,18 @@ data Model {
   always: Set<Int> = Set(),
   is_ready: Bool = true,
   on_line: OnLine? = none,
-  rung: Set<Int> = Set(),         // who has interrupted her today
-  scores: Map<Int, Int> = Map(),  // each caller's latest score today
+  rung: Set<Int> = Set(),           // who has interrupted her today
+  scores: Map<Int, Int> = Map(),    // each caller's latest score today
+  in_reach: Map<Int, Int> = Map(),  // each caller's best score today that hindsight counts
   messages: List<Text> = [],
   messages_left: Int = 0,
 }
 
 fn Model.left(self) -> Int { max(@allowance - @rung.size, 0) }
+
+fn Model.best_in_hindsight(self) -> Int {
+  @in_reach.values().sorted().last_items(max(@allowance, @rung.size)).sum()
+}
 
 // The bar is read from STATUS, since forecast.tests has the model of that.
 fn Model.place_call(edit self, name: Str, caller: Int, says_deal: Bool) -> Bool {
@@ -948,7 +995,14 @@ fn Model.place_call(edit self, name: Str, caller: Int, says_deal: Bool) -> Bool 
   rings = @is_ready and @on_line is none and (is_always or is_worthy)
   business = if says_deal { "renewal" } else { "hello" }
   expect dial(name, "+10{caller} {business}") == if rings { "OK ringing" } else { "OK voicemail" }
+
+  is_engaged = not is_always and @on_line is some(call) and call.is_always
+  if @is_ready and not is_always and not is_engaged {
+    @in_reach[caller] = max(score, @in_reach.get(caller) else 0)
+  }
+
   if not rings {
+    expect (last_verdict() == "engaged") == is_engaged
     expect send(name, "MESSAGE {name}") == "OK"
     @messages_left += 1
     @messages.push("{@messages_left} {name}")
@@ -958,7 +1012,7 @@ fn Model.place_call(edit self, name: Str, caller: Int, says_deal: Bool) -> Bool 
   shown = if is_always { "always" } else { "{score}" }
   expect receive("rep") == "* RING +10{caller} {shown} {business}"
   if not is_always { @rung.add(caller) }
-  @on_line = OnLine { connection: name, caller }
+  @on_line = OnLine { connection: name, caller, is_always }
   true
 }
 
@@ -1010,6 +1064,7 @@ fn Model.take_step(edit self, step: Step, name: Str) {
       @move_to(@day + 1, 10)
       @rung.clear()
       @scores.clear()
+      @in_reach.clear()
     }
     :power_cut => {
       cut_power_and_restart()
@@ -1039,6 +1094,7 @@ test "the relay agrees with a plain model of her rules" (steps: Steps) {
       model.take_step(step, "caller-{i}")
       expect send("rep", "STATUS").lines()[5] == "left {model.left()}"
       expect listed_messages("rep") == model.messages
+      expect hindsight()[0].contains(" of the {model.best_in_hindsight()} that ")
     }
   })
 }
