@@ -1,7 +1,7 @@
 # Notes
 
 ## Open questions
-- **Could hindsight have taken a call that came during another?** Here it could, even during an always-connect call, since the log doesn't say how long a call lasted.
+None.
 
 ## Rules that must always hold
 1. Ordinary calls never ring my phone more often than the day's allowance, even if they come at once or the server crashes.
@@ -10,7 +10,7 @@
 4. Calling again never gets anyone a better score than they had earlier that day, or than a first call would get.
 5. A message that the caller was told is saved stays until I delete it, and none is removed to make room. No flood of strangers' messages keeps a number in my book from leaving one.
 6. I have one call at a time. Only that caller hears me, and an ANSWER or DECLINE that names a number never touches a call from any other. No caller is told my accounts, their score or the bar, except that with 10,000 messages waiting, callers can tell whether I know their own number.
-7. My summary's "best in hindsight" really is the best that the allowance could have bought.
+7. My summary's "best in hindsight" really is the best that the allowance could have bought, and never counts an `engaged` call.
 
 ## Other rules
 - Callers come through a text gateway, which vouches for their numbers. There's no audio.
@@ -23,7 +23,8 @@
 - A reply's timing needn't hide the book.
 - A score that ties with the bar rings.
 - A new allowance applies at once. If it's less than the day has spent, nothing is left, and the summary shows what was spent as that day's allowance. Past days keep the allowance that they had, though one with no calls shows the current allowance, and an imported one shows the allowance when it was imported.
-- An ordinary call is charged to the date on which it arrived. It waits for as long as the save takes, and if it can't be saved, it goes to voicemail. A crash between the save and the ring loses that interruption. If she's no longer free once it's saved, it goes to voicemail and is refunded. If the caller has hung up by then, it's refunded and logged as `gone`, and the summary may mark it `missed`.
+- An ordinary call is charged to the date on which it arrived. It waits for as long as the save takes, and if it can't be saved, it goes to voicemail. A crash between the save and the ring loses that interruption. If she's no longer free once it's saved, it goes to voicemail and is refunded. If the caller has hung up by then, it's refunded and logged as `gone`, whoever has the line, and the summary may mark it `missed`.
+- A call is always-connect for as long as it lasts, if its number was on the list when it came. One that finds the line taken is logged as `busy`, and STATUS says `phone busy` during any call.
 - A call that can't be saved, or that the log has no room for, is missing from CALLS and the summary, and isn't held against a later one. An always-connect call rings anyway.
 - A past day counts toward the forecast only if somebody called, so that holidays and outages don't look like quiet days.
 - A call keeps the score that it got when it came or was imported, whatever happens to the book afterward.

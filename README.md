@@ -41,9 +41,9 @@ Connect twice with any line client, such as `nc 127.0.0.1 7000`. Here, what's ty
 
 **The bar.** Each number's first call on each of the last 20 working days is taken to have a 1 in 20 chance of coming again today, at the same time (or 1 in n, with only n days to go on). The bar is what the rest of the day could be expected to lose by having one interruption fewer, and is never under 1. So it falls as the hours pass, and rises as interruptions are spent. With no history, any call that scores is good enough, so IMPORT an old phone log if there is one.
 
-**The call.** An ordinary call rings if it reaches the bar in her hours while she's free, and that number hasn't already interrupted her that day. A ring spends an interruption, and lasts 30 seconds. People on the always-connect list ring whenever she's free, at any hour, and spend nothing. Anyone who doesn't get through can leave a message.
+**The call.** An ordinary call rings if it reaches the bar in her hours while she's free, and that number hasn't already interrupted her that day. A ring spends an interruption, and lasts 30 seconds. People on the always-connect list ring whenever she's free, at any hour, and spend nothing. An ordinary call that comes in her hours while one of theirs has the line, or finds that one has just taken it, is logged as `engaged`. Anyone who doesn't get through can leave a message.
 
-**Hindsight** gives the day's allowance to the best callers, one call each, leaving out those who came after hours or while she was away. The summary marks each choice `right`, `regret` or `missed`.
+**Hindsight** gives the day's allowance to the best callers, one call each, leaving out calls that came after hours, came while she was away, or were `engaged`. It takes ordinary calls to last no time, so it may count two that overlapped. The summary marks each choice `right`, `regret` or `missed`.
 
 ## The protocol
 Each command is a line of UTF-8, and the first is `LOGIN token`. The reply is `OK …` or `ERR word (why)`, and a listing is `OK n` followed by n lines. A line that begins with `*` is a notice, which can arrive before any reply. After `ERR down` or no reply, a change may or may not have been saved.
@@ -108,10 +108,10 @@ The numbers are those of the rules in NOTES.md. The proofs are about code that d
 - Not checked: How long a reply takes, which grows with the book and with what the caller mentions.
 
 **7. Hindsight**
-- Proved, for a day of any size: No choice of calls that the day's allowance could have bought beats the summary's best. The calls that it marks `right` or `missed` are such a choice, and add up to that total. Those that it marks `right` or `regret` are the ordinary calls that are logged as ringing, and add up to the points won. Screening puts an ordinary call out of hindsight's reach exactly when it came after hours or while she was away. Imported calls are out of its reach too, and so is one that's refunded because she had just gone away.
-- Only tested: That a call that rang wins a tie, that the points won never pass the best, and the summary's wording.
+- Proved, for a day of any size: No choice of calls that the day's allowance could have bought beats the summary's best. The calls that it marks `right` or `missed` are such a choice, and add up to that total. Those that it marks `right` or `regret` are the ordinary calls that are logged as ringing, and add up to the points won. Screening puts an ordinary call out of hindsight's reach exactly when it came after hours, while she was away, or while an always-connect call had the line. Imported calls are out of its reach too, and so is one that's refunded because she had just gone away or such a call had just taken the line.
+- Only tested: That an `engaged` call still counts toward the forecast, that a call that rang wins a tie, that the points won never pass the best, and the summary's wording.
 
-The whole server is also tested against a plain model of rules 1, 2, 4 and 5, and with callers who race. In a test of three months of random calls, the relay wins 93% of hindsight's points, where first come, first served wins 43%.
+The whole server is also tested against a plain model of rules 1, 2, 4 and 5, of whom she answers and of hindsight's total, and with callers who race. In a test of three months of random calls, the relay wins 93% of hindsight's points, where first come, first served wins 43%.
 
 ## The code
 | In src/ | |

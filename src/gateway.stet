@@ -135,14 +135,16 @@ fn ring_if_worthy(
   claim before ring(_, _, _) { has_hung_up returned false }
 
   // The interruption is refunded only if that call never rang: its caller had gone, or it found her
-  // busy or away.
+  // busy or away. It's then engaged exactly if what it found was an always-connect call.
   claim before refund(id, verdict) {
     any screen_and_save returned screened { screened.id == id }
       and ring never returned :free
       and if has_hung_up returned true {
         verdict is :gone
       } else {
-        any ring returned found { verdict == screening.verdict_for(found) }
+        any ring returned found {
+          verdict == screening.verdict_for(found) and (verdict is :engaged) == (found is :engaged)
+        }
       }
   }
 
@@ -180,7 +182,7 @@ fn has_hung_up(edit connection: listener.Connection, caller: SessionId) -> Bool 
 }
 
 fn refund(id: CallId, verdict: Verdict) {
-  claim before State.withdraw_ring(_, withdrawn, _) { withdrawn == id }
+  claim before State.withdraw_ring(_, withdrawn, logged) { withdrawn == id and logged == verdict }
 
   save(state => state.withdraw_ring(id, verdict)) catch refusal {
     Log.line("an interruption may have been spent on a call that didn't ring: {refusal.name}")
@@ -202,9 +204,12 @@ fn screen_and_save(arrival: Arrival, presence: Presence) -> Screened fails Refus
 }
 
 fn ring(id: SessionId, arrival: Arrival, worth: Str) -> Presence {
-  claim Switchboard.ring(caller: Caller { id, number: arrival.number }) returned result
+  claim Switchboard.ring returned result
+  claim before Switchboard.ring(_, _, rung, _) {
+    (rung.id, rung.number, rung.is_always) == (id, arrival.number, arrival.is_always)
+  }
 
-  caller = Caller { id, number: arrival.number }
+  caller = Caller { id, number: arrival.number, is_always: arrival.is_always }
   description = "{worth} {arrival.business}"
   shared_state.change(Board, (board, tx) => board.ring(edit tx, caller, description))
 }

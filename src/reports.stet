@@ -44,7 +44,7 @@ pub fn status_lines(saved: State, now: When, presence: Presence) -> List<Text> {
   bar = if schedule.covers(now) { forecast.bar(now.minute, left) } else { none }
   [
     "now {now.date} {show_minute(now.minute)}",
-    "phone {presence.name}",
+    "phone {presence.status}",
     "hours {show_minute(schedule.opens)} {show_minute(schedule.closes)} {weekdays}",
     "allowance {saved.allowance}",
     "left {left}",

@@ -4,7 +4,12 @@ import ./phone_number { Number }
 import ./points { Score }
 
 // She's free if her phone is signed in and ready, and is neither ringing nor in a call.
-pub type Presence = free | busy | away
+pub table Presence | status: Str {
+  free             | "free"
+  busy             | "busy"  // An ordinary call has the line.
+  engaged          | "busy"  // An always-connect call has it.
+  away             | "away"
+}
 
 // What became of a call. Only the representative is told.
 pub table Verdict | could_have_rung: Bool {
@@ -17,6 +22,7 @@ pub table Verdict | could_have_rung: Bool {
   busy            | true   // It would have rung, but for another call.
   imported        | false  // It's from her old phone log, and was never screened.
   gone            | true   // It would have rung, but the caller hung up while it was being saved.
+  engaged         | false  // It's an ordinary call, and an always-connect one had the line.
 }
 
 pub data Call {
@@ -70,14 +76,22 @@ pub fn decide(facts: Facts) -> Verdict {
   spec may_ring = facts.presence is :free and facts.is_in_hours and not facts.has_interrupted
   claim if not facts.is_always { (result is :rang) == (clears_bar and may_ring) }
 
-  // Hindsight leaves out an ordinary call exactly when it came after hours or while she was away.
+  // Hindsight leaves out an ordinary call exactly when it came after hours, while she was away, or
+  // during an always-connect call.
   claim if not facts.is_always {
-    (result is :closed | :away | :imported) == (not facts.is_in_hours or facts.presence is :away)
+    (result is :closed | :away | :imported | :engaged)
+      == (not facts.is_in_hours or facts.presence is :away | :engaged)
   }
 
-  if facts.is_always { return verdict_for(facts.presence) }
+  claim (result is :engaged)
+    == (not facts.is_always and facts.is_in_hours and facts.presence is :engaged)
+
+  if facts.is_always {
+    return if facts.presence is :engaged { :busy } else { verdict_for(facts.presence) }
+  }
+
   if not facts.is_in_hours { return :closed }
-  if facts.presence is :away { return :away }
+  if facts.presence is :away | :engaged { return verdict_for(facts.presence) }
   if facts.has_interrupted { return :repeat }
   least = facts.bar else return :spent
   if facts.score < least { :low } else { verdict_for(facts.presence) }
@@ -85,7 +99,8 @@ pub fn decide(facts: Facts) -> Verdict {
 
 // What becomes of a call that deserves to ring.
 pub table verdict_for(presence: Presence) -> Verdict {
-  :free => :rang
-  :busy => :busy
-  :away => :away
+  :free    => :rang
+  :busy    => :busy
+  :engaged => :engaged
+  :away    => :away
 }

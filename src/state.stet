@@ -164,10 +164,16 @@ pub inline fn State.screen(edit self, arrival: Arrival, presence: Presence) -> S
       == (clears_bar and may_ring and not (old self).has_interrupted(arrival))
   }
 
-  // It's logged as one that hindsight leaves out exactly when it's after hours or she's away.
+  // It's logged as one that hindsight leaves out exactly when it's after hours, she's away, or an
+  // always-connect call has the line.
   claim if succeeds and not arrival.is_always {
-    (result.verdict is :closed | :away | :imported)
-      == (not (old @hours).covers(arrival.at) or presence is :away)
+    (result.verdict is :closed | :away | :imported | :engaged)
+      == (not (old @hours).covers(arrival.at) or presence is :away | :engaged)
+  }
+
+  claim if succeeds {
+    (result.verdict is :engaged)
+      == (not arrival.is_always and (old @hours).covers(arrival.at) and presence is :engaged)
   }
 
   // Its day spends one interruption if it's an ordinary call that's told to ring, and else none.

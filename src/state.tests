@@ -47,12 +47,13 @@ test "a better story doesn't help until the next day" {
   expect state.call(day(1), 11, "+777", "a90 deal") == :rang
 }
 
-test "a repeat call is held down by a call that was imported, away, after hours or always-connect" {
+test "a repeat call is held down by a call that she couldn't take, or an always-connect one" {
   var state = sample(5)
   first = arrival(monday, 10, "+90", "hello")
-  match each("imported", "away", "closed", "always") {
+  match each("imported", "away", "engaged", "closed", "always") {
     "imported" => state.import_call(first)
     "away" => _ = state.screen(first, :away)
+    "engaged" => _ = state.screen(first, :engaged)
     "closed" => _ = state.screen(arrival(monday, 8, "+90", "hello"), :free)
     else => _ = state.screen(Arrival { ..first, is_always: true }, :free)
   }
@@ -79,6 +80,12 @@ test "redials, weekends, evenings, today and the always-connect list don't move 
 
   forecast = state.forecast(day(7))
   expect forecast.bar(540, 1) == 40 and forecast.bar(540, 2) == 1
+}
+
+test "a call that came during an always-connect one counts toward the forecast" {
+  var state = sample(1)
+  expect state.screen(arrival(monday, 14, "+90"), :engaged).verdict == :engaged
+  expect state.forecast(day(1)).bar(540, 1) == 90
 }
 
 test "only the last twenty working days are in the forecast" {

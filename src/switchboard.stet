@@ -11,7 +11,7 @@ const notice_added = tasks.Notify.new()
 
 pub type SessionId = distinct Int
 
-pub data Caller { id: SessionId, number: Number? }
+pub data Caller { id: SessionId, number: Number?, is_always: Bool }
 
 type Line = idle | ringing(Caller) | talking(Caller)
 
@@ -94,8 +94,13 @@ fn notice_line(notice: Str) -> Text { "* {notice.trim_end()}\n" }
 pub fn Switchboard.presence(self) -> Presence {
   claim (result is :away) == (@phone is none)
   claim (result is :free) == (@phone is not none and @line is :idle)
+  claim (result is :engaged) == (@caller() is some(caller) and caller.is_always)
 
-  if @phone is none { :away } else if @line is :idle { :free } else { :busy }
+  if @phone is none { return :away }
+  match @line {
+    :idle => :free
+    :ringing(caller) | :talking(caller) => if caller.is_always { :engaged } else { :busy }
+  }
 }
 
 pub fn Switchboard.is_phone(self, id: SessionId) -> Bool { @phone == id }
@@ -123,6 +128,8 @@ pub fn Switchboard.stop_being_phone(edit self, edit tx: Tx, id: SessionId) {
 
 // Returns how it found her.
 pub fn Switchboard.ring(edit self, edit tx: Tx, caller: Caller, description: Str) -> Presence {
+  claim result == (old self).presence()
+
   // Her phone rings whenever she's free, and nobody is pushed off the line.
   claim (result is :free) == (old @phone is not none and old @line is :idle)
   claim @line == if result is :free { Line.ringing(caller) } else { old @line }
@@ -137,7 +144,7 @@ pub fn Switchboard.ring(edit self, edit tx: Tx, caller: Caller, description: Str
   }
 
   phone = @phone else return :away
-  if @line is not :idle { return :busy }
+  if @line is not :idle { return @presence() }
   @line = :ringing(caller)
   @tell(edit tx, phone, ring_notice(caller, description))
   :free

@@ -2,8 +2,8 @@ const phone = SessionId(1)
 const laptop = SessionId(2)
 const ann = SessionId(3)
 const bo = SessionId(4)
-const anns_call = Caller { id: ann, number: "+1" }
-const bos_call = Caller { id: bo, number: "+2" }
+const anns_call = Caller { id: ann, number: "+1", is_always: false }
+const bos_call = Caller { id: bo, number: "+2", is_always: false }
 
 // Her phone is ringing for Ann, and every outbox is empty.
 fn ringing() -> Switchboard {
