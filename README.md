@@ -102,9 +102,9 @@ The numbers are those of the rules in NOTES.md. The proofs are about code that d
 
 **6. Who hears what**
 - Proved: The line has one caller at a time, and speech passes only between that caller and her phone, once she has answered. The switchboard passes a caller nothing but that speech, her answering and the end of the call. Only a connection of hers becomes her phone or is sent the summary.
-- Proved: An ANSWER or DECLINE that names a number is given to the switchboard with that number. There it succeeds exactly when it's from her phone and the call that's ringing came from that number. It then touches no other caller, and otherwise changes nothing.
+- Proved: When the switchboard is asked to answer or decline, it's given the number that she wrote, if she wrote one. It then acts exactly when the request is from her phone and that number is ringing. It touches no other caller, and if it doesn't act, it changes nothing.
 - Proved: The code that talks to a caller is given only their own call's details and whether it rang, and its one use of what's saved is to leave a message. A call is refused only for how it's written. With fewer than 10,000 messages waiting, the book has no say in whether the inbox takes one.
-- Only tested: Signing in, that the store passes a refusal on unchanged, and that the bytes a caller is sent are the same across books, scores and bars.
+- Only tested: Signing in, that a well-formed ANSWER or DECLINE is passed to the switchboard as that command, that the store passes a refusal on unchanged, and that the bytes a caller is sent are the same across books, scores and bars.
 - Not checked: How long a reply takes, which grows with the book and with what the caller mentions.
 
 **7. Hindsight**
