@@ -5,12 +5,14 @@ None.
 
 ## Rules that must always hold
 1. Ordinary calls never ring my phone more often than the day's allowance, even if they come at once or the server crashes.
-2. People on my always-connect list ring through whenever I'm free, and cost me none of the allowance.
-3. At the same hour, having more interruptions left never raises the bar.
+2. People on my always-connect list ring through whenever I'm free, whatever my plans, and cost me none of the allowance.
+3. At the same hour, and whatever my plans, having more interruptions left never raises the bar.
 4. Calling again never gets anyone a better score than they had earlier that day, or than a first call would get.
 5. A message that the caller was told is saved stays until I delete it, and none is removed to make room. No flood of strangers' messages keeps a number in my book from leaving one.
-6. I have one call at a time. Only that caller hears me, and an ANSWER or DECLINE that names a number never touches a call from any other. No caller is told my accounts, their score or the bar, except that with 10,000 messages waiting, callers can tell whether I know their own number.
+6. I have one call at a time. Only that caller hears me, and an ANSWER or DECLINE that names a number never touches a call from any other. No caller is told my accounts, my plans, their score or the bar, except that with 10,000 messages waiting, callers can tell whether I know their own number.
 7. My summary's "best in hindsight" really is the best that the allowance could have bought, and never counts an `engaged` call.
+8. No ordinary call that arrives while I'm out rings or costs an interruption, and hindsight never counts one.
+9. With all else the same, being out for more of the day never raises the bar.
 
 ## Other rules
 - Callers come through a text gateway, which vouches for their numbers. There's no audio.
@@ -30,7 +32,12 @@ None.
 - A call keeps the score that it got when it came or was imported, whatever happens to the book afterward.
 - Imported calls are taken to have come in the order that they're imported, which decides which of a number's calls is a repeat.
 - Case and punctuation in a name are ignored, so `c++` and `c#` are the same account, and adding one replaces the other.
-- Her hours can't run past midnight.
+- Her hours can't run past midnight, and nor can a plan.
+- A call is judged by the minute when it arrived, and by the plans that she had made by then. So one that's still being saved when she goes out is under way, and rings.
+- Outside her hours, a call is `closed` even if she's out, and STATUS still says `out until`.
+- DROP reads a plan's day and start as OUT and IN do, so `DROP in fri 13:00` gets `ERR date`. A plan whose day is over is `missing`.
+- A plan with several faults gets the first of `args`, `date`, `time`, `hours`, `past` and `full`.
+- A plan whose day is over isn't erased until its place is needed, so it's back if a clock that ran ahead is put right.
 - AWAY, or READY on another connection, ends the call that she's in.
 - Replies come in the order of the commands. But on her phone's connection, READY, AWAY, ANSWER, DECLINE, SAY and HANGUP take effect without waiting for earlier changes to be saved, unless 10,000 lines are already waiting.
 - `ANSWER withheld` and `DECLINE withheld` get `ERR number`, since a withheld number never rings.
