@@ -47,7 +47,7 @@ pub fn make_change(request: Request, now: When) fails Refusal {
     "ACCOUNT" => put_account(words)
     "DEAL" => put_deal(words)
     "ALWAYS" => put_always(request.rest)
-    "DROP" => drop_entry(words)
+    "DROP" => drop_entry(request.rest)
     "ALLOWANCE" => set_allowance(now.date, budget.parse_allowance(request.rest))
     "HOURS" => save(state => { state.hours = hours.parse(words) })
     "DELETE" => delete_message(request.rest.to_int() else fail :args)
@@ -78,11 +78,13 @@ fn put_always(arguments: Str) fails Refusal {
   save(state => state.book.put_always(number, name))
 }
 
-fn drop_entry(words: [Str]) fails Refusal {
-  save(state => match words {
-    ["account", name] => state.book.drop_account(phrase.parse(name))
-    ["deal", account, name] => state.book.drop_deal(phrase.parse(account), phrase.parse(name))
-    ["always", number] => state.book.drop_always(phone_number.parse(number))
+fn drop_entry(arguments: Str) fails Refusal {
+  (word, rest) = wire.first_word(arguments)
+  (kind, words) = (word.lower_ascii(), rest.words().list())
+  save(state => match (kind, words) {
+    ("account", [name]) => state.book.drop_account(phrase.parse(name))
+    ("deal", [account, name]) => state.book.drop_deal(phrase.parse(account), phrase.parse(name))
+    ("always", [number]) => state.book.drop_always(phone_number.parse(number))
     else => fail Refusal.args
   })
 }

@@ -144,6 +144,18 @@ test "accounts and deals can be added, listed and dropped" {
   })
 }
 
+test "DROP takes its second word in either case" {
+  with_server(() => {
+    set_up(["ACCOUNT acme 30", "DEAL acme pilot 5", "ACCOUNT bolt 1", "ALWAYS +900"])
+    set_up(["DROP ACCOUNT bolt", "DROP Deal acme pilot", "drop ALWAYS +900"])
+    for command in ["DROP", "DROP ACCOUNT", "DROP ACCOUNT acme pilot", "DROP BOOK acme"] {
+      expect send("rep", command) == Refusal.args.reply()
+    }
+
+    expect send("rep", "BOOK") == "OK 1\nACCOUNT acme 30"
+  })
+}
+
 // ## Calls
 
 test "a call rings, is answered, carries speech both ways and ends" {
