@@ -6,6 +6,7 @@ import ./hours { When }
 import ./inbox { Inbox }
 import ./phone_number
 import ./phrase
+import ./plans
 import ./points
 import ./refusal { Refusal }
 import ./reports
@@ -18,6 +19,7 @@ pub fn look_up(saved: State, request: Request, now: When) -> List<Text>? fails R
   lines = match request.verb {
     "BOOK" => reports.book_lines(saved.book)
     "MESSAGES" => reports.message_lines(saved.inbox)
+    "PLANS" => reports.plan_lines(saved.plans, now.date)
     "STATUS" => reports.status_lines(saved, now, session.presence())
     "BARS" => reports.bar_lines(saved, now.date)
     "CALLS" => return saved.log.calls_on(date_asked_for(request, now)).map(reports.call_line)
@@ -47,7 +49,8 @@ pub fn make_change(request: Request, now: When) fails Refusal {
     "ACCOUNT" => put_account(words)
     "DEAL" => put_deal(words)
     "ALWAYS" => put_always(request.rest)
-    "DROP" => drop_entry(request.rest)
+    "OUT" | "IN" => put_plan(request.rest, is_in: request.verb == "IN", today: now.date)
+    "DROP" => drop_entry(request.rest, now.date)
     "ALLOWANCE" => set_allowance(now.date, budget.parse_allowance(request.rest))
     "HOURS" => save(state => { state.hours = hours.parse(words) })
     "DELETE" => delete_message(request.rest.to_int() else fail :args)
@@ -78,13 +81,21 @@ fn put_always(arguments: Str) fails Refusal {
   save(state => state.book.put_always(number, name))
 }
 
-fn drop_entry(arguments: Str) fails Refusal {
+fn put_plan(arguments: Str, is_in: Bool, today: Date) fails Refusal {
+  (id, plan) = plans.parse(arguments, is_in, today)
+  save(state => state.plans.put(id, plan, today))
+}
+
+fn drop_entry(arguments: Str, today: Date) fails Refusal {
   (word, rest) = wire.first_word(arguments)
   (kind, words) = (word.lower_ascii(), rest.words().list())
   save(state => match (kind, words) {
     ("account", [name]) => state.book.drop_account(phrase.parse(name))
     ("deal", [account, name]) => state.book.drop_deal(phrase.parse(account), phrase.parse(name))
     ("always", [number]) => state.book.drop_always(phone_number.parse(number))
+    ("out" | "in", [day, start]) => {
+      state.plans.drop(plans.parse_id(day, start, kind == "in", today), today)
+    }
     else => fail Refusal.args
   })
 }

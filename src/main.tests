@@ -4,6 +4,7 @@ import time
 import server/scenarios {
   checkpoint, close, move_clock, power_loss, send_sigterm, set_disk_fault, start, wait, write_bytes,
 }
+import ./hours
 import ./refusal { Refusal }
 
 with scenarios
@@ -952,6 +953,114 @@ test "the summary arrives by itself, once, at closing time" {
   })
 }
 
+// ## Plans
+
+// It's 10:00 on a Friday, and her one interruption is being saved for +1100, who's due at 14:00.
+fn on_friday(scenario: fn()) {
+  with_server(() => {
+    sign_in_at("2027-01-08", "10:00")
+    set_up(["ALLOWANCE 1", "ACCOUNT acme 100 +1100", "ACCOUNT bolt 10 +1200"])
+    set_up(["ACCOUNT cole 40 +1300", "ALWAYS +1900 school", "IMPORT 2027-01-07 11:00 +1300 hi"])
+    set_up(["IMPORT 2027-01-07 14:00 +1100 hi", "IMPORT 2027-01-07 16:00 +1100 hi", "READY"])
+    expect shown_bar() == "bar 100"
+    scenario()
+  })
+}
+
+// She's signed out meanwhile, so that no summary arrives for the day that's skipped.
+fn sign_in_at(date: Str, hour_and_minute: Str) {
+  close("rep")
+  set_clock(date, hour_and_minute)
+  sign_in("rep")
+}
+
+fn shown_bar() -> Text { send("rep", "STATUS").lines()[6] }
+
+test "plans survive a restart, and a dated one goes once its day is over" {
+  on_friday(() => {
+    set_up(["OUT fri 13:00 17:00 team", "IN today 14:00 15:00", "OUT today 14:00 14:30 dentist"])
+    cut_power_and_restart()
+    expect send("rep", "PLANS") == """
+      OK 3
+      OUT fri 13:00 17:00 team
+      OUT 2027-01-08 14:00 14:30 dentist
+      IN 2027-01-08 14:00 15:00
+      """
+
+    sign_in_at("2027-01-09", "00:00")
+    expect send("rep", "PLANS") == "OK 1\nOUT fri 13:00 17:00 team"
+  })
+}
+
+test "DROP removes just the plan with that command, day and start" {
+  on_friday(() => {
+    set_up(["OUT fri 13:00 17:00", "OUT today 13:00 15:00", "IN today 13:00 14:00"])
+    (drop, line) = each(
+      ("DROP Out FRI 13:00", "\nOUT fri 13:00 17:00"),
+      ("DROP out TODAY 13:00", "\nOUT 2027-01-08 13:00 15:00"),
+      ("DROP IN 2027-01-08 13:00", "\nIN 2027-01-08 13:00 14:00"),
+    )
+    expected = send("rep", "PLANS").replace("OK 3", "OK 2").replace(line, "")
+    set_up([drop])
+    expect send("rep", drop) == Refusal.missing.reply()
+    expect send("rep", "PLANS") == expected
+  })
+}
+
+test "a plan that's refused is told why, and changes nothing" {
+  refusals: List<(Text, Refusal)> = [
+    ("OUT 2027-01-07 13:00 14:00", :past),
+    ("IN 2027-01-07 13:00 14:00", :past),
+    ("OUT friday 13:00 14:00", :date),
+    ("IN fri 13:00 14:00", :date),
+    ("OUT 2027-02-30 13:00 14:00", :date),
+    ("DROP in fri 13:00", :date),
+    ("OUT today 13:00 25:00", :time),
+    ("OUT today 13:00 lunch", :time),
+    ("DROP out today noon", :time),
+    ("OUT today 14:00 14:00", :hours),
+    ("OUT mon 14:00 13:00", :hours),
+    ("IN today 24:00 24:00", :hours),
+    ("OUT today 13:00", :args),
+    ("IN", :args),
+    ("DROP out today", :args),
+    ("DROP out today 13:00 14:00", :args),
+    ("PLANS today", :args),
+    ("DROP in today 13:00", :missing),
+    ("DROP out 2027-01-07 13:00", :missing),
+  ]
+  on_friday(() => {
+    for (command, refusal) in refusals { expect send("rep", command) == refusal.reply() }
+
+    expect send("rep", "PLANS") == "OK 0"
+    set_up(["DROP ACCOUNT bolt"])
+  })
+}
+
+test "there's room for 1,000 plans, and the next day their places are free" {
+  set_time_limit(120s)
+  on_friday(() => {
+    for minute in 0..1_000 { set_up(["OUT today {hours.show_minute(minute)} 24:00"]) }
+
+    expect send("rep", "OUT mon 09:00 10:00") == Refusal.full.reply()
+    set_up(["OUT today 00:00 12:00"])
+
+    sign_in_at("2027-01-09", "10:00")
+    expect send("rep", "PLANS") == "OK 0"
+    set_up(["OUT mon 09:00 10:00"])
+  })
+}
+
+test "the gateway can't make, drop or list her plans" {
+  on_friday(() => {
+    set_up(["OUT mon 09:00 10:00"])
+    command =
+      each("OUT today 10:00 11:00", "IN 2027-01-11 09:00 10:00", "DROP out mon 09:00", "PLANS")
+    expect transcript([command]) == "OK gateway\n{unknown_line}(closed)"
+    expect send("rep", "PLANS") == "OK 1\nOUT mon 09:00 10:00"
+  })
+}
+
 // ## The whole relay against a plain model
 
 type Few = Int where 0 <= it <= 3
@@ -1086,13 +1195,10 @@ fn Model.take_step(edit self, step: Step, name: Str) {
   }
 }
 
-// She signs in again, so that no summary arrives for the day that's skipped.
 fn Model.move_to(edit self, day: Int, hour: Int) {
   @hang_up()
-  close("rep")
   (@day, @hour) = (day, hour)
-  set_clock("2027-01-{day.zero_pad(2)}", "{hour}:00")
-  sign_in("rep")
+  sign_in_at("2027-01-{day.zero_pad(2)}", "{hour}:00")
   if @is_ready { set_up(["READY"]) }
 }
 

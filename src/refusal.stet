@@ -13,6 +13,7 @@ pub table Refusal | explanation: Str {
   slow            | "the other side hasn't caught up, so that wasn't passed on"
   date            | "a date is YYYY-MM-DD"
   not_past        | "only calls from before today can be imported"
+  past            | "a plan can't be for a day before today"
   missing         | "there's no such entry"
   full            | "there's no room for more"
   long            | "the line is too long"

@@ -3,9 +3,10 @@ import time { Date }
 import unicode
 import ./book { Book }
 import ./hindsight
-import ./hours { Minute, show_minute, When }
+import ./hours { Minute, show_minute, Weekday, When }
 import ./inbox { Inbox, Message }
 import ./phone_number
+import ./plans { Plan, Plans }
 import ./points { Score }
 import ./screening { Call, Presence }
 import ./state { State }
@@ -21,6 +22,25 @@ pub fn book_lines(book: Book) -> List<Text> {
 
   always = book.always.all().to_list().map(((number, person)) => "ALWAYS {number} {person.name}")
   accounts + deals + always
+}
+
+// Each line is the command that would make that plan.
+pub fn plan_lines(plans: Plans, today: Date) -> List<Text> {
+  weekly = plans.weekly.all().map(row => {
+    (weekday, from) = row.key()
+    plan_line("OUT", Weekday.all[weekday - 1].name, from, row.value())
+  })
+
+  dated = plans.dated.all().from(today).map(row => {
+    (date, from, is_in) = row.key()
+    plan_line(if is_in { "IN" } else { "OUT" }, "{date}", from, row.value())
+  })
+
+  weekly + dated
+}
+
+fn plan_line(verb: Str, day: Str, from: Minute, plan: Plan) -> Text {
+  "{verb} {day} {show_minute(from)} {show_minute(plan.to)} {plan.label}"
 }
 
 pub fn message_lines(inbox: Inbox) -> List<Text> {

@@ -13,6 +13,7 @@ import ./forecast { Forecast }
 import ./hours { Hours, When }
 import ./inbox { Inbox }
 import ./phone_number { Number }
+import ./plans { Plans }
 import ./points { Score }
 import ./refusal { Refusal }
 import ./screening { Call, Facts, Presence, Verdict }
@@ -22,6 +23,7 @@ pub type State {
   pub book: Book = Book(),
   pub inbox: Inbox = Inbox(),
   pub hours: Hours = Hours {},
+  pub plans: Plans = Plans(),
   pub readonly allowance: Allowance = 5,
   pub readonly log: CallLog = CallLog(),
 }
