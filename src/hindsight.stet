@@ -59,8 +59,8 @@ table judge(has_rung: Bool, is_best: Bool) -> Judgment? {
 }
 
 // Returns the positions of the best calls, in order. Hindsight keeps the relay's own rules: one
-// interruption for each number, and none while she's away or on an always-connect call. A call that
-// rang wins a tie, since there's nothing to regret.
+// interruption for each number, and none while she's out, away or on an always-connect call. A call
+// that rang wins a tie, since there's nothing to regret.
 fn best_calls(calls: [Call], allowance: Allowance) -> List<Int> {
   claim every at in result { 0 <= at < calls.size }
   claim result.strictly_sorted((a, b) => a < b)
@@ -137,7 +137,7 @@ spec fn is_affordable(chosen: [Call], calls: [Call], allowance: Int) -> Bool {
 }
 
 spec fn could_be_bought(call: Call) -> Bool {
-  not call.is_always and call.verdict is not :closed | :away | :imported | :engaged
+  not call.is_always and call.verdict is not :closed | :away | :imported | :engaged | :out
 }
 
 spec fn is_unbeaten(points: Int, calls: [Call], allowance: Int) -> Bool {

@@ -49,7 +49,8 @@ test "the best total is that of the best of all possible choices" (
 
     is_allowed = chosen.size <= allowance
       and chosen.all(
-        call => not call.is_always and call.verdict is not :closed | :away | :imported | :engaged
+        call => not call.is_always
+          and call.verdict is not :closed | :away | :imported | :engaged | :out
       )
       and chosen.all(call => chosen.count(other => other.number == call.number) == 1)
     if is_allowed { best_total = max(best_total, chosen.sum(call => call.score)) }
@@ -62,10 +63,10 @@ test "on a full day, the best are the highest scorers, one call each" {
   var rng = random.new(1), calls = List<Call>(), highest = List.filled(300, 0)
   for _ in 0..2_000 {
     (caller, score) = (rng.below(300), rng.below(500))  // Many of the best scores tie.
-    verdict =
-      rng.choice([Verdict.low, :spent, :busy, :repeat, :away, :engaged]) else panic("it has some")
+    verdict = rng.choice([Verdict.low, :spent, :busy, :repeat, :away, :engaged, :out])
+      else panic("it has some")
     calls.push(Call { ..call_from(0, score, verdict), number: phone_number.parse("+{caller}") })
-    if verdict is not :away | :engaged { highest[caller] = max(highest[caller], score) }
+    if verdict is not :away | :engaged | :out { highest[caller] = max(highest[caller], score) }
   }
 
   allowance: Allowance = each(0, 1, 5, 100)

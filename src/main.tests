@@ -331,7 +331,7 @@ const unknown_line = "ERR unknown (there's no such command here)\n"
 
 test "a caller who doesn't get through hears the same, whatever the reason" {
   at_her_desk(1, () => {
-    match each("stranger", "under the bar", "spent", "repeat", "busy", "away", "closed") {
+    match each("stranger", "under the bar", "spent", "repeat", "busy", "away", "out", "closed") {
       "stranger" => set_up(["DROP account acme"])
       "under the bar" => set_up(["ACCOUNT bolt 100 +200", "IMPORT 2026-12-31 16:00 +200"])
       "spent" => set_up(["ALLOWANCE 0", "DEAL acme renewal 50"])
@@ -341,6 +341,7 @@ test "a caller who doesn't get through hears the same, whatever the reason" {
       }
       "busy" => expect dial("school", "+900") == "OK ringing"
       "away" => set_up(["AWAY"])
+      "out" => set_up(["OUT today 10:00 11:00 dentist"])
       else => set_up(["HOURS 11:00 12:00"])
     }
 
@@ -1042,6 +1043,7 @@ test "there's room for 1,000 plans, and the next day their places are free" {
   on_friday(() => {
     for minute in 0..1_000 { set_up(["OUT today {hours.show_minute(minute)} 24:00"]) }
 
+    expect send("rep", "STATUS").ends_with("\nout until 24:00")
     expect send("rep", "OUT mon 09:00 10:00") == Refusal.full.reply()
     set_up(["OUT today 00:00 12:00"])
 
@@ -1058,6 +1060,133 @@ test "the gateway can't make, drop or list her plans" {
       each("OUT today 10:00 11:00", "IN 2027-01-11 09:00 10:00", "DROP out mon 09:00", "PLANS")
     expect transcript([command]) == "OK gateway\n{unknown_line}(closed)"
     expect send("rep", "PLANS") == "OK 1\nOUT mon 09:00 10:00"
+  })
+}
+
+// ## While she's out
+
+test "a call goes on when she goes out, and the next is out whatever her phone is doing" {
+  on_friday(() => {
+    ring("acme", "+1100")
+    set_up(["OUT today 10:00 11:00", "ANSWER +1100", "SAY Hello"])
+    expect receive("acme") == "* ANSWERED\n* SAID Hello"
+    expect dial("cole", "+1300") == "OK voicemail"
+    expect send("cole", "MESSAGE Call me") == "OK"
+    expect send("acme", "SAY Hi") == "OK" and receive("rep") == "* SAID Hi"
+
+    expect send("rep", "AWAY") == "OK\n* ENDED"
+    expect dial("bolt", "+1200") == "OK voicemail"
+    expect dial("school", "+1900") == "OK voicemail"
+    expect send("rep", "CALLS") == """
+      OK 4
+      10:00 +1100 rang score=100 bar=100 ()
+      10:00 +1300 out score=40 bar=none ()
+      10:00 +1200 out score=10 bar=none ()
+      10:00 +1900 away always ()
+      """
+  })
+}
+
+test "STATUS says when she's back, and then calls ring without a new READY" {
+  on_friday(() => {
+    set_up(["OUT today 09:30 10:30", "OUT fri 10:30 12:00"])
+    expect send("rep", "STATUS") == """
+      OK 8
+      now 2027-01-08 10:00
+      phone free
+      hours 09:00 17:00 mon tue wed thu fri
+      allowance 1
+      left 1
+      bar none
+      history 1 day
+      out until 12:00
+      """
+
+    set_clock("2027-01-08", "11:59")
+    expect dial("early", "+1100") == "OK voicemail"
+    set_clock("2027-01-08", "12:00")
+    expect send("rep", "STATUS").ends_with("\nbar 100\nhistory 1 day")
+    ring("acme", "+1100")
+  })
+}
+
+test "outside her hours a call is closed, whether she's out or in" {
+  on_friday(() => {
+    verb = each("OUT", "IN")
+    set_up(["HOURS 11:00 17:00", "{verb} today 09:00 12:00"])
+    expect dial("acme", "+1100") == "OK voicemail"
+    expect last_verdict() == "closed"
+    expect send("rep", "STATUS").ends_with("\nout until 12:00") == (verb == "OUT")
+  })
+}
+
+test "a call that's being saved goes by the minute and the plans that it found" {
+  on_friday(() => {
+    set_up(["OUT today 10:01 10:30"])
+    sign_in("laptop")
+    (minute, change, verdict) =
+      each(("10:00", "OUT today 10:00 10:01", "rang"), ("10:29", "DROP out today 10:01", "out"))
+    set_clock("2027-01-08", minute)
+    set_disk_fault(:slow(50s))
+    expect dial("acme", "+1100") == ""
+    wait(30s)
+    expect send("laptop", change) == ""
+    set_disk_fault(:ok)
+    wait(30s)
+    expect receive("laptop") == "OK"
+    expect receive("acme")
+      .starts_with(if verdict == "rang" { "OK ringing" } else { "OK voicemail" })
+    expect send("laptop", "CALLS").lines()[1] == "{minute} +1100 {verdict} score=100 bar=100 ()"
+  })
+}
+
+test "a plan that's still being saved already covers the next call" {
+  on_friday(() => {
+    set_disk_fault(:slow(20s))
+    expect send("rep", "OUT today 10:00 11:00") == ""
+    expect dial("acme", "+1100") == ""
+    ring_and_give_up("school", "+1900")
+    set_disk_fault(:ok)
+    wait(20s)
+    expect receive("acme") == "OK voicemail"
+    expect receive("rep") == "OK"
+  })
+}
+
+test "of callers who race with her OUT, none rings or is paid for once one has been logged as out" {
+  on_friday(() => {
+    set_up(["ACCOUNT acme 100 +1100 +1101 +1102", "ALLOWANCE 3"])
+    sign_in("laptop")
+    (replies, planned) = simulate(
+      only: [],
+      () => tasks.all(
+        () => tasks.map_index(3, i => dial("caller-{i}", "+110{i}")),
+        () => send("laptop", "OUT today 10:00 11:00"),
+      ),
+    )
+    expect planned == "OK" and dial("late", "+1300") == "OK voicemail"
+
+    verdicts = send("laptop", "CALLS").lines()[1..].map(line => "{line.words().list()[2]}")
+    first_out = verdicts.find("out") else panic("the last call was out")
+    expect verdicts.size == 4 and verdicts[first_out..].all(verdict => verdict == "out")
+    rings = replies.count(reply => reply == "OK ringing")
+    expect rings == min(first_out, 1)
+    expect send("laptop", "STATUS").lines()[5] == "left {3 - rings}"
+  })
+}
+
+test "whatever fails, a plan that was confirmed keeps her phone from ringing" {
+  on_friday(() => {
+    reply = simulate(() => send("rep", "OUT today 10:00 11:00"))
+    power_loss()
+    start([])
+    sign_in("phone")
+    expect send("phone", "READY") == "OK"
+
+    listing = send("phone", "PLANS")
+    was_kept = listing == "OK 1\nOUT 2027-01-08 10:00 11:00"
+    expect was_kept or (listing == "OK 0" and reply != "OK")
+    expect dial("acme", "+1100") == if was_kept { "OK voicemail" } else { "OK ringing" }
   })
 }
 

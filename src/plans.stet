@@ -27,6 +27,45 @@ pub Plans is store.Tables
 
 pub fn Plans.new() -> Plans { Plans {} }
 
+// ## When she's out
+
+// The minutes of one day for which she's out.
+pub type TimeOut { by_minute: [Bool; 24 * 60 + 1] = [false; 24 * 60 + 1] }
+
+// An IN lifts her weekly plans, and a dated OUT overrides both.
+pub fn Plans.time_out(self, date: Date) -> TimeOut {
+  dated = @dated.all().under(date).to_list()
+  var day = TimeOut {}
+  for (key, plan) in @weekly.all().under(date.weekday()).to_list() {
+    day.mark(key.1, plan.to, true)
+  }
+
+  for (key, plan) in dated {
+    if key.2 { day.mark(key.1, plan.to, false) }
+  }
+
+  for (key, plan) in dated {
+    if not key.2 { day.mark(key.1, plan.to, true) }
+  }
+
+  day
+}
+
+fn TimeOut.mark(edit self, from: Minute, to: Minute, is_out: Bool) {
+  for minute in from..to { @by_minute[minute] = is_out }
+}
+
+pub fn TimeOut.covers(self, minute: Minute) -> Bool { @by_minute[minute] }
+
+// Returns the first minute from `now` on for which she isn't out, or 24:00.
+pub fn TimeOut.back_at(self, now: Minute) -> Minute {
+  for minute in now..24 * 60 {
+    if not @covers(minute) { return minute }
+  }
+
+  24 * 60
+}
+
 // ## Reading her commands
 
 // Reads what follows OUT or IN, such as "today 13:00 17:00 site visit".

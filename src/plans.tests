@@ -70,3 +70,43 @@ test "every kind of plan shares the 1,000 places, and only those that are over m
   expect plans.make("{kind} 23:00 24:00", saturday) fails :full
   expect plans.listed(saturday).size == 1_000
 }
+
+// These times are close together, so that plans often overlap, touch or replace one another.
+const times: List<Minute> = [0, 1, 600, 601, 602, 1_439, 1_440]
+
+type TimeIndex = Int where 0 <= it <= 6
+
+table Kind      | command: Str {
+  weekly_out    | "OUT fri"
+  dated_out     | "OUT today"
+  dated_in      | "IN today"
+  other_weekday | "OUT sat"
+  later_out     | "OUT 2027-01-15"
+  later_in      | "IN 2027-01-15"
+}
+
+test "she's out when a dated OUT says so, or a weekly one does and no IN, in whatever order" (
+  drawn: List<(Kind, TimeIndex, TimeIndex)>,
+) {
+  var plans = Plans(), made = Map<(Kind, Minute), Minute>()
+  for (kind, a, b) in drawn {
+    (from, to) = (times[min(a, b)], times[max(a, b)])
+    command = "{kind.command} {hours.show_minute(from)} {hours.show_minute(to)}"
+    if from == to {
+      expect plans.make(command) fails :hours
+    } else {
+      plans.make(command)
+      made[(kind, from)] = to
+    }
+  }
+
+  day = plans.time_out(friday)
+  var back: Minute = 1_440
+  for minute in reverse 0..=1_440 {
+    kinds = made.filter_map((key, to) => if key.1 <= minute < to { key.0 } else { none })
+    is_out = kinds.has(:dated_out) or (kinds.has(:weekly_out) and not kinds.has(:dated_in))
+    expect day.covers(minute) == is_out
+    if not is_out { back = minute }
+    if times.has(minute) { expect day.back_at(minute) == back }
+  }
+}

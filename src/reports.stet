@@ -61,8 +61,10 @@ pub fn status_lines(saved: State, now: When, presence: Presence) -> List<Text> {
   weekdays = schedule.weekdays.map(day => day.name).join(" ")
   left = saved.budget_on(now.date).left()
   forecast = saved.forecast(now.date)
-  bar = if schedule.covers(now) { forecast.bar(now.minute, left) } else { none }
-  [
+  time_out = saved.plans.time_out(now.date)
+  is_out = time_out.covers(now.minute)
+  bar = if schedule.covers(now) and not is_out { forecast.bar(now.minute, left) } else { none }
+  var lines: List<Text> = [
     "now {now.date} {show_minute(now.minute)}",
     "phone {presence.status}",
     "hours {show_minute(schedule.opens)} {show_minute(schedule.closes)} {weekdays}",
@@ -71,6 +73,11 @@ pub fn status_lines(saved: State, now: When, presence: Presence) -> List<Text> {
     "bar {show_bar(bar)}",
     "history {forecast.days.with_noun("day", "days")}",
   ]
+  if is_out {
+    lines.push("out until {show_minute(time_out.back_at(now.minute))}")
+  }
+
+  lines
 }
 
 // A table of today's bars, with a row for each hour and a column for each number of interruptions

@@ -23,6 +23,7 @@ pub table Verdict | could_have_rung: Bool {
   imported        | false  // It's from her old phone log, and was never screened.
   gone            | true   // It would have rung, but the caller hung up while it was being saved.
   engaged         | false  // It's an ordinary call, and an always-connect one had the line.
+  out             | false  // It's an ordinary call, and she had planned to be out.
 }
 
 pub data Call {
@@ -61,6 +62,7 @@ pub data Facts {
   is_always: Bool,
   presence: Presence,
   is_in_hours: Bool,
+  is_out: Bool,
   has_interrupted: Bool,
   score: Score,
   bar: Score?,  // This is none if no interruptions are left.
@@ -70,27 +72,32 @@ pub fn decide(facts: Facts) -> Verdict {
   // Someone on the always-connect list rings exactly when she's free.
   claim if facts.is_always { (result is :rang) == (facts.presence is :free) }
 
-  // Anyone else rings exactly when they clear the bar, in her hours, while she's free, for the
-  // first time that day.
+  // Anyone else rings exactly when they clear the bar, in her hours, while she's free and
+  // not out, for the first time that day.
   spec clears_bar = facts.bar is some(bar) and facts.score >= bar
   spec may_ring = facts.presence is :free and facts.is_in_hours and not facts.has_interrupted
-  claim if not facts.is_always { (result is :rang) == (clears_bar and may_ring) }
-
-  // Hindsight leaves out an ordinary call exactly when it came after hours, while she was away, or
-  // during an always-connect call.
   claim if not facts.is_always {
-    (result is :closed | :away | :imported | :engaged)
-      == (not facts.is_in_hours or facts.presence is :away | :engaged)
+    (result is :rang) == (clears_bar and may_ring and not facts.is_out)
   }
 
+  // Hindsight leaves out an ordinary call exactly when it came after hours, while she was out or
+  // away, or during an always-connect call.
+  claim if not facts.is_always {
+    (result is :closed | :away | :imported | :engaged | :out)
+      == (not facts.is_in_hours or facts.is_out or facts.presence is :away | :engaged)
+  }
+
+  spec is_ordinary_in_hours = not facts.is_always and facts.is_in_hours
+  claim (result is :out) == (is_ordinary_in_hours and facts.is_out)
   claim (result is :engaged)
-    == (not facts.is_always and facts.is_in_hours and facts.presence is :engaged)
+    == (is_ordinary_in_hours and not facts.is_out and facts.presence is :engaged)
 
   if facts.is_always {
     return if facts.presence is :engaged { :busy } else { verdict_for(facts.presence) }
   }
 
   if not facts.is_in_hours { return :closed }
+  if facts.is_out { return :out }
   if facts.presence is :away | :engaged { return verdict_for(facts.presence) }
   if facts.has_interrupted { return :repeat }
   least = facts.bar else return :spent

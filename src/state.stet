@@ -197,6 +197,7 @@ pub inline fn State.screen(edit self, arrival: Arrival, presence: Presence) -> S
     is_always,
     presence,
     is_in_hours: @hours.covers(at),
+    is_out: @plans.time_out(at.date).covers(at.minute),
     has_interrupted: today.any(call => call.number == number and call.spent_an_interruption()),
     score,
     bar,

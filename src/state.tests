@@ -27,6 +27,11 @@ fn State.call(edit self, date: Date, hour: Int, number: Number?, business: Str =
   @screen(arrival(date, hour, number, business), :free).verdict
 }
 
+fn State.plan_out(edit self, today: Date, arguments: Str) {
+  (id, plan) = plans.parse(arguments, false, today)
+  @plans.put(id, plan, today)
+}
+
 test "the last interruption is saved for a better caller, until that caller's time has passed" {
   var state = sample(1)
   expect state.call(monday, 10, "+40") == :rang
@@ -50,11 +55,15 @@ test "a better story doesn't help until the next day" {
 test "a repeat call is held down by a call that she couldn't take, or an always-connect one" {
   var state = sample(5)
   first = arrival(monday, 10, "+90", "hello")
-  match each("imported", "away", "engaged", "closed", "always") {
+  match each("imported", "away", "engaged", "closed", "out", "always") {
     "imported" => state.import_call(first)
     "away" => _ = state.screen(first, :away)
     "engaged" => _ = state.screen(first, :engaged)
     "closed" => _ = state.screen(arrival(monday, 8, "+90", "hello"), :free)
+    "out" => {
+      state.plan_out(monday, "today 10:00 10:01")
+      expect state.screen(first, :free).verdict == :out
+    }
     else => _ = state.screen(Arrival { ..first, is_always: true }, :free)
   }
 
@@ -85,6 +94,13 @@ test "redials, weekends, evenings, today and the always-connect list don't move 
 test "a call that came during an always-connect one counts toward the forecast" {
   var state = sample(1)
   expect state.screen(arrival(monday, 14, "+90"), :engaged).verdict == :engaged
+  expect state.forecast(day(1)).bar(540, 1) == 90
+}
+
+test "a call that came while she was out counts toward later days' forecasts" {
+  var state = sample(1)
+  state.plan_out(monday, each("today 13:00 17:00", "mon 13:00 17:00"))
+  expect state.call(monday, 14, "+90") == :out
   expect state.forecast(day(1)).bar(540, 1) == 90
 }
 
