@@ -6,6 +6,7 @@
 // worth that much is better taken than waited out.
 import ./budget { Allowance, max_allowance }
 import ./hours { Minute }
+import ./plans { TimeOut }
 import ./points { max_score, Score }
 
 // Expected values are whole millionths of a point, so that rounding can't upset their order.
@@ -24,6 +25,14 @@ pub fn Forecast.new(past_days: [List<Prospect>]) -> Forecast {
 
   latest_first.sort_by_int(prospect => -prospect.minute)
   Forecast { days: past_days.size, latest_first }
+}
+
+// Drops the calls that would find her out. The count of days stays the same.
+pub fn Forecast.without(take self, time_out: TimeOut) -> Forecast {
+  Forecast {
+    ..self,
+    latest_first: @latest_first.filter(prospect => not time_out.covers(prospect.minute)),
+  }
 }
 
 // Returns the least score that's worth an interruption, or none if there's none left. A call that's

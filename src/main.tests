@@ -1190,6 +1190,95 @@ test "whatever fails, a plan that was confirmed keeps her phone from ringing" {
   })
 }
 
+// ## The bar, given her plans
+
+test "no interruption is saved for a caller who'll come while she's out" {
+  on_friday(() => {
+    set_up(["OUT today 13:00 17:00 site visit"])
+    expect shown_bar() == "bar 40"
+    expect send("rep", "PLANS") == "OK 1\nOUT 2027-01-08 13:00 17:00 site visit"
+    ring("cole", "+1300")
+    expect send("rep", "CALLS") == "OK 1\n10:00 +1300 rang score=40 bar=40 ()"
+  })
+}
+
+// Each step is a command, and the bar that STATUS shows after it.
+fn expect_bars(steps: [(Str, Int)]) {
+  for (command, bar) in steps {
+    set_up([command])
+    expect shown_bar() == "bar {bar}"
+  }
+}
+
+test "the bar goes by the minute of a number's first call, and by today's plans alone" {
+  on_friday(() => expect_bars([
+    ("OUT today 13:00 14:00", 100),
+    ("OUT today 13:00 14:01", 40),
+    ("OUT 2027-01-11 09:00 17:00", 40),
+    ("DROP OUT today 13:00", 100),
+    ("OUT thu 09:00 17:00", 100),
+  ]))
+}
+
+test "an IN brings back a caller that a weekly plan dropped, unless a dated OUT drops them too" {
+  on_friday(() => expect_bars([
+    ("OUT fri 13:00 17:00 team", 40),
+    ("IN today 14:00 15:00", 100),
+    ("OUT today 14:00 14:30 dentist", 40),
+  ]))
+}
+
+test "a call that finds her out has that minute's bar, costs nothing and stays out of hindsight" {
+  on_friday(() => {
+    set_up(["OUT today 10:00 10:30", "OUT today 13:00 17:00"])
+    expect dial("acme", "+1100") == "OK voicemail"
+    expect send("rep", "CALLS") == "OK 1\n10:00 +1100 out score=100 bar=40 ()"
+    expect send("rep", "STATUS").lines()[5] == "left 1"
+    ring_and_give_up("school", "+1900")
+
+    set_clock("2027-01-08", "11:30")
+    ring_and_give_up("bolt", "+1200")
+    expect hindsight() == [
+      "points: 10 of the 10 that were possible in hindsight (100%)",
+      "right  11:30 +1200 rang score=10 bar=1 ()",
+    ]
+
+    (summary, calls) = (send("rep", "SUMMARY"), send("rep", "CALLS"))
+    set_up([each("DROP out today 10:00", "DROP out today 13:00", "OUT today 11:00 12:00")])
+    expect send("rep", "SUMMARY") == summary and send("rep", "CALLS") == calls
+  })
+}
+
+test "a row of BARS whose time she's out for says so in every column" {
+  on_friday(() => {
+    set_up(["OUT today 09:30 10:30", "OUT fri 10:30 12:00"])
+    expect send("rep", "BARS") == """
+      OK 9
+       left    1
+      09:00  100
+      10:00  out
+      11:00  out
+      12:00  100
+      13:00  100
+      14:00    1
+      15:00    1
+      16:00    1
+      """
+
+    set_up(["ALLOWANCE 2", "HOURS 09:00 15:00", "IN today 11:00 11:01", "OUT fri 14:00 14:01"])
+    expect send("rep", "BARS") == """
+      OK 7
+       left    1    2
+      09:00   40    1
+      10:00  out  out
+      11:00    1    1
+      12:00    1    1
+      13:00    1    1
+      14:00  out  out
+      """
+  })
+}
+
 // ## The whole relay against a plain model
 
 type Few = Int where 0 <= it <= 3

@@ -86,9 +86,12 @@ pub fn bar_lines(saved: State, today: Date) -> List<Text> {
   var rows: List<List<Text>> = [["left"]]
   for left in 1..=saved.allowance { rows[0].push("{left}") }
 
+  time_out = saved.plans.time_out(today)
   for row in hourly_bars(saved, today) {
     var cells: List<Text> = [show_minute(row.minute)]
-    for bar in row.bars { cells.push("{bar}") }
+    for bar in row.bars {
+      cells.push(if time_out.covers(row.minute) { "out" } else { "{bar}" })
+    }
 
     rows.push(cells)
   }

@@ -73,7 +73,9 @@ pub fn State.budget_on(self, date: Date) -> Budget {
   @log.budgets.get(date) else Budget(@allowance)
 }
 
-pub fn State.forecast(self, today: Date) -> Forecast { @log.forecast(today, @hours) }
+pub fn State.forecast(self, today: Date) -> Forecast {
+  @log.forecast(today, @hours).without(@plans.time_out(today))
+}
 
 // Returns none if no interruptions are left.
 pub fn State.bar(self, at: When) -> Score? {

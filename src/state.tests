@@ -268,6 +268,37 @@ test "BARS and STATUS show the bar that a call gets, however many calls have run
   expect reports.status_lines(state, at, :free).has("bar none")
 }
 
+// Each is from one of the hours 09:00 to 12:00, for one to four hours.
+type Meetings = List<(Small, Small)> where it.size <= 3
+
+test "the bar is that of a past without the first calls that she's out for, and never higher" (
+  history: History,
+  meetings: Meetings,
+  hour: Small,
+) {
+  numbers: List<Number> = ["+10", "+40", "+90", "+777"]
+  var state = sample(3), pruned = sample(3), seen = Set<(Small, Small)>()
+  ends = Map.of_pairs(meetings.map(((start, length)) => (9 + start, 10 + start + length)))
+  for (age, caller, when) in history {
+    call = arrival(day(3 - age), 9 + 2 * when, numbers[caller], "a90 deal")
+    state.import_call(call)
+
+    // A withheld call keeps its day in the count, and adds nothing to the forecast.
+    is_kept = seen.add((age, caller)) and not ends.any((from, to) => from <= 9 + 2 * when < to)
+    pruned.import_call(if is_kept { call } else { Arrival { ..call, number: none } })
+  }
+
+  (today, minute) = (day(4), (8 + hour) * 60)
+  for from, to in ends {
+    was = state.forecast(today).bars(minute)
+    state.plan_out(today, "today {from}:00 {to}:00")
+    for i, bar in state.forecast(today).bars(minute) { expect bar <= was[i] }
+  }
+
+  expect state.forecast(today).days == pruned.forecast(today).days
+  expect state.forecast(today).bars(minute) == pruned.forecast(today).bars(minute)
+}
+
 test "over three months, it comes close to hindsight and far ahead of first come, first served" {
   var state = State {}, rng = random.new(1), won = 0, possible = 0, first_come = 0
   numbers = List.filled_by(200, i => phone_number.parse("+{i}"))
