@@ -1283,6 +1283,8 @@ test "a row of BARS whose time she's out for says so in every column" {
 
 type Few = Int where 0 <= it <= 3
 
+type PlanKind = weekly_out | dated_out | dated_in
+
 type Step =
   | call(caller: Few, says_deal: Bool, stays: Bool)
   | pick_up(is_answer: Bool, named: Few?)
@@ -1291,6 +1293,8 @@ type Step =
   | set_worth(Few)
   | list(caller: Few, is_always: Bool)
   | set_ready(Bool)
+  | plan(kind: PlanKind, is_for_tomorrow: Bool, start: Few, length: Few)
+  | drop_plan(Few)
   | delete(Few)
   | next_hour
   | next_day
@@ -1314,9 +1318,40 @@ data Model {
   in_reach: Map<Int, Int> = Map(),  // each caller's best score today that hindsight counts
   messages: List<Text> = [],
   messages_left: Int = 0,
+  // the hour when each ends, by its command and day, and its start
+  plans: Map<(Text, Int), Int> = Map(),
 }
 
 fn Model.left(self) -> Int { max(@allowance - @rung.size, 0) }
+
+// Returns a plan's command and day, for that day of January.
+fn plan_name(kind: PlanKind, day: Int) -> Text {
+  match kind {
+    :weekly_out => "OUT {["mon", "tue", "wed", "thu", "fri", "sat", "sun"][(day - 4) % 7]}"
+    :dated_out => "OUT 2027-01-{day.zero_pad(2)}"
+    :dated_in => "IN 2027-01-{day.zero_pad(2)}"
+  }
+}
+
+fn Model.is_out_at(self, hour: Int) -> Bool {
+  kinds = PlanKind.all.filter(kind => {
+    @plans.any((key, end) => key.0 == plan_name(kind, @day) and key.1 <= hour < end)
+  })
+
+  kinds.has(:dated_out) or kinds == [:weekly_out]
+}
+
+fn Model.expect_plans(self) {
+  listed = send("rep", "PLANS").lines()[1..].map(line => "{line}")
+  made = @plans.map((key, end) => "{key.0} {key.1}:00 {end}:00")
+  expect listed.sorted() == made.sorted()
+
+  var back = @hour
+  while @is_out_at(back) { back += 1 }
+
+  status = send("rep", "STATUS")
+  expect status.lines()[8..].join("") == if back > @hour { "out until {back}:00" } else { "" }
+}
 
 fn Model.best_in_hindsight(self) -> Int {
   @in_reach.values().sorted().last_items(max(@allowance, @rung.size)).sum()
@@ -1331,17 +1366,19 @@ fn Model.place_call(edit self, name: Str, caller: Int, says_deal: Bool) -> Bool 
 
   is_always = @always.has(caller)
   is_worthy = @left() > 0 and not @rung.has(caller) and bar is some(least) and score >= least
-  rings = @is_ready and @on_line is none and (is_always or is_worthy)
+  is_out = not is_always and @is_out_at(@hour)
+  rings = @is_ready and @on_line is none and not is_out and (is_always or is_worthy)
   business = if says_deal { "renewal" } else { "hello" }
   expect dial(name, "+10{caller} {business}") == if rings { "OK ringing" } else { "OK voicemail" }
 
-  is_engaged = not is_always and @on_line is some(call) and call.is_always
-  if @is_ready and not is_always and not is_engaged {
+  is_engaged = not is_always and not is_out and @on_line is some(call) and call.is_always
+  if @is_ready and not is_always and not is_engaged and not is_out {
     @in_reach[caller] = max(score, @in_reach.get(caller) else 0)
   }
 
   if not rings {
-    expect (last_verdict() == "engaged") == is_engaged
+    verdict = last_verdict()
+    expect (verdict == "engaged", verdict == "out") == (is_engaged, is_out)
     expect send(name, "MESSAGE {name}") == "OK"
     @messages_left += 1
     @messages.push("{@messages_left} {name}")
@@ -1395,11 +1432,22 @@ fn Model.take_step(edit self, step: Step, name: Str) {
       set_up([if is_ready { "READY" } else { "AWAY" }])
       @is_ready = is_ready
     }
+    :plan(kind, is_for_tomorrow, start, length) => {
+      (plan, end) = (plan_name(kind, @day + Int(is_for_tomorrow)), 11 + start + length)
+      set_up(["{plan} {10 + start}:00 {end}:00"])
+      @plans[(plan, 10 + start)] = end
+    }
+    :drop_plan(index) => if @plans.keys().get(index) is some(key) {
+      set_up(["DROP {key.0} {key.1}:00"])
+      _ = @plans.swap_remove(key)
+    }
     :delete(index) => if index < @messages.size {
       set_up(["DELETE {@messages.remove(index).cut(' ').0}"])
     }
     :next_hour => @move_to(@day, min(@hour + 1, 16))
     :next_day => {
+      over = [plan_name(:dated_out, @day), plan_name(:dated_in, @day)]
+      @plans.retain((key, _) => not over.has(key.0))
       @move_to(@day + 1, 10)
       @rung.clear()
       @scores.clear()
@@ -1430,6 +1478,7 @@ test "the relay agrees with a plain model of her rules" (steps: Steps) {
       model.take_step(step, "caller-{i}")
       expect send("rep", "STATUS").lines()[5] == "left {model.left()}"
       expect listed_messages("rep") == model.messages
+      model.expect_plans()
       expect hindsight()[0].contains(" of the {model.best_in_hindsight()} that ")
     }
   })

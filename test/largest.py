@@ -1,5 +1,5 @@
 #!/usr/bin/env python3
-"""Runs the built relay with a full book, a full day of calls and the longest lines.
+"""Runs the built relay with a full book, a full day of calls, 1,000 plans and the longest lines.
 
 An argument is the number of full past days to import, which is 1 by default. The forecast uses 20.
 """
@@ -75,6 +75,16 @@ def fill(rep):
         assert rep.ask(command).startswith("ERR full ")
 
 
+def make_plans(rep):
+    """Makes long plans of every kind for today, which leave her out only from 20:00 to 23:30."""
+    weekday = "mon tue wed thu fri sat sun".split()[UTC_NOW.weekday()]
+    starts = [f"{i // 60:02}:{i % 60:02}" for i in range(500)]
+    commands = [f"OUT {weekday} {start} 20:00" for start in starts]
+    commands += [f"IN today {start} 24:00" for start in starts[:499]]
+    send_all([longest(command, " label") for command in commands + ["OUT today 20:00 23:30"]])
+    assert rep.ask("OUT mon 23:00 24:00").startswith("ERR full ")
+
+
 def spend_the_allowance(rep):
     rep.expect("READY")
     names = " ".join(f"a{i}" for i in range(400))
@@ -101,6 +111,7 @@ def leave_message(i):
 
 def check(rep):
     fill(rep)
+    make_plans(rep)
     spend_the_allowance(rep)
     with ThreadPoolExecutor(50) as pool:
         list(pool.map(leave_message, range(100, 3000)))
@@ -108,13 +119,20 @@ def check(rep):
     assert len(rep.listing("BOOK")) == 11000
     assert len(rep.listing("CALLS")) == 3000
     assert len(rep.listing("MESSAGES")) == 2900
-    assert len(rep.listing("BARS")) == 25
+    assert len(rep.listing("PLANS")) == 1000
+    bars = rep.listing("BARS")
+    assert [row.count("out") for row in bars] == [0] * 21 + [100] * 4
     assert "left 0" in rep.listing("STATUS")
     assert rep.listing("SUMMARY")[2].endswith("(50%)")
 
     # The day's log is full, which doesn't stop voicemail or the always-connect list.
     leave_message(4999)
     assert len(rep.listing("CALLS")) == 3000
+
+    # Nor does being out.
+    rep.expect("DROP out today 20:00")
+    rep.expect("OUT today 00:00 24:00")
+    assert rep.listing("STATUS")[-1] == "out until 24:00"
     Client("gateway").expect("CALL +20", "OK ringing")
 
 
