@@ -48,6 +48,26 @@ spec fn repeats_score_no_more(before: CallLog, after: CallLog) -> Bool {
   }
 }
 
+// ## Plans
+
+// An ordinary call that finds her out is logged with a verdict that doesn't ring and that hindsight
+// leaves out, and its day spends nothing on it.
+spec fn spares_her_while_out(before: State, after: State) -> Bool {
+  every id: CallId {
+    if before.log.calls.row(id) is none and after.log.calls.row(id) is some(call) {
+      if not call.is_always and before.plans.is_out(id.0, call.minute) {
+        call.verdict is :out | :closed | :imported
+          and after.budget_on(id.0).spent == before.budget_on(id.0).spent
+      }
+    }
+  }
+}
+
+// A change to her plans edits nothing else, and so never a logged call.
+spec fn plans_change_alone(before: State, after: State) -> Bool {
+  identical(after.plans, before.plans) or identical(after, State { ..before, plans: after.plans })
+}
+
 // ## Messages
 
 // No message is ever edited. One is removed only by a change that does nothing else, and so never

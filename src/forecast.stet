@@ -4,6 +4,8 @@
 // same minute and with the same score. The bar is what one more interruption would add to the
 // expected total of the rest of the day, if they were all spent as well as possible. A call that's
 // worth that much is better taken than waited out.
+part proofs/forecast
+
 import ./budget { Allowance, max_allowance }
 import ./hours { Minute }
 import ./plans { TimeOut }
@@ -18,6 +20,7 @@ pub data Prospect { minute: Minute, score: Score }
 
 pub type Forecast { pub readonly days: Size, latest_first: List<Prospect> }
   where days >= 1 or latest_first.is_empty()
+  claim @latest_first.sorted((a, b) => a.minute > b.minute)
 
 pub fn Forecast.new(past_days: [List<Prospect>]) -> Forecast {
   var latest_first = List<Prospect>()
@@ -64,13 +67,45 @@ pub proof fn more_left_never_raises_the_bar(
   }
 }
 
+// At the same time of day and with as many left, being out for more of the day never raises the
+// bar.
+pub proof fn more_time_out_never_raises_the_bar(
+  forecast: Forecast,
+  less: TimeOut,
+  more: TimeOut,
+  now: Minute,
+  left: Allowance,
+) {
+  require every minute: Minute {
+    if less.covers(minute) { more.covers(minute) }
+  }
+
+  claim if forecast.without(less).bar(now, left) is some(high) {
+    forecast.without(more).bar(now, left) is some(low) and low <= high
+  }
+
+  if left > 0 {
+    fewer_calls_gain_no_more(forecast.latest_first, less, more, now, forecast.days, left - 1)
+  }
+}
+
 // Item k is what having k + 1 interruptions after `now` is expected to gain over having k.
 fn Forecast.interruption_values(self, now: Minute) -> List<Expected> {
   claim result.size == max_allowance and never_rises(result)
+  claim every k in 0..max_allowance { result[k] == gain(@latest_first, now, @days, k) }
 
   var values = List<Expected>.filled(max_allowance, 0)
-  for prospect in @latest_first {
-    if prospect.minute <= now { break }
+  for done, prospect in @latest_first {
+    invariant values.size == max_allowance and never_rises(values)
+    invariant every k in 0..max_allowance {
+      values[k] == gain(@latest_first[..done], now, @days, k)
+    }
+
+    if prospect.minute <= now {
+      proof past_calls_gain_nothing(@latest_first, done, now, @days)
+      break
+    }
+
     allow_for(edit values, prospect.score * millionths, @days)
   }
 
@@ -84,10 +119,17 @@ fn allow_for(edit values: List<Expected>, call: Expected, days: Size) {
   require days >= 1
   proved require never_rises(values)
   claim values.size == old values.size and never_rises(values)
+  claim every k in 0..values.size {
+    values[k] == stepped(old values[k], if k == 0 { call } else { old values[k - 1] }, call, days)
+  }
 
   for k in reverse 0..values.size {
     // A value only grows, and never past the one before it, so the order holds at every step.
     invariant values.size == old values.size and never_rises(values)
+    invariant every j in 0..k { values[j] == old values[j] }
+    invariant every j in k..values.size {
+      values[j] == stepped(old values[j], if j == 0 { call } else { old values[j - 1] }, call, days)
+    }
 
     if call <= values[k] { break }
     if_it_comes = if k == 0 { call } else { min(call, values[k - 1]) }

@@ -135,9 +135,10 @@ fn ring_if_worthy(
   claim before ring(_, _, _) { has_hung_up returned false }
 
   // The interruption is refunded only if that call never rang: its caller had gone, or it found her
-  // busy or away. It's then engaged exactly if what it found was an always-connect call.
+  // busy or away. It's then engaged exactly if what it found was an always-connect call. No
+  // other verdict is ever rewritten, so a call that found her out stays out of hindsight's reach.
   claim before refund(id, verdict) {
-    any screen_and_save returned screened { screened.id == id }
+    any screen_and_save returned screened { screened.id == id and screened.verdict is :rang }
       and ring never returned :free
       and if has_hung_up returned true {
         verdict is :gone

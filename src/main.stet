@@ -16,6 +16,7 @@ import ./commands
 import ./desk
 import ./gateway
 import ./inbox
+import ./plans
 import ./session { Board }
 import ./state { database }
 import ./switchboard
@@ -28,11 +29,13 @@ claim never uses gateway.ring except [gateway.carry_call]
 claim never uses budget.Budget.refund except [gateway.refund]
 claim never uses gateway.refund except [gateway.ring_if_worthy]
 
-// Only her own commands set an allowance or delete a message.
+// Only her own commands set an allowance, delete a message or change her plans.
 claim never uses budget.Budget.set_allowance except [commands.set_allowance]
 claim never uses inbox.Inbox.delete except [commands.delete_message]
 claim never uses commands.set_allowance except [commands.make_change]
 claim never uses commands.delete_message except [commands.make_change]
+claim never uses plans.Plans.put except [commands.make_change]
+claim never uses plans.Plans.drop except [commands.make_change]
 claim never uses commands.make_change except [desk.serve]
 
 // Only a connection of hers can become her phone.

@@ -34,31 +34,60 @@ pub type TimeOut { by_minute: [Bool; 24 * 60 + 1] = [false; 24 * 60 + 1] }
 
 // An IN lifts her weekly plans, and a dated OUT overrides both.
 pub fn Plans.time_out(self, date: Date) -> TimeOut {
-  dated = @dated.all().under(date).to_list()
+  claim every minute: Minute { result.covers(minute) == @is_out(date, minute) }
+
   var day = TimeOut {}
-  for (key, plan) in @weekly.all().under(date.weekday()).to_list() {
-    day.mark(key.1, plan.to, true)
-  }
-
-  for (key, plan) in dated {
-    if key.2 { day.mark(key.1, plan.to, false) }
-  }
-
-  for (key, plan) in dated {
-    if not key.2 { day.mark(key.1, plan.to, true) }
-  }
-
+  day.mark(@weekly_spans(date), is_out: true)
+  day.mark(@dated_spans(date, is_in: true), is_out: false)
+  day.mark(@dated_spans(date, is_in: false), is_out: true)
   day
 }
 
-fn TimeOut.mark(edit self, from: Minute, to: Minute, is_out: Bool) {
-  for minute in from..to { @by_minute[minute] = is_out }
+data Span { from: Minute, to: Minute }
+
+fn Plans.weekly_spans(self, date: Date) -> List<Span> {
+  claim every minute: Minute { any_covers(result, minute) == @has_weekly(date, minute) }
+
+  rows = @weekly.all().under(date.weekday()).to_list()
+  rows.map(((key, plan)) => Span { from: key.1, to: plan.to })
+}
+
+fn Plans.dated_spans(self, date: Date, is_in: Bool) -> List<Span> {
+  claim every minute: Minute {
+    any_covers(result, minute) == @has_dated(date, minute, is_in)
+  }
+
+  rows = @dated.all().under(date).to_list().filter(((key, _)) => key.2 == is_in)
+  prove every (key, plan) in rows { key.0 == date and key.2 == is_in and @dated.row(key) == plan }
+  prove every key: DatedKey {
+    if key.0 == date and key.2 == is_in and @dated.row(key) is some(plan) { rows.has((key, plan)) }
+  }
+
+  rows.map(((key, plan)) => Span { from: key.1, to: plan.to })
+}
+
+fn TimeOut.mark(edit self, spans: [Span], is_out: Bool) {
+  claim every minute: Minute {
+    @covers(minute) == if any_covers(spans, minute) { is_out } else { (old self).covers(minute) }
+  }
+
+  for done, span in spans {
+    invariant every minute: Minute {
+      @covers(minute)
+        == if any_covers(spans[..done], minute) { is_out } else { (old self).covers(minute) }
+    }
+
+    for minute in span.from..span.to { @by_minute[minute] = is_out }
+  }
 }
 
 pub fn TimeOut.covers(self, minute: Minute) -> Bool { @by_minute[minute] }
 
 // Returns the first minute from `now` on for which she isn't out, or 24:00.
 pub fn TimeOut.back_at(self, now: Minute) -> Minute {
+  claim result >= now and (result == 24 * 60 or not @covers(result))
+  claim every minute in now..result { @covers(minute) }
+
   for minute in now..24 * 60 {
     if not @covers(minute) { return minute }
   }
@@ -135,3 +164,27 @@ fn Plans.has(self, id: PlanId) -> Bool {
 }
 
 fn Plans.is_full(self) -> Bool { @weekly.size() + @dated.size() >= max_plans }
+
+// ## Terms for the claims
+
+// She's out at any minute that a dated OUT covers, or that a weekly OUT covers and no IN does.
+pub spec fn Plans.is_out(self, date: Date, minute: Minute) -> Bool {
+  @has_dated(date, minute, is_in: false)
+    or (@has_weekly(date, minute) and not @has_dated(date, minute, is_in: true))
+}
+
+spec fn Plans.has_weekly(self, date: Date, minute: Minute) -> Bool {
+  any key: WeeklyKey {
+    key.0 == date.weekday() and @weekly.row(key) is some(plan) and key.1 <= minute < plan.to
+  }
+}
+
+spec fn Plans.has_dated(self, date: Date, minute: Minute, is_in: Bool) -> Bool {
+  any key: DatedKey {
+    key.0 == date and key.2 == is_in and @dated.row(key) is some(plan) and key.1 <= minute < plan.to
+  }
+}
+
+spec fn any_covers(spans: [Span], minute: Minute) -> Bool {
+  any span in spans { span.from <= minute < span.to }
+}

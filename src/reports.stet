@@ -53,9 +53,11 @@ pub fn message_lines(inbox: Inbox) -> List<Text> {
 }
 
 pub fn status_lines(saved: State, now: When, presence: Presence) -> List<Text> {
-  // It shows what's left, and in her hours, the bar that a call would now be held to.
+  // It shows what's left, and in her hours unless she's out, the bar that a call would now be held
+  // to.
+  spec takes_calls = saved.hours.covers(now) and not saved.plans.is_out(now.date, now.minute)
   claim result.has("left {saved.budget_on(now.date).left()}")
-  claim result.has("bar {show_bar(if saved.hours.covers(now) { saved.bar(now) } else { none })}")
+  claim result.has("bar {show_bar(if takes_calls { saved.bar(now) } else { none })}")
 
   schedule = saved.hours
   weekdays = schedule.weekdays.map(day => day.name).join(" ")

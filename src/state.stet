@@ -10,7 +10,7 @@ import ./book { Book }
 import ./budget { Allowance, Budget }
 import ./call_log { CallId, CallLog }
 import ./forecast { Forecast }
-import ./hours { Hours, When }
+import ./hours { Hours, Minute, When }
 import ./inbox { Inbox }
 import ./phone_number { Number }
 import ./plans { Plans }
@@ -51,6 +51,8 @@ pub State is saved_state.Stored {
     proved require if before.log.pays_for_rings() { after.log.pays_for_rings() }
     proved require keeps_scores(before.log, after.log)
     proved require repeats_score_no_more(before.log, after.log)
+    proved require spares_her_while_out(before, after)
+    proved require plans_change_alone(before, after)
     proved require keeps_messages(before, after)
     proved require keeps_room_for_her_callers(before, after)
     proved require never_reuses_a_message_id(before.inbox, after.inbox)
@@ -82,14 +84,37 @@ pub fn State.bar(self, at: When) -> Score? {
   @forecast(at.date).bar(at.minute, @budget_on(at.date).left())
 }
 
-// With the same hours and past days, and at the same time, more left never means a higher bar.
+// With the same hours, plans and past days, and at the same time, more left never means a higher
+// bar.
 pub proof fn more_left_never_raises_the_bar(fewer: State, more: State, at: When) {
   require fewer.hours == more.hours and fewer.log.has_same_past(more.log, at.date)
+  require identical(fewer.plans, more.plans)
   require fewer.budget_on(at.date).left() <= more.budget_on(at.date).left()
 
   claim if fewer.bar(at) is some(high) { more.bar(at) is some(low) and low <= high }
 
   call_log.forecast_ignores_today(fewer.log, more.log, at.date, fewer.hours)
+}
+
+// With the same hours and past days, at the same time and with as many left, being out for more of
+// the day never means a higher bar.
+pub proof fn more_time_out_never_raises_the_bar(less: State, more: State, at: When) {
+  require less.hours == more.hours and less.log.has_same_past(more.log, at.date)
+  require less.budget_on(at.date).left() == more.budget_on(at.date).left()
+  require every minute: Minute {
+    if less.plans.is_out(at.date, minute) { more.plans.is_out(at.date, minute) }
+  }
+
+  claim if less.bar(at) is some(high) { more.bar(at) is some(low) and low <= high }
+
+  call_log.forecast_ignores_today(less.log, more.log, at.date, less.hours)
+  forecast.more_time_out_never_raises_the_bar(
+    less.log.forecast(at.date, less.hours),
+    less.plans.time_out(at.date),
+    more.plans.time_out(at.date),
+    at.minute,
+    less.budget_on(at.date).left(),
+  )
 }
 
 pub inline fn State.set_allowance(edit self, today: Date, allowance: Allowance) {
@@ -141,6 +166,8 @@ pub fn State.parse_arrival(self, at: When, text: Str) -> Arrival fails Refusal {
 // interruption.
 pub inline fn State.screen(edit self, arrival: Arrival, presence: Presence) -> Screened
     fails Refusal {
+  spec is_out = (old @plans).is_out(arrival.at.date, arrival.at.minute)
+
   // It's refused only if the log has no room for its number.
   claim fails
     == (old @log).is_full_for(arrival.at.date, arrival.number, (old @book).knows(arrival.number))
@@ -159,25 +186,27 @@ pub inline fn State.screen(edit self, arrival: Arrival, presence: Presence) -> S
     @log.calls.row(result.id) is some(call) and call.bar == (old self).bar(arrival.at)
   }
 
-  // It's told to ring exactly when its logged score reaches its logged bar, in her
-  // hours, while she's free, and its number hasn't interrupted her that day.
+  // It's told to ring exactly when its logged score reaches its logged bar, in her hours, while
+  // she's free and not out, and its number hasn't interrupted her that day.
   claim if succeeds and not arrival.is_always and @log.calls.row(result.id) is some(call) {
     clears_bar = call.bar is some(bar) and call.score >= bar
-    may_ring = presence is :free and (old @hours).covers(arrival.at)
+    may_ring = presence is :free and not is_out and (old @hours).covers(arrival.at)
     (result.verdict is :rang)
       == (clears_bar and may_ring and not (old self).has_interrupted(arrival))
   }
 
-  // It's logged as one that hindsight leaves out exactly when it's after hours, she's away, or an
-  // always-connect call has the line.
+  // It's logged as one that hindsight leaves out exactly when it's after hours, she's out or
+  // away, or an always-connect call has the line.
   claim if succeeds and not arrival.is_always {
-    (result.verdict is :closed | :away | :imported | :engaged)
-      == (not (old @hours).covers(arrival.at) or presence is :away | :engaged)
+    (result.verdict is :closed | :away | :imported | :engaged | :out)
+      == (not (old @hours).covers(arrival.at) or is_out or presence is :away | :engaged)
   }
 
   claim if succeeds {
-    (result.verdict is :engaged)
-      == (not arrival.is_always and (old @hours).covers(arrival.at) and presence is :engaged)
+    is_ordinary_in_hours = not arrival.is_always and (old @hours).covers(arrival.at)
+    (result.verdict is :out) == (is_ordinary_in_hours and is_out)
+      and (result.verdict is :engaged)
+        == (is_ordinary_in_hours and not is_out and presence is :engaged)
   }
 
   // Its day spends one interruption if it's an ordinary call that's told to ring, and else none.
