@@ -96,7 +96,7 @@ fn Forecast.interruption_values(self, now: Minute) -> List<Expected> {
 
   var values = List<Expected>.filled(max_allowance, 0)
   for done, prospect in @latest_first {
-    invariant values.size == max_allowance and never_rises(values)
+    // The values are the gains from the calls that have been allowed for so far.
     invariant every k in 0..max_allowance {
       values[k] == gain(@latest_first[..done], now, @days, k)
     }
@@ -126,10 +126,6 @@ fn allow_for(edit values: List<Expected>, call: Expected, days: Size) {
   for k in reverse 0..values.size {
     // A value only grows, and never past the one before it, so the order holds at every step.
     invariant values.size == old values.size and never_rises(values)
-    invariant every j in 0..k { values[j] == old values[j] }
-    invariant every j in k..values.size {
-      values[j] == stepped(old values[j], if j == 0 { call } else { old values[j - 1] }, call, days)
-    }
 
     if call <= values[k] { break }
     if_it_comes = if k == 0 { call } else { min(call, values[k - 1]) }

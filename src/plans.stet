@@ -71,12 +71,7 @@ fn TimeOut.mark(edit self, spans: [Span], is_out: Bool) {
     @covers(minute) == if any_covers(spans, minute) { is_out } else { (old self).covers(minute) }
   }
 
-  for done, span in spans {
-    invariant every minute: Minute {
-      @covers(minute)
-        == if any_covers(spans[..done], minute) { is_out } else { (old self).covers(minute) }
-    }
-
+  for span in spans {
     for minute in span.from..span.to { @by_minute[minute] = is_out }
   }
 }

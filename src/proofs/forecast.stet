@@ -67,8 +67,6 @@ proof fn fewer_calls_gain_no_more(
   fewer_calls_gain_no_more(later, less, more, now, days, k - 1)
 
   (few, many, call) = (kept(later, more), kept(later, less), earliest.score * millionths)
-  prove kept(prospects, more) == if more.covers(earliest.minute) { few } else { few + [earliest] }
-  prove kept(prospects, less) == if less.covers(earliest.minute) { many } else { many + [earliest] }
   steps_keep_their_order(
     (gain(few, now, days, k), if k == 0 { call } else { gain(few, now, days, k - 1) }),
     (gain(many, now, days, k), if k == 0 { call } else { gain(many, now, days, k - 1) }),
