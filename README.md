@@ -39,11 +39,15 @@ Connect twice with any line client, such as `nc 127.0.0.1 7000`. Here, what's ty
 ## How it decides
 **The score.** A call from one of an account's numbers scores the account's worth, plus the best of its deals that the caller mentions, by name or keyword. A caller who only names the account gets half. Just the best account counts. A number never scores more than it did earlier that day, and a withheld one scores 0.
 
-**The bar.** Each number's first call on each of the last 20 working days is taken to have a 1 in 20 chance of coming again today, at the same time (or 1 in n, with only n days to go on). The bar is what the rest of the day could be expected to lose by having one interruption fewer, and is never under 1. So it falls as the hours pass, and rises as interruptions are spent. With no history, any call that scores is good enough, so IMPORT an old phone log if there is one.
+**The bar.** Each number's first call on each of the last 20 working days is taken to have a 1 in 20 chance of coming again today, at the same time (or 1 in n, with only n days to go on). It's dropped if she'll be out at that minute, and no later call from that number takes its place: the forecast doesn't expect a caller who finds her out to try again. The bar is what the rest of the day could be expected to lose by having one interruption fewer, and is never under 1. So it falls as the hours pass, and rises as interruptions are spent. With no history, any call that scores is good enough, so IMPORT an old phone log if there is one.
 
-**The call.** An ordinary call rings if it reaches the bar in her hours while she's free, and that number hasn't already interrupted her that day. A ring spends an interruption, and lasts 30 seconds. People on the always-connect list ring whenever she's free, at any hour, and spend nothing. An ordinary call that comes in her hours while one of theirs has the line, or finds that one has just taken it, is logged as `engaged`. Anyone who doesn't get through can leave a message.
+**The call.** An ordinary call rings if it reaches the bar in her hours while she's free and not out, and that number hasn't already interrupted her that day. A ring spends an interruption, and lasts 30 seconds. People on the always-connect list ring whenever she's free, at any hour, and spend nothing. An ordinary call that comes in her hours while one of theirs has the line, or finds that one has just taken it, is logged as `engaged`. Anyone who doesn't get through can leave a message.
 
-**Hindsight** gives the day's allowance to the best callers, one call each, leaving out calls that came after hours, came while she was away, or were `engaged`. It takes ordinary calls to last no time, so it may count two that overlapped. The summary marks each choice `right`, `regret` or `missed`.
+**Plans** tell the relay when she'll be out, so that no interruption is saved for a caller who'll come then. `OUT fri 13:00 17:00 team` is for every Friday, and `OUT today 14:00 14:30 dentist` for one date. `IN today 15:00 16:00` lifts weekly plans for those minutes, but never a dated OUT, and doesn't extend her hours. Plans may overlap, and one for a date goes once that day is over. Changing them changes the bar at once, but never a logged call.
+
+While she's out, an ordinary call in her hours goes to voicemail like any other, and is logged as `out`, whatever is left and whatever her phone is doing. It still limits that number's later scores, and counts toward later days' forecasts. Always-connect callers still ring unless she says AWAY. A ring or call that's under way goes on, and once she's back, calls ring without a new READY. Meanwhile STATUS shows `bar none` and ends with `out until HH:MM`. A row of BARS whose time she's out for shows `out`.
+
+**Hindsight** gives the day's allowance to the best callers, one call each, leaving out calls that came after hours, came while she was out or away, or were `engaged`. It takes ordinary calls to last no time, so it may count two that overlapped. The summary marks each choice `right`, `regret` or `missed`.
 
 ## The protocol
 Each command is a line of UTF-8, and the first is `LOGIN token`. The reply is `OK …` or `ERR word (why)`, and a listing is `OK n` followed by n lines. A line that begins with `*` is a notice, which can arrive before any reply. After `ERR down` or no reply, a change may or may not have been saved.
@@ -56,6 +60,10 @@ Each command is a line of UTF-8, and the first is `LOGIN token`. The reply is `O
 | `DROP account name`, `DROP deal account name`, `DROP always number` | Removes one of those. An account's deals go with it |
 | `ALLOWANCE n` | Sets the interruptions for a day, at first 5 |
 | `HOURS 09:00 17:00 [mon…]` | Sets her hours, at first those. The days are mon to fri unless given |
+| `OUT day from to [label]` | Plans time out, from the minute `from` up to but not including `to`, which may be 24:00. The day is a date, `today`, or `mon` to `sun` for every week. A date before today gets `ERR past`. It replaces any OUT with the same day and start |
+| `IN day from to [label]` | Says that she's in after all, on a date or `today`. It replaces any IN with the same day and start |
+| `DROP out day from`, `DROP in day from` | Removes a plan. Day words, and the second word of any DROP, can be in either case |
+| `PLANS` | Lists her plans as the commands that would make them: weekly ones from Monday, and then dated ones |
 | `IMPORT date time number business` | Logs a call from before today, as in `IMPORT 2027-01-04 14:30 +15550100 The renewal` |
 | `BOOK`, `STATUS`, `BARS` | Lists the book, how today stands, or the bar for each hour and each count of interruptions left |
 | `CALLS [date]`, `SUMMARY [date]` | Lists a day's calls with their reasons, or its summary. If she's connected at closing time, the summary also comes as `* SUMMARY` notices |
@@ -71,23 +79,23 @@ Each command is a line of UTF-8, and the first is `LOGIN token`. The reply is `O
 | `MESSAGE words` | Leaves a message at voicemail, within five minutes, and ends the call |
 | `HANGUP` | Ends the call, as closing the connection does |
 
-**Limits.** A line has up to 2,048 bytes, a worth is up to a billion, and an allowance up to 100. There's room for 5,000 accounts, 5,000 deals, 1,000 always-connect numbers and 11,000 messages, of which one number can have 50 waiting from one day. Once 10,000 are waiting, a message is taken only from a number that's an account's or always-connect when it's left, so a caller can then tell whether she knows their number. The log keeps 366 days, each of up to 3,000 calls and 50 from one number. A day's last 1,000 places are kept for the numbers in her book. Past that, an ordinary call goes to voicemail without being logged. All withheld numbers count as one.
+**Limits.** A line has up to 2,048 bytes, a worth is up to a billion, and an allowance up to 100. There's room for 5,000 accounts, 5,000 deals, 1,000 always-connect numbers, 1,000 plans and 11,000 messages, of which one number can have 50 waiting from one day. Once 10,000 are waiting, a message is taken only from a number that's an account's or always-connect when it's left, so a caller can then tell whether she knows their number. The log keeps 366 days, each of up to 3,000 calls and 50 from one number. A day's last 1,000 places are kept for the numbers in her book. Past that, an ordinary call goes to voicemail without being logged. All withheld numbers count as one.
 
 ## What's proved, and what isn't
 The numbers are those of the rules in NOTES.md. The proofs are about code that doesn't panic, and take Stet's store and listener at their word. What's proved of every change also covers any command that's added later.
 
 **1. The allowance**
-- Proved: An ordinary call rings at most once, and only after its verdict and the interruption that pays for it have been saved. It gets that verdict exactly when it reaches the bar, in her hours, while she's free, and its number hasn't interrupted her that day. It's refunded only if it never rang, because it then found her busy or away, or found that the caller had hung up. ALLOWANCE applies at once, and leaves past days alone.
+- Proved: An ordinary call rings at most once, and only after its verdict and the interruption that pays for it have been saved. It gets that verdict exactly when it reaches the bar, in her hours, while she's free and not out, and its number hasn't interrupted her that day. It's refunded only if it never rang, because it then found her busy or away, or found that the caller had hung up. ALLOWANCE applies at once, and leaves past days alone.
 - Proved of every change: A day has spent one interruption for each ordinary call that's logged as ringing, and its spending never rises past the allowance that she set. A day starts with her allowance, and no change that logs or refunds a call alters it.
 - Checked on every save: The same count of rings, for the days that the change touches.
 - Only tested: Which day it is, which times are in her hours, noticing that a caller has hung up, and that the count survives crashes and power cuts.
 
 **2. The always-connect list**
-- Proved: A call is always-connect exactly when its number is on the saved list. It tries her phone before anything is saved, takes the line exactly when she's free, and spends nothing. The ring is then put in her phone's outbox, and a connection sends all that it takes from its outbox.
+- Proved: A call is always-connect exactly when its number is on the saved list. Whatever her plans, it tries her phone before anything is saved, takes the line exactly when she's free, and spends nothing. The ring is then put in her phone's outbox, and a connection sends all that it takes from its outbox.
 - Only tested: That her commands edit the list as she asks, the wording of the ring, and that her connection sends it and takes her answer at once, even while a change of hers is being saved.
 
 **3. The bar**
-- Proved: With the same hours and past days, and at the same time, more interruptions left never means a higher bar. That's the bar that a call is judged by and logged with, and that STATUS shows. The numbers that BARS is made from are those bars too, and no row of them rises.
+- Proved: With the same hours, plans and past days, and at the same time, more interruptions left never means a higher bar. That's the bar that a call is judged by and logged with, and that STATUS shows in her hours unless she's out. The numbers that BARS is made from are those bars too, and no row of them rises.
 - Only tested: That logging today's calls doesn't reorder a past day's, how BARS is laid out, and that the bar is the best one for its forecast (against an exhaustive search).
 
 **4. Repeat calls**
@@ -108,16 +116,25 @@ The numbers are those of the rules in NOTES.md. The proofs are about code that d
 - Not checked: How long a reply takes, which grows with the book and with what the caller mentions.
 
 **7. Hindsight**
-- Proved, for a day of any size: No choice of calls that the day's allowance could have bought beats the summary's best. The calls that it marks `right` or `missed` are such a choice, and add up to that total. Those that it marks `right` or `regret` are the ordinary calls that are logged as ringing, and add up to the points won. Screening puts an ordinary call out of hindsight's reach exactly when it came after hours, while she was away, or while an always-connect call had the line. Imported calls are out of its reach too, and so is one that's refunded because she had just gone away or such a call had just taken the line.
+- Proved, for a day of any size: No choice of calls that the day's allowance could have bought beats the summary's best. The calls that it marks `right` or `missed` are such a choice, and add up to that total. Those that it marks `right` or `regret` are the ordinary calls that are logged as ringing, and add up to the points won. Screening puts an ordinary call out of hindsight's reach exactly when it came after hours, while she was out or away, or while an always-connect call had the line. Imported calls are out of its reach too, and so is one that's refunded because she had just gone away or such a call had just taken the line.
 - Only tested: That an `engaged` call still counts toward the forecast, that a call that rang wins a tie, that the points won never pass the best, and the summary's wording.
 
-The whole server is also tested against a plain model of rules 1, 2, 4 and 5, of whom she answers and of hindsight's total, and with callers who race. In a test of three months of random calls, the relay wins 93% of hindsight's points, where first come, first served wins 43%.
+**8. While she's out**
+- Proved: By the saved plans, she's out exactly when a dated OUT covers the minute, or a weekly OUT does and no IN. A call is logged as `out` exactly when it's ordinary and arrives then, in her hours. It doesn't ring, no refund rewrites it, and hindsight never counts it. Only her own commands make or drop a plan.
+- Proved of every change: A new ordinary call for a minute when she's out costs nothing, and is logged with a verdict that hindsight leaves out. A change to her plans edits nothing else.
+- Only tested: That her commands edit the plans as she asks, their limit and their expiry, that they survive crashes and power cuts, and how PLANS, `out until` and the `out` rows of BARS are shown.
+
+**9. Plans and the bar**
+- Proved: With the same hours and past days, at the same time and with as many interruptions left, being out for more of the day never means a higher bar.
+- Only tested: Which calls the forecast drops, and so that a plan lowers the bar at all.
+
+The whole server is also tested against a plain model of rules 1, 2, 4, 5 and 8, of whom she answers and of hindsight's total, and with callers who race. In a test of three months of random calls, the relay wins 93% of hindsight's points, where first come, first served wins 43%.
 
 ## The code
 | In src/ | |
 |-|-|
 | book, phrase, points, phone_number | What a call is worth |
-| forecast, budget, hours, screening | The bar, and the verdict on a call |
+| forecast, proofs/forecast, budget, hours, plans, screening | The bar, and the verdict on a call |
 | state, call_log, inbox | What's saved |
 | change_rules | What's proved of every change to it |
 | hindsight, proofs/hindsight, reports | What she's shown |
