@@ -37,7 +37,7 @@ None.
 - Outside her hours, a call is `closed` even if she's out, and STATUS still says `out until`.
 - DROP reads a plan's day and start as OUT and IN do, so `DROP in fri 13:00` gets `ERR date`. A plan whose day is over is `missing`.
 - A plan with several faults gets the first of `args`, `date`, `time`, `hours`, `past` and `full`.
-- A plan whose day is over isn't erased until its place is needed, so it's back if a clock that ran ahead is put right.
+- Plans whose day is over aren't erased until a new one needs a place, so until then they're back if a clock that ran ahead is put right.
 - AWAY, or READY on another connection, ends the call that she's in.
 - Replies come in the order of the commands. But on her phone's connection, READY, AWAY, ANSWER, DECLINE, SAY and HANGUP take effect without waiting for earlier changes to be saved, unless 10,000 lines are already waiting.
 - `ANSWER withheld` and `DECLINE withheld` get `ERR number`, since a withheld number never rings.
