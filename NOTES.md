@@ -1,24 +1,31 @@
 # Notes
 
 ## Open questions
-None.
+- Should FORGET lift rule 4 for the rest of that day? Its ticket takes a forgotten number's next call "as its first", which could score more than the number did earlier that day. Rule 4 forbids that, and the ticket doesn't name it, so the rule is kept: a forgotten call still limits its number's later scores on its own date. That goes for imports too, so a call that's imported again for the same date can't score more than the mistaken one did.
 
 ## Rules that must always hold
 1. Ordinary calls never ring my phone more often than the day's allowance, even if they come at once or the server crashes.
 2. People on my always-connect list ring through whenever I'm free, whatever my plans, and cost me none of the allowance.
 3. At the same hour, and whatever my plans, having more interruptions left never raises the bar.
-4. Calling again never gets anyone a better score than they had earlier that day, or than a first call would get.
+4. Calling again never gets anyone a better score than they had earlier that day, or than a first call would get, even if I forget them in between.
 5. A message that the caller was told is saved stays until I delete it, and none is removed to make room. No flood of strangers' messages keeps a number in my book from leaving one.
 6. I have one call at a time. Only that caller hears me, and an ANSWER or DECLINE that names a number never touches a call from any other. No caller is told my accounts, my plans, their score or the bar, except that with 10,000 messages waiting, callers can tell whether I know their own number.
 7. My summary's "best in hindsight" really is the best that the allowance could have bought, and never counts an `engaged` call.
 8. No ordinary call that arrives while I'm out rings or costs an interruption, and hindsight never counts one.
 9. With all else the same, being out for more of the day never raises the bar.
+10. A forgotten call never counts toward the forecast again, and no other number's calls are forgotten with it.
+11. FORGET changes nothing that CALLS or MESSAGES shows.
 
 ## Other rules
 - Callers come through a text gateway, which vouches for their numbers. There's no audio.
 - A ring that she doesn't answer is spent, so she should say AWAY when she leaves her desk.
 - She's free when her phone is READY and is neither ringing nor in a call. Nobody is pushed off the line, even for an always-connect caller.
-- A repeat is held against a number until midnight, even if the caller has better business by then, or is a colleague who shares the number.
+- A repeat is held against a number until midnight, even if the caller has better business by then, or is a colleague who shares the number. FORGET lets the number ring again that day, but not score more.
+- FORGET doesn't give back an interruption that the number has spent, since rule 1 counts every ring.
+- Hindsight takes a number's calls before and after a FORGET as two callers', since both could have rung. Otherwise the points won could pass the best of rule 7.
+- Forgotten calls still count toward their number's 50 places in a day's log.
+- FORGET doesn't end a ring or a call. One that's still being saved is forgotten too, and goes on as it was judged.
+- A number whose calls have all left the log, with their days, is `missing` to FORGET.
 - "The same hour" in rule 3 is the same minute. The bar falls within an hour, so 10:55 with one interruption left can have a lower bar than 10:00 with two.
 - The forecast doesn't leave out those who have already called today, so an interruption may be saved for a regular who has already rung.
 - Withheld callers share one limit, so one of them can use up the day's 50 messages for all.
@@ -28,7 +35,7 @@ None.
 - An ordinary call is charged to the date on which it arrived. It waits for as long as the save takes, and if it can't be saved, it goes to voicemail. A crash between the save and the ring loses that interruption. If she's no longer free once it's saved, it goes to voicemail and is refunded. If the caller has hung up by then, it's refunded and logged as `gone`, whoever has the line, and the summary may mark it `missed`.
 - A call is always-connect for as long as it lasts, if its number was on the list when it came. One that finds the line taken is logged as `busy`, and STATUS says `phone busy` during any call.
 - A call that can't be saved, or that the log has no room for, is missing from CALLS and the summary, and isn't held against a later one. An always-connect call rings anyway.
-- A past day counts toward the forecast only if somebody called, so that holidays and outages don't look like quiet days.
+- A past day counts toward the forecast only if somebody called, even somebody who has been forgotten since, so that holidays and outages don't look like quiet days.
 - A call keeps the score that it got when it came or was imported, whatever happens to the book afterward.
 - Imported calls are taken to have come in the order that they're imported, which decides which of a number's calls is a repeat.
 - Case and punctuation in a name are ignored, so `c++` and `c#` are the same account, and adding one replaces the other.
