@@ -112,7 +112,7 @@ pub fn CallLog.add(
   // Every other call stays as it was, unless its whole day makes way for this one.
   claim if succeeds {
     every id: CallId {
-      if @has_forgotten(old self, id.0) {
+      if @has_erased(old self, id.0) {
         id.0 < date and @calls.row(id) is none
       } else {
         id == result or @calls.row(id) == (old @calls).row(id)
@@ -133,7 +133,7 @@ pub fn CallLog.add(
     every day: Date {
       day == date
         or @budgets.row(day) == (old @budgets).row(day)
-        or (@has_forgotten(old self, day) and day < date)
+        or (@has_erased(old self, day) and day < date)
     }
   }
 
@@ -150,16 +150,14 @@ pub fn CallLog.add(
   @budgets.put(date, budget)
   @calls.insert((date, earlier.size), call)
 
-  // This day's rings move by this call, a forgotten day has none, and the rest keep theirs.
+  // This day's rings move by this call, an erased day has none, and the rest keep theirs.
   proof rings_differ_at(old self, self, date, earlier.size)
   prove every day: Date {
-    if @has_forgotten(old self, day) { @rings_on(day) == 0 }
+    if @has_erased(old self, day) { @rings_on(day) == 0 }
   }
 
   prove every day: Date {
-    if day != date and not @has_forgotten(old self, day) {
-      @rings_on(day) == (old self).rings_on(day)
-    }
+    if day != date and not @has_erased(old self, day) { @rings_on(day) == (old self).rings_on(day) }
   } by {
     rings_differ_at(old self, self, day, 0)
   }
@@ -167,18 +165,18 @@ pub fn CallLog.add(
   (date, earlier.size)
 }
 
-// Days are forgotten by their number and not by their age, so that a wrong clock can't erase them
+// Days are erased by their number and not by their age, so that a wrong clock can't erase them
 // all.
 fn CallLog.make_room_for(edit self, date: Date) fails Refusal {
   proved require @budgets.row(date) is none
   claim fails == (old self).is_too_old(date)
   claim if fails { fails :full }
   claim every day: Date {
-    @budgets.row(day) == (old @budgets).row(day) or (@has_forgotten(old self, day) and day < date)
+    @budgets.row(day) == (old @budgets).row(day) or (@has_erased(old self, day) and day < date)
   }
 
   claim every id: CallId {
-    @calls.row(id) == if @has_forgotten(old self, id.0) { none } else { (old @calls).row(id) }
+    @calls.row(id) == if @has_erased(old self, id.0) { none } else { (old @calls).row(id) }
   }
 
   if @budgets.size() < max_days { return }
@@ -273,8 +271,8 @@ spec fn CallLog.is_too_old(self, date: Date) -> Bool {
     and every other: Date { @budgets.row(other) is none or date < other }
 }
 
-// A day is forgotten only when it's the oldest in a full log.
-pub spec fn CallLog.has_forgotten(self, was: CallLog, date: Date) -> Bool {
+// A day is erased only when it's the oldest in a full log.
+pub spec fn CallLog.has_erased(self, was: CallLog, date: Date) -> Bool {
   was.budgets.row(date) is not none
     and @budgets.row(date) is none
     and was.budgets.count_in(:all) >= 366

@@ -33,7 +33,7 @@ pub proof fn a_new_log_pays_for_rings() { claim State {}.log.pays_for_rings() }
 // A logged call keeps its number and its score for as long as its day is kept.
 spec fn keeps_scores(before: CallLog, after: CallLog) -> Bool {
   every id: CallId {
-    if before.calls.row(id) is some(was) and not after.has_forgotten(before, id.0) {
+    if before.calls.row(id) is some(was) and not after.has_erased(before, id.0) {
       after.calls.row(id) is some(call) and call.number == was.number and call.score == was.score
     }
   }
