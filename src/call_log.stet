@@ -23,6 +23,9 @@ pub type CallLog {
   pub readonly budgets: store.Table<Date, Budget> = store.Table(max_rows: max_days),
   pub readonly calls: store.Table<CallId, Call> =
     store.Table(max_rows: max_days * max_calls_in_a_day),
+  // How many times she has forgotten each number. Its calls on earlier slates are the forgotten
+  // ones, so forgetting rewrites no call.
+  pub readonly slates: store.Table<Number, Int> = store.Table(),
 }
 
 pub CallLog is store.Tables
@@ -46,13 +49,35 @@ pub fn CallLog.adds_up_on(self, date: Date) -> Bool {
   @calls_on(date).count(call => call.spent_an_interruption()) == (@budgets.get(date)?.spent else 0)
 }
 
+// ## Forgetting a caller
+
+// Returns the slate that the number's next call goes on.
+pub fn CallLog.slate_of(self, caller: Number?) -> Int { @slates.get(caller else return 0) else 0 }
+
+pub fn CallLog.is_forgotten(self, call: Call) -> Bool { call.slate < @slate_of(call.number) }
+
+pub fn CallLog.remembered_on(self, date: Date) -> List<Call> {
+  var calls = @calls_on(date)
+  calls.retain(call => not @is_forgotten(call))
+  calls
+}
+
+pub fn CallLog.forget(edit self, number: Number) fails Refusal {
+  if not @has_call_from(number) { fail :missing }
+  @slates.put(number, @slate_of(number) + 1)
+}
+
+fn CallLog.has_call_from(self, number: Number) -> Bool {
+  @calls.all().any(row => row.read(call => call.number == number))
+}
+
 // ## Learning from past days
 
-// Uses the latest working days on which anyone called.
+// Uses the latest working days on which anyone called, even if she has forgotten them since.
 pub fn CallLog.forecast(self, today: Date, schedule: Hours) -> Forecast {
   dates = @dates_before(today).filter(date => schedule.covers_date(date))
   latest = dates.last_items(days_in_forecast)
-  Forecast(latest.map(date => prospects_among(@calls_on(date), schedule)))
+  Forecast(latest.map(date => prospects_among(@remembered_on(date), schedule)))
 }
 
 fn CallLog.dates_before(self, today: Date) -> List<Date> {
@@ -279,11 +304,12 @@ pub spec fn CallLog.has_erased(self, was: CallLog, date: Date) -> Bool {
     and every other: Date { was.budgets.row(other) is none or date <= other }
 }
 
+// They have the same days before today, and the same calls on them, apart from forgotten ones.
 pub spec fn CallLog.has_same_past(self, other: CallLog, today: Date) -> Bool {
   every date: Date {
     if date < today {
       (@budgets.row(date) is none) == (other.budgets.row(date) is none)
-        and @calls_on(date) == other.calls_on(date)
+        and @remembered_on(date) == other.remembered_on(date)
     }
   }
 }

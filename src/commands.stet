@@ -55,6 +55,7 @@ pub fn make_change(request: Request, now: When) fails Refusal {
     "HOURS" => save(state => { state.hours = hours.parse(words) })
     "DELETE" => delete_message(request.rest.to_int() else fail :args)
     "IMPORT" => import_call(request.rest, now.date)
+    "FORGET" => forget(words)
     else => fail :unknown
   }
 }
@@ -119,4 +120,10 @@ fn import_call(arguments: Str, today: Date) fails Refusal {
   at = When { date: hours.parse_date(date), minute: hours.parse_minute(minute) }
   if at.date >= today { fail :not_past }
   save(state => state.import_call(state.parse_arrival(at, call)))
+}
+
+fn forget(words: [Str]) fails Refusal {
+  [word] = words else fail :args
+  number = phone_number.parse(word)
+  save(state => state.forget(number))
 }

@@ -1279,6 +1279,113 @@ test "a row of BARS whose time she's out for says so in every column" {
   })
 }
 
+// ## Forgetting a caller
+
+// Returns the bar for each of her hours, with one interruption left.
+fn bars_by_hour() -> List<Int> {
+  send("rep", "BARS").lines()[2..].filter_map(row => row.words().list()[1].to_int())
+}
+
+fn bar_and_history() -> Text { send("rep", "STATUS").lines()[6..].join(", ") }
+
+test "FORGET lowers the bar at once, leaves the record alone and survives a restart" {
+  on_friday(() => {
+    (calls, book) = (send("rep", "CALLS 2027-01-07"), send("rep", "BOOK"))
+    expect_bars([("FORGET +1100", 40)])
+    expect bars_by_hour() == [40, 40, 1, 1, 1, 1, 1, 1]
+    expect send("rep", "CALLS 2027-01-07") == calls and send("rep", "BOOK") == book
+
+    cut_power_and_restart()
+    set_up(["READY"])
+    ring("cole", "+1300")
+    expect send("rep", "CALLS") == "OK 1\n10:00 +1300 rang score=40 bar=40 ()"
+  })
+}
+
+test "a day still counts once its only caller is forgotten, and a second FORGET does no more" {
+  on_friday(() => {
+    set_up(["IMPORT 2027-01-06 15:00 +1100 hi"])
+    expect bar_and_history() == "bar 75, history 2 days"
+    for _ in 0..2 {
+      set_up(["FORGET +1100"])
+      expect bar_and_history() == "bar 20, history 2 days"
+    }
+  })
+}
+
+test "a call that comes after FORGET counts as usual" {
+  on_friday(() => {
+    set_up(["FORGET +1100"])
+    ring_and_give_up("acme", "+1100")
+    expect send("rep", "CALLS") == "OK 1\n10:00 +1100 rang score=100 bar=40 ()"
+    sign_in_at("2027-01-11", "09:00")
+    expect shown_bar() == "bar 60"
+  })
+}
+
+test "a call that's imported after FORGET is its number's first, until the next FORGET" {
+  on_friday(() => {
+    set_up(["FORGET +1100", "IMPORT 2027-01-07 15:00 +1100 hi"])
+    expect bars_by_hour() == [100, 100, 100, 100, 100, 100, 1, 1]
+    expect_bars([("FORGET +1100", 40)])
+  })
+}
+
+test "a forgotten call that rang keeps its points and its message" {
+  on_friday(() => {
+    ring("acme", "+1100")
+    expect send("rep", "DECLINE") == "OK\n* ENDED" and receive("acme") == "* VOICEMAIL"
+    expect send("acme", "MESSAGE Signed") == "OK"
+    sign_in_at("2027-01-11", "09:00")
+    expect shown_bar() == "bar 75"
+
+    summary = send("rep", "SUMMARY 2027-01-08")
+    expect_bars([("FORGET +1100", 20)])
+    expect send("rep", "SUMMARY 2027-01-08") == summary
+    expect summary.lines()[3] == "points: 100 of the 100 that were possible in hindsight (100%)"
+    expect listed_messages("rep") == ["1 Signed"]
+  })
+}
+
+test "the bar allows for her plans and for whom she has forgotten" {
+  on_friday(() => expect_bars([
+    ("OUT today 11:00 12:00", 100),
+    ("FORGET +1100", 1),
+    ("DROP out today 11:00", 40),
+  ]))
+}
+
+test "a FORGET that's refused is told why, and changes nothing" {
+  refusals: List<(Text, Refusal)> = [
+    ("FORGET +1200", :missing),
+    ("FORGET +110", :missing),
+    ("FORGET withheld", :number),
+    ("FORGET acme", :number),
+    ("FORGET", :args),
+    ("FORGET +1100 +1300", :args),
+  ]
+  on_friday(() => {
+    set_up(["IMPORT 2027-01-07 12:00 withheld"])
+    for (command, refusal) in refusals { expect send("rep", command) == refusal.reply() }
+
+    expect transcript(["FORGET +1100"]) == "OK gateway\n{unknown_line}(closed)"
+    expect shown_bar() == "bar 100"
+  })
+}
+
+test "whatever fails, a FORGET that was confirmed is kept, and none is half done" {
+  on_friday(() => {
+    set_up(["IMPORT 2027-01-06 15:00 +1100 hi"])
+    reply = simulate(() => send("rep", "FORGET +1100"))
+    power_loss()
+    start([])
+    sign_in("laptop")
+
+    bar = send("laptop", "STATUS").lines()[6]
+    expect bar == "bar 20" or (bar == "bar 75" and reply != "OK")
+  })
+}
+
 // ## The whole relay against a plain model
 
 type Few = Int where 0 <= it <= 3

@@ -29,6 +29,7 @@ pub table Verdict | could_have_rung: Bool {
 pub data Call {
   minute: Minute,
   number: Number?,  // This is none if the caller withheld it.
+  slate: Int = 0,   // How many times she had forgotten the number when this call was logged.
   business: Text,
   is_always: Bool,
   score: Score,

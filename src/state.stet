@@ -234,7 +234,8 @@ pub inline fn State.screen(edit self, arrival: Arrival, presence: Presence) -> S
     bar,
   })
 
-  call = Call { minute: at.minute, number, business, is_always, score, bar, verdict }
+  slate = @log.slate_of(number)
+  call = Call { minute: at.minute, number, slate, business, is_always, score, bar, verdict }
   Screened { id: @log.add(at.date, @allowance, call, @book.knows(number)), score, verdict }
 }
 
@@ -256,6 +257,7 @@ pub inline fn State.import_call(edit self, arrival: Arrival) fails Refusal {
   call = Call {
     minute: at.minute,
     number,
+    slate: @log.slate_of(number),
     business,
     is_always,
     score,
@@ -277,6 +279,8 @@ pub fn State.withdraw_ring(edit self, id: CallId, verdict: Verdict) {
 
   @log.withdraw_ring(id, verdict)
 }
+
+pub fn State.forget(edit self, number: Number) fails Refusal { @log.forget(number) }
 
 // ## Terms for the claims
 
