@@ -59,7 +59,7 @@ table judge(has_rung: Bool, is_best: Bool) -> Judgment? {
 }
 
 // Returns the positions of the best calls, in order. Hindsight keeps the relay's own rules: one
-// interruption for each number, and none while she's out, away or on an always-connect call. A call
+// interruption for each caller, and none while she's out, away or on an always-connect call. A call
 // that rang wins a tie, since there's nothing to regret.
 fn best_calls(calls: [Call], allowance: Allowance) -> List<Int> {
   claim every at in result { 0 <= at < calls.size }
@@ -80,17 +80,17 @@ fn best_calls(calls: [Call], allowance: Allowance) -> List<Int> {
   for done, index in ranked {
     invariant cutoff == 0 and best.size <= allowance
     invariant every at in best { 0 <= at < calls.size and could_be_bought(calls[at]) }
-    invariant best.all_distinct(at => calls[at].number)
+    invariant best.all_distinct(at => calls[at].caller())
     invariant every at in best {
       every later in done..ranked.size { calls[at].score >= calls[ranked[later]].score }
     }
 
-    // A call is passed over only if one from its number that's as good has been chosen.
+    // A call is passed over only if one from its caller that's as good has been chosen.
     invariant every earlier in 0..done {
       passed = calls[ranked[earlier]]
       if could_be_bought(passed) and passed.score > 0 {
         any at in best {
-          calls[at].number == passed.number and calls[at].score >= passed.score
+          calls[at].caller() == passed.caller() and calls[at].score >= passed.score
         }
       }
     }
@@ -102,13 +102,13 @@ fn best_calls(calls: [Call], allowance: Allowance) -> List<Int> {
 
     call = calls[index]
     if call.is_always or not call.verdict.could_have_rung or call.score == 0 { continue }
-    if best.all(chosen => calls[chosen].number != call.number) { best.push(index) }
+    if best.all(chosen => calls[chosen].caller() != call.caller()) { best.push(index) }
   }
 
   prove every at in 0..calls.size {
     if could_be_bought(calls[at]) and calls[at].score > cutoff {
       any other in best {
-        calls[other].number == calls[at].number and calls[other].score >= calls[at].score
+        calls[other].caller() == calls[at].caller() and calls[other].score >= calls[at].score
       }
     }
   }
@@ -118,7 +118,7 @@ fn best_calls(calls: [Call], allowance: Allowance) -> List<Int> {
     0 <= at < calls.size and could_be_bought(calls[at]) and calls[at].score >= cutoff
   }
 
-  prove best.all_distinct(at => calls[at].number)
+  prove best.all_distinct(at => calls[at].caller())
   prove every at in 0..calls.size {
     if could_be_bought(calls[at]) { is_outscored(calls[at], calls_at(best, calls), cutoff) }
   }
@@ -129,10 +129,10 @@ fn best_calls(calls: [Call], allowance: Allowance) -> List<Int> {
 
 // ## Terms for the claims
 
-// An allowance buys that many of the day's calls, no two from one number.
+// An allowance buys that many of the day's calls, no two from one number on one slate.
 spec fn is_affordable(chosen: [Call], calls: [Call], allowance: Int) -> Bool {
   chosen.size <= allowance
-    and chosen.all_distinct(call => call.number)
+    and chosen.all_distinct(call => (call.number, call.slate))
     and every call in chosen { calls.has(call) and could_be_bought(call) }
 }
 

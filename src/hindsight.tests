@@ -34,12 +34,20 @@ test "a tie is no cause for regret, and a worthless call isn't missed" {
   expect review([call_from(0, 0, :low)], 1) == Review {}
 }
 
+test "a number can be among the best once on each slate" {
+  (first, second) = (call_from(0, 90, :rang), Call { ..call_from(0, 80, :low), slate: 1 })
+  day = review([first, call_from(0, 90, :repeat), second, Call { ..second, score: 70 }], 5)
+  expect day.choices == [(:right, first), (:missed, second)]
+}
+
 test "the best total is that of the best of all possible choices" (
-  drawn: List<(Caller, Score, Verdict, Bool)>,
+  drawn: List<(Caller, Score, Verdict, Bool, Bool)>,
   allowance: Caller,
 ) {
-  calls = drawn.first_items(9)
-    .map(((caller, score, verdict, is_always)) => call_from(caller, score, verdict, is_always))
+  calls = drawn.first_items(9).map(((caller, score, verdict, is_always, is_after_forget)) => {
+    Call { ..call_from(caller, score, verdict, is_always), slate: Int(is_after_forget) }
+  })
+
   var best_total = 0
   for subset in 0..(1 << calls.size) {
     var chosen = List<Call>()
@@ -52,7 +60,10 @@ test "the best total is that of the best of all possible choices" (
         call => not call.is_always
           and call.verdict is not :closed | :away | :imported | :engaged | :out
       )
-      and chosen.all(call => chosen.count(other => other.number == call.number) == 1)
+      and chosen.all(call => {
+        chosen.count(other => other.number == call.number and other.slate == call.slate) == 1
+      })
+
     if is_allowed { best_total = max(best_total, chosen.sum(call => call.score)) }
   }
 

@@ -1347,6 +1347,56 @@ test "a forgotten call that rang keeps its points and its message" {
   })
 }
 
+test "a forgotten number can ring again that day, for no higher a score, and hindsight allows it" {
+  with_two_accounts(() => {
+    ring_and_give_up("first", "+1100")
+    set_up(["DEAL acme renewal 50", "FORGET +1100"])
+    expect dial("second", "+1100 renewal") == "OK ringing"
+    expect send("rep", "DECLINE") == "* RING +1100 100 renewal\nOK\n* ENDED"
+    expect dial("third", "+1100") == "OK voicemail" and last_verdict() == "repeat"
+    expect send("rep", "STATUS").lines()[5] == "left 3"
+    expect hindsight() == [
+      "points: 200 of the 200 that were possible in hindsight (100%)",
+      "right  10:00 +1100 rang score=100 bar=1 ()",
+      "right  10:00 +1100 rang score=100 bar=1 (renewal)",
+    ]
+  })
+}
+
+test "a call goes on when its number is forgotten, even while it's being saved" {
+  on_friday(() => {
+    sign_in("laptop")
+    set_disk_fault(:slow(each(0s, 10s)))
+    _ = dial("acme", "+1100")
+    reply = send("laptop", "FORGET +1100")
+    set_disk_fault(:ok)
+    wait(10s)
+    expect reply + receive("laptop") == "OK"
+    expect send("rep", "ANSWER +1100") == "* RING +1100 100\nOK"
+    expect receive("acme").ends_with("* ANSWERED")
+
+    sign_in_at("2027-01-11", "09:00")
+    expect shown_bar() == "bar 20"
+  })
+}
+
+test "a call that races with FORGET is either judged before it and forgotten, or neither" {
+  on_friday(() => {
+    sign_in("laptop")
+    expect send("acme", "LOGIN {gateway_token}") == "OK gateway"
+    replies = simulate(
+      only: [],
+      () => tasks.all(() => send("acme", "CALL +1100"), () => send("laptop", "FORGET +1100")),
+    )
+    expect replies == ("OK ringing", "OK")
+
+    logged = send("laptop", "CALLS").lines()[1]
+    sign_in_at("2027-01-11", "09:00")
+    expect (logged, shown_bar()) is ("10:00 +1100 rang score=100 bar=100 ()", "bar 20")
+      | ("10:00 +1100 rang score=100 bar=40 ()", "bar 60")
+  })
+}
+
 test "the bar allows for her plans and for whom she has forgotten" {
   on_friday(() => expect_bars([
     ("OUT today 11:00 12:00", 100),

@@ -16,7 +16,7 @@ pub table Verdict | could_have_rung: Bool {
   rang            | true
   closed          | false  // It came outside her hours.
   away            | false
-  repeat          | true   // This number had already interrupted her that day.
+  repeat          | true   // This caller had already interrupted her that day.
   spent           | true   // No interruptions were left.
   low             | true   // Its score was under the bar.
   busy            | true   // It would have rung, but for another call.
@@ -36,6 +36,9 @@ pub data Call {
   bar: Score?,  // This is none if there was no bar to clear.
   verdict: Verdict,
 }
+
+// A number that she has forgotten comes back as a new caller.
+pub fn Call.caller(self) -> (Number?, Int) { (@number, @slate) }
 
 pub fn Call.spent_an_interruption(self) -> Bool { @verdict is :rang and not @is_always }
 

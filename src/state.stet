@@ -187,7 +187,8 @@ pub inline fn State.screen(edit self, arrival: Arrival, presence: Presence) -> S
   }
 
   // It's told to ring exactly when its logged score reaches its logged bar, in her hours, while
-  // she's free and not out, and its number hasn't interrupted her that day.
+  // she's free and not out, and its number hasn't interrupted her that day with a call that she
+  // still remembers.
   claim if succeeds and not arrival.is_always and @log.calls.row(result.id) is some(call) {
     clears_bar = call.bar is some(bar) and call.score >= bar
     may_ring = presence is :free and not is_out and (old @hours).covers(arrival.at)
@@ -224,17 +225,19 @@ pub inline fn State.screen(edit self, arrival: Arrival, presence: Presence) -> S
   today = @log.calls_on(at.date)
   score = @score(arrival, today)
   bar = if is_always { none } else { @bar(at) }
+  slate = @log.slate_of(number)
   verdict = screening.decide(Facts {
     is_always,
     presence,
     is_in_hours: @hours.covers(at),
     is_out: @plans.time_out(at.date).covers(at.minute),
-    has_interrupted: today.any(call => call.number == number and call.spent_an_interruption()),
+    has_interrupted: today.any(call => {
+      call.number == number and call.spent_an_interruption() and not @log.is_forgotten(call)
+    }),
     score,
     bar,
   })
 
-  slate = @log.slate_of(number)
   call = Call { minute: at.minute, number, slate, business, is_always, score, bar, verdict }
   Screened { id: @log.add(at.date, @allowance, call, @book.knows(number)), score, verdict }
 }
@@ -269,6 +272,7 @@ pub inline fn State.import_call(edit self, arrival: Arrival) fails Refusal {
 }
 
 // A withheld number scores nothing, since its repeat calls couldn't be told from first ones.
+// `today` includes forgotten calls, because calling again must never raise a score (NOTES.md).
 fn State.score(self, arrival: Arrival, today: [Call]) -> Score {
   number = arrival.number else return 0
   screening.limit_repeat(@book.score(number, arrival.business), number, today)
@@ -313,5 +317,6 @@ spec fn State.has_interrupted(self, arrival: Arrival) -> Bool {
       and call.number == arrival.number
       and call.verdict is :rang
       and not call.is_always
+      and not @log.is_forgotten(call)
   }
 }

@@ -67,6 +67,7 @@ test "a repeat call is held down by a call that she couldn't take, or an always-
     else => _ = state.screen(Arrival { ..first, is_always: true }, :free)
   }
 
+  if each(false, true) { state.forget("+90") }
   state.book.put_account("a90", Account { worth: 900, numbers: ["+90"] })
   expect state.screen(arrival(monday, 11, "+90", "deal"), :free).score == 90
   expect state.screen(arrival(day(1), 11, "+90", "deal"), :free).score == 905
@@ -77,6 +78,28 @@ test "one caller can't use up the allowance" {
   expect state.call(monday, 10, "+90") == :rang
   expect state.call(monday, 11, "+90") == :repeat
   expect state.budget_on(monday).left() == 4
+}
+
+test "each FORGET lets a number ring once more, out of what's left of the allowance" {
+  var state = sample(3)
+  expect state.call(monday, 10, "+40") == :rang
+  for left in [1, 0] {
+    if left == 0 { state.forget("+90") }
+    expect state.call(monday, 10, "+90") == :rang
+    expect state.call(monday, 10, "+90") == :repeat and state.call(monday, 10, "+40") == :repeat
+    expect state.budget_on(monday).left() == left
+  }
+
+  state.forget("+90")
+  expect state.call(monday, 10, "+90") == :spent
+}
+
+test "a call that's forgotten while it's being saved stays forgotten when it's refunded" {
+  var state = sample(1)
+  screened = state.screen(arrival(monday, 10, "+90"), :free)
+  state.forget("+90")
+  state.withdraw_ring(screened.id, :gone)
+  expect state.budget_on(monday).left() == 1 and state.forecast(day(1)).bar(540, 1) == 1
 }
 
 test "redials, weekends, evenings, today and the always-connect list don't move the bar" {
@@ -113,10 +136,11 @@ test "only the last twenty working days are in the forecast" {
   expect state.forecast(day(29)).bar(540, 1) == 1
 }
 
-test "a redialer runs out of room before anyone else does" {
+test "a redialer runs out of room before anyone else does, even if they're forgotten" {
   var state = sample(1)
   for _ in 0..50 { _ = state.call(monday, 10, "+777") }
 
+  if each(false, true) { state.forget("+777") }
   expect state.call(monday, 10, "+777") fails :full
   expect state.call(monday, 10, "+90") == :rang
 }
@@ -180,6 +204,7 @@ type Step =
   | call(caller: Small, hour: Small, says_deal: Bool, presence: Presence)
   | always_call(presence: Presence)
   | allow(Small)
+  | forget(caller: Small)
   | next_day
 
 // A number's 51st call of the day has to be refused, and no other may be.
@@ -224,6 +249,17 @@ test "whatever happens, the allowance holds, no score rises and hindsight isn't 
       :allow(count) => {
         state.set_allowance(date, count)
         allowance = count
+      }
+      :forget(caller) => {
+        shown = reports.summary_lines(state, date)
+        has_called = state.log.calls.all().values().any(call => call.number == numbers[caller])
+        if has_called {
+          state.forget(numbers[caller])
+        } else {
+          expect state.forget(numbers[caller]) fails :missing
+        }
+
+        expect reports.summary_lines(state, date) == shown
       }
       :next_day => {
         date = date.plus_days(1) else panic("it's near 2027")

@@ -1,18 +1,19 @@
-// Why taking the highest scores first, one for each number, can't be beaten.
+// Why taking the highest scores first, one for each caller, can't be beaten.
 part of hindsight
 
 // Every call that could have been bought scores no more than `cutoff`, or than the call that was
-// chosen from its number.
+// chosen from its caller.
 spec fn is_outscored(call: Call, chosen: [Call], cutoff: Int) -> Bool {
-  call.score <= cutoff
-    or any better in chosen { better.number == call.number and better.score >= call.score }
+  call.score <= cutoff or any better in chosen {
+    better.caller() == call.caller() and better.score >= call.score
+  }
 }
 
 // Counts only the points above the cutoff. Each rival that has some is paired off with the chosen
-// call from its number, which has at least as many.
+// call from its caller, which has at least as many.
 proof fn wins_above_cutoff(chosen: [Call], rivals: [Call], cutoff: Int) {
   require every call in chosen { call.score >= cutoff }
-  require rivals.all_distinct(call => call.number)
+  require rivals.all_distinct(call => call.caller())
   require every call in rivals { is_outscored(call, chosen, cutoff) }
 
   claim total(rivals) - cutoff * rivals.size <= total(chosen) - cutoff * chosen.size
@@ -21,7 +22,7 @@ proof fn wins_above_cutoff(chosen: [Call], rivals: [Call], cutoff: Int) {
 
   rival = rivals.last() else return
   rest = rivals[..rivals.size - 1]
-  if chosen.find_where(call => call.number == rival.number and call.score >= rival.score)
+  if chosen.find_where(call => call.caller() == rival.caller() and call.score >= rival.score)
       is some(at) {
     wins_above_cutoff(chosen.without(at), rest, cutoff)
   } else {
