@@ -1453,6 +1453,7 @@ type Step =
   | plan(kind: PlanKind, is_for_tomorrow: Bool, start: Few, length: Few)
   | drop_plan(Few)
   | delete(Few)
+  | forget(caller: Few)
   | next_hour
   | next_day
   | power_cut
@@ -1470,16 +1471,19 @@ data Model {
   always: Set<Int> = Set(),
   is_ready: Bool = true,
   on_line: OnLine? = none,
-  rung: Set<Int> = Set(),           // who has interrupted her today
+  logged: Set<Int> = Set.of([0]),  // who has ever called
+  spent: Int = 0,
+  rung: Set<Int> = Set(),           // who has interrupted her today, and not been forgotten since
   scores: Map<Int, Int> = Map(),    // each caller's latest score today
   in_reach: Map<Int, Int> = Map(),  // each caller's best score today that hindsight counts
+  forgotten: List<Int> = [],        // what that was for each caller that she has forgotten today
   messages: List<Text> = [],
   messages_left: Int = 0,
   // the hour when each ends, by its command and day, and its start
   plans: Map<(Text, Int), Int> = Map(),
 }
 
-fn Model.left(self) -> Int { max(@allowance - @rung.size, 0) }
+fn Model.left(self) -> Int { max(@allowance - @spent, 0) }
 
 // Returns a plan's command and day, for that day of January.
 fn plan_name(kind: PlanKind, day: Int) -> Text {
@@ -1511,7 +1515,7 @@ fn Model.expect_plans(self) {
 }
 
 fn Model.best_in_hindsight(self) -> Int {
-  @in_reach.values().sorted().last_items(max(@allowance, @rung.size)).sum()
+  (@in_reach.values() + @forgotten).sorted().last_items(max(@allowance, @spent)).sum()
 }
 
 // The bar is read from STATUS, since forecast.tests has the model of that.
@@ -1520,6 +1524,7 @@ fn Model.place_call(edit self, name: Str, caller: Int, says_deal: Bool) -> Bool 
   first_score = @worth + if says_deal { 50 } else { 0 }
   score = min(first_score, @scores.get(caller) else first_score)
   @scores[caller] = score
+  @logged.add(caller)
 
   is_always = @always.has(caller)
   is_worthy = @left() > 0 and not @rung.has(caller) and bar is some(least) and score >= least
@@ -1544,7 +1549,11 @@ fn Model.place_call(edit self, name: Str, caller: Int, says_deal: Bool) -> Bool 
 
   shown = if is_always { "always" } else { "{score}" }
   expect receive("rep") == "* RING +10{caller} {shown} {business}"
-  if not is_always { @rung.add(caller) }
+  if not is_always {
+    @rung.add(caller)
+    @spent += 1
+  }
+
   @on_line = OnLine { connection: name, caller, is_always }
   true
 }
@@ -1565,6 +1574,16 @@ fn Model.pick_up(edit self, is_answer: Bool, named: Few?) {
 fn Model.hang_up(edit self) {
   close(@on_line.take()?.connection else return)
   expect receive("rep") == "* ENDED"
+}
+
+fn Model.forget(edit self, caller: Int) {
+  (calls, summary) = (send("rep", "CALLS"), send("rep", "SUMMARY"))
+  expect send("rep", "FORGET +10{caller}")
+    == if @logged.has(caller) { "OK" } else { Refusal.missing.reply() }
+  expect send("rep", "CALLS") == calls and send("rep", "SUMMARY") == summary
+
+  @rung.swap_remove(caller)
+  if @in_reach.swap_remove(caller) is some(best) { @forgotten.push(best) }
 }
 
 fn Model.take_step(edit self, step: Step, name: Str) {
@@ -1601,14 +1620,17 @@ fn Model.take_step(edit self, step: Step, name: Str) {
     :delete(index) => if index < @messages.size {
       set_up(["DELETE {@messages.remove(index).cut(' ').0}"])
     }
+    :forget(caller) => @forget(caller)
     :next_hour => @move_to(@day, min(@hour + 1, 16))
     :next_day => {
       over = [plan_name(:dated_out, @day), plan_name(:dated_in, @day)]
       @plans.retain((key, _) => not over.has(key.0))
       @move_to(@day + 1, 10)
+      @spent = 0
       @rung.clear()
       @scores.clear()
       @in_reach.clear()
+      @forgotten.clear()
     }
     :power_cut => {
       cut_power_and_restart()

@@ -188,6 +188,16 @@ test "the oldest day makes way for the 367th" {
   expect state.call(monday, 10, "+90") fails :full
 }
 
+test "a number can be forgotten for as long as the log has any call of its" {
+  var state = sample(1)
+  _ = state.screen(Arrival { ..arrival(monday, 3, "+900"), is_always: true }, :away)
+  for offset in 1..366 { _ = state.call(day(offset), 10, "+90") }
+
+  state.forget("+900")
+  _ = state.call(day(366), 10, "+90")
+  expect state.forget("+900") fails :missing
+}
+
 test "a ring that's withdrawn is refunded, unless she has lowered the allowance meanwhile" {
   var state = sample(1)
   screened = state.screen(arrival(monday, 10, "+90"), :free)
@@ -333,6 +343,40 @@ test "the bar is that of a past without the first calls that she's out for, and 
 
   expect state.forecast(today).days == pruned.forecast(today).days
   expect state.forecast(today).bars(minute) == pruned.forecast(today).bars(minute)
+}
+
+type Event = call(age: Small, caller: Small, when: Small, presence: Presence?) | forget(Small)
+type Events = List<Event> where it.size <= 40
+
+// With no presence, the call is imported.
+fn State.log_call(edit self, call: Arrival, presence: Presence?) {
+  if presence is some(found) { _ = @screen(call, found) } else { @import_call(call) }
+}
+
+test "the bar is that of a past in which the forgotten calls never came" (events: Events) {
+  numbers: List<Number> = ["+10", "+40", "+90", "+900"]
+  var state = sample(3), pruned = sample(3), has_called = Set<Small>()
+  for i, event in events {
+    match event {
+      :call(age, caller, when, presence) => {
+        call = arrival(day(3 - age), 8 + 2 * when, numbers[caller], "a90 deal")
+        state.log_call(call, presence)
+        has_called.add(caller)
+
+        // A withheld call keeps its day in the count, and adds nothing to the forecast.
+        is_forgotten = events[i..].has(:forget(caller))
+        pruned.log_call(
+          if is_forgotten { Arrival { ..call, number: none } } else { call },
+          presence,
+        )
+      }
+      :forget(caller) if has_called.has(caller) => state.forget(numbers[caller])
+      :forget(caller) => expect state.forget(numbers[caller]) fails :missing
+    }
+  }
+
+  expect state.forecast(day(4)).days == pruned.forecast(day(4)).days
+  expect reports.bar_lines(state, day(4)) == reports.bar_lines(pruned, day(4))
 }
 
 test "over three months, it comes close to hindsight and far ahead of first come, first served" {

@@ -109,6 +109,18 @@ def leave_message(i):
     caller.expect(longest("MESSAGE", " words"))
 
 
+def forget_everyone(rep):
+    calls = rep.listing("CALLS")
+    began = time.monotonic()
+    assert rep.ask("FORGET +3").startswith("ERR missing ")  # This searches the whole log.
+    print(f"FORGET: {time.monotonic() - began:.3f} s")
+
+    send_all([f"FORGET +1{i}" for i in range(3000)])
+    assert rep.listing("CALLS") == calls
+    assert all(row.split()[1:] == ["1"] * 100 for row in rep.listing("BARS")[1:21])
+    assert "left 0" in rep.listing("STATUS")
+
+
 def check(rep):
     fill(rep)
     make_plans(rep)
@@ -125,7 +137,10 @@ def check(rep):
     assert "left 0" in rep.listing("STATUS")
     assert rep.listing("SUMMARY")[2].endswith("(50%)")
 
-    # The day's log is full, which doesn't stop voicemail or the always-connect list.
+    assert bars[1].split()[1] != "1"
+    forget_everyone(rep)
+
+    # The day's log is still full, which doesn't stop voicemail or the always-connect list.
     leave_message(4999)
     assert len(rep.listing("CALLS")) == 3000
 
