@@ -57,12 +57,27 @@ pub fn CallLog.slate_of(self, caller: Number?) -> Int { @slates.get(caller else 
 pub fn CallLog.is_forgotten(self, call: Call) -> Bool { call.slate < @slate_of(call.number) }
 
 pub fn CallLog.remembered_on(self, date: Date) -> List<Call> {
+  claim result == @calls_on(date).filter(call => not @is_forgotten(call))
+
   var calls = @calls_on(date)
   calls.retain(call => not @is_forgotten(call))
   calls
 }
 
 pub fn CallLog.forget(edit self, number: Number) fails Refusal {
+  // It's refused exactly when the number has no logged call, and then changes nothing.
+  claim fails == every id: CallId { (old @calls).row(id)?.number != number }
+  claim if fails { fails :missing and identical(self, old self) }
+
+  // It forgets all of that number's calls, and no others.
+  claim if succeeds and (old self).has_no_future_slates() {
+    every id: CallId {
+      if @calls.row(id) is some(call) {
+        @is_forgotten(call) == (call.number == number or (old self).is_forgotten(call))
+      }
+    }
+  }
+
   if not @has_call_from(number) { fail :missing }
   @slates.put(number, @slate_of(number) + 1)
 }
@@ -93,6 +108,7 @@ fn CallLog.dates_before(self, today: Date) -> List<Date> {
 }
 
 // Nothing about today moves the forecast, whether it's the allowance, what's spent or who called.
+// Nor does a forgotten call.
 pub proof fn forecast_ignores_today(a: CallLog, b: CallLog, today: Date, schedule: Hours) {
   require a.has_same_past(b, today)
 
@@ -311,6 +327,13 @@ pub spec fn CallLog.has_same_past(self, other: CallLog, today: Date) -> Bool {
       (@budgets.row(date) is none) == (other.budgets.row(date) is none)
         and @remembered_on(date) == other.remembered_on(date)
     }
+  }
+}
+
+// No call is on a slate that its number has yet to start, where it would escape the next FORGET.
+pub spec fn CallLog.has_no_future_slates(self) -> Bool {
+  every id: CallId {
+    if @calls.row(id) is some(call) { call.slate <= @slate_of(call.number) }
   }
 }
 

@@ -68,6 +68,37 @@ spec fn plans_change_alone(before: State, after: State) -> Bool {
   identical(after.plans, before.plans) or identical(after, State { ..before, plans: after.plans })
 }
 
+// ## Forgetting a caller
+
+// `State.rules` has each change keep this true too.
+pub proof fn a_new_log_has_no_future_slates() { claim State {}.log.has_no_future_slates() }
+
+// A forgotten call stays forgotten, and a new one starts out remembered.
+spec fn forgets_for_good(before: CallLog, after: CallLog) -> Bool {
+  every id: CallId {
+    if after.calls.row(id) is some(call) {
+      if before.calls.row(id) is some(was) {
+        call.slate == was.slate and (after.is_forgotten(call) or not before.is_forgotten(was))
+      } else {
+        not after.is_forgotten(call)
+      }
+    }
+  }
+}
+
+// A change that forgets a number forgets no other, and edits nothing else: no call, budget or
+// message, and nothing in her book or her plans.
+spec fn forgets_one_number_alone(before: State, after: State) -> Bool {
+  (was, now) = (before.log, after.log)
+  changes_nothing_else = identical(after, State { ..before, log: now })
+    and identical(now.calls, was.calls)
+    and identical(now.budgets, was.budgets)
+  every number: Number {
+    now.slates.row(number) == was.slates.row(number)
+      or (now.slates.differs_only_at(was.slates, number) and changes_nothing_else)
+  }
+}
+
 // ## Messages
 
 // No message is ever edited. One is removed only by a change that does nothing else, and so never

@@ -44,6 +44,11 @@ pub fn make_change(request: Request, now: When) fails Refusal {
   // A message is deleted only by her DELETE of its id.
   claim before delete_message(id) { request.verb == "DELETE" and request.rest.to_int() == id }
 
+  // A number is forgotten only by her FORGET of that number.
+  claim before forget(named) {
+    request.verb == "FORGET" and named == request.rest.words().list()
+  }
+
   words = request.rest.words().list()
   match request.verb {
     "ACCOUNT" => put_account(words)
@@ -123,6 +128,9 @@ fn import_call(arguments: Str, today: Date) fails Refusal {
 }
 
 fn forget(words: [Str]) fails Refusal {
+  claim before State.forget(_, forgotten) { words.size == 1 and words[0] == forgotten }
+  claim if succeeds { State.forget called }
+
   [word] = words else fail :args
   number = phone_number.parse(word)
   save(state => state.forget(number))

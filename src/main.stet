@@ -12,6 +12,7 @@ import server/config
 import server/listener
 import server/saved_state
 import ./budget
+import ./call_log
 import ./commands
 import ./desk
 import ./gateway
@@ -29,13 +30,15 @@ claim never uses gateway.ring except [gateway.carry_call]
 claim never uses budget.Budget.refund except [gateway.refund]
 claim never uses gateway.refund except [gateway.ring_if_worthy]
 
-// Only her own commands set an allowance, delete a message or change her plans.
+// Only her own commands set an allowance, delete a message, change her plans or forget a caller.
 claim never uses budget.Budget.set_allowance except [commands.set_allowance]
 claim never uses inbox.Inbox.delete except [commands.delete_message]
 claim never uses commands.set_allowance except [commands.make_change]
 claim never uses commands.delete_message except [commands.make_change]
 claim never uses plans.Plans.put except [commands.make_change]
 claim never uses plans.Plans.drop except [commands.make_change]
+claim never uses call_log.CallLog.forget except [commands.forget]
+claim never uses commands.forget except [commands.make_change]
 claim never uses commands.make_change except [desk.serve]
 
 // Only a connection of hers can become her phone.

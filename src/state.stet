@@ -53,6 +53,9 @@ pub State is saved_state.Stored {
     proved require repeats_score_no_more(before.log, after.log)
     proved require spares_her_while_out(before, after)
     proved require plans_change_alone(before, after)
+    proved require if before.log.has_no_future_slates() { after.log.has_no_future_slates() }
+    proved require forgets_for_good(before.log, after.log)
+    proved require forgets_one_number_alone(before, after)
     proved require keeps_messages(before, after)
     proved require keeps_room_for_her_callers(before, after)
     proved require never_reuses_a_message_id(before.inbox, after.inbox)
@@ -284,7 +287,12 @@ pub fn State.withdraw_ring(edit self, id: CallId, verdict: Verdict) {
   @log.withdraw_ring(id, verdict)
 }
 
-pub fn State.forget(edit self, number: Number) fails Refusal { @log.forget(number) }
+pub fn State.forget(edit self, number: Number) fails Refusal {
+  claim before CallLog.forget(_, forgotten) { forgotten == number }
+  claim if succeeds { CallLog.forget returned _ }
+
+  @log.forget(number)
+}
 
 // ## Terms for the claims
 
