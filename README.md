@@ -37,7 +37,7 @@ Connect twice with any line client, such as `nc 127.0.0.1 7000`. Here, what's ty
     rep< * ENDED
 
 ## How it decides
-**The score.** A call from one of an account's numbers scores the account's worth, plus the best of its deals that the caller mentions, by name or keyword. A caller who only names the account gets half. Just the best account counts. A number never scores more than it did earlier that day, and a withheld one scores 0.
+**The score.** A call from one of an account's numbers scores the account's worth, plus the best of its deals that the caller mentions, by name or keyword. A caller who only names the account gets half. Just the best account counts. A number never scores more than it did earlier that day, even if she has forgotten it since, and a withheld one scores 0.
 
 **The bar.** Each number's first call on each of the last 20 working days is taken to have a 1 in 20 chance of coming again today, at the same time (or 1 in n, with only n days to go on). It's dropped if she'll be out at that minute, and no later call from that number takes its place: the forecast doesn't expect a caller who finds her out to try again. The bar is what the rest of the day could be expected to lose by having one interruption fewer, and is never under 1. So it falls as the hours pass, and rises as interruptions are spent. With no history, any call that scores is good enough, so IMPORT an old phone log if there is one.
 
@@ -47,7 +47,11 @@ Connect twice with any line client, such as `nc 127.0.0.1 7000`. Here, what's ty
 
 While she's out, an ordinary call in her hours goes to voicemail like any other, and is logged as `out`, whatever is left and whatever her phone is doing. It still limits that number's later scores, and counts toward later days' forecasts. Always-connect callers still ring unless she says AWAY. A ring or call that's under way goes on, and once she's back, calls ring without a new READY. Meanwhile STATUS shows `bar none` and ends with `out until HH:MM`. A row of BARS whose time she's out for shows `out`.
 
-**Hindsight** gives the day's allowance to the best callers, one call each, leaving out calls that came after hours, came while she was out or away, or were `engaged`. It takes ordinary calls to last no time, so it may count two that overlapped. The summary marks each choice `right`, `regret` or `missed`.
+**Forgetting a caller.** Send `FORGET +15550100` when a number is done calling, as when its deal has closed, or the bar will go on saving interruptions for it for up to 20 working days. Use it too after importing a call by mistake. **It can't be undone,** and it covers all of that number's logged calls so far, not just the mistaken one. They leave the forecast at once, though their days still count. The number's next call is taken as its first, and can ring even if it has already interrupted her that day. Calls that come or are imported afterward count as usual.
+
+The record stays: CALLS and SUMMARY still show forgotten calls, they keep their places in the log, and her book, plans and messages are left alone. An interruption that one spent stays spent, and it still limits that number's later scores on its own date.
+
+**Hindsight** gives the day's allowance to the best callers, one call each, leaving out calls that came after hours, came while she was out or away, or were `engaged`. A number that calls again after a FORGET is a new caller. It takes ordinary calls to last no time, so it may count two that overlapped. The summary marks each choice `right`, `regret` or `missed`.
 
 ## The protocol
 Each command is a line of UTF-8, and the first is `LOGIN token`. The reply is `OK …` or `ERR word (why)`, and a listing is `OK n` followed by n lines. A line that begins with `*` is a notice, which can arrive before any reply. After `ERR down` or no reply, a change may or may not have been saved.
@@ -65,6 +69,7 @@ Each command is a line of UTF-8, and the first is `LOGIN token`. The reply is `O
 | `DROP out day from`, `DROP in day from` | Removes a plan. Day words, and the second word of any DROP, can be in either case |
 | `PLANS` | Lists her plans as the commands that would make them: weekly ones from Monday, and then dated ones |
 | `IMPORT date time number business` | Logs a call from before today, as in `IMPORT 2027-01-04 14:30 +15550100 The renewal` |
+| `FORGET number` | Forgets that number's calls so far, for good. A number with no logged call gets `ERR missing` |
 | `BOOK`, `STATUS`, `BARS` | Lists the book, how today stands, or the bar for each hour and each count of interruptions left |
 | `CALLS [date]`, `SUMMARY [date]` | Lists a day's calls with their reasons, or its summary. If she's connected at closing time, the summary also comes as `* SUMMARY` notices |
 | `MESSAGES`, `DELETE id` | Lists the messages, or deletes one |
@@ -85,7 +90,7 @@ Each command is a line of UTF-8, and the first is `LOGIN token`. The reply is `O
 The numbers are those of the rules in NOTES.md. The proofs are about code that doesn't panic, and take Stet's store and listener at their word. What's proved of every change also covers any command that's added later.
 
 **1. The allowance**
-- Proved: An ordinary call rings at most once, and only after its verdict and the interruption that pays for it have been saved. It gets that verdict exactly when it reaches the bar, in her hours, while she's free and not out, and its number hasn't interrupted her that day. It's refunded only if it never rang, because it then found her busy or away, or found that the caller had hung up. ALLOWANCE applies at once, and leaves past days alone.
+- Proved: An ordinary call rings at most once, and only after its verdict and the interruption that pays for it have been saved. It gets that verdict exactly when it reaches the bar, in her hours, while she's free and not out, and its number hasn't interrupted her that day since it was last forgotten. It's refunded only if it never rang, because it then found her busy or away, or found that the caller had hung up. ALLOWANCE applies at once, and leaves past days alone.
 - Proved of every change: A day has spent one interruption for each ordinary call that's logged as ringing, and its spending never rises past the allowance that she set. A day starts with her allowance, and no change that logs or refunds a call alters it.
 - Checked on every save: The same count of rings, for the days that the change touches.
 - Only tested: Which day it is, which times are in her hours, noticing that a caller has hung up, and that the count survives crashes and power cuts.
@@ -95,11 +100,11 @@ The numbers are those of the rules in NOTES.md. The proofs are about code that d
 - Only tested: That her commands edit the list as she asks, the wording of the ring, and that her connection sends it and takes her answer at once, even while a change of hers is being saved.
 
 **3. The bar**
-- Proved: With the same hours, plans and past days, and at the same time, more interruptions left never means a higher bar. That's the bar that a call is judged by and logged with, and that STATUS shows in her hours unless she's out. The numbers that BARS is made from are those bars too, and no row of them rises.
+- Proved: With the same hours, plans and past days (less their forgotten calls), and at the same time, more interruptions left never means a higher bar. That's the bar that a call is judged by and logged with, and that STATUS shows in her hours unless she's out. The numbers that BARS is made from are those bars too, and no row of them rises.
 - Only tested: That logging today's calls doesn't reorder a past day's, how BARS is laid out, and that the bar is the best one for its forecast (against an exhaustive search).
 
 **4. Repeat calls**
-- Proved: The score that's judged and logged is the least of what a first call would get and of all that the number has logged that day. That goes for imported calls too, and a withheld number gets 0.
+- Proved: The score that's judged and logged is the least of what a first call would get and of all that the number has logged that day, forgotten or not. That goes for imported calls too, and a withheld number gets 0.
 - Proved of every change: A new call scores no more than its number's others that day, and a logged call keeps its score until its day is the oldest in a full log.
 - Only tested: What a first call scores.
 
@@ -116,7 +121,7 @@ The numbers are those of the rules in NOTES.md. The proofs are about code that d
 - Not checked: How long a reply takes, which grows with the book and with what the caller mentions.
 
 **7. Hindsight**
-- Proved, for a day of any size: No choice of calls that the day's allowance could have bought beats the summary's best. The calls that it marks `right` or `missed` are such a choice, and add up to that total. Those that it marks `right` or `regret` are the ordinary calls that are logged as ringing, and add up to the points won. Screening puts an ordinary call out of hindsight's reach exactly when it came after hours, while she was out or away, or while an always-connect call had the line. Imported calls are out of its reach too, and so is one that's refunded because she had just gone away or such a call had just taken the line.
+- Proved, for a day of any size: No choice of calls that the day's allowance could have bought beats the summary's best, where it buys at most one of a number's calls from one FORGET to the next. The calls that it marks `right` or `missed` are such a choice, and add up to that total. Those that it marks `right` or `regret` are the ordinary calls that are logged as ringing, and add up to the points won. Screening puts an ordinary call out of hindsight's reach exactly when it came after hours, while she was out or away, or while an always-connect call had the line. Imported calls are out of its reach too, and so is one that's refunded because she had just gone away or such a call had just taken the line.
 - Only tested: That an `engaged` call still counts toward the forecast, that a call that rang wins a tie, that the points won never pass the best, and the summary's wording.
 
 **8. While she's out**
@@ -125,10 +130,15 @@ The numbers are those of the rules in NOTES.md. The proofs are about code that d
 - Only tested: That her commands edit the plans as she asks, their limit and their expiry, that they survive crashes and power cuts, and how PLANS, `out until` and the `out` rows of BARS are shown.
 
 **9. Plans and the bar**
-- Proved: With the same hours and past days, at the same time and with as many interruptions left, being out for more of the day never means a higher bar.
+- Proved: With the same hours and past days (less their forgotten calls), at the same time and with as many interruptions left, being out for more of the day never means a higher bar.
 - Only tested: Which calls the forecast drops, and so that a plan lowers the bar at all.
 
-The whole server is also tested against a plain model of rules 1, 2, 4, 5 and 8, of whom she answers and of hindsight's total, and with callers who race. In a test of three months of random calls, the relay wins 93% of hindsight's points, where first come, first served wins 43%.
+**10 and 11. Forgetting**
+- Proved: Only her FORGET forgets a number, and it's the one that she wrote. The log refuses exactly when it has no call from that number, and otherwise forgets all of that number's calls and no others. The forecast depends only on her hours and plans, which past days are logged, and their calls that aren't forgotten.
+- Proved of every change: A forgotten call stays forgotten, and a new call isn't forgotten. A change that forgets a number forgets no other, and edits no call, budget or message, and nothing in her book or her plans.
+- Only tested: That the bar is then what it would have been without those calls, with as many past days, that FORGET survives crashes and power cuts, and its `ERR` replies.
+
+The whole server is also tested against a plain model of rules 1, 2, 4, 5, 8 and 11, of whom she answers and of hindsight's total, and with callers who race. In a test of three months of random calls, the relay wins 93% of hindsight's points, where first come, first served wins 43%.
 
 ## The code
 | In src/ | |
