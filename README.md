@@ -87,56 +87,63 @@ Each command is a line of UTF-8, and the first is `LOGIN token`. The reply is `O
 **Limits.** A line has up to 2,048 bytes, a worth is up to a billion, and an allowance up to 100. There's room for 5,000 accounts, 5,000 deals, 1,000 always-connect numbers, 1,000 plans and 11,000 messages, of which one number can have 50 waiting from one day. Once 10,000 are waiting, a message is taken only from a number that's an account's or always-connect when it's left, so a caller can then tell whether she knows their number. The log keeps 366 days, each of up to 3,000 calls and 50 from one number. A day's last 1,000 places are kept for the numbers in her book. Past that, an ordinary call goes to voicemail without being logged. All withheld numbers count as one.
 
 ## What's proved, and what isn't
-The numbers are those of the rules in NOTES.md. The proofs are about code that doesn't panic, and take Stet's store and listener at their word. What's proved of every change also covers any command that's added later.
+The numbers are those of the rules in NOTES.md. What's "proved of every change" holds for any change to what's saved, even by a command that's added later. All the rules share these gaps:
+- The proofs assume that the program doesn't panic, and that Stet's store and listener work as they say.
+- They start once a connection has signed in. A server with no connections to spare answers `ERR full`, even to an always-connect caller.
+- What they say of scores, verdicts and hindsight is about logged calls. An ordinary call that can't be logged goes to voicemail however good it is, and the summary leaves it out.
+- Only tested: That each command of hers is carried out when it gets `OK`, that what's saved survives crashes and power cuts, and how listings and notices are worded.
 
 **1. The allowance**
-- Proved: An ordinary call rings at most once, and only after its verdict and the interruption that pays for it have been saved. It gets that verdict exactly when it reaches the bar, in her hours, while she's free and not out, and its number hasn't interrupted her that day since it was last forgotten. It's refunded only if it never rang, because it then found her busy or away, or found that the caller had hung up. ALLOWANCE applies at once, and leaves past days alone.
+- Proved: An ordinary call rings at most once, and only after its verdict and the interruption that pays for it have been saved. It's refunded only if it never rang, because by then she was busy or away, or the caller had hung up. A new allowance applies at once, and leaves logged past days alone.
+- Proved: An ordinary call is chosen to ring exactly when it reaches the bar, in her hours, while she's free and not out, and its number has no ordinary call logged as ringing that day, other than a forgotten one. A call that's about to be refunded still counts as ringing, so it can turn the next caller away though her phone never rang (see REVIEWS.md).
 - Proved of every change: A day has spent one interruption for each ordinary call that's logged as ringing, and its spending never rises past the allowance that she set. A day starts with her allowance, and no change that logs or refunds a call alters it.
-- Checked on every save: The same count of rings, for the days that the change touches.
-- Only tested: Which day it is, which times are in her hours, noticing that a caller has hung up, and that the count survives crashes and power cuts.
+- Checked on every save: Each day that the change touches has spent as many interruptions as it has ordinary calls logged as ringing.
+- Only tested: Which day it is, which times are in her hours, and noticing that a caller has hung up.
 
 **2. The always-connect list**
-- Proved: A call is always-connect exactly when its number is on the saved list. Whatever her plans, it tries her phone before anything is saved, takes the line exactly when she's free, and spends nothing. The ring is then put in her phone's outbox, and a connection sends all that it takes from its outbox.
-- Only tested: That her commands edit the list as she asks, the wording of the ring, and that her connection sends it and takes her answer at once, even while a change of hers is being saved.
+- Proved: A call is always-connect exactly when its number is on the saved list. Whatever her plans, it tries her phone before anything is saved, gets the line exactly when she's free, and spends nothing. Its ring is then queued for her phone.
+- Only tested: That her commands edit the list as she asks, and that her phone's connection sends the ring and takes her answer at once, even while a change of hers is being saved.
 
 **3. The bar**
-- Proved: With the same hours, plans and past days (less their forgotten calls), and at the same time, more interruptions left never means a higher bar. That's the bar that a call is judged by and logged with, and that STATUS shows in her hours unless she's out. The numbers that BARS is made from are those bars too, and no row of them rises.
-- Only tested: That logging today's calls doesn't reorder a past day's, how BARS is laid out, and that the bar is the best one for its forecast (against an exhaustive search).
+- Proved: With the same hours, plans and past days (less their forgotten calls), and at the same minute, more interruptions left never means a higher bar. Calls are judged by that bar and logged with it. STATUS shows it in her hours unless she's out, and BARS is made from it.
+- Only tested: That logging today's calls doesn't reorder a past day's, and that the bar is the best one for its forecast (against an exhaustive search).
 
 **4. Repeat calls**
-- Proved: The score that's judged and logged is the least of what a first call would get and of all that the number has logged that day, forgotten or not. That goes for imported calls too, and a withheld number gets 0.
-- Proved of every change: A new call scores no more than its number's others that day, and a logged call keeps its score until its day is the oldest in a full log.
+- Proved: A call gets what a first call would score, or its number's lowest logged score that day if that's less, even a forgotten one. That goes for imported calls too, and a withheld number gets 0.
+- Proved of every change: A new call scores no more than its number's others that day, and a logged call keeps its score for as long as its day is in the log.
 - Only tested: What a first call scores.
 
 **5. Messages**
-- Proved: Every well-formed call is handed on to ring or to voicemail, whatever is full or can't be saved. A MESSAGE gets OK only once the store has confirmed it, with the caller's words. The inbox refuses one exactly when 11,000 are waiting, when 10,000 are and the number isn't in her book, or when it has counted 50 from that number that day. Its `delete` removes only the id that she gave, and is reached only by her DELETE.
+- Proved: Every well-formed call rings or goes to voicemail, even if the log is full or nothing can be saved. A MESSAGE gets OK only once it's saved, in the caller's words. The inbox refuses one exactly when 11,000 are waiting, when 10,000 are and the number isn't in her book, or when 50 are waiting from that number that day. Only she can delete a message, and DELETE removes just the one that she names.
 - Proved of every change: No message is edited and no id is used twice. A stranger's message never takes one of the last 1,000 places. A change that removes a message removes just that one, and edits nothing outside the inbox.
-- Only tested: That count, that messages survive crashes and power cuts, and how MESSAGES shows them.
+- Only tested: Counting a number's messages toward those 50.
 
 **6. Who hears what**
-- Proved: The line has one caller at a time, and speech passes only between that caller and her phone, once she has answered. The switchboard passes a caller nothing but that speech, her answering and the end of the call. Only a connection of hers becomes her phone or is sent the summary.
-- Proved: When the switchboard is asked to answer or decline, it's given the number that she wrote, if she wrote one. It then acts exactly when the request is from her phone and that number is ringing. It touches no other caller, and if it doesn't act, it changes nothing.
+- Proved: The line has one caller at a time, and speech passes only between that caller and her phone, once she has answered. On the line, a caller is passed nothing but that speech, her answering and the end of the call. Only a connection of hers becomes her phone or is sent the summary.
+- Proved: An ANSWER or DECLINE that names a number acts only if it's from her phone and that number is ringing. It touches no other caller, and if it doesn't act, it changes nothing.
 - Proved: The code that talks to a caller is given only their own call's details and whether it rang, and its one use of what's saved is to leave a message. A call is refused only for how it's written. With fewer than 10,000 messages waiting, the book has no say in whether the inbox takes one.
-- Only tested: Signing in, that a well-formed ANSWER or DECLINE is passed to the switchboard as that command, that the store passes a refusal on unchanged, and that the bytes a caller is sent are the same across books, scores and bars.
-- Not checked: How long a reply takes, which grows with the book and with what the caller mentions.
+- Only tested: Signing in, that ANSWER answers and DECLINE declines, that a refused message is given the inbox's own reason, and that all callers who ring are sent the same words, as are all who don't.
+- Not hidden: A stranger who names an account and gets through can tell that it's hers. A caller can also time the reply, which takes longer with a larger book and with what they mention.
 
 **7. Hindsight**
-- Proved, for a day of any size: No choice of calls that the day's allowance could have bought beats the summary's best, where it buys at most one of a number's calls from one FORGET to the next. The calls that it marks `right` or `missed` are such a choice, and add up to that total. Those that it marks `right` or `regret` are the ordinary calls that are logged as ringing, and add up to the points won. Screening puts an ordinary call out of hindsight's reach exactly when it came after hours, while she was out or away, or while an always-connect call had the line. Imported calls are out of its reach too, and so is one that's refunded because she had just gone away or such a call had just taken the line.
-- Only tested: That an `engaged` call still counts toward the forecast, that a call that rang wins a tie, that the points won never pass the best, and the summary's wording.
+- Proved, for a day of any size: No choice of calls within the day's allowance, one for each caller, beats the summary's best. A number is a new caller after each FORGET. The calls marked `right` or `missed` are such a choice, and add up to that best. Those marked `right` or `regret` are the ordinary calls that are logged as ringing, and add up to the points won.
+- Proved: Hindsight leaves out an ordinary call exactly when it was imported, came after hours or while she was out, or found her away or an always-connect call on the line. That includes a call that was about to ring, and was refunded for one of those last two reasons.
+- Only tested: That an `engaged` call still counts toward the forecast, that a call that rang wins a tie, and that the points won never pass the best.
 
 **8. While she's out**
 - Proved: By the saved plans, she's out exactly when a dated OUT covers the minute, or a weekly OUT does and no IN. A call is logged as `out` exactly when it's ordinary and arrives then, in her hours. It doesn't ring, no refund rewrites it, and hindsight never counts it. Only her own commands make or drop a plan.
 - Proved of every change: A new ordinary call for a minute when she's out costs nothing, and is logged with a verdict that hindsight leaves out. A change to her plans edits nothing else.
-- Only tested: That her commands edit the plans as she asks, their limit and their expiry, that they survive crashes and power cuts, and how PLANS, `out until` and the `out` rows of BARS are shown.
+- Only tested: That her commands edit the plans as she asks, the limit on plans and their expiry, and when `out until` and the `out` rows of BARS are shown.
 
 **9. Plans and the bar**
-- Proved: With the same hours and past days (less their forgotten calls), at the same time and with as many interruptions left, being out for more of the day never means a higher bar.
+- Proved: With the same hours and past days (less their forgotten calls), at the same minute and with as many interruptions left, being out for more of the day never means a higher bar.
 - Only tested: Which calls the forecast drops, and so that a plan lowers the bar at all.
 
 **10 and 11. Forgetting**
-- Proved: Only her FORGET forgets a number, and it's the one that she wrote. The log refuses exactly when it has no call from that number, and otherwise forgets all of that number's calls and no others. The forecast depends only on her hours and plans, which past days are logged, and their calls that aren't forgotten.
+- Proved: Only her FORGET forgets a number, and it's the one that she wrote. All of that number's logged calls are forgotten, and no others. If it has none, nothing changes.
+- Proved: The forecast depends only on her hours and plans, which past days are logged, and their calls that aren't forgotten. But by rule 4, a forgotten call still holds down the score of its number's next call on the same date, and that lower score does go into the forecast.
 - Proved of every change: A forgotten call stays forgotten, and a new call isn't forgotten. A change that forgets a number forgets no other, and edits no call, budget or message, and nothing in her book or her plans.
-- Only tested: That the bar is then what it would have been without those calls, with as many past days, that FORGET survives crashes and power cuts, and its `ERR` replies.
+- Only tested: That the bar is then what it would have been without those calls, with as many past days, that CALLS and SUMMARY still show them, and FORGET's `ERR` replies.
 
 The whole server is also tested against a plain model of rules 1, 2, 4, 5, 8 and 11, of whom she answers and of hindsight's total, and with callers who race. In a test of three months of random calls, the relay wins 93% of hindsight's points, where first come, first served wins 43%.
 
