@@ -36,3 +36,36 @@ I saw each of these. They look deliberate, or the documents allow them, but they
 - **Crashes and files:** eight kills while busy lost no confirmed message, and the allowance held. A second server, and a journal that's cut short, damaged or missing, are refused. A linked folder works, and a file that can't grow gives `ERR down`. When I moved the data folder aside and put a copy in its place, the running server confirmed one more message, which the copy lacked, and then gave `ERR down`.
 - **Piped input:** 15,000 IMPORTs with CRLF, with and without a line that's too long. BOOK and PLANS can be fed to a new server, except that a plan made for `today` by a line of nearly 2,048 bytes comes back too long.
 - **The fullest log:** 366 days of 3,000 calls, with lines of about 120 bytes. It took 170 MB and restarted in under a second, and no command took over 60 ms. I didn't try it with the longest lines.
+
+## 2027-01-08, at 0e6c8a6
+One bug, which takes a disk error. The code hasn't changed since the review above, so its bug and its list still stand. Each case starts afresh at 10:00 on Friday 2027-01-08, with the built program, unless it says otherwise.
+
+### Bug: one failed save leaves a call that never rang logged as `rang`, for good
+**Input.** She sends `ACCOUNT acme 100 +1100` and `READY`. The disk is made to fail just its second sync from then on, with `strace -f -p PID -e inject=fsync,fdatasync:error=EIO:when=2` (or `set_disk_fault(:error_after(1))` in a scene). A gateway sends `CALL +1100 hi` and `HANGUP` in one write. Two seconds later the disk is well, and a change of hers gets `OK`. Then another gateway sends `CALL +1100 hi`.
+
+**Right answer.** The first call is `gone` and costs nothing, and the second rings, as in 10 runs of 10 without the error. NOTES.md says, "If the caller has hung up by then, it's refunded and logged as `gone`". The only lost interruption that it allows is in a crash, and the server didn't stop.
+
+**What it did,** in 10 runs of 10, and once with ENOSPC. The second call gets `OK voicemail`, and her phone never rings. Yet the summary has `interruptions: 1 of 5` and 100 of 100 points, and marks the first call `right`. CALLS shows:
+
+    10:00 +1100 rang score=100 bar=1 (hi)
+    10:00 +1100 repeat score=100 bar=1 (hi)
+
+She's told nothing, though the server's own log has a line about it. Unlike the bug above, the second call needn't race with the first.
+
+### For the owner to decide
+I saw each of these. They look deliberate, or the documents allow them, but they could hurt her.
+1. **A phone log that's imported newest first gets the wrong scores, for good.** After `ACCOUNT acme 10 +1100`, `DEAL acme renewal 90` and `ALLOWANCE 1`, import `2027-01-07 16:00 +1100 thanks` and then `2027-01-07 14:00 +1100 the renewal`. The 14:00 call scores 10 and the bar is 10, where the other order gives 100 for both. Phones usually list calls newest first, and only NOTES.md says that the order matters.
+2. **A caller she never spoke to is shut out for the day, and counts as points won.** If +1100's line drops as her phone starts to ring, the redial goes to voicemail with four interruptions left, and the summary gives 100 of 100. A kill or a SIGTERM during the save does the same, without her seeing any ring. NOTES.md says only that the interruption is lost.
+3. **One day's junk raises the bar for 20.** With 20 days of history and a bar of 1, I added 200 strangers who said "acme" (worth 100) at 16:55 yesterday. The bar became 49 with five interruptions left, in every row of BARS, and an account worth 40 went to voicemail. Undoing it takes a FORGET for each number.
+4. **The bar misjudges regulars.** With `ALLOWANCE 2` and one past call from +1100 at 14:00, worth 100, the bar is 100 once +1100 has rung today, though they can't ring again. So a call worth 40 is `low`. The other way, a caller worth 100 who came at 14:00 on all 20 days gives a bar of only 65 for her one interruption.
+5. **A full disk looks like a quiet day.** In a scene, a call that should have rung went to voicemail, while STATUS showed `phone free`, `left 2` and `bar 1`, and the summary left the call out. DELETE got `ERR down` too.
+6. **A line over 2,048 bytes ends its connection.** A MESSAGE of 410 words is lost, with no second try, though the caller has five minutes. An always-connect CALL that long neither rings nor is logged. Her own long SAY ends the call and leaves her away.
+7. **Withheld callers share 50 messages a day.** After 50 junk ones, the next withheld caller got `ERR full`, and a withheld number never rings.
+8. **The documents leave out four small things.** The forecast takes a number's first call *in her hours*, so calls at 08:00 and 14:00 count as one at 14:00. A gateway that signs in ahead of its call is closed after 60 seconds. Moving closing time back past the present sends no summary that day (in a scene). Accents count in a name, so `Nestlé` isn't found in "Nestle", and nor is `Işık` in "IŞIK".
+
+### What else I tried
+- **Upgrades:** data from the builds at f36250c and 1f9c286, each killed, lists the same under this one, and FORGET works on it. Going back is refused.
+- **Everyone at once:** 13 runs of 12 callers and three phones that took over from each other, with FORGET and plans, for about 17,000 calls. No speech reached the wrong caller, no confirmed message was lost, and the allowance held. The rings matched the log, except for always-connect calls past a number's 50.
+- **A slow disk, in the built program:** with each sync taking 4 seconds, an always-connect call rang and was answered within 10 ms.
+- **Odd input:** 40,000 random commands, with the years 0000 and 9999, huge numbers and bad UTF-8, and then a kill. Nothing panicked, and BOOK, PLANS and BARS came back the same. I also tried names in other scripts, and speech that looks like a notice or like HTTP.
+- **The longest lines:** 32 full days of them took under 8 minutes to import, 300 MB, and 2 seconds to restart. A call then took 60 ms to screen, and an always-connect call rang at once behind 200 others. I didn't fill all 366 days that way. With 60 short calls a day, 400 days took 15 seconds.
