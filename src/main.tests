@@ -39,6 +39,16 @@ fn with_two_accounts(scenario: fn()) {
   })
 }
 
+// It's 10:00 on a Friday, with no history, and her phone is ready for one interruption. +1100 is
+// worth 100, and +1200 is worth 10.
+fn with_one_interruption(scenario: fn()) {
+  with_server(() => {
+    sign_in_at("2027-01-08", "10:00")
+    set_up(["ACCOUNT acme 100 +1100", "ACCOUNT bolt 10 +1200", "ALLOWANCE 1", "READY"])
+    scenario()
+  })
+}
+
 fn set_clock(date: Str, hour_and_minute: Str) {
   target = time.parse("{date}T{hour_and_minute}:00-05:00") else panic("that isn't a time")
   move_clock(Duration.from_ms(target.ms() - checkpoint().at))
@@ -154,6 +164,24 @@ test "DROP takes its second word in either case" {
     }
 
     expect send("rep", "BOOK") == "OK 1\nACCOUNT acme 30"
+  })
+}
+
+// Returns the score of each call that CALLS lists for that date.
+fn scores_on(date: Str) -> List<Int> {
+  lines = send("rep", "CALLS {date}").lines()
+  lines[1..].filter_map(line => line.words().list()[3].trim_prefix("score=").to_int())
+}
+
+test "a caller needn't say the punctuation inside a name" {
+  with_one_interruption(() => {
+    set_up(["ACCOUNT macy's 200", "ACCOUNT I.B.M. 400", "ACCOUNT wal-mart 600", "AWAY"])
+    set_up(["ACCOUNT shell 800", "DEAL bolt renewal 90 e-sign"])
+    stories = ["Macys", "IBM", "Walmart", "Wal Mart", "Acme's order", "Walmarts", "she'll call"]
+    for i, story in stories { redial("+55{i} {story}", 1) }
+
+    redial("+1200 about esign", 1)
+    expect scores_on("2027-01-08") == [100, 200, 300, 300, 50, 0, 0, 100]
   })
 }
 
