@@ -38,7 +38,7 @@
 - A past day counts toward the forecast only if somebody called, even somebody who has been forgotten since, so that holidays and outages don't look like quiet days.
 - A call keeps the score that it got when it came or was imported, whatever happens to the book afterward.
 - Imported calls are taken to have come in the order that they're imported, which decides which of a number's calls is a repeat.
-- Case and punctuation in a name are ignored, so `c++` and `c#` are the same account, and adding one replaces the other.
+- Two names are the same account if they have the same words, whatever their case and punctuation. So `c++` and `c#` are the same, and adding one replaces the other, but `wal-mart` and `walmart` aren't.
 - Her hours can't run past midnight, and nor can a plan.
 - A call is judged by the minute when it arrived, and by the plans that she had made by then. So one that's still being saved when she goes out is under way, and rings.
 - Outside her hours, a call is `closed` even if she's out, and STATUS still says `out until`.

@@ -39,6 +39,12 @@ Connect twice with any line client, such as `nc 127.0.0.1 7000`. Here, what's ty
 ## How it decides
 **The score.** A call from one of an account's numbers scores the account's worth, plus the best of its deals that the caller mentions, by name or keyword. A caller who only names the account gets half. Just the best account counts. A number never scores more than it did earlier that day, even if she has forgotten it since, and a withheld one scores 0.
 
+**Names.** A name or keyword is found as whole words, in any case. Wherever it has punctuation inside it, the caller may have punctuation, a space or nothing, so `wal-mart` is found in "Wal-Mart", "Wal Mart" and "Walmart", but not in "Walmarts". There are limits:
+- She must write a name with its punctuation, since `walmart` isn't found in "Wal-Mart".
+- Accents count, so `nestlé` isn't found in "Nestle".
+- A word ends at an apostrophe, so `acme` is found in "Acme's", and `won` in "I won't".
+- A name isn't found inside unspaced text, as `トヨタ` in "トヨタの件です".
+
 **The bar.** Each number's first call on each of the last 20 working days is taken to have a 1 in 20 chance of coming again today, at the same time (or 1 in n, with only n days to go on). It's dropped if she'll be out at that minute, and no later call from that number takes its place: the forecast doesn't expect a caller who finds her out to try again. The bar is what the rest of the day could be expected to lose by having one interruption fewer, and is never under 1. So it falls as the hours pass, and rises as interruptions are spent. With no history, any call that scores is good enough, so IMPORT an old phone log if there is one.
 
 **The call.** An ordinary call rings if it reaches the bar in her hours while she's free and not out, and that number hasn't already interrupted her that day. A ring spends an interruption, and lasts 30 seconds. People on the always-connect list ring whenever she's free, at any hour, and spend nothing. An ordinary call that comes in her hours while one of theirs has the line, or finds that one has just taken it, is logged as `engaged`. Anyone who doesn't get through can leave a message.
@@ -111,7 +117,7 @@ The numbers are those of the rules in NOTES.md. What's "proved of every change" 
 **4. Repeat calls**
 - Proved: A call gets what a first call would score, or its number's lowest logged score that day if that's less, even a forgotten one. That goes for imported calls too, and a withheld number gets 0.
 - Proved of every change: A new call scores no more than its number's others that day, and a logged call keeps its score for as long as its day is in the log.
-- Only tested: What a first call scores.
+- Only tested: What a first call scores, and which names it's found to mention (against a list of every way to say one).
 
 **5. Messages**
 - Proved: Every well-formed call rings or goes to voicemail, even if the log is full or nothing can be saved. A MESSAGE gets OK only once it's saved, in the caller's words. The inbox refuses one exactly when 11,000 are waiting, when 10,000 are and the number isn't in her book, or when 50 are waiting from that number that day. Only she can delete a message, and DELETE removes just the one that she names.

@@ -8,19 +8,43 @@ pub type Phrase = Text where 1 <= it.size <= 100
 pub fn parse(word: Str) -> Phrase fails Refusal { Phrase.of(hyphenated(word)) else fail :name }
 
 pub type Statement {
-  text: Text,        // what a caller said, in the form of a Phrase with a hyphen at each end
-  words: Set<Text>,  // These rule out most of a large book without a search of the text.
+  text: Text,  // what a caller said, in the form of a Phrase with a hyphen at the end
+  // Where each word starts. These rule out most of a large book without a search of the text.
+  starts: Map<Text, List<Int>>,
 }
 
 pub fn Statement.new(said: Str) -> Statement {
   text = hyphenated(said)
-  Statement { text: "-{text}-", words: Set.of(text.split('-').map(word => "{word}")) }
+  var starts = Map<Text, List<Int>>(), at = 0
+  for word in text.split('-') {
+    starts.get_or_insert(word, []).push(at)
+    at += word.size + 1
+  }
+
+  Statement { text: "{text}-", starts }
 }
 
-// Only whole words match. Case and punctuation are ignored.
+// Only whole words match, in any case. The caller may run the phrase's words together, but may not
+// split one.
 pub fn Statement.mentions(self, phrase: Phrase) -> Bool {
-  (first_word, _) = phrase.cut('-')
-  @words.has(first_word) and @text.contains("-{phrase}-")
+  var first_word = ""
+  for word in phrase.split('-') {
+    first_word.add(word)
+    if @starts.get(first_word) is some(starts) and starts.any(start => @has_at(start, phrase)) {
+      return true
+    }
+  }
+
+  false
+}
+
+fn Statement.has_at(self, start: Int, phrase: Phrase) -> Bool {
+  var at = start
+  for byte in phrase.bytes {
+    if @text.get(at) == byte { at += 1 } else if byte != '-' { return false }
+  }
+
+  @text.get(at) == '-'
 }
 
 fn hyphenated(text: Str) -> Text {
