@@ -843,6 +843,24 @@ test "imported days set the bar, which falls as the day runs out" {
   })
 }
 
+test "a number's imports count by their times, whichever is imported first" {
+  is_newest_first = each(false, true)
+  (early, late, due) = each(("the renewal", "thanks", 100), ("thanks", "the renewal", 10))
+  with_one_interruption(() => {
+    imports = ["IMPORT 2027-01-07 14:00 +1200 {early}", "IMPORT 2027-01-07 16:00 +1200 {late}"]
+    set_up(["DEAL bolt renewal 90"])
+    for i in 0..2 {
+      set_up([imports[if is_newest_first { 1 - i } else { i }]])
+    }
+
+    for _ in 0..2 {
+      expect scores_on("2027-01-07") == if is_newest_first { [10, due] } else { [due, 10] }
+      expect bars_by_hour() == [due, due, due, due, due, 1, 1, 1] and shown_bar() == "bar {due}"
+      cut_power_and_restart()
+    }
+  })
+}
+
 // ## The summary
 
 test "the summary compares the day with hindsight, by the allowance that the day had" {
