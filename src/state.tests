@@ -379,6 +379,30 @@ test "the bar is that of a past in which the forgotten calls never came" (events
   expect reports.bar_lines(state, day(4)) == reports.bar_lines(pruned, day(4))
 }
 
+// A past call from one of two numbers. Few enough differ that they often share a day and a minute.
+data Past { is_older: Bool, is_stranger: Bool, when: Small, story: Small }
+
+fn Past.arrival(self) -> Arrival {
+  story = ["", "deal", "a40", "a90 deal"][@story]
+  arrival(day(Int(not @is_older)), 8 + 2 * @when, if @is_stranger { "+777" } else { "+10" }, story)
+}
+
+type PhoneLog = List<Past> where it.size <= 40
+
+test "a phone log gives the same scores and bars in any order as it does oldest first" (
+  log: PhoneLog,
+) {
+  var state = sample(3), in_order = sample(3)
+  for past in log { state.import_call(past.arrival()) }
+  for past in log.sorted_by(past => past.when) { in_order.import_call(past.arrival()) }
+
+  for date in [monday, day(1)] {
+    expect state.log.calls_on(date).sorted_by(call => call.minute) == in_order.log.calls_on(date)
+  }
+
+  expect reports.bar_lines(state, day(2)) == reports.bar_lines(in_order, day(2))
+}
+
 test "over three months, it comes close to hindsight and far ahead of first come, first served" {
   var state = State {}, rng = random.new(1), won = 0, possible = 0, first_come = 0
   numbers = List.filled_by(200, i => phone_number.parse("+{i}"))
