@@ -15,6 +15,7 @@
 9. With all else the same, being out for more of the day never raises the bar.
 10. A forgotten call never counts toward the forecast again, and no other number's calls are forgotten with it.
 11. FORGET changes nothing that CALLS or MESSAGES shows.
+12. With all else the same, the order in which I import calls of different minutes changes no score and no bar, if the log has room for them.
 
 ## Other rules
 - Callers come through a text gateway, which vouches for their numbers. There's no audio.
@@ -36,8 +37,8 @@
 - A call is always-connect for as long as it lasts, if its number was on the list when it came. One that finds the line taken is logged as `busy`, and STATUS says `phone busy` during any call.
 - A call that can't be saved, or that the log has no room for, is missing from CALLS and the summary, and isn't held against a later one. An always-connect call rings anyway.
 - A past day counts toward the forecast only if somebody called, even somebody who has been forgotten since, so that holidays and outages don't look like quiet days.
-- A call keeps the score that it got when it came or was imported, whatever happens to the book afterward.
-- Imported calls are taken to have come in the order that they're imported, which decides which of a number's calls is a repeat.
+- A call keeps the score that it got when it came or was imported, whatever happens to the book afterward. Only an import for earlier on its date can lower it, and only if it was imported too.
+- A screened call is limited by all of its number's calls on that date, even one with a later time, as there can be once the clock has been put back.
 - Two names are the same account if they have the same words, whatever their case and punctuation. So `c++` and `c#` are the same, and adding one replaces the other, but `wal-mart` and `walmart` aren't.
 - Her hours can't run past midnight, and nor can a plan.
 - A call is judged by the minute when it arrived, and by the plans that she had made by then. So one that's still being saved when she goes out is under way, and rings.

@@ -47,6 +47,8 @@ Connect twice with any line client, such as `nc 127.0.0.1 7000`. Here, what's ty
 
 **The bar.** Each number's first call on each of the last 20 working days is taken to have a 1 in 20 chance of coming again today, at the same time (or 1 in n, with only n days to go on). It's dropped if she'll be out at that minute, and no later call from that number takes its place: the forecast doesn't expect a caller who finds her out to try again. The bar is what the rest of the day could be expected to lose by having one interruption fewer, and is never under 1. So it falls as the hours pass, and rises as interruptions are spent. With no history, any call that scores is good enough, so IMPORT an old phone log if there is one.
 
+**Imports** can come in any order. A number's calls count by their times, and within one minute by the order logged. That decides which is its first in the forecast, and which limit an import's score. So an import may lower that number's imports for later on that date. A screened call's score never changes, and CALLS lists calls in the order logged.
+
 **The call.** An ordinary call rings if it reaches the bar in her hours while she's free and not out, and that number hasn't already interrupted her that day. A ring spends an interruption, and lasts 30 seconds. People on the always-connect list ring whenever she's free, at any hour, and spend nothing. An ordinary call that comes in her hours while one of theirs has the line, or finds that one has just taken it, is logged as `engaged`. Anyone who doesn't get through can leave a message.
 
 **Plans** tell the relay when she'll be out, so that no interruption is saved for a caller who'll come then. `OUT fri 13:00 17:00 team` is for every Friday, and `OUT today 14:00 14:30 dentist` for one date. `IN today 15:00 16:00` lifts weekly plans for those minutes, but never a dated OUT, and doesn't extend her hours. Plans may overlap, and one for a date goes once that day is over. Changing them changes the bar at once, but never a logged call.

@@ -4,7 +4,7 @@ import time { Date }
 import server/store
 import ./budget { Allowance, Budget }
 import ./forecast { Forecast, Prospect }
-import ./hours { Hours }
+import ./hours { Hours, Minute }
 import ./phone_number { Number }
 import ./points { Score }
 import ./refusal { Refusal }
@@ -118,8 +118,9 @@ pub proof fn forecast_ignores_today(a: CallLog, b: CallLog, today: Date, schedul
 }
 
 // Only a number's first call in her hours counts, or a redialer would look like a crowd and raise
-// the bar for everyone.
-fn prospects_among(calls: [Call], schedule: Hours) -> List<Prospect> {
+// the bar for everyone. That goes by their times, and within a minute by the order logged.
+fn prospects_among(take calls: List<Call>, schedule: Hours) -> List<Prospect> {
+  calls.sort_by_int(call => call.minute)
   var prospects = List<Prospect>(), seen = Set<Number>()
   for call in calls {
     number = call.number else continue
@@ -231,6 +232,53 @@ fn CallLog.make_room_for(edit self, date: Date) fails Refusal {
   prove every id: CallId { id.0 != oldest or @calls.row(id) is none }
 }
 
+// Holds the number's imports from later on that date to the score of a call at `minute`.
+pub fn CallLog.lower_later_imports(
+  edit self,
+  date: Date,
+  minute: Minute,
+  number: Number?,
+  score: Score,
+) {
+  claim identical(self, CallLog { ..old self, calls: @calls })
+  claim every id: CallId {
+    @calls.row(id)
+      == if id.0 == date {
+        (old self).lowered(id, minute, number, score)
+      } else {
+        (old @calls).row(id)
+      }
+  }
+
+  claim if (old self).pays_for_rings() { @pays_for_rings() }
+
+  ids = @calls.all().under(date).keys()
+  for done, id in ids {
+    invariant identical(self, CallLog { ..old self, calls: @calls })
+    invariant every other: CallId {
+      @calls.row(other)
+        == if ids[..done].has(other) {
+          (old self).lowered(other, minute, number, score)
+        } else {
+          (old @calls).row(other)
+        }
+    }
+
+    is_too_high = @calls.read(id, call => {
+      is_later_import = call.number == number and call.minute > minute and call.verdict is :imported
+      is_later_import and call.score > score
+    })
+
+    if is_too_high == true {
+      _ = @calls.update(id, call => { call.score = score })
+    }
+  }
+
+  prove every day: Date { @rings_on(day) == (old self).rings_on(day) } by {
+    rings_differ_at(old self, self, day, 0)
+  }
+}
+
 // Corrects a call that was logged as ringing, but then didn't.
 pub fn CallLog.withdraw_ring(edit self, id: CallId, verdict: Verdict) {
   require verdict is not :rang
@@ -337,13 +385,32 @@ pub spec fn CallLog.has_no_future_slates(self) -> Bool {
   }
 }
 
-// None of this number's calls on that date scored less than `score`.
-pub spec fn CallLog.has_no_score_under(self, score: Score, date: Date, number: Number?) -> Bool {
+// A new call is limited by all of its number's calls on its date, but an import only by those that
+// weren't later in the day.
+pub spec fn CallLog.limits(self, id: CallId, date: Date, new: Call) -> Bool {
+  id.0 == date
+    and @calls.row(id) is some(call)
+    and call.number == new.number
+    and if new.verdict is :imported { call.minute <= new.minute }
+}
+
+pub spec fn CallLog.is_within_limits(self, date: Date, new: Call) -> Bool {
   every id: CallId {
-    if id.0 == date and @calls.row(id) is some(call) and call.number == number {
-      score <= call.score
-    }
+    if @limits(id, date, new) and @calls.row(id) is some(call) { new.score <= call.score }
   }
+}
+
+// What a logged call becomes when one is imported for its date, with that minute, number and score.
+pub spec fn CallLog.lowered(
+  self,
+  id: CallId,
+  minute: Minute,
+  number: Number?,
+  score: Score,
+) -> Call? {
+  call = try @calls.row(id)
+  is_held = call.verdict is :imported and call.number == number and minute < call.minute
+  if is_held { Call { ..call, score: min(call.score, score) } } else { call }
 }
 
 // Each day has spent one interruption for every ordinary call that's logged as ringing.

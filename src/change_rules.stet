@@ -30,20 +30,24 @@ pub proof fn a_new_log_pays_for_rings() { claim State {}.log.pays_for_rings() }
 
 // ## Scores
 
-// A logged call keeps its number and its score for as long as its day is kept.
+// A logged call keeps its number and its score for as long as its day is kept, except that an
+// import's score may fall.
 spec fn keeps_scores(before: CallLog, after: CallLog) -> Bool {
   every id: CallId {
     if before.calls.row(id) is some(was) and not after.has_erased(before, id.0) {
-      after.calls.row(id) is some(call) and call.number == was.number and call.score == was.score
+      may_fall = was.verdict is :imported
+      after.calls.row(id) is some(call)
+        and call.number == was.number
+        and (call.score == was.score or (may_fall and call.score < was.score))
     }
   }
 }
 
-// A new call scores no more than any that its number has already made that day.
+// A new call scores no more than any of its number's that limit it.
 spec fn repeats_score_no_more(before: CallLog, after: CallLog) -> Bool {
   every id: CallId {
     if before.calls.row(id) is none and after.calls.row(id) is some(call) {
-      before.has_no_score_under(call.score, id.0, call.number)
+      before.is_within_limits(id.0, call)
     }
   }
 }

@@ -180,7 +180,8 @@ pub inline fn State.screen(edit self, arrival: Arrival, presence: Presence) -> S
   claim if succeeds {
     @log.calls.row(result.id) is some(call)
       and is_record_of(arrival, result.id, call)
-      and (old self).is_due(arrival, call.score)
+      and (old self).is_due(arrival.at.date, call)
+      and call.verdict is not :imported
       and (call.score, call.verdict) == (result.score, result.verdict)
   }
 
@@ -247,19 +248,28 @@ pub inline fn State.screen(edit self, arrival: Arrival, presence: Presence) -> S
 
 // Logs a call that came before the relay was in use, so that the forecast can learn from it.
 pub inline fn State.import_call(edit self, arrival: Arrival) fails Refusal {
-  // It's scored as any other call is, and isn't taken to have rung.
+  // It gets the score that it's due, and isn't taken to have rung.
   claim if succeeds {
     any id: CallId {
       (old @log).calls.row(id) is none
         and @log.calls.row(id) is some(call)
         and is_record_of(arrival, id, call)
-        and (old self).is_due(arrival, call.score)
+        and (old self).is_due(arrival.at.date, call)
         and call.verdict is :imported
+        and every other: CallId {
+          // Its number's imports for later that day are held to it, and no other call changes.
+          other == id
+            or other.0 != id.0
+            or @log.calls.row(other)
+              == (old @log).lowered(other, call.minute, call.number, call.score)
+        }
     }
   }
 
   Arrival { at, number, business, is_always } = arrival
-  score = @score(arrival, @log.calls_on(at.date))
+  var earlier = @log.calls_on(at.date)
+  earlier.retain(call => call.minute <= at.minute)
+  score = @score(arrival, earlier)
   call = Call {
     minute: at.minute,
     number,
@@ -272,13 +282,14 @@ pub inline fn State.import_call(edit self, arrival: Arrival) fails Refusal {
   }
 
   _ = @log.add(at.date, @allowance, call, @book.knows(number))
+  @log.lower_later_imports(at.date, at.minute, number, score)
 }
 
 // A withheld number scores nothing, since its repeat calls couldn't be told from first ones.
-// `today` includes forgotten calls, because calling again must never raise a score (NOTES.md).
-fn State.score(self, arrival: Arrival, today: [Call]) -> Score {
+// `earlier` includes forgotten calls, because calling again must never raise a score (NOTES.md).
+fn State.score(self, arrival: Arrival, earlier: [Call]) -> Score {
   number = arrival.number else return 0
-  screening.limit_repeat(@book.score(number, arrival.business), number, today)
+  screening.limit_repeat(@book.score(number, arrival.business), number, earlier)
 }
 
 pub fn State.withdraw_ring(edit self, id: CallId, verdict: Verdict) {
@@ -302,20 +313,17 @@ spec fn is_record_of(arrival: Arrival, id: CallId, call: Call) -> Bool {
     and call.is_always == arrival.is_always
 }
 
-// A call is due the least of what a first call would score and what its number has scored that day.
-spec fn State.is_due(self, arrival: Arrival, score: Score) -> Bool {
-  number = arrival.number else return score == 0
-  first_score = @book.score(number, arrival.business)
+// A new call is due the least of what a first call would score and what those that limit it did.
+spec fn State.is_due(self, date: Date, new: Call) -> Bool {
+  number = new.number else return new.score == 0
+  first_score = @book.score(number, new.business)
   is_an_earlier_score = any id: CallId {
-    id.0 == arrival.at.date
-      and @log.calls.row(id) is some(call)
-      and call.number == number
-      and call.score == score
+    @log.limits(id, date, new) and @log.calls.row(id)?.score == new.score
   }
 
-  score <= first_score
-    and @log.has_no_score_under(score, arrival.at.date, number)
-    and (score == first_score or is_an_earlier_score)
+  new.score <= first_score
+    and @log.is_within_limits(date, new)
+    and (new.score == first_score or is_an_earlier_score)
 }
 
 spec fn State.has_interrupted(self, arrival: Arrival) -> Bool {

@@ -330,7 +330,9 @@ test "the bar is that of a past without the first calls that she's out for, and 
     state.import_call(call)
 
     // A withheld call keeps its day in the count, and adds nothing to the forecast.
-    is_kept = seen.add((age, caller)) and not ends.any((from, to) => from <= 9 + 2 * when < to)
+    is_first = not history.any(past => (past.0, past.1) == (age, caller) and past.2 < when)
+      and seen.add((age, caller))
+    is_kept = is_first and not ends.any((from, to) => from <= 9 + 2 * when < to)
     pruned.import_call(if is_kept { call } else { Arrival { ..call, number: none } })
   }
 
