@@ -1377,6 +1377,34 @@ test "a call that's imported after FORGET is its number's first, until the next 
   })
 }
 
+test "a bad import is put right by forgetting its number and importing it again" {
+  is_forgotten = each(false, true)
+  with_one_interruption(() => {
+    set_up(["IMPORT 2027-01-07 14:00 +1400 hi", "ACCOUNT dale 900 +1400"])
+    if is_forgotten { set_up(["FORGET +1400"]) }
+    set_up(["IMPORT 2027-01-07 14:00 +1400 hi"])
+    expect scores_on("2027-01-07") == if is_forgotten { [0, 900] } else { [0, 0] }
+    expect shown_bar() == if is_forgotten { "bar 900" } else { "bar 1" }
+  })
+}
+
+test "a forgotten call that was screened still limits later calls, imported or not" {
+  with_one_interruption(() => {
+    set_up(["DEAL bolt renewal 90"])
+    ring("first", "+1200")
+    expect send("rep", "DECLINE") == "OK\n* ENDED"
+    set_up(["FORGET +1200"])
+    redial("+1200 the renewal", 1)
+
+    sign_in_at("2027-01-09", "10:00")
+    set_up([
+      "IMPORT 2027-01-08 12:00 +1200 the renewal",
+      "IMPORT 2027-01-08 09:30 +1200 the renewal",
+    ])
+    expect scores_on("2027-01-08") == [10, 10, 10, 100]
+  })
+}
+
 test "a forgotten call that rang keeps its points and its message" {
   on_friday(() => {
     ring("acme", "+1100")
