@@ -405,6 +405,61 @@ test "a phone log gives the same scores and bars in any order as it does oldest 
   expect reports.bar_lines(state, day(2)) == reports.bar_lines(in_order, day(2))
 }
 
+type Entry = imported(Past) | screened(Past) | forget(is_stranger: Bool)
+type Entries = List<Entry> where it.size <= 40
+
+data Scored { past: Past, is_imported: Bool, is_forgotten: Bool = false, score: Int }
+
+// Rule 4 in the ticket's words. `new` comes with what a first call would score.
+fn add_scored(edit log: List<Scored>, take new: Scored) {
+  for logged in log {
+    if not logged.past.shares_number_and_date(new.past) { continue }
+    is_void = logged.is_imported and logged.is_forgotten
+    if new.is_imported and (is_void or logged.past.when > new.past.when) { continue }
+    new.score = min(new.score, logged.score)
+  }
+
+  for edit logged in log {
+    is_later = logged.past.shares_number_and_date(new.past) and logged.past.when > new.past.when
+    if is_later and new.is_imported and logged.is_imported and not logged.is_forgotten {
+      logged.score = min(logged.score, new.score)
+    }
+  }
+
+  log.push(new)
+}
+
+fn Past.shares_number_and_date(self, other: Past) -> Bool {
+  (@is_stranger, @is_older) == (other.is_stranger, other.is_older)
+}
+
+test "whatever is imported, screened and forgotten, each call has the score of a plain model" (
+  entries: Entries,
+) {
+  var state = sample(3), model = List<Scored>()
+  for entry in entries {
+    match entry {
+      :imported(past) | :screened(past) => {
+        is_imported = entry is :imported(_)
+        state.log_call(past.arrival(), if is_imported { none } else { Presence.free })
+        scores = if past.is_stranger { [0, 0, 20, 47] } else { [10, 15, 20, 47] }
+        add_scored(edit model, Scored { past, is_imported, score: scores[past.story] })
+      }
+      :forget(is_stranger) => {
+        state.forget(if is_stranger { "+777" } else { "+10" }) catch :missing {}
+        for edit logged in model {
+          if logged.past.is_stranger == is_stranger { logged.is_forgotten = true }
+        }
+      }
+    }
+  }
+
+  for date in [monday, day(1)] {
+    due = model.filter(logged => logged.past.arrival().at.date == date).map(logged => logged.score)
+    expect state.log.calls_on(date).map(call => Int(call.score)) == due
+  }
+}
+
 test "over three months, it comes close to hindsight and far ahead of first come, first served" {
   var state = State {}, rng = random.new(1), won = 0, possible = 0, first_come = 0
   numbers = List.filled_by(200, i => phone_number.parse("+{i}"))
