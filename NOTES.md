@@ -1,13 +1,13 @@
 # Notes
 
 ## Open questions
-- Should FORGET lift rule 4 for the rest of that day? Its ticket takes a forgotten number's next call "as its first", which could score more than the number did earlier that day. Rule 4 forbids that, and the ticket doesn't name it, so the rule is kept: a forgotten call still limits its number's later scores on its own date. That goes for imports too, so a call that's imported again for the same date can't score more than the mistaken one did.
+None.
 
 ## Rules that must always hold
 1. Ordinary calls never ring my phone more often than the day's allowance, even if they come at once or the server crashes.
 2. People on my always-connect list ring through whenever I'm free, whatever my plans, and cost me none of the allowance.
 3. At the same hour, and whatever my plans, having more interruptions left never raises the bar.
-4. Calling again never gets anyone a better score than they had earlier that day, or than a first call would get, even if I forget them in between.
+4. Calling again never gets anyone a better score than they had earlier that day, or than a first call would get, even if I forget them in between. The one exception is that a forgotten import limits no new import, and keeps its own score.
 5. A message that the caller was told is saved stays until I delete it, and none is removed to make room. No flood of strangers' messages keeps a number in my book from leaving one.
 6. I have one call at a time. Only that caller hears me, and an ANSWER or DECLINE that names a number never touches a call from any other. No caller is told my accounts, my plans, their score or the bar, except that with 10,000 messages waiting, callers can tell whether I know their own number.
 7. My summary's "best in hindsight" really is the best that the allowance could have bought, and never counts an `engaged` call.

@@ -49,6 +49,8 @@ Connect twice with any line client, such as `nc 127.0.0.1 7000`. Here, what's ty
 
 **Imports** can come in any order. A number's calls count by their times, and within one minute by the order logged. That decides which is its first in the forecast, and which limit an import's score. So an import may lower that number's imports for later on that date. A screened call's score never changes, and CALLS lists calls in the order logged.
 
+**Fill the book before importing,** since an import is scored by the book as it is then. To redo one, put the book right, FORGET the number, and import its calls again: all that should count, since FORGET covers every date. A forgotten import limits no new import, and stays in CALLS with its own score.
+
 **The call.** An ordinary call rings if it reaches the bar in her hours while she's free and not out, and that number hasn't already interrupted her that day. A ring spends an interruption, and lasts 30 seconds. People on the always-connect list ring whenever she's free, at any hour, and spend nothing. An ordinary call that comes in her hours while one of theirs has the line, or finds that one has just taken it, is logged as `engaged`. Anyone who doesn't get through can leave a message.
 
 **Plans** tell the relay when she'll be out, so that no interruption is saved for a caller who'll come then. `OUT fri 13:00 17:00 team` is for every Friday, and `OUT today 14:00 14:30 dentist` for one date. `IN today 15:00 16:00` lifts weekly plans for those minutes, but never a dated OUT, and doesn't extend her hours. Plans may overlap, and one for a date goes once that day is over. Changing them changes the bar at once, but never a logged call.
@@ -57,7 +59,7 @@ While she's out, an ordinary call in her hours goes to voicemail like any other,
 
 **Forgetting a caller.** Send `FORGET +15550100` when a number is done calling, as when its deal has closed, or the bar will go on saving interruptions for it for up to 20 working days. Use it too after importing a call by mistake. **It can't be undone,** and it covers all of that number's logged calls so far, not just the mistaken one. They leave the forecast at once, though their days still count. The number's next call is taken as its first, and can ring even if it has already interrupted her that day. Calls that come or are imported afterward count as usual.
 
-The record stays: CALLS and SUMMARY still show forgotten calls, they keep their places in the log, and her book, plans and messages are left alone. An interruption that one spent stays spent, and it still limits that number's later scores on its own date.
+The record stays: CALLS and SUMMARY still show forgotten calls, they keep their places in the log, and her book, plans and messages are left alone. An interruption that one spent stays spent, and one that was screened still limits that number's later calls on its own date, imported or not.
 
 **Hindsight** gives the day's allowance to the best callers, one call each, leaving out calls that came after hours, came while she was out or away, or were `engaged`. A number that calls again after a FORGET is a new caller. It takes ordinary calls to last no time, so it may count two that overlapped. The summary marks each choice `right`, `regret` or `missed`.
 

@@ -232,7 +232,8 @@ fn CallLog.make_room_for(edit self, date: Date) fails Refusal {
   prove every id: CallId { id.0 != oldest or @calls.row(id) is none }
 }
 
-// Holds the number's imports from later on that date to the score of a call at `minute`.
+// Holds the number's imports from later on that date to the score of a call at `minute`. A
+// forgotten one keeps its score.
 pub fn CallLog.lower_later_imports(
   edit self,
   date: Date,
@@ -266,7 +267,7 @@ pub fn CallLog.lower_later_imports(
 
     is_too_high = @calls.read(id, call => {
       is_later_import = call.number == number and call.minute > minute and call.verdict is :imported
-      is_later_import and call.score > score
+      is_later_import and call.score > score and not @is_forgotten(call)
     })
 
     if is_too_high == true {
@@ -386,12 +387,14 @@ pub spec fn CallLog.has_no_future_slates(self) -> Bool {
 }
 
 // A new call is limited by all of its number's calls on its date, but an import only by those that
-// weren't later in the day.
+// weren't later in the day, and by no forgotten import.
 pub spec fn CallLog.limits(self, id: CallId, date: Date, new: Call) -> Bool {
   id.0 == date
     and @calls.row(id) is some(call)
     and call.number == new.number
-    and if new.verdict is :imported { call.minute <= new.minute }
+    and if new.verdict is :imported {
+      call.minute <= new.minute and (call.verdict is not :imported or not @is_forgotten(call))
+    }
 }
 
 pub spec fn CallLog.is_within_limits(self, date: Date, new: Call) -> Bool {
@@ -410,7 +413,11 @@ pub spec fn CallLog.lowered(
 ) -> Call? {
   call = try @calls.row(id)
   is_held = call.verdict is :imported and call.number == number and minute < call.minute
-  if is_held { Call { ..call, score: min(call.score, score) } } else { call }
+  if is_held and not @is_forgotten(call) {
+    Call { ..call, score: min(call.score, score) }
+  } else {
+    call
+  }
 }
 
 // Each day has spent one interruption for every ordinary call that's logged as ringing.

@@ -30,12 +30,12 @@ pub proof fn a_new_log_pays_for_rings() { claim State {}.log.pays_for_rings() }
 
 // ## Scores
 
-// A logged call keeps its number and its score for as long as its day is kept, except that an
-// import's score may fall.
+// A logged call keeps its number and its score for as long as its day is kept, except that the
+// score of an import that she hasn't forgotten may fall.
 spec fn keeps_scores(before: CallLog, after: CallLog) -> Bool {
   every id: CallId {
     if before.calls.row(id) is some(was) and not after.has_erased(before, id.0) {
-      may_fall = was.verdict is :imported
+      may_fall = was.verdict is :imported and not before.is_forgotten(was)
       after.calls.row(id) is some(call)
         and call.number == was.number
         and (call.score == was.score or (may_fall and call.score < was.score))

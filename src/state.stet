@@ -227,7 +227,7 @@ pub inline fn State.screen(edit self, arrival: Arrival, presence: Presence) -> S
 
   Arrival { at, number, business, is_always } = arrival
   today = @log.calls_on(at.date)
-  score = @score(arrival, today)
+  score = @score(arrival, today)  // Even a forgotten call limits it (rule 4 in NOTES.md).
   bar = if is_always { none } else { @bar(at) }
   slate = @log.slate_of(number)
   verdict = screening.decide(Facts {
@@ -268,7 +268,11 @@ pub inline fn State.import_call(edit self, arrival: Arrival) fails Refusal {
 
   Arrival { at, number, business, is_always } = arrival
   var earlier = @log.calls_on(at.date)
-  earlier.retain(call => call.minute <= at.minute)
+  earlier.retain(call => {
+    is_retracted = call.verdict is :imported and @log.is_forgotten(call)  // so that she can redo it
+    call.minute <= at.minute and not is_retracted
+  })
+
   score = @score(arrival, earlier)
   call = Call {
     minute: at.minute,
@@ -286,7 +290,6 @@ pub inline fn State.import_call(edit self, arrival: Arrival) fails Refusal {
 }
 
 // A withheld number scores nothing, since its repeat calls couldn't be told from first ones.
-// `earlier` includes forgotten calls, because calling again must never raise a score (NOTES.md).
 fn State.score(self, arrival: Arrival, earlier: [Call]) -> Score {
   number = arrival.number else return 0
   screening.limit_repeat(@book.score(number, arrival.business), number, earlier)
