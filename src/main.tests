@@ -705,6 +705,78 @@ test "whatever fails, one interruption never pays for two rings" {
   })
 }
 
+// ## Behind a call that doesn't ring
+
+// Places a call while saves are slow, and doesn't wait for its reply.
+fn start_call(connection: Str, call: Str) {
+  expect send(connection, "LOGIN {gateway_token}") == "OK gateway"
+  expect write_bytes(connection, "CALL {call}\n", 100ms).bytes() == ""
+}
+
+// Returns what CALLS lists, and what STATUS says is left.
+fn calls_and_left() -> List<Text> {
+  _ = receive("rep")
+  (calls, status) = (send("rep", "CALLS"), send("rep", "STATUS"))
+  (calls.lines()[1..] + [status.lines()[5]]).map(line => "{line}")
+}
+
+test "a caller who hangs up during the save doesn't turn the next one away" {
+  (allowance, first, score) = each((1, "+1200", 10), (5, "+1100", 100))
+  with_one_interruption(() => {
+    set_up(["ALLOWANCE {allowance}"])
+    set_disk_fault(:slow(2s))
+    start_call("first", "{first} hi")
+    close("first")
+    start_call("second", "+1100 hi")
+    wait(10s)
+    expect receive("second") == "OK ringing"
+    expect calls_and_left() == [
+      "10:00 {first} gone score={score} bar=1 (hi)",
+      "10:00 +1100 rang score=100 bar=1 (hi)",
+      "left {allowance - 1}",
+    ]
+  })
+}
+
+test "a caller who stays on the line during the save keeps the last interruption" {
+  with_one_interruption(() => {
+    set_disk_fault(:slow(2s))
+    start_call("first", "+1200 hi")
+    start_call("second", "+1100 hi")
+    wait(10s)
+    expect receive("first") == "OK ringing" and receive("second") == "OK voicemail"
+    expect calls_and_left()[1..] == ["10:00 +1100 spent score=100 bar=none (hi)", "left 0"]
+  })
+}
+
+test "a caller who hangs up during the save doesn't raise the next one's bar" {
+  with_one_interruption(() => {
+    set_up(["ALLOWANCE 2", "ACCOUNT cole 40 +1300", "IMPORT 2027-01-07 14:00 +1100 hi"])
+    set_disk_fault(:slow(2s))
+    start_call("first", "+1200 hi")
+    close("first")
+    start_call("second", "+1300 hi")
+    wait(10s)
+    expect calls_and_left()[1..] == ["10:00 +1300 rang score=40 bar=1 (hi)", "left 1"]
+  })
+}
+
+test "a call that's refunded because she was no longer free doesn't turn the next one away" {
+  verdict = each("away", "engaged")
+  with_one_interruption(() => {
+    set_up(["ALWAYS +1900"])
+    set_disk_fault(:slow(5s))
+    start_call("first", "+1200 hi")
+    start_call("second", "+1100 hi")
+    if verdict == "away" { set_up(["AWAY"]) } else { ring("school", "+1900") }
+    wait(6s)
+    expect send("rep", if verdict == "away" { "READY" } else { "DECLINE" }).starts_with("OK")
+    wait(25s)
+    expect receive("second") == "OK ringing"
+    expect calls_and_left()[0] == "10:00 +1200 {verdict} score=10 bar=1 (hi)"
+  })
+}
+
 // ## Messages
 
 test "a message waits without interrupting her, until she deletes it" {
