@@ -777,6 +777,55 @@ test "a call that's refunded because she was no longer free doesn't turn the nex
   })
 }
 
+// `pause` is how many half saves pass before the call.
+data Dialer { who: Few, hangs_up: Bool, pause: Few }
+
+type Dialers = List<Dialer> where it.size <= 5
+
+test "callers who stay fare just as if those who hang up during a save had never called" (
+  dialers: Dialers,
+  allowance: Few,
+) {
+  callers = [("+1100", 100), ("+1200", 10), ("+1300", 40), ("+555", 0)]
+  on_friday(() => {
+    set_up(["ALLOWANCE {allowance}"])
+    set_disk_fault(:slow(500ms), optional: true)
+    for i, dialer in dialers {
+      wait(250ms * dialer.pause)
+      ending = if dialer.hangs_up { "\nHANGUP" } else { "" }
+      lines = "LOGIN {gateway_token}\nCALL {callers[dialer.who].0}{ending}\n"
+      _ = write_bytes("caller-{i}", lines, 10ms)
+    }
+
+    wait(15s)
+    logged = calls_and_left()
+    var rung: Int? = none
+    for i, dialer in dialers {
+      (number, score) = callers[dialer.who]
+      if dialer.hangs_up {
+        expect logged[i].starts_with("10:00 {number} ") and not logged[i].contains("rang")
+        continue
+      }
+
+      bar = [100, 40, 1].get(allowance - Int(rung is not none) - 1)
+      verdict = match bar {
+        _ if rung == dialer.who => "repeat"
+        none => "spent"
+        some(least) if score < least => "low"
+        else => if rung is none { "rang" } else { "busy" }
+      }
+
+      shown = if bar is some(least) { "{least}" } else { "none" }
+      expect logged[i] == "10:00 {number} {verdict} score={score} bar={shown} ()"
+      expect receive("caller-{i}")
+        .ends_with(if verdict == "rang" { "OK ringing" } else { "OK voicemail" })
+      if verdict == "rang" { rung = dialer.who }
+    }
+
+    expect logged[dialers.size..] == ["left {allowance - Int(rung is not none)}"]
+  })
+}
+
 // ## Messages
 
 test "a message waits without interrupting her, until she deletes it" {
