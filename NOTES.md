@@ -4,7 +4,7 @@
 None.
 
 ## Rules that must always hold
-1. Ordinary calls never ring my phone more often than the day's allowance, even if they come at once or the server crashes.
+1. Ordinary calls never ring my phone more often than the day's allowance, even if they come at once or the server crashes. One that never rang turns nobody away, unless the server stopped before its refund was saved.
 2. People on my always-connect list ring through whenever I'm free, whatever my plans, and cost me none of the allowance.
 3. At the same hour, and whatever my plans, having more interruptions left never raises the bar.
 4. Calling again never gets anyone a better score than they had earlier that day, or than a first call would get, even if I forget them in between. The one exception is that a forgotten import limits no new import, and keeps its own score.
@@ -25,7 +25,7 @@ None.
 - FORGET doesn't give back an interruption that the number has spent, since rule 1 counts every ring.
 - Hindsight takes a number's calls before and after a FORGET as two callers', since both could have rung. Otherwise the points won could pass the best of rule 7.
 - Forgotten calls still count toward their number's 50 places in a day's log.
-- FORGET doesn't end a ring or a call. One that's still being saved is forgotten too, and goes on as it was judged.
+- FORGET doesn't end a ring or a call. One that's still being saved, or waiting for its turn, is forgotten too, and goes on as it was judged.
 - A number whose calls have all left the log, with their days, is `missing` to FORGET.
 - "The same hour" in rule 3 is the same minute. The bar falls within an hour, so 10:55 with one interruption left can have a lower bar than 10:00 with two.
 - The forecast doesn't leave out those who have already called today, so an interruption may be saved for a regular who has already rung.
@@ -34,6 +34,7 @@ None.
 - A score that ties with the bar rings.
 - A new allowance applies at once. If it's less than the day has spent, nothing is left, and the summary shows what was spent as that day's allowance. Past days keep the allowance that they had, though one with no calls shows the current allowance, and an imported one shows the allowance when it was imported.
 - An ordinary call is charged to the date on which it arrived. It waits for as long as the save takes, and if it can't be saved, it goes to voicemail. A crash between the save and the ring loses that interruption. If she's no longer free once it's saved, it goes to voicemail and is refunded. If the caller has hung up by then, it's refunded and logged as `gone`, whoever has the line, and the summary may mark it `missed`.
+- A call that's waiting for its turn is in CALLS already, as `busy`, `repeat`, `spent` or `low`. It stays so if the server stops, or its new verdict can't be saved. When its turn comes, only what's left of the allowance, who has rung, her phone and its own hanging up are looked at again.
 - A call is always-connect for as long as it lasts, if its number was on the list when it came. One that finds the line taken is logged as `busy`, and STATUS says `phone busy` during any call.
 - A call that can't be saved, or that the log has no room for, is missing from CALLS and the summary, and isn't held against a later one. An always-connect call rings anyway.
 - A past day counts toward the forecast only if somebody called, even somebody who has been forgotten since, so that holidays and outages don't look like quiet days.
@@ -41,7 +42,7 @@ None.
 - A screened call is limited by all of its number's calls on that date, even one with a later time, as there can be once the clock has been put back.
 - Two names are the same account if they have the same words, whatever their case and punctuation. So `c++` and `c#` are the same, and adding one replaces the other, but `wal-mart` and `walmart` aren't.
 - Her hours can't run past midnight, and nor can a plan.
-- A call is judged by the minute when it arrived, and by the plans that she had made by then. So one that's still being saved when she goes out is under way, and rings.
+- A call is judged by the minute when it arrived, and by the plans that she had made by then. So one that's still being saved, or waiting for its turn, when she goes out is under way, and rings.
 - Outside her hours, a call is `closed` even if she's out, and STATUS still says `out until`.
 - DROP reads a plan's day and start as OUT and IN do, so `DROP in fri 13:00` gets `ERR date`. A plan whose day is over is `missing`.
 - A plan with several faults gets the first of `args`, `date`, `time`, `hours`, `past` and `full`.

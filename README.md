@@ -53,6 +53,8 @@ Connect twice with any line client, such as `nc 127.0.0.1 7000`. Here, what's ty
 
 **The call.** An ordinary call rings if it reaches the bar in her hours while she's free and not out, and that number hasn't already interrupted her that day. A ring spends an interruption, and lasts 30 seconds. People on the always-connect list ring whenever she's free, at any hour, and spend nothing. An ordinary call that comes in her hours while one of theirs has the line, or finds that one has just taken it, is logged as `engaged`. Anyone who doesn't get through can leave a message.
 
+**Refunds.** An interruption is saved to disk before her phone rings, and is refunded if by then the caller has hung up or she's no longer free. So that this costs nobody else their ring, ordinary calls take turns: each waits until those ahead of it have rung, been refunded or been turned away, and is still judged by the minute when it came. Always-connect callers never wait.
+
 **Plans** tell the relay when she'll be out, so that no interruption is saved for a caller who'll come then. `OUT fri 13:00 17:00 team` is for every Friday, and `OUT today 14:00 14:30 dentist` for one date. `IN today 15:00 16:00` lifts weekly plans for those minutes, but never a dated OUT, and doesn't extend her hours. Plans may overlap, and one for a date goes once that day is over. Changing them changes the bar at once, but never a logged call.
 
 While she's out, an ordinary call in her hours goes to voicemail like any other, and is logged as `out`, whatever is left and whatever her phone is doing. It still limits that number's later scores, and counts toward later days' forecasts. Always-connect callers still ring unless she says AWAY. A ring or call that's under way goes on, and once she's back, calls ring without a new READY. Meanwhile STATUS shows `bar none` and ends with `out until HH:MM`. A row of BARS whose time she's out for shows `out`.
@@ -105,7 +107,7 @@ The numbers are those of the rules in NOTES.md. What's "proved of every change" 
 
 **1. The allowance**
 - Proved: An ordinary call rings at most once, and only after its verdict and the interruption that pays for it have been saved. It's refunded only if it never rang, because by then she was busy or away, or the caller had hung up. A new allowance applies at once, and leaves logged past days alone.
-- Proved: An ordinary call is chosen to ring exactly when it reaches the bar, in her hours, while she's free and not out, and its number has no ordinary call logged as ringing that day, other than a forgotten one. A call that's about to be refunded still counts as ringing, so it can turn the next caller away though her phone never rang (see REVIEWS.md).
+- Proved: An ordinary call is chosen to ring exactly when it reaches the bar, in her hours, while she's free and not out, and its number has no ordinary call logged as ringing that day, other than a forgotten one.
 - Proved of every change: A day has spent one interruption for each ordinary call that's logged as ringing, and its spending never rises past the allowance that she set. A day starts with her allowance, and no change that logs or refunds a call alters it.
 - Checked on every save: Each day that the change touches has spent as many interruptions as it has ordinary calls logged as ringing.
 - Only tested: Which day it is, which times are in her hours, and noticing that a caller has hung up.
@@ -165,5 +167,5 @@ The whole server is also tested against a plain model of rules 1, 2, 4, 5, 8 and
 | state, call_log, inbox | What's saved |
 | change_rules | What's proved of every change to it |
 | hindsight, proofs/hindsight, reports | What she's shown |
-| switchboard, session | Her one line, and each connection's notices |
+| switchboard, session, turns | Her one line, each connection's notices, and whose turn it is to ring |
 | main, talk, wire, refusal, desk, commands, gateway | The protocol |

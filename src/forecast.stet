@@ -48,6 +48,11 @@ pub fn Forecast.bar(self, now: Minute, left: Allowance) -> Score? {
   @bars(now)[left - 1]
 }
 
+// Picks from what `Forecast.bars` returned.
+pub fn bar_among(bars: [Score], left: Allowance) -> Score? {
+  if left == 0 { none } else { bars[left - 1] }
+}
+
 // Returns the bars for one interruption left, for two, and so on.
 pub fn Forecast.bars(self, now: Minute) -> List<Score> {
   @interruption_values(now).map(value => max(value.ceil_div(millionths), 1))

@@ -15,6 +15,7 @@ import ./screening { Presence, Verdict }
 import ./session { Board, Session }
 import ./state { Arrival, database, save, Screened, State }
 import ./switchboard { Caller, Ending, SessionId, Switchboard }
+import ./turns { Turn }
 import ./wire { Request }
 
 const ring_time = 30s
@@ -30,7 +31,13 @@ pub fn serve(edit connection: listener.Connection, home: Zone) {
 
   // All that passes from the decision to the caller is whether her phone rang.
   claim never uses network except [wire.read_request, has_hung_up, attend, refuse]
-  claim never uses saved_state.Store except [parse_call, screen_and_save, refund, finish_call]
+  claim never uses saved_state.Store except [
+    parse_call,
+    screen_and_save,
+    rejudge_and_save,
+    refund,
+    finish_call,
+  ]
   claim before attend(_, _, _, is_ringing) { is_ringing == ring returned :free }
   claim before attend(_, _, blank, _) {
     any parse_call returned parsed {
@@ -78,7 +85,7 @@ fn carry_call(edit connection: listener.Connection, arrival: Arrival) {
 
   // Any other rings only once a verdict that it should has been saved.
   claim before ring(_, _, _) {
-    arrival.is_always or screen_and_save returned Screened { verdict: :rang, .. }
+    arrival.is_always or judge returned Screened { verdict: :rang, .. }
   }
 
   claim ring.calls.size <= 1
@@ -121,26 +128,23 @@ fn ring_if_worthy(
   arrival: Arrival,
 ) -> Bool {
   // One saved verdict pays for one ring at most.
-  claim ring.calls.size <= 1 and screen_and_save.calls.size == 1
-
-  // The call is judged by how the switchboard found her.
-  claim before screen_and_save(_, found) { Switchboard.presence returned found }
+  claim ring.calls.size <= 1 and judge.calls.size == 1
 
   // She's shown the score that was judged.
   claim before ring(_, _, worth) {
-    any screen_and_save returned screened { worth == "{screened.score}" }
+    any judge returned screened { worth == "{screened.score}" }
   }
 
   // She isn't rung for a caller who was found to have gone.
-  claim before ring(_, _, _) { has_hung_up returned false }
+  claim before ring(_, _, _) { last has_hung_up returned false }
 
   // The interruption is refunded only if that call never rang: its caller had gone, or it found her
   // busy or away. It's then engaged exactly if what it found was an always-connect call. No
   // other verdict is ever rewritten, so a call that found her out stays out of hindsight's reach.
   claim before refund(id, verdict) {
-    any screen_and_save returned screened { screened.id == id and screened.verdict is :rang }
+    any judge returned screened { screened.id == id and screened.verdict is :rang }
       and ring never returned :free
-      and if has_hung_up returned true {
+      and if last has_hung_up returned true {
         verdict is :gone
       } else {
         any ring returned found {
@@ -151,12 +155,13 @@ fn ring_if_worthy(
 
   claim result == ring returned :free
   claim if not result {
-    after screen_and_save(_, _) returned Screened { verdict: :rang, .. } { refund called }
+    after judge(_, _, _, _) returned Screened { verdict: :rang, .. } { refund called }
   }
 
   // The line isn't held during the save, or an always-connect caller could find it busy with a call
-  // that never rings.
-  screened = screen_and_save(arrival, session.presence()) catch refusal {
+  // that never rings. Only other ordinary calls wait, until this function returns.
+  turn = turns.join(caller)
+  screened = judge(edit connection, caller, turn, arrival) catch refusal {
     Log.line("a call went to voicemail, and may not have been logged: {refusal.name}")
     return false
   }
@@ -171,6 +176,38 @@ fn ring_if_worthy(
   if verdict is :rang { return true }
   refund(screened.id, verdict)
   false
+}
+
+// A call is logged as soon as it comes, which fixes its score and whether she was out. If others
+// are ahead of it, it's logged as if they had the line, and is looked at again when its turn comes.
+fn judge(
+  edit connection: listener.Connection,
+  caller: SessionId,
+  turn: Turn,
+  arrival: Arrival,
+) -> Screened fails Refusal {
+  // It's logged once, and the verdict is one that was saved.
+  claim screen_and_save.calls.size == 1 and rejudge_and_save.calls.size <= 1
+  claim if succeeds {
+    screen_and_save returned result or rejudge_and_save returned result
+  }
+
+  // It's judged by how the switchboard found her, unless she was free and it wasn't its turn.
+  claim before screen_and_save(_, found) {
+    Switchboard.presence returned found
+      or (found is :busy and Switchboard.presence returned :free and Turn.has_come returned false)
+  }
+
+  presence = session.presence()
+  if presence is not :free or turn.has_come() { return screen_and_save(arrival, presence) }
+  screened = screen_and_save(arrival, :busy)
+  if not screened.verdict.could_have_rung or not turn.wait() { return screened }
+
+  has_gone = has_hung_up(edit connection, caller)
+  rejudge_and_save(
+    screened,
+    if has_gone { :gone } else { screening.verdict_for(session.presence()) },
+  )
 }
 
 // Looks at what has arrived, without waiting or taking any of it.
@@ -202,6 +239,13 @@ fn screen_and_save(arrival: Arrival, presence: Presence) -> Screened fails Refus
 
     state.screen(arrival, presence)
   })
+}
+
+fn rejudge_and_save(screened: Screened, if_worthy: Verdict) -> Screened fails Refusal {
+  // Most verdicts stand, and a crowd of callers mustn't wait for a save each.
+  saved = database.state()
+  if saved.log.calls.get(screened.id) == saved.second_look(screened, if_worthy) { return screened }
+  save(state => state.rejudge(screened, if_worthy))
 }
 
 fn ring(id: SessionId, arrival: Arrival, worth: Str) -> Presence {

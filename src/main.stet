@@ -22,6 +22,7 @@ import ./session { Board }
 import ./state { database }
 import ./switchboard
 import ./talk
+import ./turns { Turns }
 
 // Her phone rings, and an interruption is refunded, only by the routes that gateway.stet has claims
 // about.
@@ -73,7 +74,7 @@ fn main() {
 
   home = zone.local(system.time_zone()) catch e { fail config.exit_error(2, "{e}") }
   data: Path = options.data?.path() else "data"
-  with saved_state.Store = database.open_in(data), Board = switchboard.new() {
+  with saved_state.Store = database.open_in(data), Board = switchboard.new(), Turns = turns.new() {
     database.upkeep().run(() => run_listener(options.listen, tokens, home))
   }
 }

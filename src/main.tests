@@ -777,6 +777,56 @@ test "a call that's refunded because she was no longer free doesn't turn the nex
   })
 }
 
+test "a call that waits for its turn goes by the minute, the plans and the book that it found" {
+  change = each(
+    "OUT today 10:00 11:00",
+    "OUT today 13:00 17:00",
+    "ACCOUNT acme 1 +1100",
+    "FORGET +1100",
+    "HOURS 11:00 12:00",
+  )
+  on_friday(() => {
+    set_disk_fault(:slow(2s))
+    start_call("first", "+1100 hi")
+    close("first")
+    start_call("second", "+1100 hi")
+    _ = write_bytes("rep", "{change}\n", 100ms)
+    set_clock("2027-01-08", "15:00")
+    wait(15s)
+    expect receive("second") == "OK ringing"
+    expect calls_and_left()[1..] == ["10:00 +1100 rang score=100 bar=100 (hi)", "left 0"]
+  })
+}
+
+test "neither an always-connect call nor one that finds her out waits for its turn" {
+  with_one_interruption(() => {
+    set_up(["ALWAYS +1900", "OUT today 10:01 11:00"])
+    set_disk_fault(:slow(10s))
+    start_call("first", "+1200 hi")
+    close("first")
+    set_clock("2027-01-08", "10:01")
+    start_call("second", "+1100 hi")
+    ring_and_give_up("school", "+1900")
+    _ = write_bytes("rep", "DROP out today 10:01\n", 100ms)
+    wait(20s)
+    expect receive("second") == "OK voicemail"
+    wait(20s)
+    expect calls_and_left()[1] == "10:01 +1100 out score=100 bar=none (hi)"
+  })
+}
+
+test "a crowd that isn't going to ring doesn't wait for a save each" {
+  with_one_interruption(() => {
+    set_disk_fault(:slow(5s))
+    for i in 0..10 { start_call("junk-{i}", "+55{i}") }
+
+    start_call("acme", "+1100")
+    wait(15s)
+    expect receive("acme") == "OK ringing"
+    for i in 0..10 { expect receive("junk-{i}") == "OK voicemail" }
+  })
+}
+
 // `pause` is how many half saves pass before the call.
 data Dialer { who: Few, hangs_up: Bool, pause: Few }
 

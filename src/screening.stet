@@ -42,6 +42,11 @@ pub fn Call.caller(self) -> (Number?, Int) { (@number, @slate) }
 
 pub fn Call.spent_an_interruption(self) -> Bool { @verdict is :rang and not @is_always }
 
+// It's an ordinary call that only other calls, or its score, have kept from ringing.
+pub fn Call.may_yet_ring(self) -> Bool {
+  not @is_always and @verdict is :repeat | :spent | :low | :busy
+}
+
 // Limits a score to what the same number has scored so far today, so that nobody gains by trying
 // one story after another.
 pub fn limit_repeat(score: Score, number: Number?, today: [Call]) -> Score {
@@ -103,9 +108,14 @@ pub fn decide(facts: Facts) -> Verdict {
   if not facts.is_in_hours { return :closed }
   if facts.is_out { return :out }
   if facts.presence is :away | :engaged { return verdict_for(facts.presence) }
-  if facts.has_interrupted { return :repeat }
-  least = facts.bar else return :spent
-  if facts.score < least { :low } else { verdict_for(facts.presence) }
+  weigh(facts.score, facts.bar, facts.has_interrupted, verdict_for(facts.presence))
+}
+
+// The part of an ordinary call's verdict that depends on the rings before it.
+pub fn weigh(score: Score, bar: Score?, has_interrupted: Bool, if_worthy: Verdict) -> Verdict {
+  if has_interrupted { return :repeat }
+  least = bar else return :spent
+  if score < least { :low } else { if_worthy }
 }
 
 // What becomes of a call that deserves to ring.

@@ -140,7 +140,13 @@ pub inline fn State.set_allowance(edit self, today: Date, allowance: Allowance) 
 // The changes are `inline` so that the proofs of `State.rules` see all that they do.
 
 pub data Arrival { at: When, number: Number?, business: Text, is_always: Bool }
-pub data Screened { id: CallId, score: Score, verdict: Verdict }
+
+pub data Screened {
+  id: CallId,
+  score: Score,
+  verdict: Verdict,
+  bars: List<Score>,  // An ordinary call's bar when it came, for each count of interruptions left.
+}
 
 // Reads a caller's number, followed by their business.
 pub fn State.parse_arrival(self, at: When, text: Str) -> Arrival fails Refusal {
@@ -228,7 +234,8 @@ pub inline fn State.screen(edit self, arrival: Arrival, presence: Presence) -> S
   Arrival { at, number, business, is_always } = arrival
   today = @log.calls_on(at.date)
   score = @score(arrival, today)  // Even a forgotten call limits it (rule 4 in NOTES.md).
-  bar = if is_always { none } else { @bar(at) }
+  bars: List<Score> = if is_always { [] } else { @forecast(at.date).bars(at.minute) }
+  bar = if is_always { none } else { forecast.bar_among(bars, @budget_on(at.date).left()) }
   slate = @log.slate_of(number)
   verdict = screening.decide(Facts {
     is_always,
@@ -243,7 +250,26 @@ pub inline fn State.screen(edit self, arrival: Arrival, presence: Presence) -> S
   })
 
   call = Call { minute: at.minute, number, slate, business, is_always, score, bar, verdict }
-  Screened { id: @log.add(at.date, @allowance, call, @book.knows(number)), score, verdict }
+  Screened { id: @log.add(at.date, @allowance, call, @book.knows(number)), score, verdict, bars }
+}
+
+// Returns the logged call as it would be judged now that those ahead of it are settled. All else
+// is as the call found it, whatever she has planned or forgotten since.
+pub fn State.second_look(self, screened: Screened, if_worthy: Verdict) -> Call {
+  date = screened.id.0
+  call = @log.calls.get(screened.id) else panic("the call was just logged")
+  bar = forecast.bar_among(screened.bars, @budget_on(date).left())
+  has_interrupted = @log.calls.all().under(date).any(row => {
+    row.read(other => other.spent_an_interruption() and other.caller() == call.caller())
+  })
+
+  Call { ..call, bar, verdict: screening.weigh(call.score, bar, has_interrupted, if_worthy) }
+}
+
+pub inline fn State.rejudge(edit self, screened: Screened, if_worthy: Verdict) -> Screened {
+  call = @second_look(screened, if_worthy)
+  @log.revise(screened.id, call.bar, call.verdict)
+  Screened { ..screened, verdict: call.verdict }
 }
 
 // Logs a call that came before the relay was in use, so that the forecast can learn from it.
