@@ -876,6 +876,41 @@ test "callers who stay fare just as if those who hang up during a save had never
   })
 }
 
+// +1100 calls and hangs up. The disk saves the call, and then fails, and goes on failing.
+fn fail_a_refund(outage: Duration) {
+  set_disk_fault(:error_after(1))
+  expect dial("first", "+1100 hi\nHANGUP") == "OK voicemail\nOK"
+  wait(outage)
+}
+
+test "a refund that can't be saved is made once the disk is well, and the caller can ring" {
+  with_one_interruption(() => {
+    fail_a_refund(2s)
+    set_disk_fault(:ok)
+    expect dial("second", "+1100 hi") == "OK ringing"
+    expect calls_and_left() == [
+      "10:00 +1100 gone score=100 bar=1 (hi)",
+      "10:00 +1100 rang score=100 bar=1 (hi)",
+      "left 0",
+    ]
+    expect send("rep", "SUMMARY").lines()[2] == "interruptions: 1 of 1"
+  })
+}
+
+test "a refund that can't be saved is made by itself, on the call's own date" {
+  date = each("2027-01-08", "2027-01-11")
+  with_one_interruption(() => {
+    fail_a_refund(each(2s, 5m))
+    expect dial("meanwhile", "+1200") == "OK voicemail"
+    if date != "2027-01-08" { sign_in_at(date, "10:00") }
+    set_disk_fault(:ok)
+    wait(3s)
+    expect send("rep", "CALLS 2027-01-08") == "OK 1\n10:00 +1100 gone score=100 bar=1 (hi)"
+    expect send("rep", "SUMMARY 2027-01-08").lines()[2] == "interruptions: 0 of 1"
+    expect send("rep", "STATUS").lines()[5] == "left 1"
+  })
+}
+
 // ## Messages
 
 test "a message waits without interrupting her, until she deletes it" {
