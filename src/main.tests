@@ -832,26 +832,37 @@ data Dialer { who: Few, hangs_up: Bool, pause: Few }
 
 type Dialers = List<Dialer> where it.size <= 5
 
+const numbers_and_scores: List<(Text, Int)> = [
+  ("+1100", 100),
+  ("+1200", 10),
+  ("+1300", 40),
+  ("+555", 0),
+]
+
+fn Dialer.place_call(self, connection: Str) {
+  wait(250ms * @pause)
+  ending = if @hangs_up { "\nHANGUP" } else { "" }
+  _ = write_bytes(
+    connection,
+    "LOGIN {gateway_token}\nCALL {numbers_and_scores[@who].0}{ending}\n",
+    10ms,
+  )
+}
+
 test "callers who stay fare just as if those who hang up during a save had never called" (
   dialers: Dialers,
   allowance: Few,
 ) {
-  callers = [("+1100", 100), ("+1200", 10), ("+1300", 40), ("+555", 0)]
   on_friday(() => {
     set_up(["ALLOWANCE {allowance}"])
     set_disk_fault(:slow(500ms), optional: true)
-    for i, dialer in dialers {
-      wait(250ms * dialer.pause)
-      ending = if dialer.hangs_up { "\nHANGUP" } else { "" }
-      lines = "LOGIN {gateway_token}\nCALL {callers[dialer.who].0}{ending}\n"
-      _ = write_bytes("caller-{i}", lines, 10ms)
-    }
+    for i, dialer in dialers { dialer.place_call("caller-{i}") }
 
     wait(15s)
     logged = calls_and_left()
     var rung: Int? = none
     for i, dialer in dialers {
-      (number, score) = callers[dialer.who]
+      (number, score) = numbers_and_scores[dialer.who]
       if dialer.hangs_up {
         expect logged[i].starts_with("10:00 {number} ") and not logged[i].contains("rang")
         continue
@@ -908,6 +919,34 @@ test "a refund that can't be saved is made by itself, on the call's own date" {
     expect send("rep", "CALLS 2027-01-08") == "OK 1\n10:00 +1100 gone score=100 bar=1 (hi)"
     expect send("rep", "SUMMARY 2027-01-08").lines()[2] == "interruptions: 0 of 1"
     expect send("rep", "STATUS").lines()[5] == "left 1"
+  })
+}
+
+test "whichever save fails, the log comes to show just the calls that rang, and the rest cost nothing" (
+  dialers: Dialers,
+  good_syncs: (Few, Few),
+  is_away_meanwhile: Bool,
+) {
+  with_one_interruption(() => {
+    set_up(["ALLOWANCE 2", "ACCOUNT cole 40 +1300", "ACCOUNT dale 70 +1400"])
+    set_disk_fault(:slow(2s), optional: true)
+    for i, dialer in dialers { Dialer { ..dialer, pause: 0 }.place_call("caller-{i}") }
+
+    var heard = if is_away_meanwhile { send("rep", "AWAY") } else { "" }
+    set_disk_fault(:error_after(good_syncs.0 + good_syncs.1), optional: true)
+    wait(10s)
+    set_disk_fault(:ok)
+    wait(40s)
+    heard.add(send("rep", "READY"))
+
+    rings = heard.count("* RING")
+    logged = calls_and_left()
+    expect rings <= 2 and logged.count(line => line.contains(" rang ")) == rings
+    expect logged.last() == "left {2 - rings}"
+    expect dial("last", "+1400") == if rings < 2 { "OK ringing" } else { "OK voicemail" }
+    for i, _ in dialers {
+      expect receive("caller-{i}").lines().any(line => line is "OK ringing" | "OK voicemail")
+    }
   })
 }
 
