@@ -35,6 +35,7 @@ None.
 - A new allowance applies at once. If it's less than the day has spent, nothing is left, and the summary shows what was spent as that day's allowance. Past days keep the allowance that they had, though one with no calls shows the current allowance, and an imported one shows the allowance when it was imported.
 - An ordinary call is charged to the date on which it arrived. It waits for as long as the save takes, and if it can't be saved, it goes to voicemail. A crash between the save and the ring loses that interruption. If she's no longer free once it's saved, it goes to voicemail and is refunded. If the caller has hung up by then, it's refunded and logged as `gone`, whoever has the line, and the summary may mark it `missed`.
 - A call that's waiting for its turn is in CALLS already, as `busy`, `repeat`, `spent` or `low`. It stays so if the server stops, or its new verdict can't be saved. When its turn comes, only what's left of the allowance, who has rung, her phone and its own hanging up are looked at again.
+- While a refund is waiting for the disk, its call shows as `rang`. A call that was logged behind it waits for as long as that takes, and one that can't be logged goes to voicemail at once.
 - A call is always-connect for as long as it lasts, if its number was on the list when it came. One that finds the line taken is logged as `busy`, and STATUS says `phone busy` during any call.
 - A call that can't be saved, or that the log has no room for, is missing from CALLS and the summary, and isn't held against a later one. An always-connect call rings anyway.
 - A past day counts toward the forecast only if somebody called, even somebody who has been forgotten since, so that holidays and outages don't look like quiet days.

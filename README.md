@@ -53,7 +53,7 @@ Connect twice with any line client, such as `nc 127.0.0.1 7000`. Here, what's ty
 
 **The call.** An ordinary call rings if it reaches the bar in her hours while she's free and not out, and that number hasn't already interrupted her that day. A ring spends an interruption, and lasts 30 seconds. People on the always-connect list ring whenever she's free, at any hour, and spend nothing. An ordinary call that comes in her hours while one of theirs has the line, or finds that one has just taken it, is logged as `engaged`. Anyone who doesn't get through can leave a message.
 
-**Refunds.** An interruption is saved to disk before her phone rings, and is refunded if by then the caller has hung up or she's no longer free. So that this costs nobody else their ring, ordinary calls take turns: each waits until those ahead of it have rung, been refunded or been turned away, and is still judged by the minute when it came. Always-connect callers never wait.
+**Refunds.** An interruption is saved to disk before her phone rings, and is refunded if by then the caller has hung up or she's no longer free. So that this costs nobody else their ring, ordinary calls take turns: each waits until those ahead of it have rung, been refunded or been turned away, and is still judged by the minute when it came. Always-connect callers never wait. A refund that can't be saved is tried again every second, and goes to the call's own date. If the server stops first, that interruption is lost.
 
 **Plans** tell the relay when she'll be out, so that no interruption is saved for a caller who'll come then. `OUT fri 13:00 17:00 team` is for every Friday, and `OUT today 14:00 14:30 dentist` for one date. `IN today 15:00 16:00` lifts weekly plans for those minutes, but never a dated OUT, and doesn't extend her hours. Plans may overlap, and one for a date goes once that day is over. Changing them changes the bar at once, but never a logged call.
 

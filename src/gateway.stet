@@ -15,11 +15,12 @@ import ./screening { Presence, Verdict }
 import ./session { Board, Session }
 import ./state { Arrival, database, save, Screened, State }
 import ./switchboard { Caller, Ending, SessionId, Switchboard }
-import ./turns { Turn }
+import ./turns { Refund, Turn }
 import ./wire { Request }
 
 const ring_time = 30s
 const time_to_leave_a_message = 5m
+const time_between_refund_tries = 1s
 
 pub fn serve(edit connection: listener.Connection, home: Zone) {
   // The call that's read is the one that's carried, before anything is sent or saved.
@@ -222,8 +223,28 @@ fn has_hung_up(edit connection: listener.Connection, caller: SessionId) -> Bool 
 fn refund(id: CallId, verdict: Verdict) {
   claim before State.withdraw_ring(_, withdrawn, logged) { withdrawn == id and logged == verdict }
 
-  save(state => state.withdraw_ring(id, verdict)) catch refusal {
-    Log.line("an interruption may have been spent on a call that didn't ring: {refusal.name}")
+  // It's either saved or left owing.
+  claim turns.set_owed.calls.size == 1
+  claim before turns.set_owed(owed) {
+    if owed is some(left) { left == Refund { id, verdict } } else { save<()> returned _ }
+  }
+
+  save(state => state.withdraw_ring(id, verdict)) catch _ {
+    Log.line("a call that didn't ring will be refunded once saving works again")
+    return turns.set_owed(Refund { id, verdict })
+  }
+
+  turns.set_owed(none)
+}
+
+// This runs for as long as the server does.
+pub fn retry_refunds() {
+  claim before refund(id, verdict) {
+    last turns.owed returned some(owed) and owed == Refund { id, verdict }
+  }
+
+  while tasks.sleep(time_between_refund_tries) is :woke {
+    if turns.owed() is some(owed) { refund(owed.id, owed.verdict) }
   }
 }
 

@@ -29,7 +29,8 @@ import ./turns { Turns }
 claim never uses switchboard.Switchboard.ring except [gateway.ring]
 claim never uses gateway.ring except [gateway.carry_call]
 claim never uses budget.Budget.refund except [gateway.refund]
-claim never uses gateway.refund except [gateway.ring_if_worthy]
+claim never uses gateway.refund except [gateway.ring_if_worthy, gateway.retry_refunds]
+claim never uses turns.set_owed except [gateway.refund]
 
 // Only her own commands set an allowance, delete a message, change her plans or forget a caller.
 claim never uses budget.Budget.set_allowance except [commands.set_allowance]
@@ -58,6 +59,7 @@ fn run_listener(address: net.Address, tokens: config.Tokens, home: Zone) {
     port => Console.line("listening on {address.line_with_port(port)}"),
     connection => talk.handle_connection(edit connection, tokens, home),
     talk.send_goodbye,
+    background: gateway.retry_refunds,
   )
   if not has_listened { tasks.quit(1) }
 }

@@ -943,6 +943,9 @@ test "whichever save fails, the log comes to show just the calls that rang, and 
     logged = calls_and_left()
     expect rings <= 2 and logged.count(line => line.contains(" rang ")) == rings
     expect logged.last() == "left {2 - rings}"
+
+    // If a sync fails while no change is waiting for it, the store refuses the next one.
+    _ = send("rep", "ALWAYS +1900")
     expect dial("last", "+1400") == if rings < 2 { "OK ringing" } else { "OK voicemail" }
     for i, _ in dialers {
       expect receive("caller-{i}").lines().any(line => line is "OK ringing" | "OK voicemail")
