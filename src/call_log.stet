@@ -282,10 +282,10 @@ pub fn CallLog.lower_later_imports(
 
 // Gives a new bar and verdict to an ordinary call that was turned away for now.
 pub fn CallLog.revise(edit self, id: CallId, bar: Score?, verdict: Verdict) {
-  require @calls.get(id) is some(call) and call.may_yet_ring() and @budgets.has(id.0)
-
   // Only that call changes, and its day pays for it if it's now to ring.
-  claim (old @calls).row(id) is some(was) and @calls.row(id) == Call { ..was, bar, verdict }
+  claim (old @calls).row(id) is some(was)
+    and was.may_yet_ring()
+    and @calls.row(id) == Call { ..was, bar, verdict }
   claim @calls.differs_only_at(old @calls, id) and @budgets.differs_only_at(old @budgets, id.0)
   claim (old @budgets).row(id.0) is some(was)
     and @budgets.row(id.0) is some(budget)
@@ -294,8 +294,11 @@ pub fn CallLog.revise(edit self, id: CallId, bar: Score?, verdict: Verdict) {
     and (budget.spent == was.spent or budget.spent <= budget.chosen())
   claim if (old self).pays_for_rings() { @pays_for_rings() }
 
-  call = @calls.get(id) else panic("it's required")
-  if verdict is :rang { _ = @budgets.update(id.0, budget => budget.spend()) }
+  call = @calls.get(id) else panic("the call was just logged")
+  if not call.may_yet_ring() { panic("only a call that waited for its turn is revised") }
+  var budget = @budgets.get(id.0) else panic("a logged day has a budget")
+  if verdict is :rang { budget.spend() }
+  @budgets.put(id.0, budget)
   @calls.put(id, Call { ..call, bar, verdict })
   prove if (old self).pays_for_rings() {
     @rings_on(id.0) == (old self).rings_on(id.0) + Int(verdict is :rang)

@@ -67,6 +67,16 @@ spec fn spares_her_while_out(before: State, after: State) -> Bool {
   }
 }
 
+// Nor does it ring later. A logged call comes to ring only if it was ordinary, and had been turned
+// away for its score or for other calls.
+spec fn rings_late_only_if_it_waited(before: CallLog, after: CallLog) -> Bool {
+  every id: CallId {
+    if before.calls.row(id) is some(was) and after.calls.row(id)?.verdict == Verdict.rang {
+      was.verdict is :rang or (not was.is_always and was.verdict is :repeat | :spent | :low | :busy)
+    }
+  }
+}
+
 // A change to her plans edits nothing else, and so never a logged call.
 spec fn plans_change_alone(before: State, after: State) -> Bool {
   identical(after.plans, before.plans) or identical(after, State { ..before, plans: after.plans })

@@ -81,7 +81,7 @@ fn parse_call(request: Request, now: When) -> Arrival fails Refusal {
 
 fn carry_call(edit connection: listener.Connection, arrival: Arrival) {
   // An always-connect call tries her phone before anything is saved, so no disk can hold it up.
-  claim if arrival.is_always { ring called }
+  claim if arrival.is_always { ring called and turns.join never called }
   claim before screen_and_save(_, _) { not arrival.is_always or ring called }
 
   // Any other rings only once a verdict that it should has been saved.
@@ -141,7 +141,7 @@ fn ring_if_worthy(
 
   // The interruption is refunded only if that call never rang: its caller had gone, or it found her
   // busy or away. It's then engaged exactly if what it found was an always-connect call. No
-  // other verdict is ever rewritten, so a call that found her out stays out of hindsight's reach.
+  // other call is refunded, so one that found her out stays out of hindsight's reach.
   claim before refund(id, verdict) {
     any judge returned screened { screened.id == id and screened.verdict is :rang }
       and ring never returned :free
@@ -153,6 +153,10 @@ fn ring_if_worthy(
         }
       }
   }
+
+  // It keeps its turn until it has rung, or its refund is saved or owed.
+  claim before ring(_, _, _) { turns.leave never called }
+  claim before turns.set_owed(_) { turns.leave never called }
 
   claim result == ring returned :free
   claim if not result {
@@ -197,6 +201,18 @@ fn judge(
   claim before screen_and_save(_, found) {
     Switchboard.presence returned found
       or (found is :busy and Switchboard.presence returned :free and Turn.has_come returned false)
+  }
+
+  // It can spend an interruption only in its turn.
+  claim before screen_and_save(_, found) { found is not :free or Turn.has_come returned true }
+  claim before rejudge_and_save(again, if_worthy) {
+    screen_and_save returned again
+      and Turn.wait returned true
+      and if has_hung_up returned true {
+        if_worthy is :gone
+      } else {
+        last Switchboard.presence returned found and if_worthy == screening.verdict_for(found)
+      }
   }
 
   presence = session.presence()
@@ -263,6 +279,13 @@ fn screen_and_save(arrival: Arrival, presence: Presence) -> Screened fails Refus
 }
 
 fn rejudge_and_save(screened: Screened, if_worthy: Verdict) -> Screened fails Refusal {
+  // No new verdict comes back unless the store has confirmed the change.
+  claim if succeeds {
+    result == screened or (saved_state.Database.change returned _ and State.rejudge returned result)
+  }
+
+  claim before State.rejudge(_, again, outcome) { again == screened and outcome == if_worthy }
+
   // Most verdicts stand, and a crowd of callers mustn't wait for a save each.
   saved = database.state()
   if saved.log.calls.get(screened.id) == saved.second_look(screened, if_worthy) { return screened }

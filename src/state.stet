@@ -52,6 +52,7 @@ pub State is saved_state.Stored {
     proved require keeps_scores(before.log, after.log)
     proved require repeats_score_no_more(before.log, after.log)
     proved require spares_her_while_out(before, after)
+    proved require rings_late_only_if_it_waited(before.log, after.log)
     proved require plans_change_alone(before, after)
     proved require if before.log.has_no_future_slates() { after.log.has_no_future_slates() }
     proved require forgets_for_good(before.log, after.log)
@@ -196,6 +197,11 @@ pub inline fn State.screen(edit self, arrival: Arrival, presence: Presence) -> S
     @log.calls.row(result.id) is some(call) and call.bar == (old self).bar(arrival.at)
   }
 
+  // The bars that it's given for later are those of its minute.
+  claim if succeeds and not arrival.is_always {
+    result.bars == (old self).forecast(arrival.at.date).bars(arrival.at.minute)
+  }
+
   // It's told to ring exactly when its logged score reaches its logged bar, in her hours, while
   // she's free and not out, and its number hasn't interrupted her that day with a call that she
   // still remembers.
@@ -259,14 +265,39 @@ pub fn State.second_look(self, screened: Screened, if_worthy: Verdict) -> Call {
   date = screened.id.0
   call = @log.calls.get(screened.id) else panic("the call was just logged")
   bar = forecast.bar_among(screened.bars, @budget_on(date).left())
-  has_interrupted = @log.calls.all().under(date).any(row => {
-    row.read(other => other.spent_an_interruption() and other.caller() == call.caller())
-  })
+  has_interrupted = @log.calls_on(date)
+    .any(other => other.spent_an_interruption() and other.caller() == call.caller())
 
   Call { ..call, bar, verdict: screening.weigh(call.score, bar, has_interrupted, if_worthy) }
 }
 
 pub inline fn State.rejudge(edit self, screened: Screened, if_worthy: Verdict) -> Screened {
+  spec left = (old self).budget_on(screened.id.0).left()
+
+  // It's logged with the verdict that's returned, and with its own bar for what's now left.
+  claim result == Screened { ..screened, verdict: result.verdict }
+  claim (old @log).calls.row(screened.id) is some(was)
+    and @log.calls.row(screened.id) is some(call)
+    and call == Call { ..was, bar: call.bar, verdict: result.verdict }
+    and if left == 0 { call.bar is none } else { call.bar == screened.bars.get(left - 1) }
+
+  // It's told to ring exactly when it can, it reaches that bar and its caller hasn't rung that day.
+  claim if @log.calls.row(screened.id) is some(call) {
+    clears_bar = call.bar is some(bar) and call.score >= bar
+    has_rung = any id: CallId {
+      id.0 == screened.id.0
+        and (old @log).calls.row(id) is some(other)
+        and (other.number, other.slate) == (call.number, call.slate)
+        and other.verdict is :rang
+        and not other.is_always
+    }
+
+    (result.verdict is :rang) == (if_worthy is :rang and clears_bar and not has_rung)
+  }
+
+  // Any other verdict is for its score, the allowance or a repeat.
+  claim result.verdict == if_worthy or result.verdict is :repeat | :spent | :low
+
   call = @second_look(screened, if_worthy)
   @log.revise(screened.id, call.bar, call.verdict)
   Screened { ..screened, verdict: call.verdict }
