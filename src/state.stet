@@ -35,10 +35,11 @@ pub const database = saved_state.Database<State>.new()
 pub State is saved_state.Stored {
   // This runs after every change, and nothing is saved if a rule is broken.
   fn rules(before: State, after: State, edit tx: saved_state.Tx) {
-    rings_are_paid_for = after.log.calls.all_changes(
-      before.log.calls,
-      ((date, _), _, _) => after.log.adds_up_on(date),
-    )
+    rings_are_paid_for = after.log.calls.all_changes(before.log.calls, ((date, _), was, now) => {
+      // An import can lower 49 scores, and the day needn't be counted again for each.
+      keeps_verdict = (was?.verdict, was?.is_always) == (now?.verdict, now?.is_always)
+      keeps_verdict or after.log.adds_up_on(date)
+    })
       and after.log.budgets.all_changes(
         before.log.budgets,
         (date, _, _) => after.log.adds_up_on(date),
@@ -324,8 +325,8 @@ pub inline fn State.import_call(edit self, arrival: Arrival) fails Refusal {
   }
 
   Arrival { at, number, business, is_always } = arrival
-  var earlier = @log.calls_on(at.date)
-  earlier.retain(call => {
+  own = @log.calls_on(at.date).filter(call => call.number == number)
+  earlier = own.filter(call => {
     is_retracted = call.verdict is :imported and @log.is_forgotten(call)  // so that she can redo it
     call.minute <= at.minute and not is_retracted
   })
@@ -343,7 +344,9 @@ pub inline fn State.import_call(edit self, arrival: Arrival) fails Refusal {
   }
 
   _ = @log.add(at.date, @allowance, call, @book.knows(number))
-  @log.lower_later_imports(at.date, at.minute, number, score)
+  if own.any(other => other.minute > at.minute) {
+    @log.lower_later_imports(at.date, at.minute, number, score)
+  }
 }
 
 // A withheld number scores nothing, since its repeat calls couldn't be told from first ones.
