@@ -798,6 +798,21 @@ test "a call that waits for its turn goes by the minute, the plans and the book 
   })
 }
 
+// Or one caller would have rung twice, and the points won could pass the best in hindsight.
+test "a repeat that's forgotten while it waits for its turn is still a repeat" {
+  with_one_interruption(() => {
+    set_up(["ALLOWANCE 2"])
+    ring_and_give_up("earlier", "+1100")
+    set_disk_fault(:slow(2s))
+    start_call("first", "+1200 hi")
+    close("first")
+    start_call("second", "+1100 hi")
+    _ = write_bytes("rep", "FORGET +1100\n", 100ms)
+    wait(15s)
+    expect calls_and_left()[2..] == ["10:00 +1100 repeat score=100 bar=1 (hi)", "left 1"]
+  })
+}
+
 test "neither an always-connect call nor one that finds her out waits for its turn" {
   with_one_interruption(() => {
     set_up(["ALWAYS +1900", "OUT today 10:01 11:00"])

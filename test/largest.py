@@ -75,6 +75,21 @@ def fill(rep):
         assert rep.ask(command).startswith("ERR full ")
 
 
+def import_newest_first(rep):
+    """Imports a full day in which each call lowers all that its number has been logged with."""
+    date = UTC_NOW.date() - datetime.timedelta(PAST_DAYS + 1)
+    known = " ".join(f"+4{n:02}" for n in range(20))  # The last 1,000 places are for these.
+    send_all([f"ACCOUNT a{i} {2 * i}" for i in range(1, 50)] + [f"ACCOUNT a0 0 {known}"])
+    filler = " words" if PAST_DAYS > 1 else " "  # Spaces are trimmed, for a quicker run.
+    for prefix, numbers in [("+3", 40), ("+4", 20)]:
+        for i in reversed(range(50)):
+            starts = [f"IMPORT {date} 12:{i:02} {prefix}{n:02} a{i}" for n in range(numbers)]
+            send_all([longest(start, filler) for start in starts])
+
+    calls = rep.listing(f"CALLS {date}")
+    assert len(calls) == 3000 and all(" score=0 " in call for call in calls)
+
+
 def make_plans(rep):
     """Makes long plans of every kind for today, which leave her out only from 20:00 to 23:30."""
     weekday = "mon tue wed thu fri sat sun".split()[UTC_NOW.weekday()]
@@ -122,6 +137,7 @@ def forget_everyone(rep):
 
 
 def check(rep):
+    import_newest_first(rep)
     fill(rep)
     make_plans(rep)
     spend_the_allowance(rep)
