@@ -107,23 +107,24 @@ The numbers are those of the rules in NOTES.md. What's "proved of every change" 
 
 **1. The allowance**
 - Proved: An ordinary call rings at most once, and only after its verdict and the interruption that pays for it have been saved. It's refunded only if it never rang, because by then she was busy or away, or the caller had hung up. A new allowance applies at once, and leaves logged past days alone.
-- Proved: An ordinary call is chosen to ring exactly when it reaches the bar, in her hours, while she's free and not out, and its number has no ordinary call logged as ringing that day, other than a forgotten one.
+- Proved: An ordinary call can be chosen to ring only in its turn, and keeps that turn until it has rung, or its refund has been saved or left to be tried again.
+- Proved: An ordinary call that needn't wait is chosen to ring exactly when it reaches the bar, in her hours, while she's free and not out, and its number has no ordinary call logged as ringing that day, other than a forgotten one. When a call that waited is logged again, it's chosen exactly when she's free, its caller is still there, it reaches the bar of its own minute for what's now left, and its number has no such ring with no FORGET between them.
 - Proved of every change: A day has spent one interruption for each ordinary call that's logged as ringing, and its spending never rises past the allowance that she set. A day starts with her allowance, and no change that logs or refunds a call alters it.
-- Checked on every save: Each day that the change touches has spent as many interruptions as it has ordinary calls logged as ringing.
-- Only tested: Which day it is, which times are in her hours, and noticing that a caller has hung up.
+- Checked on every save: Each day whose budget or verdicts the change touches has spent as many interruptions as it has ordinary calls logged as ringing.
+- Only tested: Which day it is, which times are in her hours, and noticing that a caller has hung up. That turns come one at a time and in order, that a waiting call is logged again whenever its verdict would change, that a refund which is tried again is the same one and is saved in the end, and so that a call which never rang turns nobody away.
 
 **2. The always-connect list**
-- Proved: A call is always-connect exactly when its number is on the saved list. Whatever her plans, it tries her phone before anything is saved, gets the line exactly when she's free, and spends nothing. Its ring is then queued for her phone.
+- Proved: A call is always-connect exactly when its number is on the saved list. Whatever her plans, it tries her phone before anything is saved and without taking a turn, gets the line exactly when she's free, and spends nothing. Its ring is then queued for her phone.
 - Only tested: That her commands edit the list as she asks, and that her phone's connection sends the ring and takes her answer at once, even while a change of hers is being saved.
 
 **3. The bar**
 - Proved: With the same hours, plans and past days (less their forgotten calls), and at the same minute, more interruptions left never means a higher bar. Calls are judged by that bar and logged with it. STATUS shows it in her hours unless she's out, and BARS is made from it.
 - Only tested: That logging today's calls doesn't reorder a past day's, and that the bar is the best one for its forecast (against an exhaustive search).
 
-**4. Repeat calls**
-- Proved: A call gets what a first call would score, or its number's lowest logged score that day if that's less, even a forgotten one. That goes for imported calls too, and a withheld number gets 0.
-- Proved of every change: A new call scores no more than its number's others that day, and a logged call keeps its score for as long as its day is in the log.
-- Only tested: What a first call scores, and which names it's found to mention (against a list of every way to say one).
+**4 and 12. Repeat calls and imports**
+- Proved: A screened call gets what a first call would score, or its number's lowest logged score that day if that's less, even a forgotten one. So does an import, but leaving out later calls and forgotten imports. It lowers to its own score that number's imports for later that day, unless they're forgotten, and changes no other call of that day. A withheld number gets 0.
+- Proved of every change: A new call scores no more than any call that limits it in that way. A logged call keeps its score for as long as its day is in the log, except that the score of an import that isn't forgotten may fall.
+- Only tested: What a first call scores, and which names it's found to mention (against a list of every way to say one). That the forecast takes a number's first call by its time, and that the order of imports changes no score and no bar.
 
 **5. Messages**
 - Proved: Every well-formed call rings or goes to voicemail, even if the log is full or nothing can be saved. A MESSAGE gets OK only once it's saved, in the caller's words. The inbox refuses one exactly when 11,000 are waiting, when 10,000 are and the number isn't in her book, or when 50 are waiting from that number that day. Only she can delete a message, and DELETE removes just the one that she names.
@@ -139,12 +140,12 @@ The numbers are those of the rules in NOTES.md. What's "proved of every change" 
 
 **7. Hindsight**
 - Proved, for a day of any size: No choice of calls within the day's allowance, one for each caller, beats the summary's best. A number is a new caller after each FORGET. The calls marked `right` or `missed` are such a choice, and add up to that best. Those marked `right` or `regret` are the ordinary calls that are logged as ringing, and add up to the points won.
-- Proved: Hindsight leaves out an ordinary call exactly when it was imported, came after hours or while she was out, or found her away or an always-connect call on the line. That includes a call that was about to ring, and was refunded for one of those last two reasons.
+- Proved: Hindsight leaves out an ordinary call exactly when it was imported, came after hours or while she was out, or found her away or an always-connect call on the line. That includes a call that was about to ring, and didn't for one of those last two reasons.
 - Only tested: That an `engaged` call still counts toward the forecast, that a call that rang wins a tie, and that the points won never pass the best.
 
 **8. While she's out**
 - Proved: By the saved plans, she's out exactly when a dated OUT covers the minute, or a weekly OUT does and no IN. A call is logged as `out` exactly when it's ordinary and arrives then, in her hours. It doesn't ring, no refund rewrites it, and hindsight never counts it. Only her own commands make or drop a plan.
-- Proved of every change: A new ordinary call for a minute when she's out costs nothing, and is logged with a verdict that hindsight leaves out. A change to her plans edits nothing else.
+- Proved of every change: A new ordinary call for a minute when she's out costs nothing, and is logged with a verdict that hindsight leaves out. No call with such a verdict is ever changed to ringing. A change to her plans edits nothing else.
 - Only tested: That her commands edit the plans as she asks, the limit on plans and their expiry, and when `out until` and the `out` rows of BARS are shown.
 
 **9. Plans and the bar**
@@ -153,7 +154,7 @@ The numbers are those of the rules in NOTES.md. What's "proved of every change" 
 
 **10 and 11. Forgetting**
 - Proved: Only her FORGET forgets a number, and it's the one that she wrote. All of that number's logged calls are forgotten, and no others. If it has none, nothing changes.
-- Proved: The forecast depends only on her hours and plans, which past days are logged, and their calls that aren't forgotten. But by rule 4, a forgotten call still holds down the score of its number's next call on the same date, and that lower score does go into the forecast.
+- Proved: The forecast depends only on her hours and plans, which past days are logged, and their calls that aren't forgotten. But by rule 4, a forgotten call still holds down the score of its number's later calls on the same date, unless both are imports, and that lower score does go into the forecast.
 - Proved of every change: A forgotten call stays forgotten, and a new call isn't forgotten. A change that forgets a number forgets no other, and edits no call, budget or message, and nothing in her book or her plans.
 - Only tested: That the bar is then what it would have been without those calls, with as many past days, that CALLS and SUMMARY still show them, and FORGET's `ERR` replies.
 
