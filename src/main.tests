@@ -77,6 +77,12 @@ fn ring_and_give_up(connection: Str, number: Str) {
   expect receive("rep") == "* ENDED"
 }
 
+// Places a call that has to ring, and has her send it to voicemail.
+fn ring_and_decline(connection: Str, number: Str) {
+  ring(connection, number)
+  expect send("rep", "DECLINE") == "OK\n* ENDED"
+}
+
 // Places that many calls, which have to go to voicemail, and leaves no message.
 fn redial(number: Str, times: Int) {
   for _ in 0..times {
@@ -182,6 +188,35 @@ test "a caller needn't say the punctuation inside a name" {
 
     redial("+1200 about esign", 1)
     expect scores_on("2027-01-08") == [100, 200, 300, 300, 50, 0, 0, 100]
+  })
+}
+
+test "names with the same words are one account, whatever their punctuation" {
+  with_one_interruption(() => {
+    set_up(["ACCOUNT c++ 20", "ACCOUNT c# 30", "ACCOUNT wal-mart 600", "ACCOUNT walmart 800"])
+    set_up(["AWAY"])
+    expect send("rep", "BOOK") == """
+      OK 5
+      ACCOUNT acme 100 +1100
+      ACCOUNT bolt 10 +1200
+      ACCOUNT c 30
+      ACCOUNT wal-mart 600
+      ACCOUNT walmart 800
+      """
+
+    for i, story in ["Walmart", "Wal-Mart"] { redial("+55{i} {story}", 1) }
+
+    expect scores_on("2027-01-08") == [400, 300]
+  })
+}
+
+test "accents count in a name, and a word ends at a space or an apostrophe" {
+  with_one_interruption(() => {
+    set_up(["ACCOUNT nestlé 200", "ACCOUNT トヨタ 400", "ACCOUNT won 60", "AWAY"])
+    stories = ["NESTLÉ", "Nestle", "トヨタ の件です", "トヨタの件です", "I won't"]
+    for i, story in stories { redial("+55{i} {story}", 1) }
+
+    expect scores_on("2027-01-08") == [100, 0, 200, 0, 30]
   })
 }
 
@@ -984,6 +1019,19 @@ test "a message waits without interrupting her, until she deletes it" {
   })
 }
 
+test "a message that's a byte too long is lost, and one that just fits is kept whole" {
+  with_one_interruption(() => {
+    expect dial("first", "+555") == "OK voicemail"
+    goodbye = write_bytes("first", "MESSAGE {"x".repeat(2_041)}\n", 5s)
+    expect goodbye.bytes() == "{Refusal.long.reply()}\n" and goodbye.is_closed()
+    expect send("rep", "MESSAGES") == "OK 0"
+
+    expect dial("second", "+555") == "OK voicemail"
+    expect send("second", "MESSAGE {"x".repeat(2_040)}") == "OK"
+    expect send("rep", "MESSAGES") == "OK 1\n1 2027-01-08 10:00 +555 () {"x".repeat(2_040)}"
+  })
+}
+
 test "one redialer who withholds their number doesn't stop another such caller leaving a message" {
   at_her_desk(1, () => {
     redial("withheld", 50)
@@ -1124,6 +1172,14 @@ test "a number's imports count by their times, whichever is imported first" {
   })
 }
 
+test "the forecast takes a number's first call in her hours" {
+  with_one_interruption(() => {
+    set_up(["IMPORT 2027-01-07 08:00 +1100 hi", "IMPORT 2027-01-07 14:00 +1100 hi"])
+    expect shown_bar() == "bar 100"
+    expect_bars([("HOURS 08:00 17:00", 1)])
+  })
+}
+
 // ## The summary
 
 test "the summary compares the day with hindsight, by the allowance that the day had" {
@@ -1147,6 +1203,38 @@ test "the summary compares the day with hindsight, by the allowance that the day
       regret 10:00 +100 rang score=30 bar=1 ()
       missed 10:00 +200 spent score=100 bar=none (A big order)
       """
+  })
+}
+
+test "a new allowance changes today's summary, but not to less than was spent" {
+  with_one_interruption(() => {
+    ring_and_decline("bolt", "+1200")
+    expect dial("acme", "+1100") == "OK voicemail"
+    at_first = send("rep", "SUMMARY")
+    expect at_first == """
+      OK 6
+      2027-01-08: 2 calls, 0 from the always-connect list
+      interruptions: 1 of 1
+      points: 10 of the 100 that were possible in hindsight (10%)
+      messages waiting: 0
+      regret 10:00 +1200 rang score=10 bar=1 ()
+      missed 10:00 +1100 spent score=100 bar=none ()
+      """
+
+    set_up(["ALLOWANCE 2"])
+    expect send("rep", "SUMMARY") == """
+      OK 6
+      2027-01-08: 2 calls, 0 from the always-connect list
+      interruptions: 1 of 2
+      points: 10 of the 110 that were possible in hindsight (9%)
+      messages waiting: 0
+      right  10:00 +1200 rang score=10 bar=1 ()
+      missed 10:00 +1100 spent score=100 bar=none ()
+      """
+
+    set_up(["ALLOWANCE 0"])
+    expect send("rep", "SUMMARY") == at_first
+    expect send("rep", "STATUS").contains("\nallowance 0\nleft 0\n")
   })
 }
 
@@ -1611,6 +1699,22 @@ test "FORGET lowers the bar at once, leaves the record alone and survives a rest
   })
 }
 
+test "the bar waits for a number that's now always-connect or has no account, until it's forgotten" {
+  with_one_interruption(() => {
+    set_up(["IMPORT 2027-01-07 14:00 +1100 hi"])
+    expect_bars([(each("ALWAYS +1100", "DROP account acme"), 100)])
+    redial("+1200", 1)
+
+    expect_bars([("FORGET +1100", 1)])
+    ring_and_decline("bolt", "+1200")
+    expect send("rep", "CALLS") == """
+      OK 2
+      10:00 +1200 low score=10 bar=100 ()
+      10:00 +1200 rang score=10 bar=1 ()
+      """
+  })
+}
+
 test "a day still counts once its only caller is forgotten, and a second FORGET does no more" {
   on_friday(() => {
     set_up(["IMPORT 2027-01-06 15:00 +1100 hi"])
@@ -1654,8 +1758,7 @@ test "a bad import is put right by forgetting its number and importing it again"
 test "a forgotten call that was screened still limits later calls, imported or not" {
   with_one_interruption(() => {
     set_up(["DEAL bolt renewal 90"])
-    ring("first", "+1200")
-    expect send("rep", "DECLINE") == "OK\n* ENDED"
+    ring_and_decline("first", "+1200")
     set_up(["FORGET +1200"])
     redial("+1200 the renewal", 1)
 
