@@ -6,21 +6,20 @@ import tasks
 import zone { Zone }
 import server/listener
 import server/saved_state
-import ./call_log { CallId }
 import ./hours { When }
 import ./inbox { Inbox, Message }
 import ./phone_number
+import ./refunds { refund }
 import ./refusal { Refusal }
 import ./screening { Presence, Verdict }
 import ./session { Board, Session }
 import ./state { Arrival, database, save, Screened, State }
 import ./switchboard { Caller, Ending, SessionId, Switchboard }
-import ./turns { Refund, Turn }
+import ./turns { Turn }
 import ./wire { Request }
 
 const ring_time = 30s
 const time_to_leave_a_message = 5m
-const time_between_refund_tries = 1s
 
 pub fn serve(edit connection: listener.Connection, home: Zone) {
   // The call that's read is the one that's carried, before anything is sent or saved.
@@ -234,34 +233,6 @@ fn has_hung_up(edit connection: listener.Connection, caller: SessionId) -> Bool 
   found = connection.wait_for(switchboard.news_for(caller), 0s, () => false) catch _ { return true }
   lines = connection.buffered().split('\n').list()
   found is :peer_closed or lines[..lines.size - 1].any(line => wire.parse(line).verb == "HANGUP")
-}
-
-fn refund(id: CallId, verdict: Verdict) {
-  claim before State.withdraw_ring(_, withdrawn, logged) { withdrawn == id and logged == verdict }
-
-  // It's either saved or left owing.
-  claim turns.set_owed.calls.size == 1
-  claim before turns.set_owed(owed) {
-    if owed is some(left) { left == Refund { id, verdict } } else { save<()> returned _ }
-  }
-
-  save(state => state.withdraw_ring(id, verdict)) catch _ {
-    Log.line("a call that didn't ring will be refunded once saving works again")
-    return turns.set_owed(Refund { id, verdict })
-  }
-
-  turns.set_owed(none)
-}
-
-// This runs for as long as the server does.
-pub fn retry_refunds() {
-  claim before refund(id, verdict) {
-    last turns.owed returned some(owed) and owed == Refund { id, verdict }
-  }
-
-  while tasks.sleep(time_between_refund_tries) is :woke {
-    if turns.owed() is some(owed) { refund(owed.id, owed.verdict) }
-  }
 }
 
 fn screen_and_save(arrival: Arrival, presence: Presence) -> Screened fails Refusal {

@@ -18,19 +18,20 @@ import ./desk
 import ./gateway
 import ./inbox
 import ./plans
+import ./refunds
 import ./session { Board }
 import ./state { database }
 import ./switchboard
 import ./talk
 import ./turns { Turns }
 
-// Her phone rings, and an interruption is refunded, only by the routes that gateway.stet has claims
-// about.
+// Her phone rings, and an interruption is refunded, only by the routes that gateway.stet and
+// refunds.stet have claims about.
 claim never uses switchboard.Switchboard.ring except [gateway.ring]
 claim never uses gateway.ring except [gateway.carry_call]
-claim never uses budget.Budget.refund except [gateway.refund]
-claim never uses gateway.refund except [gateway.ring_if_worthy, gateway.retry_refunds]
-claim never uses turns.set_owed except [gateway.refund]
+claim never uses budget.Budget.refund except [refunds.refund]
+claim never uses refunds.refund except [gateway.ring_if_worthy, refunds.retry_owed]
+claim never uses turns.set_owed except [refunds.refund]
 
 // Only her own commands set an allowance, delete a message, change her plans or forget a caller.
 claim never uses budget.Budget.set_allowance except [commands.set_allowance]
@@ -59,7 +60,7 @@ fn run_listener(address: net.Address, tokens: config.Tokens, home: Zone) {
     port => Console.line("listening on {address.line_with_port(port)}"),
     connection => talk.handle_connection(edit connection, tokens, home),
     talk.send_goodbye,
-    background: gateway.retry_refunds,
+    background: refunds.retry_owed,
   )
   if not has_listened { tasks.quit(1) }
 }
