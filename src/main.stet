@@ -15,6 +15,7 @@ import ./budget
 import ./call_log
 import ./commands
 import ./desk
+import ./dispatch
 import ./gateway
 import ./inbox
 import ./plans
@@ -25,12 +26,12 @@ import ./switchboard
 import ./talk
 import ./turns { Turns }
 
-// Her phone rings, and an interruption is refunded, only by the routes that gateway.stet and
-// refunds.stet have claims about.
-claim never uses switchboard.Switchboard.ring except [gateway.ring]
-claim never uses gateway.ring except [gateway.carry_call]
+// Her phone rings, and an interruption is refunded, only by the routes that gateway.stet,
+// dispatch.stet and refunds.stet have claims about.
+claim never uses switchboard.Switchboard.ring except [dispatch.ring]
+claim never uses dispatch.ring except [gateway.carry_call]
 claim never uses budget.Budget.refund except [refunds.refund]
-claim never uses refunds.refund except [gateway.ring_if_worthy, refunds.retry_owed]
+claim never uses refunds.refund except [dispatch.ring_if_worthy, refunds.retry_owed]
 claim never uses turns.set_owed except [refunds.refund]
 
 // Only her own commands set an allowance, delete a message, change her plans or forget a caller.
