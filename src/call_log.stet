@@ -281,7 +281,7 @@ pub fn CallLog.lower_later_imports(
 }
 
 // Gives a new bar and verdict to an ordinary call that was turned away for now.
-pub fn CallLog.revise(edit self, id: CallId, bar: Score?, verdict: Verdict) {
+pub fn CallLog.revise_verdict(edit self, id: CallId, bar: Score?, verdict: Verdict) {
   // Only that call changes, and its day pays for it if it's now to ring.
   claim (old @calls).row(id) is some(was)
     and was.may_yet_ring()

@@ -1,5 +1,10 @@
 // Gets a call through to her phone, or finds that it shouldn't ring. Nothing here sends anything to
 // the caller, whose connection is only looked at to see if they've hung up.
+//
+// An ordinary call is screened as soon as it comes, which logs it and fixes its score, its bars and
+// whether she was out. If it had to wait for its turn, it's then rescreened, which can change only
+// its bar and its verdict. Each of those has a function here that waits for the disk, and one in
+// state.stet that makes the change.
 import shared_state
 import tasks
 import server/listener
@@ -20,11 +25,11 @@ pub fn ring_if_worthy(
   arrival: Arrival,
 ) -> Bool {
   // One saved verdict pays for one ring at most.
-  claim ring.calls.size <= 1 and judge.calls.size == 1
+  claim ring.calls.size <= 1 and screen_in_turn.calls.size == 1
 
   // She's shown the score that was judged.
   claim before ring(_, _, worth) {
-    any judge returned screened { worth == "{screened.score}" }
+    any screen_in_turn returned screened { worth == "{screened.score}" }
   }
 
   // She isn't rung for a caller who was found to have gone.
@@ -34,7 +39,7 @@ pub fn ring_if_worthy(
   // busy or away. It's then engaged exactly if what it found was an always-connect call. No
   // other call is refunded, so one that found her out stays out of hindsight's reach.
   claim before refund(id, verdict) {
-    any judge returned screened { screened.id == id and screened.verdict is :rang }
+    any screen_in_turn returned screened { screened.id == id and screened.verdict is :rang }
       and ring never returned :free
       and if last has_hung_up returned true {
         verdict is :gone
@@ -51,13 +56,13 @@ pub fn ring_if_worthy(
 
   claim result == ring returned :free
   claim if not result {
-    after judge(_, _, _, _) returned Screened { verdict: :rang, .. } { refund called }
+    after screen_in_turn(_, _, _, _) returned Screened { verdict: :rang, .. } { refund called }
   }
 
   // The line isn't held during the save, or an always-connect caller could find it busy with a call
   // that never rings. Only other ordinary calls wait, until this function returns.
   turn = turns.join(caller)
-  screened = judge(edit connection, caller, turn, arrival) catch refusal {
+  screened = screen_in_turn(edit connection, caller, turn, arrival) catch refusal {
     Log.line("a call went to voicemail, and may not have been logged: {refusal.name}")
     return false
   }
@@ -74,18 +79,18 @@ pub fn ring_if_worthy(
   false
 }
 
-// A call is logged as soon as it comes, which fixes its score and whether she was out. If others
-// are ahead of it, it's logged as if they had the line, and is looked at again when its turn comes.
-fn judge(
+// Returns the verdict that the call ends up with. If others are ahead of it, it's screened
+// as if they had the line, and rescreened when its turn comes.
+fn screen_in_turn(
   edit connection: listener.Connection,
   caller: SessionId,
   turn: Turn,
   arrival: Arrival,
 ) -> Screened fails Refusal {
   // It's logged once, and the verdict is one that was saved.
-  claim screen_and_save.calls.size == 1 and rejudge_and_save.calls.size <= 1
+  claim screen_and_save.calls.size == 1 and rescreen_and_save.calls.size <= 1
   claim if succeeds {
-    screen_and_save returned result or rejudge_and_save returned result
+    screen_and_save returned result or rescreen_and_save returned result
   }
 
   // It's judged by how the switchboard found her, unless she was free and it wasn't its turn.
@@ -96,7 +101,7 @@ fn judge(
 
   // It can spend an interruption only in its turn.
   claim before screen_and_save(_, found) { found is not :free or Turn.has_come returned true }
-  claim before rejudge_and_save(again, if_worthy) {
+  claim before rescreen_and_save(again, if_worthy) {
     screen_and_save returned again
       and Turn.wait returned true
       and if has_hung_up returned true {
@@ -111,11 +116,13 @@ fn judge(
   screened = screen_and_save(arrival, :busy)
   if not screened.verdict.could_have_rung or not turn.wait() { return screened }
 
-  has_gone = has_hung_up(edit connection, caller)
-  rejudge_and_save(
-    screened,
-    if has_gone { :gone } else { screening.verdict_for(session.presence()) },
-  )
+  if_worthy = if has_hung_up(edit connection, caller) {
+    Verdict.gone
+  } else {
+    screening.verdict_for(session.presence())
+  }
+
+  rescreen_and_save(screened, if_worthy)
 }
 
 // Looks at what has arrived, without waiting or taking any of it.
@@ -161,16 +168,20 @@ fn screen_and_save(arrival: Arrival, presence: Presence) -> Screened fails Refus
   })
 }
 
-fn rejudge_and_save(screened: Screened, if_worthy: Verdict) -> Screened fails Refusal {
+fn rescreen_and_save(screened: Screened, if_worthy: Verdict) -> Screened fails Refusal {
   // No new verdict comes back unless the store has confirmed the change.
   claim if succeeds {
-    result == screened or (saved_state.Database.change returned _ and State.rejudge returned result)
+    result == screened
+      or (saved_state.Database.change returned _ and State.rescreen returned result)
   }
 
-  claim before State.rejudge(_, again, outcome) { again == screened and outcome == if_worthy }
+  claim before State.rescreen(_, again, outcome) { again == screened and outcome == if_worthy }
 
   // Most verdicts stand, and a crowd of callers mustn't wait for a save each.
   saved = database.state()
-  if saved.log.calls.get(screened.id) == saved.second_look(screened, if_worthy) { return screened }
-  save(state => state.rejudge(screened, if_worthy))
+  if saved.log.calls.get(screened.id) == saved.preview_rescreen(screened, if_worthy) {
+    return screened
+  }
+
+  save(state => state.rescreen(screened, if_worthy))
 }

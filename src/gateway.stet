@@ -35,7 +35,7 @@ pub fn serve(edit connection: listener.Connection, home: Zone) {
   claim never uses saved_state.Store except [
     parse_call,
     dispatch.screen_and_save,
-    dispatch.rejudge_and_save,
+    dispatch.rescreen_and_save,
     refunds.refund,
     finish_call,
   ]
@@ -86,7 +86,7 @@ fn carry_call(edit connection: listener.Connection, arrival: Arrival) {
 
   // Any other rings only once a verdict that it should has been saved.
   claim before dispatch.ring(_, _, _) {
-    arrival.is_always or dispatch.judge returned Screened { verdict: :rang, .. }
+    arrival.is_always or dispatch.screen_in_turn returned Screened { verdict: :rang, .. }
   }
 
   claim dispatch.ring.calls.size <= 1

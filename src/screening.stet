@@ -108,11 +108,17 @@ pub fn decide(facts: Facts) -> Verdict {
   if not facts.is_in_hours { return :closed }
   if facts.is_out { return :out }
   if facts.presence is :away | :engaged { return verdict_for(facts.presence) }
-  weigh(facts.score, facts.bar, facts.has_interrupted, verdict_for(facts.presence))
+  verdict_given_rings(facts.score, facts.bar, facts.has_interrupted, verdict_for(facts.presence))
 }
 
-// The part of an ordinary call's verdict that depends on the rings before it.
-pub fn weigh(score: Score, bar: Score?, has_interrupted: Bool, if_worthy: Verdict) -> Verdict {
+// The part of an ordinary call's verdict that depends on the rings before it, and so the only part
+// that's decided again when a call has waited for its turn.
+pub fn verdict_given_rings(
+  score: Score,
+  bar: Score?,
+  has_interrupted: Bool,
+  if_worthy: Verdict,
+) -> Verdict {
   if has_interrupted { return :repeat }
   least = bar else return :spent
   if score < least { :low } else { if_worthy }

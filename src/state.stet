@@ -260,19 +260,10 @@ pub inline fn State.screen(edit self, arrival: Arrival, presence: Presence) -> S
   Screened { id: @log.add(at.date, @allowance, call, @book.knows(number)), score, verdict, bars }
 }
 
-// Returns the logged call as it would be judged now that those ahead of it are settled. All else
-// is as the call found it, whatever she has planned or forgotten since.
-pub fn State.second_look(self, screened: Screened, if_worthy: Verdict) -> Call {
-  date = screened.id.0
-  call = @log.calls.get(screened.id) else panic("the call was just logged")
-  bar = forecast.bar_among(screened.bars, @budget_on(date).left())
-  has_interrupted = @log.calls_on(date)
-    .any(other => other.spent_an_interruption() and other.caller() == call.caller())
-
-  Call { ..call, bar, verdict: screening.weigh(call.score, bar, has_interrupted, if_worthy) }
-}
-
-pub inline fn State.rejudge(edit self, screened: Screened, if_worthy: Verdict) -> Screened {
+// Decides a logged call again, now that those ahead of it are settled. All else is as the call
+// found it, whatever she has planned or forgotten since. `if_worthy` is its verdict if it deserves
+// to ring.
+pub inline fn State.rescreen(edit self, screened: Screened, if_worthy: Verdict) -> Screened {
   spec left = (old self).budget_on(screened.id.0).left()
 
   // It's logged with the verdict that's returned, and with its own bar for what's now left.
@@ -299,9 +290,24 @@ pub inline fn State.rejudge(edit self, screened: Screened, if_worthy: Verdict) -
   // Any other verdict is for its score, the allowance or a repeat.
   claim result.verdict == if_worthy or result.verdict is :repeat | :spent | :low
 
-  call = @second_look(screened, if_worthy)
-  @log.revise(screened.id, call.bar, call.verdict)
+  call = @preview_rescreen(screened, if_worthy)
+  @log.revise_verdict(screened.id, call.bar, call.verdict)
   Screened { ..screened, verdict: call.verdict }
+}
+
+// Returns what `rescreen` would log, and changes nothing.
+pub fn State.preview_rescreen(self, screened: Screened, if_worthy: Verdict) -> Call {
+  date = screened.id.0
+  call = @log.calls.get(screened.id) else panic("the call was just logged")
+  bar = forecast.bar_among(screened.bars, @budget_on(date).left())
+  has_interrupted = @log.calls_on(date)
+    .any(other => other.spent_an_interruption() and other.caller() == call.caller())
+
+  Call {
+    ..call,
+    bar,
+    verdict: screening.verdict_given_rings(call.score, bar, has_interrupted, if_worthy),
+  }
 }
 
 // Logs a call that came before the relay was in use, so that the forecast can learn from it.
