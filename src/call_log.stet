@@ -284,7 +284,8 @@ pub fn CallLog.lower_later_imports(
 pub fn CallLog.revise_verdict(edit self, id: CallId, bar: Score?, verdict: Verdict) {
   // Only that call changes, and its day pays for it if it's now to ring.
   claim (old @calls).row(id) is some(was)
-    and was.may_yet_ring()
+    and not was.is_always
+    and was.verdict is :repeat | :spent | :low | :busy
     and @calls.row(id) == Call { ..was, bar, verdict }
   claim @calls.differs_only_at(old @calls, id) and @budgets.differs_only_at(old @budgets, id.0)
   claim (old @budgets).row(id.0) is some(was)
@@ -295,7 +296,10 @@ pub fn CallLog.revise_verdict(edit self, id: CallId, bar: Score?, verdict: Verdi
   claim if (old self).pays_for_rings() { @pays_for_rings() }
 
   call = @calls.get(id) else panic("the call was just logged")
-  if not call.may_yet_ring() { panic("only a call that waited for its turn is revised") }
+  if call.is_always or not call.verdict.may_yet_ring() {
+    panic("only a call that waited for its turn is revised")
+  }
+
   var budget = @budgets.get(id.0) else panic("a logged day has a budget")
   if verdict is :rang { budget.spend() }
   @budgets.put(id.0, budget)

@@ -114,7 +114,7 @@ fn screen_in_turn(
   presence = session.presence()
   if presence is not :free or turn.has_come() { return screen_and_save(arrival, presence) }
   screened = screen_and_save(arrival, :busy)
-  if not screened.verdict.could_have_rung or not turn.wait() { return screened }
+  if not screened.verdict.may_yet_ring() or not turn.wait() { return screened }
 
   if_worthy = if has_hung_up(edit connection, caller) {
     Verdict.gone

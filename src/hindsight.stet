@@ -101,7 +101,7 @@ fn best_calls(calls: [Call], allowance: Allowance) -> List<Int> {
     }
 
     call = calls[index]
-    if call.is_always or not call.verdict.could_have_rung or call.score == 0 { continue }
+    if call.is_always or not call.verdict.counts_in_hindsight or call.score == 0 { continue }
     if best.all(chosen => calls[chosen].caller() != call.caller()) { best.push(index) }
   }
 

@@ -12,7 +12,7 @@ pub table Presence | status: Str {
 }
 
 // What became of a call. Only the representative is told.
-pub table Verdict | could_have_rung: Bool {
+pub table Verdict | counts_in_hindsight: Bool {
   rang            | true
   closed          | false  // It came outside her hours.
   away            | false
@@ -25,6 +25,10 @@ pub table Verdict | could_have_rung: Bool {
   engaged         | false  // It's an ordinary call, and an always-connect one had the line.
   out             | false  // It's an ordinary call, and she had planned to be out.
 }
+
+// A call that's waiting for its turn may yet ring if only its score, or other ordinary calls, have
+// kept it from ringing.
+pub fn Verdict.may_yet_ring(self) -> Bool { self is :repeat | :spent | :low | :busy }
 
 pub data Call {
   minute: Minute,
@@ -41,11 +45,6 @@ pub data Call {
 pub fn Call.caller(self) -> (Number?, Int) { (@number, @slate) }
 
 pub fn Call.spent_an_interruption(self) -> Bool { @verdict is :rang and not @is_always }
-
-// It's an ordinary call that only other calls, or its score, have kept from ringing.
-pub fn Call.may_yet_ring(self) -> Bool {
-  not @is_always and @verdict is :repeat | :spent | :low | :busy
-}
 
 // Limits a score to what the same number has scored so far today, so that nobody gains by trying
 // one story after another.
