@@ -1,113 +1,18 @@
 // These tests run the real main on a simulated network, disk and clock.
 import tasks
-import time
 import server/scenarios {
   checkpoint, close, move_clock, power_loss, send_sigterm, set_disk_fault, start, wait, write_bytes,
 }
 import ./hours
 import ./refusal { Refusal }
+import ./scenes/helpers {
+  at_her_desk, bars_by_hour, cut_power_and_restart, dial, expect_bars, gateway_token, hindsight,
+  last_verdict, listed_messages, on_friday, overhear, receive, redial, rep_token, ring,
+  ring_and_decline, ring_and_give_up, scores_on, send, set_clock, set_up, shown_bar, sign_in,
+  sign_in_at, transcript, unknown_line, with_one_interruption, with_server, with_two_accounts,
+}
 
 with scenarios
-
-const rep_token = "rep-0123456789abcdef"
-const gateway_token = "gateway-0123456789abcdef"
-
-// Starts the server at 10:00 on a Monday in New York, signs the representative in on the connection
-// "rep", and runs `scenario`.
-fn with_server(scenario: fn()) {
-  tokens = "TOKENS=rep:{rep_token},gateway:{gateway_token}"
-  scenarios.run(main, settings: ["--listen", "127.0.0.1:8090", "TZ=EST5", tokens], () => {
-    set_clock("2027-01-04", "10:00")
-    sign_in("rep")
-    scenario()
-  })
-}
-
-// As above, and her phone is ready. +100 to +103 are worth 30, and +900 always rings through.
-fn at_her_desk(allowance: Int, scenario: fn()) {
-  with_server(() => {
-    set_up(["ACCOUNT acme 30 +100 +101 +102 +103", "ALWAYS +900", "ALLOWANCE {allowance}", "READY"])
-    scenario()
-  })
-}
-
-// Her phone is ready. +1100 is worth 100, +1200 is worth 10, and +1900 always rings through.
-fn with_two_accounts(scenario: fn()) {
-  with_server(() => {
-    set_up(["ACCOUNT acme 100 +1100", "ACCOUNT bolt 10 +1200", "ALWAYS +1900 school", "READY"])
-    scenario()
-  })
-}
-
-// It's 10:00 on a Friday, with no history, and her phone is ready for one interruption. +1100 is
-// worth 100, and +1200 is worth 10.
-fn with_one_interruption(scenario: fn()) {
-  with_server(() => {
-    sign_in_at("2027-01-08", "10:00")
-    set_up(["ACCOUNT acme 100 +1100", "ACCOUNT bolt 10 +1200", "ALLOWANCE 1", "READY"])
-    scenario()
-  })
-}
-
-fn set_clock(date: Str, hour_and_minute: Str) {
-  target = time.parse("{date}T{hour_and_minute}:00-05:00") else panic("that isn't a time")
-  move_clock(Duration.from_ms(target.ms() - checkpoint().at))
-}
-
-fn receive(connection: Str) -> Text {
-  write_bytes(connection, "", 1s).bytes().utf8_lossy().trim_end()
-}
-
-// Places a call on a new connection, and returns the reply to it.
-fn dial(connection: Str, call: Str) -> Text {
-  greeting = send(connection, "LOGIN {gateway_token}")
-  if greeting == "OK gateway" { send(connection, "CALL {call}") } else { greeting }
-}
-
-// Places a call that has to ring.
-fn ring(connection: Str, number: Str) {
-  expect dial(connection, number) == "OK ringing"
-  expect receive("rep").starts_with("* RING {number} ")
-}
-
-// Places a call that has to ring, and gives up before she answers.
-fn ring_and_give_up(connection: Str, number: Str) {
-  ring(connection, number)
-  close(connection)
-  expect receive("rep") == "* ENDED"
-}
-
-// Places a call that has to ring, and has her send it to voicemail.
-fn ring_and_decline(connection: Str, number: Str) {
-  ring(connection, number)
-  expect send("rep", "DECLINE") == "OK\n* ENDED"
-}
-
-// Places that many calls, which have to go to voicemail, and leaves no message.
-fn redial(number: Str, times: Int) {
-  for _ in 0..times {
-    expect dial("redialer", number) == "OK voicemail"
-    close("redialer")
-  }
-}
-
-// Sends a line on the named connection, which stays open, and returns what arrives.
-fn send(connection: Str, line: Str) -> Text {
-  write_bytes(connection, "{line}\n", 5s).bytes().utf8_lossy().trim_end()
-}
-
-fn sign_in(connection: Str) { expect send(connection, "LOGIN {rep_token}") == "OK rep" }
-
-fn set_up(commands: [Str]) {
-  for command in commands { expect send("rep", command) == "OK" }
-}
-
-fn cut_power_and_restart() {
-  power_loss()
-  close("rep")
-  start([])
-  sign_in("rep")
-}
 
 // ## Connections
 
@@ -171,12 +76,6 @@ test "DROP takes its second word in either case" {
 
     expect send("rep", "BOOK") == "OK 1\nACCOUNT acme 30"
   })
-}
-
-// Returns the score of each call that CALLS lists for that date.
-fn scores_on(date: Str) -> List<Int> {
-  lines = send("rep", "CALLS {date}").lines()
-  lines[1..].filter_map(line => line.words().list()[3].trim_prefix("score=").to_int())
 }
 
 test "a caller needn't say the punctuation inside a name" {
@@ -374,23 +273,6 @@ test "the gateway has none of her commands" {
 }
 
 // ## What a caller can learn
-
-// Sends each line on a new connection of the gateway's, and returns every byte that comes back.
-fn transcript(lines: [Str]) -> Text {
-  var heard = ""
-  for line in ["LOGIN {gateway_token}"] + lines.map(line => "{line}") {
-    heard.add(overhear(if line.is_empty() { "" } else { "{line}\n" }))
-  }
-
-  heard
-}
-
-fn overhear(bytes: Str) -> Text {
-  reply = write_bytes("spy", bytes, 1s)
-  reply.bytes().utf8_lossy() + if reply.is_closed() { "(closed)" } else { "" }
-}
-
-const unknown_line = "ERR unknown (there's no such command here)\n"
 
 test "a caller who doesn't get through hears the same, whatever the reason" {
   at_her_desk(1, () => {
@@ -1063,14 +945,6 @@ fn leave_messages(words: [Str]) {
   }
 }
 
-// Returns the id and the words of each message that she's shown.
-fn listed_messages(connection: Str) -> List<Text> {
-  send(connection, "MESSAGES").lines()[1..].map(line => {
-    words = line.words().list()
-    "{words[0]} {words[words.size - 1]}"
-  })
-}
-
 test "messages outlast every other change, a year's wait and a power failure" {
   at_her_desk(1, () => {
     set_up(["ACCOUNT tiny 0 +555"])
@@ -1248,17 +1122,6 @@ fn miss_a_customer_for_the_school() {
   ring_and_give_up("bolt", "+1200")
 }
 
-// Returns the line of points, and the lines that judge calls.
-fn hindsight() -> List<Text> {
-  lines = send("rep", "SUMMARY").lines()
-  ([lines[3]] + lines[5..]).map(line => "{line}")
-}
-
-fn last_verdict() -> Text {
-  lines = send("rep", "CALLS").lines()
-  lines[lines.size - 1].words().list()[2]
-}
-
 test "hindsight leaves out a call that came during an always-connect call" {
   with_two_accounts(() => {
     miss_a_customer_for_the_school()
@@ -1352,27 +1215,6 @@ test "the summary arrives by itself, once, at closing time" {
 }
 
 // ## Plans
-
-// It's 10:00 on a Friday, and her one interruption is being saved for +1100, who's due at 14:00.
-fn on_friday(scenario: fn()) {
-  with_server(() => {
-    sign_in_at("2027-01-08", "10:00")
-    set_up(["ALLOWANCE 1", "ACCOUNT acme 100 +1100", "ACCOUNT bolt 10 +1200"])
-    set_up(["ACCOUNT cole 40 +1300", "ALWAYS +1900 school", "IMPORT 2027-01-07 11:00 +1300 hi"])
-    set_up(["IMPORT 2027-01-07 14:00 +1100 hi", "IMPORT 2027-01-07 16:00 +1100 hi", "READY"])
-    expect shown_bar() == "bar 100"
-    scenario()
-  })
-}
-
-// She's signed out meanwhile, so that no summary arrives for the day that's skipped.
-fn sign_in_at(date: Str, hour_and_minute: Str) {
-  close("rep")
-  set_clock(date, hour_and_minute)
-  sign_in("rep")
-}
-
-fn shown_bar() -> Text { send("rep", "STATUS").lines()[6] }
 
 test "plans survive a restart, and a dated one goes once its day is over" {
   on_friday(() => {
@@ -1599,14 +1441,6 @@ test "no interruption is saved for a caller who'll come while she's out" {
   })
 }
 
-// Each step is a command, and the bar that STATUS shows after it.
-fn expect_bars(steps: [(Str, Int)]) {
-  for (command, bar) in steps {
-    set_up([command])
-    expect shown_bar() == "bar {bar}"
-  }
-}
-
 test "the bar goes by the minute of a number's first call, and by today's plans alone" {
   on_friday(() => expect_bars([
     ("OUT today 13:00 14:00", 100),
@@ -1677,11 +1511,6 @@ test "a row of BARS whose time she's out for says so in every column" {
 }
 
 // ## Forgetting a caller
-
-// Returns the bar for each of her hours, with one interruption left.
-fn bars_by_hour() -> List<Int> {
-  send("rep", "BARS").lines()[2..].filter_map(row => row.words().list()[1].to_int())
-}
 
 fn bar_and_history() -> Text { send("rep", "STATUS").lines()[6..].join(", ") }
 
