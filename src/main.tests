@@ -9,7 +9,7 @@ import ./scenes/helpers {
   at_her_desk, bars_by_hour, cut_power_and_restart, dial, expect_bars, gateway_token, hindsight,
   last_verdict, listed_messages, on_friday, overhear, receive, redial, rep_token, ring,
   ring_and_decline, ring_and_give_up, scores_on, send, set_clock, set_up, shown_bar, sign_in,
-  sign_in_at, transcript, unknown_line, with_one_interruption, with_server, with_two_accounts,
+  sign_in_at, transcript, unknown_line, expecting_acme, with_server,
 }
 
 with scenarios
@@ -79,7 +79,7 @@ test "DROP takes its second word in either case" {
 }
 
 test "a caller needn't say the punctuation inside a name" {
-  with_one_interruption(() => {
+  on_friday(1, () => {
     set_up(["ACCOUNT macy's 200", "ACCOUNT I.B.M. 400", "ACCOUNT wal-mart 600", "AWAY"])
     set_up(["ACCOUNT shell 800", "DEAL bolt renewal 90 e-sign"])
     stories = ["Macys", "IBM", "Walmart", "Wal Mart", "Acme's order", "Walmarts", "she'll call"]
@@ -91,7 +91,7 @@ test "a caller needn't say the punctuation inside a name" {
 }
 
 test "names with the same words are one account, whatever their punctuation" {
-  with_one_interruption(() => {
+  on_friday(1, () => {
     set_up(["ACCOUNT c++ 20", "ACCOUNT c# 30", "ACCOUNT wal-mart 600", "ACCOUNT walmart 800"])
     set_up(["AWAY"])
     expect send("rep", "BOOK") == """
@@ -110,7 +110,7 @@ test "names with the same words are one account, whatever their punctuation" {
 }
 
 test "accents count in a name, and a word ends at a space or an apostrophe" {
-  with_one_interruption(() => {
+  on_friday(1, () => {
     set_up(["ACCOUNT nestlé 200", "ACCOUNT トヨタ 400", "ACCOUNT won 60", "AWAY"])
     stories = ["NESTLÉ", "Nestle", "トヨタ の件です", "トヨタの件です", "I won't"]
     for i, story in stories { redial("+55{i} {story}", 1) }
@@ -154,7 +154,8 @@ test "a ring that isn't taken goes to voicemail" {
 }
 
 test "an ANSWER for a caller who has given up doesn't put the next one through" {
-  with_two_accounts(() => {
+  on_friday(5, () => {
+    set_up(["ALWAYS +1900 school"])
     ring_and_give_up("customer", "+1100")
     ring("school", "+1900")
     expect send("rep", "ANSWER +1100") == Refusal.no_call.reply()
@@ -167,7 +168,8 @@ test "an ANSWER for a caller who has given up doesn't put the next one through" 
 }
 
 test "a DECLINE for a caller who has given up doesn't turn the next one away" {
-  with_two_accounts(() => {
+  on_friday(5, () => {
+    set_up(["ALWAYS +1900 school"])
     ring_and_give_up("customer", "+1100")
     ring("school", "+1900")
     expect send("rep", "DECLINE +1100") == Refusal.no_call.reply()
@@ -179,7 +181,7 @@ test "a DECLINE for a caller who has given up doesn't turn the next one away" {
 }
 
 test "an ANSWER or a DECLINE that's badly written leaves the call ringing" {
-  with_two_accounts(() => {
+  on_friday(5, () => {
     ring("customer", "+1100")
     for verb in ["ANSWER", "DECLINE"] {
       for word in ["acme", "1100", "withheld"] {
@@ -639,8 +641,7 @@ fn calls_and_left() -> List<Text> {
 
 test "a caller who hangs up during the save doesn't turn the next one away" {
   (allowance, first, score) = each((1, "+1200", 10), (5, "+1100", 100))
-  with_one_interruption(() => {
-    set_up(["ALLOWANCE {allowance}"])
+  on_friday(allowance, () => {
     set_disk_fault(:slow(2s))
     start_call("first", "{first} hi")
     close("first")
@@ -656,7 +657,7 @@ test "a caller who hangs up during the save doesn't turn the next one away" {
 }
 
 test "a caller who stays on the line during the save keeps the last interruption" {
-  with_one_interruption(() => {
+  on_friday(1, () => {
     set_disk_fault(:slow(2s))
     start_call("first", "+1200 hi")
     start_call("second", "+1100 hi")
@@ -667,8 +668,8 @@ test "a caller who stays on the line during the save keeps the last interruption
 }
 
 test "a caller who hangs up during the save doesn't raise the next one's bar" {
-  with_one_interruption(() => {
-    set_up(["ALLOWANCE 2", "ACCOUNT cole 40 +1300", "IMPORT 2027-01-07 14:00 +1100 hi"])
+  on_friday(2, () => {
+    set_up(["ACCOUNT cole 40 +1300", "IMPORT 2027-01-07 14:00 +1100 hi"])
     set_disk_fault(:slow(2s))
     start_call("first", "+1200 hi")
     close("first")
@@ -680,7 +681,7 @@ test "a caller who hangs up during the save doesn't raise the next one's bar" {
 
 test "a call that's refunded because she was no longer free doesn't turn the next one away" {
   verdict = each("away", "engaged")
-  with_one_interruption(() => {
+  on_friday(1, () => {
     set_up(["ALWAYS +1900"])
     set_disk_fault(:slow(5s))
     start_call("first", "+1200 hi")
@@ -702,7 +703,7 @@ test "a call that waits for its turn goes by the minute, the plans and the book 
     "FORGET +1100",
     "HOURS 11:00 12:00",
   )
-  on_friday(() => {
+  expecting_acme(() => {
     set_disk_fault(:slow(2s))
     start_call("first", "+1100 hi")
     close("first")
@@ -717,8 +718,7 @@ test "a call that waits for its turn goes by the minute, the plans and the book 
 
 // Or one caller would have rung twice, and the points won could pass the best in hindsight.
 test "a repeat that's forgotten while it waits for its turn is still a repeat" {
-  with_one_interruption(() => {
-    set_up(["ALLOWANCE 2"])
+  on_friday(2, () => {
     ring_and_give_up("earlier", "+1100")
     set_disk_fault(:slow(2s))
     start_call("first", "+1200 hi")
@@ -731,7 +731,7 @@ test "a repeat that's forgotten while it waits for its turn is still a repeat" {
 }
 
 test "neither an always-connect call nor one that finds her out waits for its turn" {
-  with_one_interruption(() => {
+  on_friday(1, () => {
     set_up(["ALWAYS +1900", "OUT today 10:01 11:00"])
     set_disk_fault(:slow(10s))
     start_call("first", "+1200 hi")
@@ -748,7 +748,7 @@ test "neither an always-connect call nor one that finds her out waits for its tu
 }
 
 test "a crowd that isn't going to ring doesn't wait for a save each" {
-  with_one_interruption(() => {
+  on_friday(1, () => {
     set_disk_fault(:slow(5s))
     for i in 0..10 { start_call("junk-{i}", "+55{i}") }
 
@@ -785,7 +785,7 @@ test "callers who stay fare just as if those who hang up during a save had never
   dialers: Dialers,
   allowance: Few,
 ) {
-  on_friday(() => {
+  expecting_acme(() => {
     set_up(["ALLOWANCE {allowance}"])
     set_disk_fault(:slow(500ms), optional: true)
     for i, dialer in dialers { dialer.place_call("caller-{i}") }
@@ -827,7 +827,7 @@ fn fail_a_refund(outage: Duration) {
 }
 
 test "a refund that can't be saved is made once the disk is well, and the caller can ring" {
-  with_one_interruption(() => {
+  on_friday(1, () => {
     fail_a_refund(2s)
     set_disk_fault(:ok)
     expect dial("second", "+1100 hi") == "OK ringing"
@@ -842,7 +842,7 @@ test "a refund that can't be saved is made once the disk is well, and the caller
 
 test "a refund that can't be saved is made by itself, on the call's own date" {
   date = each("2027-01-08", "2027-01-11")
-  with_one_interruption(() => {
+  on_friday(1, () => {
     fail_a_refund(each(2s, 5m))
     expect dial("meanwhile", "+1200") == "OK voicemail"
     if date != "2027-01-08" { sign_in_at(date, "10:00") }
@@ -859,8 +859,8 @@ test "whichever save fails, the log comes to show just the calls that rang, and 
   good_syncs: (Few, Few),
   is_away_meanwhile: Bool,
 ) {
-  with_one_interruption(() => {
-    set_up(["ALLOWANCE 2", "ACCOUNT cole 40 +1300", "ACCOUNT dale 70 +1400"])
+  on_friday(2, () => {
+    set_up(["ACCOUNT cole 40 +1300", "ACCOUNT dale 70 +1400"])
     set_disk_fault(:slow(2s), optional: true)
     for i, dialer in dialers { Dialer { ..dialer, pause: 0 }.place_call("caller-{i}") }
 
@@ -902,7 +902,7 @@ test "a message waits without interrupting her, until she deletes it" {
 }
 
 test "a message that's a byte too long is lost, and one that just fits is kept whole" {
-  with_one_interruption(() => {
+  on_friday(1, () => {
     expect dial("first", "+555") == "OK voicemail"
     goodbye = write_bytes("first", "MESSAGE {"x".repeat(2_041)}\n", 5s)
     expect goodbye.bytes() == "{Refusal.long.reply()}\n" and goodbye.is_closed()
@@ -1031,7 +1031,7 @@ test "imported days set the bar, which falls as the day runs out" {
 test "a number's imports count by their times, whichever is imported first" {
   is_newest_first = each(false, true)
   (early, late, due) = each(("the renewal", "thanks", 100), ("thanks", "the renewal", 10))
-  with_one_interruption(() => {
+  on_friday(1, () => {
     imports = ["IMPORT 2027-01-07 14:00 +1200 {early}", "IMPORT 2027-01-07 16:00 +1200 {late}"]
     set_up(["DEAL bolt renewal 90"])
     for i in 0..2 {
@@ -1047,7 +1047,7 @@ test "a number's imports count by their times, whichever is imported first" {
 }
 
 test "the forecast takes a number's first call in her hours" {
-  with_one_interruption(() => {
+  on_friday(1, () => {
     set_up(["IMPORT 2027-01-07 08:00 +1100 hi", "IMPORT 2027-01-07 14:00 +1100 hi"])
     expect shown_bar() == "bar 100"
     expect_bars([("HOURS 08:00 17:00", 1)])
@@ -1081,7 +1081,7 @@ test "the summary compares the day with hindsight, by the allowance that the day
 }
 
 test "a new allowance changes today's summary, but not to less than was spent" {
-  with_one_interruption(() => {
+  on_friday(1, () => {
     ring_and_decline("bolt", "+1200")
     expect dial("acme", "+1100") == "OK voicemail"
     at_first = send("rep", "SUMMARY")
@@ -1112,9 +1112,9 @@ test "a new allowance changes today's summary, but not to less than was spent" {
   })
 }
 
-// With an allowance of 1, +1100 calls while she's talking to the school, and +1200 rings afterward.
+// +1100 calls while she's talking to the school, and +1200 rings afterward.
 fn miss_a_customer_for_the_school() {
-  set_up(["ALLOWANCE 1"])
+  set_up(["ALWAYS +1900 school"])
   ring("school", "+1900")
   set_up(["ANSWER +1900"])
   expect dial("acme", "+1100") == "OK voicemail"
@@ -1123,7 +1123,7 @@ fn miss_a_customer_for_the_school() {
 }
 
 test "hindsight leaves out a call that came during an always-connect call" {
-  with_two_accounts(() => {
+  on_friday(1, () => {
     miss_a_customer_for_the_school()
     expect hindsight() == [
       "points: 10 of the 10 that were possible in hindsight (100%)",
@@ -1134,7 +1134,7 @@ test "hindsight leaves out a call that came during an always-connect call" {
 }
 
 test "hindsight counts that caller if they call again once she's free" {
-  with_two_accounts(() => {
+  on_friday(1, () => {
     miss_a_customer_for_the_school()
     expect dial("acme-again", "+1100") == "OK voicemail"
     expect hindsight() == [
@@ -1146,8 +1146,7 @@ test "hindsight counts that caller if they call again once she's free" {
 }
 
 test "hindsight counts a call that came during an ordinary call" {
-  with_two_accounts(() => {
-    set_up(["ALLOWANCE 2"])
+  on_friday(2, () => {
     ring("bolt", "+1200")
     set_up(["ANSWER +1200"])
     expect dial("acme", "+1100") == "OK voicemail"
@@ -1217,7 +1216,7 @@ test "the summary arrives by itself, once, at closing time" {
 // ## Plans
 
 test "plans survive a restart, and a dated one goes once its day is over" {
-  on_friday(() => {
+  expecting_acme(() => {
     set_up(["OUT fri 13:00 17:00 team", "IN today 14:00 15:00", "OUT today 14:00 14:30 dentist"])
     cut_power_and_restart()
     expect send("rep", "PLANS") == """
@@ -1233,7 +1232,7 @@ test "plans survive a restart, and a dated one goes once its day is over" {
 }
 
 test "DROP removes just the plan with that command, day and start" {
-  on_friday(() => {
+  expecting_acme(() => {
     set_up(["OUT fri 13:00 17:00", "OUT today 13:00 15:00", "IN today 13:00 14:00"])
     (drop, line) = each(
       ("DROP Out FRI 13:00", "\nOUT fri 13:00 17:00"),
@@ -1269,7 +1268,7 @@ test "a plan that's refused is told why, and changes nothing" {
     ("DROP in today 13:00", :missing),
     ("DROP out 2027-01-07 13:00", :missing),
   ]
-  on_friday(() => {
+  expecting_acme(() => {
     for (command, refusal) in refusals { expect send("rep", command) == refusal.reply() }
 
     expect send("rep", "PLANS") == "OK 0"
@@ -1279,7 +1278,7 @@ test "a plan that's refused is told why, and changes nothing" {
 
 test "there's room for 1,000 plans, and the next day their places are free" {
   set_time_limit(120s)
-  on_friday(() => {
+  expecting_acme(() => {
     for minute in 0..1_000 { set_up(["OUT today {hours.show_minute(minute)} 24:00"]) }
 
     expect send("rep", "STATUS").ends_with("\nout until 24:00")
@@ -1293,7 +1292,7 @@ test "there's room for 1,000 plans, and the next day their places are free" {
 }
 
 test "the gateway can't make, drop or list her plans" {
-  on_friday(() => {
+  expecting_acme(() => {
     set_up(["OUT mon 09:00 10:00"])
     command =
       each("OUT today 10:00 11:00", "IN 2027-01-11 09:00 10:00", "DROP out mon 09:00", "PLANS")
@@ -1305,7 +1304,7 @@ test "the gateway can't make, drop or list her plans" {
 // ## While she's out
 
 test "a call goes on when she goes out, and the next is out whatever her phone is doing" {
-  on_friday(() => {
+  expecting_acme(() => {
     ring("acme", "+1100")
     set_up(["OUT today 10:00 11:00", "ANSWER +1100", "SAY Hello"])
     expect receive("acme") == "* ANSWERED\n* SAID Hello"
@@ -1327,7 +1326,7 @@ test "a call goes on when she goes out, and the next is out whatever her phone i
 }
 
 test "STATUS says when she's back, and then calls ring without a new READY" {
-  on_friday(() => {
+  expecting_acme(() => {
     set_up(["OUT today 09:30 10:30", "OUT fri 10:30 12:00"])
     expect send("rep", "STATUS") == """
       OK 8
@@ -1350,7 +1349,7 @@ test "STATUS says when she's back, and then calls ring without a new READY" {
 }
 
 test "outside her hours a call is closed, whether she's out or in" {
-  on_friday(() => {
+  expecting_acme(() => {
     verb = each("OUT", "IN")
     set_up(["HOURS 11:00 17:00", "{verb} today 09:00 12:00"])
     expect dial("acme", "+1100") == "OK voicemail"
@@ -1360,7 +1359,7 @@ test "outside her hours a call is closed, whether she's out or in" {
 }
 
 test "a call that's being saved goes by the minute and the plans that it found" {
-  on_friday(() => {
+  expecting_acme(() => {
     set_up(["OUT today 10:01 10:30"])
     sign_in("laptop")
     (minute, change, verdict) =
@@ -1380,7 +1379,7 @@ test "a call that's being saved goes by the minute and the plans that it found" 
 }
 
 test "a plan that's still being saved already covers the next call" {
-  on_friday(() => {
+  expecting_acme(() => {
     set_disk_fault(:slow(20s))
     expect send("rep", "OUT today 10:00 11:00") == ""
     expect dial("acme", "+1100") == ""
@@ -1393,7 +1392,7 @@ test "a plan that's still being saved already covers the next call" {
 }
 
 test "of callers who race with her OUT, none rings or is paid for once one has been logged as out" {
-  on_friday(() => {
+  expecting_acme(() => {
     set_up(["ACCOUNT acme 100 +1100 +1101 +1102", "ALLOWANCE 3"])
     sign_in("laptop")
     (replies, planned) = simulate(
@@ -1415,7 +1414,7 @@ test "of callers who race with her OUT, none rings or is paid for once one has b
 }
 
 test "whatever fails, a plan that was confirmed keeps her phone from ringing" {
-  on_friday(() => {
+  expecting_acme(() => {
     reply = simulate(() => send("rep", "OUT today 10:00 11:00"))
     power_loss()
     start([])
@@ -1432,7 +1431,7 @@ test "whatever fails, a plan that was confirmed keeps her phone from ringing" {
 // ## The bar, given her plans
 
 test "no interruption is saved for a caller who'll come while she's out" {
-  on_friday(() => {
+  expecting_acme(() => {
     set_up(["OUT today 13:00 17:00 site visit"])
     expect shown_bar() == "bar 40"
     expect send("rep", "PLANS") == "OK 1\nOUT 2027-01-08 13:00 17:00 site visit"
@@ -1442,7 +1441,7 @@ test "no interruption is saved for a caller who'll come while she's out" {
 }
 
 test "the bar goes by the minute of a number's first call, and by today's plans alone" {
-  on_friday(() => expect_bars([
+  expecting_acme(() => expect_bars([
     ("OUT today 13:00 14:00", 100),
     ("OUT today 13:00 14:01", 40),
     ("OUT 2027-01-11 09:00 17:00", 40),
@@ -1452,7 +1451,7 @@ test "the bar goes by the minute of a number's first call, and by today's plans 
 }
 
 test "an IN brings back a caller that a weekly plan dropped, unless a dated OUT drops them too" {
-  on_friday(() => expect_bars([
+  expecting_acme(() => expect_bars([
     ("OUT fri 13:00 17:00 team", 40),
     ("IN today 14:00 15:00", 100),
     ("OUT today 14:00 14:30 dentist", 40),
@@ -1460,7 +1459,7 @@ test "an IN brings back a caller that a weekly plan dropped, unless a dated OUT 
 }
 
 test "a call that finds her out has that minute's bar, costs nothing and stays out of hindsight" {
-  on_friday(() => {
+  expecting_acme(() => {
     set_up(["OUT today 10:00 10:30", "OUT today 13:00 17:00"])
     expect dial("acme", "+1100") == "OK voicemail"
     expect send("rep", "CALLS") == "OK 1\n10:00 +1100 out score=100 bar=40 ()"
@@ -1481,7 +1480,7 @@ test "a call that finds her out has that minute's bar, costs nothing and stays o
 }
 
 test "a row of BARS whose time she's out for says so in every column" {
-  on_friday(() => {
+  expecting_acme(() => {
     set_up(["OUT today 09:30 10:30", "OUT fri 10:30 12:00"])
     expect send("rep", "BARS") == """
       OK 9
@@ -1515,7 +1514,7 @@ test "a row of BARS whose time she's out for says so in every column" {
 fn bar_and_history() -> Text { send("rep", "STATUS").lines()[6..].join(", ") }
 
 test "FORGET lowers the bar at once, leaves the record alone and survives a restart" {
-  on_friday(() => {
+  expecting_acme(() => {
     (calls, book) = (send("rep", "CALLS 2027-01-07"), send("rep", "BOOK"))
     expect_bars([("FORGET +1100", 40)])
     expect bars_by_hour() == [40, 40, 1, 1, 1, 1, 1, 1]
@@ -1529,7 +1528,7 @@ test "FORGET lowers the bar at once, leaves the record alone and survives a rest
 }
 
 test "the bar waits for a number that's now always-connect or has no account, until it's forgotten" {
-  with_one_interruption(() => {
+  on_friday(1, () => {
     set_up(["IMPORT 2027-01-07 14:00 +1100 hi"])
     expect_bars([(each("ALWAYS +1100", "DROP account acme"), 100)])
     redial("+1200", 1)
@@ -1545,7 +1544,7 @@ test "the bar waits for a number that's now always-connect or has no account, un
 }
 
 test "a day still counts once its only caller is forgotten, and a second FORGET does no more" {
-  on_friday(() => {
+  expecting_acme(() => {
     set_up(["IMPORT 2027-01-06 15:00 +1100 hi"])
     expect bar_and_history() == "bar 75, history 2 days"
     for _ in 0..2 {
@@ -1556,7 +1555,7 @@ test "a day still counts once its only caller is forgotten, and a second FORGET 
 }
 
 test "a call that comes after FORGET counts as usual" {
-  on_friday(() => {
+  expecting_acme(() => {
     set_up(["FORGET +1100"])
     ring_and_give_up("acme", "+1100")
     expect send("rep", "CALLS") == "OK 1\n10:00 +1100 rang score=100 bar=40 ()"
@@ -1566,7 +1565,7 @@ test "a call that comes after FORGET counts as usual" {
 }
 
 test "a call that's imported after FORGET is its number's first, until the next FORGET" {
-  on_friday(() => {
+  expecting_acme(() => {
     set_up(["FORGET +1100", "IMPORT 2027-01-07 15:00 +1100 hi"])
     expect bars_by_hour() == [100, 100, 100, 100, 100, 100, 1, 1]
     expect_bars([("FORGET +1100", 40)])
@@ -1575,7 +1574,7 @@ test "a call that's imported after FORGET is its number's first, until the next 
 
 test "a bad import is put right by forgetting its number and importing it again" {
   is_forgotten = each(false, true)
-  with_one_interruption(() => {
+  on_friday(1, () => {
     set_up(["IMPORT 2027-01-07 14:00 +1400 hi", "ACCOUNT dale 900 +1400"])
     if is_forgotten { set_up(["FORGET +1400"]) }
     set_up(["IMPORT 2027-01-07 14:00 +1400 hi"])
@@ -1585,7 +1584,7 @@ test "a bad import is put right by forgetting its number and importing it again"
 }
 
 test "a forgotten call that was screened still limits later calls, imported or not" {
-  with_one_interruption(() => {
+  on_friday(1, () => {
     set_up(["DEAL bolt renewal 90"])
     ring_and_decline("first", "+1200")
     set_up(["FORGET +1200"])
@@ -1601,7 +1600,7 @@ test "a forgotten call that was screened still limits later calls, imported or n
 }
 
 test "a forgotten call that rang keeps its points and its message" {
-  on_friday(() => {
+  expecting_acme(() => {
     ring("acme", "+1100")
     expect send("rep", "DECLINE") == "OK\n* ENDED" and receive("acme") == "* VOICEMAIL"
     expect send("acme", "MESSAGE Signed") == "OK"
@@ -1617,7 +1616,7 @@ test "a forgotten call that rang keeps its points and its message" {
 }
 
 test "a forgotten number can ring again that day, for no higher a score, and hindsight allows it" {
-  with_two_accounts(() => {
+  on_friday(5, () => {
     ring_and_give_up("first", "+1100")
     set_up(["DEAL acme renewal 50", "FORGET +1100"])
     expect dial("second", "+1100 renewal") == "OK ringing"
@@ -1633,7 +1632,7 @@ test "a forgotten number can ring again that day, for no higher a score, and hin
 }
 
 test "a call goes on when its number is forgotten, even while it's being saved" {
-  on_friday(() => {
+  expecting_acme(() => {
     sign_in("laptop")
     set_disk_fault(:slow(each(0s, 10s)))
     _ = dial("acme", "+1100")
@@ -1650,7 +1649,7 @@ test "a call goes on when its number is forgotten, even while it's being saved" 
 }
 
 test "a call that races with FORGET is either judged before it and forgotten, or neither" {
-  on_friday(() => {
+  expecting_acme(() => {
     sign_in("laptop")
     expect send("acme", "LOGIN {gateway_token}") == "OK gateway"
     replies = simulate(
@@ -1667,7 +1666,7 @@ test "a call that races with FORGET is either judged before it and forgotten, or
 }
 
 test "the bar allows for her plans and for whom she has forgotten" {
-  on_friday(() => expect_bars([
+  expecting_acme(() => expect_bars([
     ("OUT today 11:00 12:00", 100),
     ("FORGET +1100", 1),
     ("DROP out today 11:00", 40),
@@ -1683,7 +1682,7 @@ test "a FORGET that's refused is told why, and changes nothing" {
     ("FORGET", :args),
     ("FORGET +1100 +1300", :args),
   ]
-  on_friday(() => {
+  expecting_acme(() => {
     set_up(["IMPORT 2027-01-07 12:00 withheld"])
     for (command, refusal) in refusals { expect send("rep", command) == refusal.reply() }
 
@@ -1693,7 +1692,7 @@ test "a FORGET that's refused is told why, and changes nothing" {
 }
 
 test "whatever fails, a FORGET that was confirmed is kept, and none is half done" {
-  on_friday(() => {
+  expecting_acme(() => {
     set_up(["IMPORT 2027-01-06 15:00 +1100 hi"])
     reply = simulate(() => send("rep", "FORGET +1100"))
     power_loss()

@@ -29,31 +29,22 @@ pub fn at_her_desk(allowance: Int, scenario: fn()) {
   })
 }
 
-// Her phone is ready. +1100 is worth 100, +1200 is worth 10, and +1900 always rings through.
-pub fn with_two_accounts(scenario: fn()) {
+// It's 10:00 on a Friday, with no history, and her phone is ready. +1100 is worth 100, and +1200 is
+// worth 10.
+pub fn on_friday(allowance: Int, scenario: fn()) {
   with_server(() => {
-    set_up(["ACCOUNT acme 100 +1100", "ACCOUNT bolt 10 +1200", "ALWAYS +1900 school", "READY"])
+    sign_in_at("2027-01-08", "10:00")
+    set_up(["ACCOUNT acme 100 +1100", "ACCOUNT bolt 10 +1200", "ALLOWANCE {allowance}", "READY"])
     scenario()
   })
 }
 
-// It's 10:00 on a Friday, with no history, and her phone is ready for one interruption. +1100 is
-// worth 100, and +1200 is worth 10.
-pub fn with_one_interruption(scenario: fn()) {
-  with_server(() => {
-    sign_in_at("2027-01-08", "10:00")
-    set_up(["ACCOUNT acme 100 +1100", "ACCOUNT bolt 10 +1200", "ALLOWANCE 1", "READY"])
-    scenario()
-  })
-}
-
-// It's 10:00 on a Friday, and her one interruption is being saved for +1100, who's due at 14:00.
-pub fn on_friday(scenario: fn()) {
-  with_server(() => {
-    sign_in_at("2027-01-08", "10:00")
-    set_up(["ALLOWANCE 1", "ACCOUNT acme 100 +1100", "ACCOUNT bolt 10 +1200"])
+// As above, but Thursday's calls have her one interruption saved for +1100, who's due at 14:00.
+// +1300 is worth 40 and is due at 11:00, and +1900 always rings through.
+pub fn expecting_acme(scenario: fn()) {
+  on_friday(1, () => {
     set_up(["ACCOUNT cole 40 +1300", "ALWAYS +1900 school", "IMPORT 2027-01-07 11:00 +1300 hi"])
-    set_up(["IMPORT 2027-01-07 14:00 +1100 hi", "IMPORT 2027-01-07 16:00 +1100 hi", "READY"])
+    set_up(["IMPORT 2027-01-07 14:00 +1100 hi", "IMPORT 2027-01-07 16:00 +1100 hi"])
     expect shown_bar() == "bar 100"
     scenario()
   })
