@@ -8,8 +8,8 @@ import ./refusal { Refusal }
 import ./scenes/helpers {
   at_her_desk, bars_by_hour, cut_power_and_restart, dial, expect_bars, gateway_token, hindsight,
   last_verdict, listed_messages, on_friday, overhear, receive, redial, rep_token, ring,
-  ring_and_decline, ring_and_give_up, scores_on, send, set_clock, set_up, shown_bar, sign_in,
-  sign_in_at, transcript, unknown_line, expecting_acme, with_server,
+  ring_and_decline, ring_and_give_up, scores_on, send, set_clock, set_up, shown_bar, shown_left,
+  status_line, sign_in, sign_in_at, transcript, unknown_line, expecting_acme, with_server,
 }
 
 with scenarios
@@ -258,7 +258,7 @@ test "a number rings through for as long as it's on the list, and spends nothing
 
     // The log has room for only 50 of these.
     for i in 0..51 { ring_and_give_up("school-{i}", "+900") }
-    expect send("rep", "STATUS").lines()[5] == "left 1"
+    expect shown_left() == "left 1"
     expect dial("ex", "+901") == "OK voicemail"
     expect dial("almost", "+9000") == "OK voicemail"
     expect dial("impostor", "withheld +900") == "OK voicemail"
@@ -582,7 +582,7 @@ test "whatever a caller does during the save, she's interrupted exactly if they'
 
     is_there = steps.all(step => step is :stay | :speak)
     expect receive("rep") == if is_there { "* RING +100 30" } else { "" }
-    expect send("rep", "STATUS").lines()[5] == if is_there { "left 0" } else { "left 1" }
+    expect shown_left() == if is_there { "left 0" } else { "left 1" }
   })
 }
 
@@ -610,10 +610,8 @@ test "a refund just after midnight doesn't give yesterday the new day's allowanc
 test "whatever fails, one interruption never pays for two rings" {
   at_her_desk(1, () => {
     (reply, heard) = simulate(() => tasks.all(() => dial("ann", "+100"), () => receive("rep")))
-    power_loss()
-    start([])
-    sign_in("phone")
-    expect send("phone", "READY") == "OK"
+    cut_power_and_restart()
+    set_up(["READY"])
 
     second = dial("bo", "+101")
     if reply == "OK ringing" or heard.contains("RING") {
@@ -635,8 +633,7 @@ fn start_call(connection: Str, call: Str) {
 // Returns what CALLS lists, and what STATUS says is left.
 fn calls_and_left() -> List<Text> {
   _ = receive("rep")
-  (calls, status) = (send("rep", "CALLS"), send("rep", "STATUS"))
-  (calls.lines()[1..] + [status.lines()[5]]).map(line => "{line}")
+  send("rep", "CALLS").lines()[1..].map(line => "{line}") + [shown_left()]
 }
 
 test "a caller who hangs up during the save doesn't turn the next one away" {
@@ -850,7 +847,7 @@ test "a refund that can't be saved is made by itself, on the call's own date" {
     wait(3s)
     expect send("rep", "CALLS 2027-01-08") == "OK 1\n10:00 +1100 gone score=100 bar=1 (hi)"
     expect send("rep", "SUMMARY 2027-01-08").lines()[2] == "interruptions: 0 of 1"
-    expect send("rep", "STATUS").lines()[5] == "left 1"
+    expect shown_left() == "left 1"
   })
 }
 
@@ -919,7 +916,7 @@ test "one redialer who withholds their number doesn't stop another such caller l
     redial("withheld", 50)
     expect dial("clinic", "withheld") == "OK voicemail"
     expect send("clinic", "MESSAGE results") == "OK"
-    expect listed_messages("rep") == ["1 results"]
+    expect listed_messages() == ["1 results"]
   })
 }
 
@@ -927,11 +924,9 @@ test "whatever fails, a message that was confirmed is kept" {
   with_server(() => {
     expect dial("ann", "+100 Order") == "OK voicemail"
     reply = simulate(() => send("ann", "MESSAGE Call me"))
-    power_loss()
-    start([])
-    sign_in("laptop")
+    cut_power_and_restart()
 
-    listing = send("laptop", "MESSAGES")
+    listing = send("rep", "MESSAGES")
     was_kept = listing == "OK 1\n1 2027-01-04 10:00 +100 (Order) Call me"
     expect was_kept or (listing == "OK 0" and reply != "OK")
   })
@@ -957,7 +952,7 @@ test "messages outlast every other change, a year's wait and a power failure" {
 
     leave_messages(["four"])
     for id in [1, 3] { expect send("rep", "DELETE {id}") == Refusal.missing.reply() }
-    expect listed_messages("rep") == ["2 two", "4 four"]
+    expect listed_messages() == ["2 two", "4 four"]
   })
 }
 
@@ -973,11 +968,9 @@ test "whatever fails, messages left at once during a DELETE are kept if they wer
         () => send("rep", "DELETE 1"),
       )
     )
-    power_loss()
-    start([])
-    sign_in("laptop")
+    cut_power_and_restart()
 
-    listed = listed_messages("laptop")
+    listed = listed_messages()
     expect listed.has("2 wanted") and not (deleted == "OK" and listed.has("1 stale"))
     for i, caller in callers {
       copies = listed.count(line => line.ends_with(" {caller}"))
@@ -1184,7 +1177,7 @@ test "a call is engaged exactly if it's ordinary, in her hours, and an always-co
     }
 
     expect dial("ann", "+100") == "OK voicemail"
-    expect send("rep", "STATUS").lines()[2] == "phone busy"
+    expect status_line("phone") == "phone busy"
 
     is_engaged = holder == "+900" and stage != "ended" and standing is not "closed" | "always"
     verdict = if is_engaged { "engaged" } else if standing == "always" { "busy" } else { standing }
@@ -1409,19 +1402,17 @@ test "of callers who race with her OUT, none rings or is paid for once one has b
     expect verdicts.size == 4 and verdicts[first_out..].all(verdict => verdict == "out")
     rings = replies.count(reply => reply == "OK ringing")
     expect rings == min(first_out, 1)
-    expect send("laptop", "STATUS").lines()[5] == "left {3 - rings}"
+    expect status_line("left", "laptop") == "left {3 - rings}"
   })
 }
 
 test "whatever fails, a plan that was confirmed keeps her phone from ringing" {
   expecting_acme(() => {
     reply = simulate(() => send("rep", "OUT today 10:00 11:00"))
-    power_loss()
-    start([])
-    sign_in("phone")
-    expect send("phone", "READY") == "OK"
+    cut_power_and_restart()
+    set_up(["READY"])
 
-    listing = send("phone", "PLANS")
+    listing = send("rep", "PLANS")
     was_kept = listing == "OK 1\nOUT 2027-01-08 10:00 11:00"
     expect was_kept or (listing == "OK 0" and reply != "OK")
     expect dial("acme", "+1100") == if was_kept { "OK voicemail" } else { "OK ringing" }
@@ -1463,7 +1454,7 @@ test "a call that finds her out has that minute's bar, costs nothing and stays o
     set_up(["OUT today 10:00 10:30", "OUT today 13:00 17:00"])
     expect dial("acme", "+1100") == "OK voicemail"
     expect send("rep", "CALLS") == "OK 1\n10:00 +1100 out score=100 bar=40 ()"
-    expect send("rep", "STATUS").lines()[5] == "left 1"
+    expect shown_left() == "left 1"
     ring_and_give_up("school", "+1900")
 
     set_clock("2027-01-08", "11:30")
@@ -1611,7 +1602,7 @@ test "a forgotten call that rang keeps its points and its message" {
     expect_bars([("FORGET +1100", 20)])
     expect send("rep", "SUMMARY 2027-01-08") == summary
     expect summary.lines()[3] == "points: 100 of the 100 that were possible in hindsight (100%)"
-    expect listed_messages("rep") == ["1 Signed"]
+    expect listed_messages() == ["1 Signed"]
   })
 }
 
@@ -1622,7 +1613,7 @@ test "a forgotten number can ring again that day, for no higher a score, and hin
     expect dial("second", "+1100 renewal") == "OK ringing"
     expect send("rep", "DECLINE") == "* RING +1100 100 renewal\nOK\n* ENDED"
     expect dial("third", "+1100") == "OK voicemail" and last_verdict() == "repeat"
-    expect send("rep", "STATUS").lines()[5] == "left 3"
+    expect shown_left() == "left 3"
     expect hindsight() == [
       "points: 200 of the 200 that were possible in hindsight (100%)",
       "right  10:00 +1100 rang score=100 bar=1 ()",
@@ -1695,11 +1686,9 @@ test "whatever fails, a FORGET that was confirmed is kept, and none is half done
   expecting_acme(() => {
     set_up(["IMPORT 2027-01-06 15:00 +1100 hi"])
     reply = simulate(() => send("rep", "FORGET +1100"))
-    power_loss()
-    start([])
-    sign_in("laptop")
+    cut_power_and_restart()
 
-    bar = send("laptop", "STATUS").lines()[6]
+    bar = shown_bar()
     expect bar == "bar 20" or (bar == "bar 75" and reply != "OK")
   })
 }
@@ -1788,7 +1777,7 @@ fn Model.best_in_hindsight(self) -> Int {
 
 // The bar is read from STATUS, since forecast.tests has the model of that.
 fn Model.place_call(edit self, name: Str, caller: Int, says_deal: Bool) -> Bool {
-  bar = send("rep", "STATUS").lines()[6].trim_prefix("bar ").to_int()
+  bar = shown_bar().trim_prefix("bar ").to_int()
   first_score = @worth + if says_deal { 50 } else { 0 }
   score = min(first_score, @scores.get(caller) else first_score)
   @scores[caller] = score
@@ -1923,8 +1912,8 @@ test "the relay agrees with a plain model of her rules" (steps: Steps) {
     var model = Model {}
     for i, step in steps {
       model.take_step(step, "caller-{i}")
-      expect send("rep", "STATUS").lines()[5] == "left {model.left()}"
-      expect listed_messages("rep") == model.messages
+      expect shown_left() == "left {model.left()}"
+      expect listed_messages() == model.messages
       model.expect_plans()
       expect hindsight()[0].contains(" of the {model.best_in_hindsight()} that ")
     }

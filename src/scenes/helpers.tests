@@ -138,7 +138,16 @@ pub fn overhear(bytes: Str) -> Text {
 
 // ## What she's shown
 
-pub fn shown_bar() -> Text { send("rep", "STATUS").lines()[6] }
+// Returns the line of STATUS that begins with that word. No notice may come ahead of the reply.
+pub fn status_line(word: Str, connection: Str = "rep") -> Text {
+  lines = send(connection, "STATUS").lines()
+  expect lines[0].starts_with("OK ")
+  lines.first_where(line => line.starts_with("{word} ")) else panic("STATUS has no such line")
+}
+
+pub fn shown_left() -> Text { status_line("left") }
+
+pub fn shown_bar() -> Text { status_line("bar") }
 
 // Each step is a command, and the bar that STATUS shows after it.
 pub fn expect_bars(steps: [(Str, Int)]) {
@@ -171,8 +180,8 @@ pub fn hindsight() -> List<Text> {
 }
 
 // Returns the id and the words of each message that she's shown.
-pub fn listed_messages(connection: Str) -> List<Text> {
-  send(connection, "MESSAGES").lines()[1..].map(line => {
+pub fn listed_messages() -> List<Text> {
+  send("rep", "MESSAGES").lines()[1..].map(line => {
     words = line.words().list()
     "{words[0]} {words[words.size - 1]}"
   })
