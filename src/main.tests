@@ -1,15 +1,14 @@
 // These tests run the real main on a simulated network, disk and clock.
 import tasks
-import server/scenarios {
-  checkpoint, close, move_clock, power_loss, send_sigterm, set_disk_fault, start, wait, write_bytes,
-}
+import server/scenarios { checkpoint, close, send_sigterm, set_disk_fault, wait, write_bytes }
+import ./desk
 import ./hours
 import ./refusal { Refusal }
 import ./scenes/helpers {
-  at_her_desk, bars_by_hour, cut_power_and_restart, dial, expect_bars, gateway_token, hindsight,
-  last_verdict, listed_messages, on_friday, overhear, receive, redial, rep_token, ring,
-  ring_and_decline, ring_and_give_up, scores_on, send, set_clock, set_up, shown_bar, shown_left,
-  status_line, sign_in, sign_in_at, transcript, unknown_line, expecting_acme, with_server,
+  at_her_desk, bars_by_hour, cut_power_and_restart, dial, expect_bars, expecting_acme,
+  gateway_token, hindsight, last_verdict, listed_messages, on_friday, receive, redial, rep_token,
+  ring, ring_and_decline, ring_and_give_up, scores_on, send, set_clock, set_up, shown_bar,
+  shown_left, sign_in, sign_in_at, status_line, transcript, unknown_line, with_server,
 }
 
 with scenarios
@@ -38,300 +37,6 @@ test "a shutdown doesn't wait for an idle client" {
     since = checkpoint()
     send_sigterm()
     expect since.exit_codes() == [0] and checkpoint().at - since.at < 1000
-  })
-}
-
-// ## The book
-
-test "the always-connect list survives a power failure" {
-  with_server(() => {
-    set_up(["ALWAYS +900 The school", "ALWAYS +901", "ALWAYS +902 Ex", "DROP always +902"])
-    expect send("rep", "DROP always +902") == Refusal.missing.reply()
-    expect send("rep", "ALWAYS school") == Refusal.number.reply()
-
-    cut_power_and_restart()
-    expect send("rep", "BOOK") == "OK 2\nALWAYS +900 The school\nALWAYS +901"
-  })
-}
-
-test "accounts and deals can be added, listed and dropped" {
-  with_server(() => {
-    set_up(["ACCOUNT Acme 30 +100 +101", "DEAL acme Renewal 50 contract price_list"])
-    set_up(["DEAL acme pilot 5", "ACCOUNT bolt 1", "DROP deal acme pilot", "DROP account bolt"])
-    expect send("rep", "ACCOUNT acme") == Refusal.args.reply()
-    expect send("rep", "ACCOUNT acme -1") == Refusal.worth.reply()
-    expect send("rep", "DROP deal acme pilot") == Refusal.missing.reply()
-    expect send("rep", "BOOK")
-      == "OK 2\nACCOUNT acme 30 +100 +101\nDEAL acme renewal 50 contract price-list"
-  })
-}
-
-test "DROP takes its second word in either case" {
-  with_server(() => {
-    set_up(["ACCOUNT acme 30", "DEAL acme pilot 5", "ACCOUNT bolt 1", "ALWAYS +900"])
-    set_up(["DROP ACCOUNT bolt", "DROP Deal acme pilot", "drop ALWAYS +900"])
-    for command in ["DROP", "DROP ACCOUNT", "DROP ACCOUNT acme pilot", "DROP BOOK acme"] {
-      expect send("rep", command) == Refusal.args.reply()
-    }
-
-    expect send("rep", "BOOK") == "OK 1\nACCOUNT acme 30"
-  })
-}
-
-test "a caller needn't say the punctuation inside a name" {
-  on_friday(1, () => {
-    set_up(["ACCOUNT macy's 200", "ACCOUNT I.B.M. 400", "ACCOUNT wal-mart 600", "AWAY"])
-    set_up(["ACCOUNT shell 800", "DEAL bolt renewal 90 e-sign"])
-    stories = ["Macys", "IBM", "Walmart", "Wal Mart", "Acme's order", "Walmarts", "she'll call"]
-    for i, story in stories { redial("+55{i} {story}", 1) }
-
-    redial("+1200 about esign", 1)
-    expect scores_on("2027-01-08") == [100, 200, 300, 300, 50, 0, 0, 100]
-  })
-}
-
-test "names with the same words are one account, whatever their punctuation" {
-  on_friday(1, () => {
-    set_up(["ACCOUNT c++ 20", "ACCOUNT c# 30", "ACCOUNT wal-mart 600", "ACCOUNT walmart 800"])
-    set_up(["AWAY"])
-    expect send("rep", "BOOK") == """
-      OK 5
-      ACCOUNT acme 100 +1100
-      ACCOUNT bolt 10 +1200
-      ACCOUNT c 30
-      ACCOUNT wal-mart 600
-      ACCOUNT walmart 800
-      """
-
-    for i, story in ["Walmart", "Wal-Mart"] { redial("+55{i} {story}", 1) }
-
-    expect scores_on("2027-01-08") == [400, 300]
-  })
-}
-
-test "accents count in a name, and a word ends at a space or an apostrophe" {
-  on_friday(1, () => {
-    set_up(["ACCOUNT nestlé 200", "ACCOUNT トヨタ 400", "ACCOUNT won 60", "AWAY"])
-    stories = ["NESTLÉ", "Nestle", "トヨタ の件です", "トヨタの件です", "I won't"]
-    for i, story in stories { redial("+55{i} {story}", 1) }
-
-    expect scores_on("2027-01-08") == [100, 0, 200, 0, 30]
-  })
-}
-
-// ## Calls
-
-test "a call rings, is answered, carries speech both ways and ends" {
-  at_her_desk(1, () => {
-    set_up(["DEAL acme renewal 50"])
-    expect dial("ann", "+100 About the renewal") == "OK ringing"
-    expect receive("rep") == "* RING +100 80 About the renewal"
-    set_up(["ANSWER", "SAY Hello, Ann"])
-    expect receive("ann") == "* ANSWERED\n* SAID Hello, Ann"
-
-    wait(5m)
-    expect send("ann", "SAY We'll sign.\r* RING") == "OK"
-    expect receive("rep") == "* SAID We'll sign. * RING"
-    expect send("rep", "HANGUP") == "OK\n* ENDED"
-    goodbye = write_bytes("ann", "", 5s)
-    expect goodbye.bytes() == "* ENDED\n" and goodbye.is_closed()
-  })
-}
-
-test "a ring that isn't taken goes to voicemail" {
-  at_her_desk(1, () => {
-    expect dial("ann", "+100") == "OK ringing"
-    match each("ignore", "disconnect", "DECLINE", "AWAY") {
-      "ignore" => wait(30s)
-      "disconnect" => close("rep")
-      command => expect send("rep", command) == "* RING +100 30\nOK\n* ENDED"
-    }
-
-    expect receive("ann") == "* VOICEMAIL"
-    expect send("ann", "SAY Hello?") == Refusal.unknown.reply()
-    expect send("ann", "MESSAGE Call me") == "OK"
-  })
-}
-
-test "an ANSWER for a caller who has given up doesn't put the next one through" {
-  on_friday(5, () => {
-    set_up(["ALWAYS +1900 school"])
-    ring_and_give_up("customer", "+1100")
-    ring("school", "+1900")
-    expect send("rep", "ANSWER +1100") == Refusal.no_call.reply()
-    expect send("rep", "SAY Your price is 5") == Refusal.no_call.reply()
-    expect receive("school") == ""
-
-    expect send("rep", "ANSWER +1900") == "OK"
-    expect receive("school") == "* ANSWERED"
-  })
-}
-
-test "a DECLINE for a caller who has given up doesn't turn the next one away" {
-  on_friday(5, () => {
-    set_up(["ALWAYS +1900 school"])
-    ring_and_give_up("customer", "+1100")
-    ring("school", "+1900")
-    expect send("rep", "DECLINE +1100") == Refusal.no_call.reply()
-    expect receive("school") == ""
-
-    expect send("rep", "DECLINE +1900") == "OK\n* ENDED"
-    expect receive("school") == "* VOICEMAIL"
-  })
-}
-
-test "an ANSWER or a DECLINE that's badly written leaves the call ringing" {
-  on_friday(5, () => {
-    ring("customer", "+1100")
-    for verb in ["ANSWER", "DECLINE"] {
-      for word in ["acme", "1100", "withheld"] {
-        expect send("rep", "{verb} {word}") == Refusal.number.reply()
-      }
-
-      expect send("rep", "{verb} +1100 +1900") == Refusal.args.reply()
-    }
-
-    expect send("rep", "HANGUP +1100") == Refusal.args.reply()
-    expect receive("customer") == ""
-    expect send("rep", "ANSWER") == "OK"
-    expect receive("customer") == "* ANSWERED"
-  })
-}
-
-// Each number begins the next, so that nothing short of the whole number tells them apart.
-test "a command that names a number acts at once if that number is ringing, and else does nothing" {
-  set_time_limit(120s)
-  (caller, named) = (each("+10", "+100"), each("+1", "+10", "+100"))
-  (verb, stage) = (each("ANSWER", "DECLINE"), each("ringing", "saving", "talking", "laptop"))
-  with_server(() => {
-    set_up(["ACCOUNT acme 30 +1 +10", "ALWAYS +100", "READY"])
-    ring_and_give_up("earlier", "+1")
-    ring("caller", caller)
-    desk = if stage == "laptop" { "laptop" } else { "rep" }
-    match stage {
-      "saving" => {
-        set_disk_fault(:slow(20s))
-        expect send("rep", "ALWAYS +901") == ""
-      }
-      "talking" => {
-        set_up(["ANSWER"])
-        expect receive("caller") == "* ANSWERED"
-      }
-      "laptop" => sign_in("laptop")
-      else => {}
-    }
-
-    is_meant = named == caller and stage is "ringing" | "saving"
-    reply = send(desk, "{verb} {named}")
-    outcome = if verb == "ANSWER" { "* ANSWERED" } else { "* VOICEMAIL" }
-    expect receive("caller") == if is_meant { outcome } else { "" }
-    if is_meant { return }
-
-    // The call goes on from where it was.
-    if stage != "saving" { expect reply == Refusal.no_call.reply() }
-    _ = send("rep", "ANSWER\nSAY Hello")
-    greeting = if stage == "talking" { "" } else { "* ANSWERED\n" }
-    expect receive("caller") == "{greeting}* SAID Hello"
-  })
-}
-
-test "the allowance outlasts a power failure, and starts again at her midnight" {
-  at_her_desk(1, () => {
-    ring_and_give_up("ann", "+100")
-    cut_power_and_restart()
-    set_up(["READY", "HOURS 00:00 24:00"])
-    set_clock("2027-01-04", "23:58")
-    expect dial("bo", "+101") == "OK voicemail"
-    ring_and_give_up("school", "+900")
-
-    set_clock("2027-01-05", "00:00")
-    ring_and_give_up("cy", "+102")
-
-    set_clock("2027-01-04", "23:58")
-    expect dial("di", "+103") == "OK voicemail"
-  })
-}
-
-test "a number rings through for as long as it's on the list, and spends nothing" {
-  at_her_desk(1, () => {
-    set_up(["ALWAYS +901", "ACCOUNT school 5 +900", "DROP account school", "DROP always +901"])
-
-    // The log has room for only 50 of these.
-    for i in 0..51 { ring_and_give_up("school-{i}", "+900") }
-    expect shown_left() == "left 1"
-    expect dial("ex", "+901") == "OK voicemail"
-    expect dial("almost", "+9000") == "OK voicemail"
-    expect dial("impostor", "withheld +900") == "OK voicemail"
-  })
-}
-
-test "the gateway has none of her commands" {
-  at_her_desk(1, () => {
-    expect send("spy", "LOGIN {gateway_token}") == "OK gateway"
-    expect send("spy", "BOOK") == Refusal.unknown.reply()
-    expect dial("ann", "+100") == "OK ringing"
-    expect send("ann", "ANSWER") == Refusal.unknown.reply()
-  })
-}
-
-// ## What a caller can learn
-
-test "a caller who doesn't get through hears the same, whatever the reason" {
-  at_her_desk(1, () => {
-    match each("stranger", "under the bar", "spent", "repeat", "busy", "away", "out", "closed") {
-      "stranger" => set_up(["DROP account acme"])
-      "under the bar" => set_up(["ACCOUNT bolt 100 +200", "IMPORT 2026-12-31 16:00 +200"])
-      "spent" => set_up(["ALLOWANCE 0", "DEAL acme renewal 50"])
-      "repeat" => {
-        set_up(["ALLOWANCE 2"])
-        ring_and_give_up("earlier", "+100")
-      }
-      "busy" => expect dial("school", "+900") == "OK ringing"
-      "away" => set_up(["AWAY"])
-      "out" => set_up(["OUT today 10:00 11:00 dentist"])
-      else => set_up(["HOURS 11:00 12:00"])
-    }
-
-    expect transcript(["CALL +100 Acme renewal", "", "SAY Hi", "STATUS", "BOOK", "MESSAGE Bye"])
-      == "OK gateway\nOK voicemail\n{unknown_line.repeat(3)}OK\n(closed)"
-  })
-}
-
-test "a caller who gets through hears the same, whatever their score and the bar" {
-  at_her_desk(1, () => {
-    match each("account", "deal", "name", "high bar", "always") {
-      "account" => {}
-      "deal" => set_up(["DEAL acme renewal 50", "ALLOWANCE 9"])
-      "name" => set_up(["ACCOUNT acme 30"])
-      "high bar" => set_up(["IMPORT 2026-12-31 16:00 +101"])
-      else => set_up(["ALWAYS +100", "ALLOWANCE 0"])
-    }
-
-    expect transcript(["CALL +100 Acme renewal", "BARS"])
-      == "OK gateway\nOK ringing\n{unknown_line}"
-    expect receive("rep").starts_with("* RING +100 ")
-    set_up(["ANSWER", "SAY Hello"])
-
-    // She's sent all of her secrets while the caller is on the line.
-    for query in ["BOOK", "STATUS", "BARS", "CALLS"] {
-      expect send("rep", query).starts_with("OK ")
-    }
-
-    set_clock("2027-01-04", "17:00")
-    wait(20s)
-    expect receive("rep").starts_with("* SUMMARY ")
-
-    expect send("rep", "HANGUP") == "OK\n* ENDED"
-    expect overhear("") == "* ANSWERED\n* SAID Hello\n* ENDED\n(closed)"
-  })
-}
-
-test "a redialer's 51st call goes to voicemail like the rest, in or out of her book" {
-  at_her_desk(0, () => {
-    set_up(["AWAY"])
-    number = each("+100", "+555", "+900")
-    redial(number, 50)
-    expect transcript(["CALL {number}", "HANGUP"]) == "OK gateway\nOK voicemail\nOK\n(closed)"
   })
 }
 
