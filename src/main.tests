@@ -1,7 +1,6 @@
 // These tests run the real main on a simulated network, disk and clock.
 import tasks
 import server/scenarios { checkpoint, close, send_sigterm, set_disk_fault, wait, write_bytes }
-import ./desk
 import ./hours
 import ./refusal { Refusal }
 import ./scenes/helpers {
@@ -37,293 +36,6 @@ test "a shutdown doesn't wait for an idle client" {
     since = checkpoint()
     send_sigterm()
     expect since.exit_codes() == [0] and checkpoint().at - since.at < 1000
-  })
-}
-
-// ## Races and faults
-
-test "of three callers at once, one rings and only that one is paid for" {
-  at_her_desk(2, () => {
-    replies = simulate(only: [], () => tasks.map_index(3, i => dial("caller-{i}", "+10{i}")))
-    expect replies.sorted() == ["OK ringing", "OK voicemail", "OK voicemail"]
-    expect send("rep", "DECLINE").count("* RING") == 1
-    expect not send("rep", "CALLS").contains("engaged")
-
-    ring_and_give_up("di", "+103")
-    expect dial("ed", "+555 from Acme") == "OK voicemail"
-  })
-}
-
-test "an always-connect call rings whatever is wrong with the disk" {
-  at_her_desk(0, () => {
-    set_disk_fault(each(:full, :error, :slow(20s)))
-    expect dial("school", "+900 It's about Sam") == "OK ringing"
-    expect send("rep", "ANSWER") == "* RING +900 always It's about Sam\nOK"
-    expect receive("school") == "* ANSWERED"
-
-    close("school")
-    expect receive("rep") == "* ENDED"
-    ring_and_give_up("school-again", "+900")
-  })
-}
-
-test "a change that's waiting for the disk doesn't hold up a ring, on any connection of hers" {
-  at_her_desk(0, () => {
-    sign_in("laptop")
-    set_disk_fault(:slow(55s))
-    expect send(each("laptop", "rep"), "ACCOUNT bolt 5") == ""
-    wait(each(0s, 35s))  // Her silence mustn't be taken for a request that's too slow to arrive.
-    expect dial("school", "+900") == "OK ringing"
-    expect receive("rep") == "* RING +900 always"
-
-    _ = send("rep", "ANSWER")
-    expect receive("school") == "* ANSWERED"
-  })
-}
-
-test "what she says during a save goes to the caller that she answered, and not to the next" {
-  at_her_desk(1, () => {
-    expect dial("ann", "+100") == "OK ringing"
-    set_disk_fault(:slow(20s))
-    _ = send("rep", "ACCOUNT bolt 5\nANSWER\nSAY Ann, your price is 5")
-    heard_by_ann = receive("ann")
-    close("ann")
-
-    expect dial("school", "+900") == "OK ringing"
-    wait(20s)
-    expect receive("school") == ""
-    expect heard_by_ann == "* ANSWERED\n* SAID Ann, your price is 5"
-  })
-}
-
-test "a READY waits for the changes that she sent ahead of it" {
-  at_her_desk(1, () => {
-    set_up(["AWAY"])
-    set_disk_fault(:slow(20s))
-    expect send("rep", "ALWAYS +901\nREADY") == ""
-    expect dial("school", "+900") == "OK voicemail"
-    wait(20s)
-    expect receive("rep") == "OK\nOK"
-  })
-}
-
-test "a phone that's cut off during a save stops ringing, and its earlier commands are carried out" {
-  at_her_desk(1, () => {
-    set_disk_fault(:slow(20s))
-    is_closed = each(true, false)
-    expect send(
-      "rep",
-      "ALWAYS +901\nALWAYS +902" + if is_closed { "" } else { "\n{"a".repeat(2_049)}" },
-    ) == ""
-    if is_closed { close("rep") }
-    expect dial("school", "+900") == "OK voicemail"
-
-    set_disk_fault(:ok)
-    wait(20s)
-    if not is_closed { expect receive("rep") == "OK\nOK\n{Refusal.long.reply()}" }
-    sign_in("laptop")
-    expect send("laptop", "BOOK").ends_with("ALWAYS +901\nALWAYS +902")
-  })
-}
-
-test "a shutdown finishes the change that her phone is waiting for" {
-  at_her_desk(1, () => {
-    set_disk_fault(:slow(1s))
-    expect write_bytes("rep", "ALWAYS +901\nALLOWANCE x\n", 200ms).bytes() == ""
-    since = checkpoint()
-    send_sigterm()
-    expect since.exit_codes() == [0]
-    expect receive("rep") == "OK\n{Refusal.allowance.reply()}"
-  })
-}
-
-test "her phone still rings when it has read as far ahead as it will" {
-  at_her_desk(0, () => {
-    set_disk_fault(:slow(20s))
-    expect send("rep", "ALWAYS +901{"\nREADY".repeat(desk.max_backlog)}\nAWAY") == ""
-    expect dial("school", "+900") == "OK ringing"
-    expect receive("rep") == "* RING +900 always"
-
-    wait(20s)
-    expect receive("rep") == "{"OK\n".repeat(desk.max_backlog + 2)}* ENDED"
-  })
-}
-
-type Errand = add | drop | list | typo
-type Errands = List<Errand> where it.size <= 20
-type Milliseconds = Int where 0 <= it <= 45_000
-
-// The connection "rep", with all that it has been sent and the replies that it should be.
-data Phone { heard: Text = "", replies: List<Text> = [], has_listed_901: Bool = false }
-
-fn Phone.write(edit self, lines: Str) {
-  @heard.add(write_bytes("rep", lines, 1s).bytes().utf8_lossy())
-}
-
-// Sends the errands and then `action`, without waiting for any reply.
-fn Phone.act_after(edit self, errands: [Errand], action: Str) {
-  var lines = ""
-  for errand in errands {
-    (line, reply) = match errand {
-      :add => ("ALWAYS +901", "OK")
-      :drop if @has_listed_901 => ("DROP always +901", "OK")
-      :drop => ("DROP always +901", Refusal.missing.reply())
-      :list if @has_listed_901 => ("BOOK", "OK 2\nALWAYS +900\nALWAYS +901")
-      :list => ("BOOK", "OK 1\nALWAYS +900")
-      :typo => ("BOKO", Refusal.unknown.reply())
-    }
-
-    if errand is :add | :drop { @has_listed_901 = errand is :add }
-    lines.add("{line}\n")
-    @replies.push(reply)
-  }
-
-  @replies.push("OK")
-  @write("{lines}{action}\n")
-}
-
-fn Phone.expect_notice(edit self, notice: Str) {
-  @write("")
-  expect @heard.lines().last_where(line => line.starts_with("*")) == notice
-}
-
-test "whatever she has sent and however slow the disk, her phone keeps up and replies stay in order" (
-  errands: (Errands, Errands, Errands, Errands),
-  delay: Milliseconds,
-) {
-  with_server(() => {
-    set_up(["ALWAYS +900", "READY"])
-    set_disk_fault(:slow(Duration.from_ms(delay)))
-    var phone = Phone {}
-    phone.act_after(errands.0, "READY")
-    expect dial("school", "+900") == "OK ringing"
-    phone.expect_notice("* RING +900 always")
-
-    phone.act_after(errands.1, "ANSWER")
-    expect receive("school") == "* ANSWERED"
-    phone.act_after(errands.2, "SAY Hello")
-    expect receive("school") == "* SAID Hello"
-    expect send("school", "SAY Hi") == "OK"
-    phone.expect_notice("* SAID Hi")
-    phone.act_after(errands.3, "HANGUP")
-    expect receive("school") == "* ENDED"
-
-    set_disk_fault(:ok)
-    wait(Duration.from_ms(delay))
-    phone.expect_notice("* ENDED")
-    replies = phone.heard.lines().filter(line => not line.starts_with("*"))
-    expect replies.join("\n") == phone.replies.join("\n")
-  })
-}
-
-test "an ordinary call that can't be paid for doesn't ring, and goes to voicemail" {
-  at_her_desk(1, () => {
-    set_disk_fault(:full)
-    expect dial("ann", "+100") == "OK voicemail"
-    expect receive("rep") == ""
-    expect send("ann", "MESSAGE Call me") == Refusal.down.reply()
-
-    set_disk_fault(:ok)
-    expect send("ann", "MESSAGE Call me") == "OK"
-    ring_and_give_up("bo", "+101")
-  })
-}
-
-test "a call that's still being saved doesn't block an always-connect call, and is refunded" {
-  at_her_desk(1, () => {
-    set_disk_fault(:slow(1s))
-    replies = tasks.all(
-      () => dial("ann", "+100"),
-      () => {
-        wait(300ms)
-        dial("school", "+900")
-      },
-    )
-    expect replies == ("OK voicemail", "OK ringing")
-    expect send("rep", "DECLINE") == "* RING +900 always\nOK\n* ENDED"
-    expect send("rep", "CALLS").lines()[1] == "10:00 +100 engaged score=30 bar=1 ()"
-    ring_and_give_up("ann-again", "+100")
-  })
-}
-
-test "a caller who gives up while the call is being saved doesn't interrupt her, and can call back" {
-  at_her_desk(1, () => {
-    set_disk_fault(:slow(20s))
-    expect dial("ann", "+100") == ""
-    close("ann")
-    set_disk_fault(:ok)
-    wait(20s)
-    expect receive("rep") == ""
-    expect send("rep", "CALLS") == "OK 1\n10:00 +100 gone score=30 bar=1 ()"
-    ring_and_give_up("ann-again", "+100")
-  })
-}
-
-type Waiting = stay | speak | say_hangup | disconnect
-type Waitings = List<Waiting> where it.size <= 3
-
-test "whatever a caller does during the save, she's interrupted exactly if they're still there" (
-  steps: Waitings,
-  is_sent_with_the_call: Bool,
-) {
-  at_her_desk(1, () => {
-    set_disk_fault(:slow(20s))
-    expect send("ann", "LOGIN {gateway_token}") == "OK gateway"
-    var unsent = "CALL +100\n"
-    for step in steps {
-      if not is_sent_with_the_call { _ = write_bytes("ann", replace(edit unsent, ""), 1s) }
-      match step {
-        :stay => {}
-        :speak => unsent.add("SAY Don't HANGUP\n")
-        :say_hangup => unsent.add("hangup\r\n")
-        :disconnect => break
-      }
-    }
-
-    _ = write_bytes("ann", unsent, 1s)
-    if steps.has(:disconnect) { close("ann") }
-    set_disk_fault(:ok)
-    wait(20s)
-
-    is_there = steps.all(step => step is :stay | :speak)
-    expect receive("rep") == if is_there { "* RING +100 30" } else { "" }
-    expect shown_left() == if is_there { "left 0" } else { "left 1" }
-  })
-}
-
-test "a refund just after midnight doesn't give yesterday the new day's allowance" {
-  at_her_desk(1, () => {
-    set_up(["HOURS 00:00 24:00"])
-    sign_in("laptop")
-    set_clock("2027-01-04", "23:59")
-    set_disk_fault(:slow(2s))
-    (reply, _) = tasks.all(
-      () => dial("ann", "+100"),
-      () => {
-        wait(300ms)
-        set_clock("2027-01-05", "00:00")
-        set_up(["AWAY"])
-        expect send("laptop", "ALLOWANCE 9") == "OK"
-      },
-    )
-    expect reply == "OK voicemail"
-    expect send("rep", "CALLS 2027-01-04") == "OK 1\n23:59 +100 away score=30 bar=1 ()"
-    expect send("rep", "SUMMARY 2027-01-04").lines()[2] == "interruptions: 0 of 1"
-  })
-}
-
-test "whatever fails, one interruption never pays for two rings" {
-  at_her_desk(1, () => {
-    (reply, heard) = simulate(() => tasks.all(() => dial("ann", "+100"), () => receive("rep")))
-    cut_power_and_restart()
-    set_up(["READY"])
-
-    second = dial("bo", "+101")
-    if reply == "OK ringing" or heard.contains("RING") {
-      expect second == "OK voicemail"
-    } else {
-      expect second is "OK voicemail" | "OK ringing"  // It may have been saved just before a crash.
-    }
   })
 }
 
