@@ -8,6 +8,9 @@ pub const gateway_token = "gateway-0123456789abcdef"
 
 pub const unknown_line = "ERR unknown (there's no such command here)\n"
 
+// With so few values, the steps of a generated test often meet.
+pub type Few = Int where 0 <= it <= 3
+
 // ## Where a scene starts
 
 // Starts the server at 10:00 on a Monday in New York, signs the representative in on the connection
