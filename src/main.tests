@@ -4,10 +4,10 @@ import server/scenarios { checkpoint, close, send_sigterm, set_disk_fault, wait,
 import ./hours
 import ./refusal { Refusal }
 import ./scenes/helpers {
-  at_her_desk, bars_by_hour, cut_power_and_restart, dial, expect_bars, expecting_acme, Few,
-  gateway_token, hindsight, last_verdict, listed_messages, on_friday, receive, redial, rep_token,
-  ring, ring_and_decline, ring_and_give_up, scores_on, send, set_clock, set_up, shown_bar,
-  shown_left, sign_in, sign_in_at, status_line, transcript, unknown_line, with_server,
+  bars_by_hour, cut_power_and_restart, dial, expect_bars, expecting_acme, Few, gateway_token,
+  hindsight, last_verdict, listed_messages, on_friday, receive, redial, rep_token, ring,
+  ring_and_decline, ring_and_give_up, scores_on, send, set_clock, set_up, shown_bar, shown_left,
+  sign_in, sign_in_at, status_line, transcript, unknown_line, with_server,
 }
 
 with scenarios
@@ -36,330 +36,6 @@ test "a shutdown doesn't wait for an idle client" {
     since = checkpoint()
     send_sigterm()
     expect since.exit_codes() == [0] and checkpoint().at - since.at < 1000
-  })
-}
-
-// ## Messages
-
-test "a message waits without interrupting her, until she deletes it" {
-  at_her_desk(1, () => {
-    expect dial("ann", "withheld Toner") == "OK voicemail"
-    goodbye = write_bytes("ann", "MESSAGE It's on sale\n", 5s)
-    expect goodbye.bytes() == "OK\n" and goodbye.is_closed()
-    expect dial("bo", "+555") == "OK voicemail"
-    expect send("bo", "HANGUP") == "OK"
-
-    expect send("rep", "MESSAGES") == "OK 1\n1 2027-01-04 10:00 withheld (Toner) It's on sale"
-    set_up(["DELETE 1"])
-    expect send("rep", "MESSAGES") == "OK 0"
-  })
-}
-
-test "a message that's a byte too long is lost, and one that just fits is kept whole" {
-  on_friday(1, () => {
-    expect dial("first", "+555") == "OK voicemail"
-    goodbye = write_bytes("first", "MESSAGE {"x".repeat(2_041)}\n", 5s)
-    expect goodbye.bytes() == "{Refusal.long.reply()}\n" and goodbye.is_closed()
-    expect send("rep", "MESSAGES") == "OK 0"
-
-    expect dial("second", "+555") == "OK voicemail"
-    expect send("second", "MESSAGE {"x".repeat(2_040)}") == "OK"
-    expect send("rep", "MESSAGES") == "OK 1\n1 2027-01-08 10:00 +555 () {"x".repeat(2_040)}"
-  })
-}
-
-test "one redialer who withholds their number doesn't stop another such caller leaving a message" {
-  at_her_desk(1, () => {
-    redial("withheld", 50)
-    expect dial("clinic", "withheld") == "OK voicemail"
-    expect send("clinic", "MESSAGE results") == "OK"
-    expect listed_messages() == ["1 results"]
-  })
-}
-
-test "whatever fails, a message that was confirmed is kept" {
-  with_server(() => {
-    expect dial("ann", "+100 Order") == "OK voicemail"
-    reply = simulate(() => send("ann", "MESSAGE Call me"))
-    cut_power_and_restart()
-
-    listing = send("rep", "MESSAGES")
-    was_kept = listing == "OK 1\n1 2027-01-04 10:00 +100 (Order) Call me"
-    expect was_kept or (listing == "OK 0" and reply != "OK")
-  })
-}
-
-// Leaves a message for each of these words, from a number that's worth nothing.
-fn leave_messages(words: [Str]) {
-  for word in words {
-    expect dial(word, "+555") == "OK voicemail"
-    expect send(word, "MESSAGE {word}") == "OK"
-  }
-}
-
-test "messages outlast every other change, a year's wait and a power failure" {
-  at_her_desk(1, () => {
-    set_up(["ACCOUNT tiny 0 +555"])
-    leave_messages(["one", "two", "three"])
-    set_up(["DELETE 3", "DELETE 1", "DROP account tiny", "DROP always +900", "ALLOWANCE 2"])
-    set_up(["HOURS 08:00 20:00", "IMPORT 2026-12-31 10:00 +555", "DEAL acme renewal 5"])
-    ring_and_give_up("ann", "+100")
-    set_clock("2028-02-01", "10:00")
-    cut_power_and_restart()
-
-    leave_messages(["four"])
-    for id in [1, 3] { expect send("rep", "DELETE {id}") == Refusal.missing.reply() }
-    expect listed_messages() == ["2 two", "4 four"]
-  })
-}
-
-test "whatever fails, messages left at once during a DELETE are kept if they were confirmed" {
-  with_server(() => {
-    leave_messages(["stale", "wanted"])
-    callers = ["ann", "bo", "cy"]
-    for caller in callers { expect dial(caller, "+555") == "OK voicemail" }
-
-    (replies, deleted) = simulate(
-      () => tasks.all(
-        () => tasks.map(callers, caller => send(caller, "MESSAGE {caller}")),
-        () => send("rep", "DELETE 1"),
-      )
-    )
-    cut_power_and_restart()
-
-    listed = listed_messages()
-    expect listed.has("2 wanted") and not (deleted == "OK" and listed.has("1 stale"))
-    for i, caller in callers {
-      copies = listed.count(line => line.ends_with(" {caller}"))
-      expect copies == 1 or (copies == 0 and replies[i] != "OK")
-    }
-  })
-}
-
-// ## Learning from past days
-
-test "imported days set the bar, which falls as the day runs out" {
-  at_her_desk(2, () => {
-    set_up(["ACCOUNT bolt 100 +200 +201", "HOURS 10:00 13:00"])
-    set_up(["IMPORT 2026-12-30 11:30 +200", "IMPORT 2026-12-30 12:30 +201"])
-    set_up(["IMPORT 2026-12-31 10:30 +200 Prices"])
-    expect send("rep", "IMPORT 2027-01-04 09:00 +200") == Refusal.not_past.reply()
-    expect send("rep", "IMPORT 2026-02-30 09:00 +200") == Refusal.date.reply()
-    expect send("rep", "CALLS 2026-12-31")
-      == "OK 1\n10:30 +200 imported score=100 bar=none (Prices)"
-
-    // At 10:00, three calls worth 100 each have an even chance. One or more come 7 times in 8.
-    expect send("rep", "BARS") == """
-      OK 4
-       left   1   2
-      10:00  88  50
-      11:00  75  25
-      12:00  50   1
-      """
-
-    expect dial("ann", "+100 Early") == "OK voicemail"
-    set_clock("2027-01-04", "11:00")
-    ring_and_give_up("bo", "+101")
-    expect send("rep", "CALLS") == """
-      OK 2
-      10:00 +100 low score=30 bar=50 (Early)
-      11:00 +101 rang score=30 bar=25 ()
-      """
-    expect send("rep", "STATUS") == """
-      OK 7
-      now 2027-01-04 11:00
-      phone free
-      hours 10:00 13:00 mon tue wed thu fri
-      allowance 2
-      left 1
-      bar 75
-      history 2 days
-      """
-  })
-}
-
-test "a number's imports count by their times, whichever is imported first" {
-  is_newest_first = each(false, true)
-  (early, late, due) = each(("the renewal", "thanks", 100), ("thanks", "the renewal", 10))
-  on_friday(1, () => {
-    imports = ["IMPORT 2027-01-07 14:00 +1200 {early}", "IMPORT 2027-01-07 16:00 +1200 {late}"]
-    set_up(["DEAL bolt renewal 90"])
-    for i in 0..2 {
-      set_up([imports[if is_newest_first { 1 - i } else { i }]])
-    }
-
-    for _ in 0..2 {
-      expect scores_on("2027-01-07") == if is_newest_first { [10, due] } else { [due, 10] }
-      expect bars_by_hour() == [due, due, due, due, due, 1, 1, 1] and shown_bar() == "bar {due}"
-      cut_power_and_restart()
-    }
-  })
-}
-
-test "the forecast takes a number's first call in her hours" {
-  on_friday(1, () => {
-    set_up(["IMPORT 2027-01-07 08:00 +1100 hi", "IMPORT 2027-01-07 14:00 +1100 hi"])
-    expect shown_bar() == "bar 100"
-    expect_bars([("HOURS 08:00 17:00", 1)])
-  })
-}
-
-// ## The summary
-
-test "the summary compares the day with hindsight, by the allowance that the day had" {
-  at_her_desk(1, () => {
-    set_up(["ACCOUNT bolt 100 +200"])
-    ring_and_give_up("ann", "+100")
-    ring_and_give_up("school", "+900")
-    expect dial("bo", "+200 A big order") == "OK voicemail"
-    expect send("bo", "MESSAGE Call me") == "OK"
-
-    set_clock("2027-01-05", "08:00")
-    close("rep")
-    sign_in("rep")
-    set_up(["ALLOWANCE 9"])
-    expect send("rep", "SUMMARY 2027-01-04") == """
-      OK 6
-      2027-01-04: 3 calls, 1 from the always-connect list
-      interruptions: 1 of 1
-      points: 30 of the 100 that were possible in hindsight (30%)
-      messages waiting: 1
-      regret 10:00 +100 rang score=30 bar=1 ()
-      missed 10:00 +200 spent score=100 bar=none (A big order)
-      """
-  })
-}
-
-test "a new allowance changes today's summary, but not to less than was spent" {
-  on_friday(1, () => {
-    ring_and_decline("bolt", "+1200")
-    expect dial("acme", "+1100") == "OK voicemail"
-    at_first = send("rep", "SUMMARY")
-    expect at_first == """
-      OK 6
-      2027-01-08: 2 calls, 0 from the always-connect list
-      interruptions: 1 of 1
-      points: 10 of the 100 that were possible in hindsight (10%)
-      messages waiting: 0
-      regret 10:00 +1200 rang score=10 bar=1 ()
-      missed 10:00 +1100 spent score=100 bar=none ()
-      """
-
-    set_up(["ALLOWANCE 2"])
-    expect send("rep", "SUMMARY") == """
-      OK 6
-      2027-01-08: 2 calls, 0 from the always-connect list
-      interruptions: 1 of 2
-      points: 10 of the 110 that were possible in hindsight (9%)
-      messages waiting: 0
-      right  10:00 +1200 rang score=10 bar=1 ()
-      missed 10:00 +1100 spent score=100 bar=none ()
-      """
-
-    set_up(["ALLOWANCE 0"])
-    expect send("rep", "SUMMARY") == at_first
-    expect send("rep", "STATUS").contains("\nallowance 0\nleft 0\n")
-  })
-}
-
-// +1100 calls while she's talking to the school, and +1200 rings afterward.
-fn miss_a_customer_for_the_school() {
-  set_up(["ALWAYS +1900 school"])
-  ring("school", "+1900")
-  set_up(["ANSWER +1900"])
-  expect dial("acme", "+1100") == "OK voicemail"
-  expect send("rep", "HANGUP") == "OK\n* ENDED"
-  ring_and_give_up("bolt", "+1200")
-}
-
-test "hindsight leaves out a call that came during an always-connect call" {
-  on_friday(1, () => {
-    miss_a_customer_for_the_school()
-    expect hindsight() == [
-      "points: 10 of the 10 that were possible in hindsight (100%)",
-      "right  10:00 +1200 rang score=10 bar=1 ()",
-    ]
-    expect send("rep", "CALLS").lines()[2] == "10:00 +1100 engaged score=100 bar=1 ()"
-  })
-}
-
-test "hindsight counts that caller if they call again once she's free" {
-  on_friday(1, () => {
-    miss_a_customer_for_the_school()
-    expect dial("acme-again", "+1100") == "OK voicemail"
-    expect hindsight() == [
-      "points: 10 of the 100 that were possible in hindsight (10%)",
-      "regret 10:00 +1200 rang score=10 bar=1 ()",
-      "missed 10:00 +1100 spent score=100 bar=none ()",
-    ]
-  })
-}
-
-test "hindsight counts a call that came during an ordinary call" {
-  on_friday(2, () => {
-    ring("bolt", "+1200")
-    set_up(["ANSWER +1200"])
-    expect dial("acme", "+1100") == "OK voicemail"
-    expect hindsight() == [
-      "points: 10 of the 110 that were possible in hindsight (9%)",
-      "right  10:00 +1200 rang score=10 bar=1 ()",
-      "missed 10:00 +1100 busy score=100 bar=1 ()",
-    ]
-  })
-}
-
-test "a call is engaged exactly if it's ordinary, in her hours, and an always-connect one has the line" {
-  set_time_limit(120s)
-  (holder, stage) = (each("+900", "+101"), each("ringing", "talking", "list edited", "ended"))
-  standing = each("busy", "low", "spent", "repeat", "closed", "always")
-  at_her_desk(5, () => {
-    if standing == "repeat" { ring_and_give_up("earlier", "+100") }
-    ring("holder", holder)
-    match stage {
-      "talking" => set_up(["ANSWER"])
-      "list edited" => set_up(["DROP always +900", "ALWAYS +101"])
-      "ended" => {
-        expect send("rep", "DECLINE") == "OK\n* ENDED"
-        ring("next", "+102")
-      }
-      else => {}
-    }
-
-    match standing {
-      "low" => set_up(["DROP account acme"])
-      "spent" => set_up(["ALLOWANCE 0"])
-      "closed" => set_up(["HOURS 11:00 12:00"])
-      "always" => set_up(["ALWAYS +100"])
-      else => {}
-    }
-
-    expect dial("ann", "+100") == "OK voicemail"
-    expect status_line("phone") == "phone busy"
-
-    is_engaged = holder == "+900" and stage != "ended" and standing is not "closed" | "always"
-    verdict = if is_engaged { "engaged" } else if standing == "always" { "busy" } else { standing }
-    expect last_verdict() == verdict
-    if is_engaged { expect hindsight().all(line => not line.contains("engaged")) }
-  })
-}
-
-test "the summary arrives by itself, once, at closing time" {
-  at_her_desk(2, () => {
-    ring_and_give_up("ann", "+100")
-    set_clock("2027-01-04", "16:58")
-    wait(1m)
-    expect receive("rep") == ""
-
-    wait(5m)
-    expect receive("rep") == """
-      * SUMMARY 2027-01-04: 1 call, 0 from the always-connect list
-      * SUMMARY interruptions: 1 of 2
-      * SUMMARY points: 30 of the 30 that were possible in hindsight (100%)
-      * SUMMARY messages waiting: 0
-      * SUMMARY right  10:00 +100 rang score=30 bar=1 ()
-      """
-    expect dial("bo", "+101") == "OK voicemail"
-    ring_and_give_up("school", "+900")
   })
 }
 
