@@ -208,7 +208,11 @@ test "a ring that's withdrawn is refunded, unless she has lowered the allowance 
   expect state.log.calls_on(monday)[0].verdict == :busy
 }
 
+// ## Generated days
+
 type Small = Int where 0 <= it <= 3
+
+const numbers: List<Number> = ["+10", "+777", "+40", "+90"]
 
 type Step =
   | call(caller: Small, hour: Small, says_deal: Bool, presence: Presence)
@@ -231,7 +235,6 @@ test "whatever happens, the allowance holds, no score rises and hindsight isn't 
   steps: List<Step>,
 ) {
   var state = sample(2), date = monday, allowance = 2, rings = 0, scores = Map<Int, Int>()
-  numbers: List<Number> = ["+10", "+40", "+90", "+777"]
   for step in steps {
     match step {
       :call(caller, hour, says_deal, presence) => {
@@ -284,18 +287,47 @@ test "whatever happens, the allowance holds, no score rises and hindsight isn't 
   }
 }
 
-// A past call: how many days ago, from whom, and when.
-type History = List<(Small, Small, Small)> where it.size <= 40
+// ## Generated pasts
+
+type Hour = Int where 8 <= it <= 15  // The first is before she opens.
+
+const stories: List<Text> = ["", "deal", "a40", "a90 deal"]
+
+// A call on one of the four days from Monday. `caller` and `story` pick from the lists above.
+data PastCall { day: Small, hour: Hour, caller: Small, story: Small }
+
+type PhoneLog = List<PastCall> where it.size <= 40
+
+type Event = imported(PastCall) | screened(PastCall, Presence) | forget(caller: Small)
+type Events = List<Event> where it.size <= 40
+
+fn PastCall.arrival(self) -> Arrival {
+  arrival(day(@day), @hour, numbers[@caller], stories[@story])
+}
+
+// This keeps its day in the count, and adds nothing to the forecast.
+fn PastCall.withheld(self) -> Arrival { Arrival { ..@arrival(), number: none } }
+
+// Folds the calls onto two days, two numbers and four hours, so that they often share all three.
+fn PastCall.crowded(self) -> PastCall {
+  PastCall { day: @day % 2, hour: @hour - @hour % 2, caller: @caller % 2, story: @story }
+}
+
+fn PastCall.shares_number_and_date(self, other: PastCall) -> Bool {
+  (@caller, @day) == (other.caller, other.day)
+}
+
+// Logs the call as the event does.
+fn State.log_as(edit self, event: Event, call: Arrival) {
+  if event is :screened(_, presence) { _ = @screen(call, presence) } else { @import_call(call) }
+}
 
 test "BARS and STATUS show the bar that a call gets, however many calls have rung" (
-  history: History,
+  history: PhoneLog,
   hour: Small,
 ) {
   var state = sample(3)
-  numbers: List<Number> = ["+10", "+40", "+90", "+777"]
-  for (age, caller, when) in history {
-    state.import_call(arrival(day(3 - age), 9 + 2 * when, numbers[caller], "a90 deal"))
-  }
+  for past in history { state.import_call(past.arrival()) }
 
   at = When { date: day(4), minute: (9 + hour) * 60 }
   table = reports.bar_lines(state, at.date)
@@ -318,22 +350,24 @@ test "BARS and STATUS show the bar that a call gets, however many calls have run
 type Meetings = List<(Small, Small)> where it.size <= 3
 
 test "the bar is that of a past without the first calls that she's out for, and never higher" (
-  history: History,
+  history: PhoneLog,
   meetings: Meetings,
   hour: Small,
 ) {
-  numbers: List<Number> = ["+10", "+40", "+90", "+777"]
   var state = sample(3), pruned = sample(3), seen = Set<(Small, Small)>()
   ends = Map.of_pairs(meetings.map(((start, length)) => (9 + start, 10 + start + length)))
-  for (age, caller, when) in history {
-    call = arrival(day(3 - age), 9 + 2 * when, numbers[caller], "a90 deal")
-    state.import_call(call)
+  for past in history {
+    state.import_call(past.arrival())
 
-    // A withheld call keeps its day in the count, and adds nothing to the forecast.
-    is_first = not history.any(past => (past.0, past.1) == (age, caller) and past.2 < when)
-      and seen.add((age, caller))
-    is_kept = is_first and not ends.any((from, to) => from <= 9 + 2 * when < to)
-    pruned.import_call(if is_kept { call } else { Arrival { ..call, number: none } })
+    // A call before her hours isn't in the forecast, but it stays to limit its number's score.
+    is_early = past.hour < 9
+    is_first = not is_early
+      and not history.any(
+        other => other.shares_number_and_date(past) and 9 <= other.hour < past.hour
+      )
+      and seen.add((past.day, past.caller))
+    is_kept = is_early or (is_first and not ends.any((from, to) => from <= past.hour < to))
+    pruned.import_call(if is_kept { past.arrival() } else { past.withheld() })
   }
 
   (today, minute) = (day(4), (8 + hour) * 60)
@@ -347,30 +381,18 @@ test "the bar is that of a past without the first calls that she's out for, and 
   expect state.forecast(today).bars(minute) == pruned.forecast(today).bars(minute)
 }
 
-type Event = call(age: Small, caller: Small, when: Small, presence: Presence?) | forget(Small)
-type Events = List<Event> where it.size <= 40
-
-// With no presence, the call is imported.
-fn State.log_call(edit self, call: Arrival, presence: Presence?) {
-  if presence is some(found) { _ = @screen(call, found) } else { @import_call(call) }
-}
-
 test "the bar is that of a past in which the forgotten calls never came" (events: Events) {
-  numbers: List<Number> = ["+10", "+40", "+90", "+900"]
   var state = sample(3), pruned = sample(3), has_called = Set<Small>()
   for i, event in events {
     match event {
-      :call(age, caller, when, presence) => {
-        call = arrival(day(3 - age), 8 + 2 * when, numbers[caller], "a90 deal")
-        state.log_call(call, presence)
-        has_called.add(caller)
+      :imported(drawn) | :screened(drawn, _) => {
+        // All tell one story, since a forgotten call can still limit a later one's score.
+        past = PastCall { ..drawn, story: 3 }
+        state.log_as(event, past.arrival())
+        has_called.add(past.caller)
 
-        // A withheld call keeps its day in the count, and adds nothing to the forecast.
-        is_forgotten = events[i..].has(:forget(caller))
-        pruned.log_call(
-          if is_forgotten { Arrival { ..call, number: none } } else { call },
-          presence,
-        )
+        is_forgotten = events[i..].has(:forget(past.caller))
+        pruned.log_as(event, if is_forgotten { past.withheld() } else { past.arrival() })
       }
       :forget(caller) if has_called.has(caller) => state.forget(numbers[caller])
       :forget(caller) => expect state.forget(numbers[caller]) fails :missing
@@ -381,22 +403,13 @@ test "the bar is that of a past in which the forgotten calls never came" (events
   expect reports.bar_lines(state, day(4)) == reports.bar_lines(pruned, day(4))
 }
 
-// A past call from one of two numbers. Few enough differ that they often share a day and a minute.
-data Past { is_older: Bool, is_stranger: Bool, when: Small, story: Small }
-
-fn Past.arrival(self) -> Arrival {
-  story = ["", "deal", "a40", "a90 deal"][@story]
-  arrival(day(Int(not @is_older)), 8 + 2 * @when, if @is_stranger { "+777" } else { "+10" }, story)
-}
-
-type PhoneLog = List<Past> where it.size <= 40
-
 test "a phone log gives the same scores and bars in any order as it does oldest first" (
-  log: PhoneLog,
+  drawn: PhoneLog,
 ) {
+  log = drawn.map(past => past.crowded())
   var state = sample(3), in_order = sample(3)
   for past in log { state.import_call(past.arrival()) }
-  for past in log.sorted_by(past => past.when) { in_order.import_call(past.arrival()) }
+  for past in log.sorted_by(past => past.hour) { in_order.import_call(past.arrival()) }
 
   for date in [monday, day(1)] {
     expect state.log.calls_on(date).sorted_by(call => call.minute) == in_order.log.calls_on(date)
@@ -405,22 +418,19 @@ test "a phone log gives the same scores and bars in any order as it does oldest 
   expect reports.bar_lines(state, day(2)) == reports.bar_lines(in_order, day(2))
 }
 
-type Entry = imported(Past) | screened(Past) | forget(is_stranger: Bool)
-type Entries = List<Entry> where it.size <= 40
+data Scored { past: PastCall, is_imported: Bool, is_forgotten: Bool = false, score: Int }
 
-data Scored { past: Past, is_imported: Bool, is_forgotten: Bool = false, score: Int }
-
-// Rule 4 in the ticket's words. `new` comes with what a first call would score.
+// A plain model of the limit on a repeat's score. `new` comes with what a first call would score.
 fn add_scored(edit log: List<Scored>, take new: Scored) {
   for logged in log {
     if not logged.past.shares_number_and_date(new.past) { continue }
-    is_void = logged.is_imported and logged.is_forgotten
-    if new.is_imported and (is_void or logged.past.when > new.past.when) { continue }
+    is_forgotten_import = logged.is_imported and logged.is_forgotten
+    if new.is_imported and (is_forgotten_import or logged.past.hour > new.past.hour) { continue }
     new.score = min(new.score, logged.score)
   }
 
   for edit logged in log {
-    is_later = logged.past.shares_number_and_date(new.past) and logged.past.when > new.past.when
+    is_later = logged.past.shares_number_and_date(new.past) and logged.past.hour > new.past.hour
     if is_later and new.is_imported and logged.is_imported and not logged.is_forgotten {
       logged.score = min(logged.score, new.score)
     }
@@ -429,26 +439,24 @@ fn add_scored(edit log: List<Scored>, take new: Scored) {
   log.push(new)
 }
 
-fn Past.shares_number_and_date(self, other: Past) -> Bool {
-  (@is_stranger, @is_older) == (other.is_stranger, other.is_older)
-}
-
 test "whatever is imported, screened and forgotten, each call has the score of a plain model" (
-  entries: Entries,
+  events: Events,
 ) {
   var state = sample(3), model = List<Scored>()
-  for entry in entries {
-    match entry {
-      :imported(past) | :screened(past) => {
-        is_imported = entry is :imported(_)
-        state.log_call(past.arrival(), if is_imported { none } else { Presence.free })
-        scores = if past.is_stranger { [0, 0, 20, 47] } else { [10, 15, 20, 47] }
+  for event in events {
+    match event {
+      :imported(drawn) | :screened(drawn, _) => {
+        past = drawn.crowded()
+        state.log_as(event, past.arrival())
+        scores = if numbers[past.caller] == "+10" { [10, 15, 20, 47] } else { [0, 0, 20, 47] }
+        is_imported = event is :imported(_)
         add_scored(edit model, Scored { past, is_imported, score: scores[past.story] })
       }
-      :forget(is_stranger) => {
-        state.forget(if is_stranger { "+777" } else { "+10" }) catch :missing {}
+      :forget(drawn) => {
+        caller = drawn % 2  // as `crowded` does
+        state.forget(numbers[caller]) catch :missing {}
         for edit logged in model {
-          if logged.past.is_stranger == is_stranger { logged.is_forgotten = true }
+          if logged.past.caller == caller { logged.is_forgotten = true }
         }
       }
     }
@@ -460,10 +468,12 @@ test "whatever is imported, screened and forgotten, each call has the score of a
   }
 }
 
+// ## What the bar is worth
+
 test "over three months, it comes close to hindsight and far ahead of first come, first served" {
   var state = State {}, rng = random.new(1), won = 0, possible = 0, first_come = 0
-  numbers = List.filled_by(200, i => phone_number.parse("+{i}"))
-  for i, number in numbers {
+  customers = List.filled_by(200, i => phone_number.parse("+{i}"))
+  for i, number in customers {
     state.book.put_account("a{i}", Account { worth: 1 + i * i, numbers: [number] })
   }
 
@@ -472,7 +482,7 @@ test "over three months, it comes close to hindsight and far ahead of first come
       if rng.below(20) != 0 { continue }
       at = When { date, minute }
       _ = state.screen(
-        Arrival { at, number: numbers[rng.below(200)], business: "", is_always: false },
+        Arrival { at, number: customers[rng.below(200)], business: "", is_always: false },
         :free,
       )
     }
