@@ -1,5 +1,7 @@
 // Each day's calls and its budget. They change together, so that a budget has spent exactly one
 // interruption for each ordinary call that rang.
+part repeat_limit
+
 import time { Date }
 import server/store
 import ./budget { Allowance, Budget }
@@ -232,54 +234,6 @@ fn CallLog.make_room_for(edit self, date: Date) fails Refusal {
   prove every id: CallId { id.0 != oldest or @calls.row(id) is none }
 }
 
-// Holds the number's imports from later on that date to the score of a call at `minute`. A
-// forgotten one keeps its score.
-pub fn CallLog.lower_later_imports(
-  edit self,
-  date: Date,
-  minute: Minute,
-  number: Number?,
-  score: Score,
-) {
-  claim identical(self, CallLog { ..old self, calls: @calls })
-  claim every id: CallId {
-    @calls.row(id)
-      == if id.0 == date {
-        (old self).lowered(id, minute, number, score)
-      } else {
-        (old @calls).row(id)
-      }
-  }
-
-  claim if (old self).pays_for_rings() { @pays_for_rings() }
-
-  ids = @calls.all().under(date).keys()
-  for done, id in ids {
-    invariant identical(self, CallLog { ..old self, calls: @calls })
-    invariant every other: CallId {
-      @calls.row(other)
-        == if ids[..done].has(other) {
-          (old self).lowered(other, minute, number, score)
-        } else {
-          (old @calls).row(other)
-        }
-    }
-
-    is_too_high = @calls.read(id, call => {
-      is_later_import = call.number == number and call.minute > minute and call.verdict is :imported
-      is_later_import and call.score > score and not @is_forgotten(call)
-    })
-
-    if is_too_high == true {
-      _ = @calls.update(id, call => { call.score = score })
-    }
-  }
-
-  prove every day: Date { @rings_on(day) == (old self).rings_on(day) } by {
-    rings_differ_at(old self, self, day, 0)
-  }
-}
-
 // Gives a new bar and verdict to an ordinary call that was turned away for now.
 pub fn CallLog.revise_verdict(edit self, id: CallId, bar: Score?, verdict: Verdict) {
   // Only that call changes, and its day pays for it if it's now to ring.
@@ -418,40 +372,6 @@ pub spec fn CallLog.has_same_past(self, other: CallLog, today: Date) -> Bool {
 pub spec fn CallLog.has_no_future_slates(self) -> Bool {
   every id: CallId {
     if @calls.row(id) is some(call) { call.slate <= @slate_of(call.number) }
-  }
-}
-
-// A new call is limited by all of its number's calls on its date, but an import only by those that
-// weren't later in the day, and by no forgotten import.
-pub spec fn CallLog.limits(self, id: CallId, date: Date, new: Call) -> Bool {
-  id.0 == date
-    and @calls.row(id) is some(call)
-    and call.number == new.number
-    and if new.verdict is :imported {
-      call.minute <= new.minute and (call.verdict is not :imported or not @is_forgotten(call))
-    }
-}
-
-pub spec fn CallLog.is_within_limits(self, date: Date, new: Call) -> Bool {
-  every id: CallId {
-    if @limits(id, date, new) and @calls.row(id) is some(call) { new.score <= call.score }
-  }
-}
-
-// What a logged call becomes when one is imported for its date, with that minute, number and score.
-pub spec fn CallLog.lowered(
-  self,
-  id: CallId,
-  minute: Minute,
-  number: Number?,
-  score: Score,
-) -> Call? {
-  call = try @calls.row(id)
-  is_held = call.verdict is :imported and call.number == number and minute < call.minute
-  if is_held and not @is_forgotten(call) {
-    Call { ..call, score: min(call.score, score) }
-  } else {
-    call
   }
 }
 

@@ -46,26 +46,6 @@ pub fn Call.caller(self) -> (Number?, Int) { (@number, @slate) }
 
 pub fn Call.spent_an_interruption(self) -> Bool { @verdict is :rang and not @is_always }
 
-// Limits a score to what the same number has scored so far today, so that nobody gains by trying
-// one story after another.
-pub fn limit_repeat(score: Score, number: Number?, today: [Call]) -> Score {
-  // Calling again does no better than a first call would, or than any earlier call did.
-  claim result <= score
-  claim every call in today {
-    if call.number == number { result <= call.score }
-  }
-
-  // Nobody is marked down any further than that, or for someone else's call.
-  claim result == score or any call in today { call.number == number and call.score == result }
-
-  var lowest = score
-  for call in today {
-    if call.number == number { lowest = min(lowest, call.score) }
-  }
-
-  lowest
-}
-
 pub data Facts {
   is_always: Bool,
   presence: Presence,

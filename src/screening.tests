@@ -48,14 +48,3 @@ test "the always-connect list ignores the hours, her plans, the allowance and th
 
   expect decide(facts) == :rang
 }
-
-fn scored(number: Number, score: Score) -> Call {
-  Call { minute: 600, number, business: "", is_always: false, score, bar: 99, verdict: :low }
-}
-
-test "a repeat call is held to its own number's lowest score" {
-  today = [scored("+1", 30), scored("+2", 5), scored("+1", 20)]
-  expect limit_repeat(80, "+1", today) == 20
-  expect limit_repeat(10, "+1", today) == 10
-  expect limit_repeat(80, "+3", today) == 80
-}

@@ -240,7 +240,7 @@ pub inline fn State.screen(edit self, arrival: Arrival, presence: Presence) -> S
 
   Arrival { at, number, business, is_always } = arrival
   today = @log.calls_on(at.date)
-  score = @score(arrival, today)  // Even a forgotten call limits it (rule 4 in NOTES.md).
+  score = call_log.limit_screened(@first_score(arrival), number, today)
   bars: List<Score> = if is_always { [] } else { @forecast(at.date).bars(at.minute) }
   bar = if is_always { none } else { forecast.bar_among(bars, @budget_on(at.date).left()) }
   slate = @log.slate_of(number)
@@ -331,34 +331,24 @@ pub inline fn State.import_call(edit self, arrival: Arrival) fails Refusal {
   }
 
   Arrival { at, number, business, is_always } = arrival
-  own = @log.calls_on(at.date).filter(call => call.number == number)
-  earlier = own.filter(call => {
-    is_retracted = call.verdict is :imported and @log.is_forgotten(call)  // so that she can redo it
-    call.minute <= at.minute and not is_retracted
-  })
-
-  score = @score(arrival, earlier)
   call = Call {
     minute: at.minute,
     number,
     slate: @log.slate_of(number),
     business,
     is_always,
-    score,
+    score: @first_score(arrival),
     bar: none,
     verdict: :imported,
   }
 
-  _ = @log.add(at.date, @allowance, call, @book.knows(number))
-  if own.any(other => other.minute > at.minute) {
-    @log.lower_later_imports(at.date, at.minute, number, score)
-  }
+  @log.add_import(at.date, @allowance, call, @book.knows(number))
 }
 
-// A withheld number scores nothing, since its repeat calls couldn't be told from first ones.
-fn State.score(self, arrival: Arrival, earlier: [Call]) -> Score {
-  number = arrival.number else return 0
-  screening.limit_repeat(@book.score(number, arrival.business), number, earlier)
+// Returns what the call would score if it were its number's first. repeat_limit.stet may lower
+// that. A withheld number scores nothing, since its repeat calls couldn't be told from first ones.
+fn State.first_score(self, arrival: Arrival) -> Score {
+  @book.score(arrival.number else return 0, arrival.business)
 }
 
 pub fn State.withdraw_ring(edit self, id: CallId, verdict: Verdict) {
