@@ -58,6 +58,15 @@ pub fn CallLog.slate_of(self, caller: Number?) -> Int { @slates.get(caller else 
 
 pub fn CallLog.is_forgotten(self, call: Call) -> Bool { call.slate < @slate_of(call.number) }
 
+// The calls that she remembers are exactly those on their number's current slate.
+pub proof fn remembers_the_current_slate(log: CallLog, id: CallId) {
+  require log.has_no_future_slates()
+
+  claim if log.calls.row(id) is some(call) {
+    (call.slate == log.slate_of(call.number)) == not log.is_forgotten(call)
+  }
+}
+
 pub fn CallLog.remembered_on(self, date: Date) -> List<Call> {
   claim result == @calls_on(date).filter(call => not @is_forgotten(call))
 

@@ -41,10 +41,16 @@ pub data Call {
   verdict: Verdict,
 }
 
-// A number that she has forgotten comes back as a new caller.
-pub fn Call.caller(self) -> (Number?, Int) { (@number, @slate) }
+// A number and its slate, since a number that she has forgotten comes back as a new caller.
+pub type CallerId = (Number?, Int)
+
+pub fn Call.caller(self) -> CallerId { (@number, @slate) }
 
 pub fn Call.spent_an_interruption(self) -> Bool { @verdict is :rang and not @is_always }
+
+pub fn has_interrupted(caller: CallerId, day: [Call]) -> Bool {
+  day.any(call => call.spent_an_interruption() and call.caller() == caller)
+}
 
 pub data Facts {
   is_always: Bool,
@@ -95,10 +101,10 @@ pub fn decide(facts: Facts) -> Verdict {
 pub fn verdict_given_rings(
   score: Score,
   bar: Score?,
-  has_interrupted: Bool,
+  is_repeat: Bool,
   if_worthy: Verdict,
 ) -> Verdict {
-  if has_interrupted { return :repeat }
+  if is_repeat { return :repeat }
   least = bar else return :spent
   if score < least { :low } else { if_worthy }
 }

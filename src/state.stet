@@ -249,9 +249,7 @@ pub inline fn State.screen(edit self, arrival: Arrival, presence: Presence) -> S
     presence,
     is_in_hours: @hours.covers(at),
     is_out: @plans.time_out(at.date).covers(at.minute),
-    has_interrupted: today.any(call => {
-      call.number == number and call.spent_an_interruption() and not @log.is_forgotten(call)
-    }),
+    has_interrupted: screening.has_interrupted((number, slate), today),
     score,
     bar,
   })
@@ -300,9 +298,10 @@ pub fn State.preview_rescreen(self, screened: Screened, if_worthy: Verdict) -> C
   date = screened.id.0
   call = @log.calls.get(screened.id) else panic("the call was just logged")
   bar = forecast.bar_among(screened.bars, @budget_on(date).left())
-  has_interrupted = @log.calls_on(date)
-    .any(other => other.spent_an_interruption() and other.caller() == call.caller())
 
+  // The call keeps the slate that it came on, so a FORGET during its wait leaves a repeat a repeat.
+  // Otherwise one caller could ring twice, and the points won could pass the best in hindsight.
+  has_interrupted = screening.has_interrupted(call.caller(), @log.calls_on(date))
   Call {
     ..call,
     bar,
@@ -385,13 +384,14 @@ spec fn State.is_due(self, date: Date, new: Call) -> Bool {
     and (new.score == first_score or is_an_earlier_score)
 }
 
+// Only a call on the number's current slate counts, and those are the ones that she remembers
+// (`call_log.remembers_the_current_slate`).
 spec fn State.has_interrupted(self, arrival: Arrival) -> Bool {
   any id: CallId {
     id.0 == arrival.at.date
       and @log.calls.row(id) is some(call)
-      and call.number == arrival.number
+      and (call.number, call.slate) == (arrival.number, @log.slate_of(arrival.number))
       and call.verdict is :rang
       and not call.is_always
-      and not @log.is_forgotten(call)
   }
 }
