@@ -265,17 +265,7 @@ pub fn CallLog.revise_verdict(edit self, id: CallId, bar: Score?, verdict: Verdi
 
   var budget = @budgets.get(id.0) else panic("a logged day has a budget")
   if verdict is :rang { budget.spend() }
-  @budgets.put(id.0, budget)
-  @calls.put(id, Call { ..call, bar, verdict })
-  prove if (old self).pays_for_rings() {
-    @rings_on(id.0) == (old self).rings_on(id.0) + Int(verdict is :rang)
-  } by {
-    rings_differ_at(old self, self, id.0, id.1)
-  }
-
-  prove every day: Date {
-    if day != id.0 { @rings_on(day) == (old self).rings_on(day) }
-  }
+  @replace_call(id, Call { ..call, bar, verdict }, budget)
 }
 
 // Corrects a call that was logged as ringing, but then didn't.
@@ -300,13 +290,32 @@ pub fn CallLog.withdraw_ring(edit self, id: CallId, verdict: Verdict) {
 
   claim if (old self).pays_for_rings() { @pays_for_rings() }
 
-  var call = @calls.get(id) else panic("the call was just logged")
-  if call.spent_an_interruption() { _ = @budgets.update(id.0, budget => budget.refund()) }
-  call.verdict = verdict
+  call = @calls.get(id) else panic("the call was just logged")
+  var budget = @budgets.get(id.0) else panic("a logged day has a budget")
+  if call.spent_an_interruption() { budget.refund() }
+  @replace_call(id, Call { ..call, verdict }, budget)
+}
+
+// A verdict and its day's budget change together. Spending and refunding are left to the two
+// functions above, so that main.stet can claim who may refund.
+fn CallLog.replace_call(edit self, id: CallId, call: Call, budget: Budget) {
+  claim @calls.row(id) == call and @calls.differs_only_at(old @calls, id)
+  claim @budgets.row(id.0) == budget and @budgets.differs_only_at(old @budgets, id.0)
+
+  // The rings are still paid for, if the budget has moved by as much as the call's cost.
+  claim if (old self).pays_for_rings()
+      and (old @calls).row(id) is some(was)
+      and (old @budgets).row(id.0) is some(had)
+      and budget.spent - had.spent
+        == Int(call.spent_an_interruption()) - Int(was.spent_an_interruption()) {
+    @pays_for_rings()
+  }
+
+  @budgets.put(id.0, budget)
   @calls.put(id, call)
-  prove if (old self).pays_for_rings() {
-    @rings_on(id.0) == (old self).rings_on(id.0) - Int((old self).has_ring(id.0, id.1))
-      and @rings_on(id.0) >= 0
+  prove if (old self).pays_for_rings() and (old @calls).row(id) is some(was) {
+    @rings_on(id.0) - (old self).rings_on(id.0)
+      == Int(call.spent_an_interruption()) - Int(was.spent_an_interruption())
   } by {
     rings_differ_at(old self, self, id.0, id.1)
   }
