@@ -20,8 +20,8 @@ pub const max_backlog = 10_000
 
 type Action = ready | away | answer | decline | hangup | say
 
-// Something that she sent, waiting for its turn to be replied to.
-type Turn =
+// Something that she sent, and that has yet to be replied to.
+type Pending =
   | command(Request)
   | done(reply: Text)  // An Action, which was carried out as soon as it was read.
   | end(listener.EndReason)
@@ -68,7 +68,7 @@ fn send_summaries(id: SessionId, home: Zone) {
 // ## Requests
 
 fn answer_requests(edit connection: listener.Connection, rep: Session, home: Zone) {
-  var backlog = Deque<Turn>()
+  var backlog = Deque<Pending>()
   loop {
     if backlog.is_empty() {
       :request(request) = rep.next_event(edit connection) else panic("only a caller has an Ending")
@@ -88,7 +88,7 @@ fn answer_requests(edit connection: listener.Connection, rep: Session, home: Zon
   }
 }
 
-fn receive(id: SessionId, take request: Request) -> Turn {
+fn receive(id: SessionId, take request: Request) -> Pending {
   action = Action.from_name(request.verb.lower_ascii()) else return :command(request)
   act(id, action, request) catch refusal { return :done(refusal.reply()) }
   :done("OK")
@@ -125,7 +125,7 @@ spec fn is_written_as(named: Number?, arguments: Str) -> Bool {
 fn run_command(
   edit connection: listener.Connection,
   rep: Session,
-  edit backlog: Deque<Turn>,
+  edit backlog: Deque<Pending>,
   request: Request,
   now: When,
 ) -> Text {
@@ -166,7 +166,11 @@ fn Progress.finish(edit self, waiter: SessionId) {
 
 // Keeps notices flowing, and lets her handle a call, however long the disk takes. Only her phone
 // reads ahead, so that a READY can't put her on call before the changes that she sent first.
-fn mind_the_phone(edit connection: listener.Connection, rep: Session, edit backlog: Deque<Turn>) {
+fn mind_the_phone(
+  edit connection: listener.Connection,
+  rep: Session,
+  edit backlog: Deque<Pending>,
+) {
   claim never uses saved_state.Store
 
   while not Saving.is_finished() {
@@ -181,7 +185,7 @@ fn mind_the_phone(edit connection: listener.Connection, rep: Session, edit backl
   }
 }
 
-fn read_ahead(edit connection: listener.Connection, rep: Session, edit backlog: Deque<Turn>) {
+fn read_ahead(edit connection: listener.Connection, rep: Session, edit backlog: Deque<Pending>) {
   request = rep.read_request_or(edit connection, () => Saving.is_finished()) catch reason {
     // What she has already sent is still carried out, but she can no longer answer a call here.
     shared_state.change(Board, (board, tx) => board.stop_being_phone(edit tx, rep.id))

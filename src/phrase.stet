@@ -27,10 +27,12 @@ pub fn Statement.new(said: Str) -> Statement {
 // Only whole words match, in any case. The caller may run the phrase's words together, but may not
 // split one.
 pub fn Statement.mentions(self, phrase: Phrase) -> Bool {
-  var first_word = ""
+  // A mention begins with a word of the caller's that's one or more of the phrase's words run
+  // together. For "i-b-m", that's "i", "ib" or "ibm".
+  var run_together = ""
   for word in phrase.split('-') {
-    first_word.add(word)
-    if @starts.get(first_word) is some(starts) and starts.any(start => @has_at(start, phrase)) {
+    run_together.add(word)
+    if @starts.get(run_together) is some(starts) and starts.any(start => @has_at(start, phrase)) {
       return true
     }
   }
@@ -38,6 +40,9 @@ pub fn Statement.mentions(self, phrase: Phrase) -> Bool {
   false
 }
 
+// Returns true if the text has the phrase from `start` to the end of a word. A hyphen of the
+// phrase's is skipped where the text has none, since that's where the caller ran two words
+// together.
 fn Statement.has_at(self, start: Int, phrase: Phrase) -> Bool {
   var at = start
   for byte in phrase.bytes {

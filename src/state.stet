@@ -36,7 +36,8 @@ pub State is saved_state.Stored {
   // This runs after every change, and nothing is saved if a rule is broken.
   fn rules(before: State, after: State, edit tx: saved_state.Tx) {
     rings_are_paid_for = after.log.calls.all_changes(before.log.calls, ((date, _), was, now) => {
-      // An import can lower 49 scores, and the day needn't be counted again for each.
+      // A change of score can't alter a day's count of rings. Skipping those keeps imports fast,
+      // since one import can lower every other call that its number has that day.
       keeps_verdict = (was?.verdict, was?.is_always) == (now?.verdict, now?.is_always)
       keeps_verdict or after.log.adds_up_on(date)
     })
