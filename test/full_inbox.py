@@ -1,63 +1,27 @@
 #!/usr/bin/env python3
 """Fills the built relay's inbox with the longest messages, first from strangers and then from the
 numbers in her book."""
-import contextlib
-import datetime
-import os
-import socket
 import subprocess
 from concurrent.futures import ThreadPoolExecutor
 
-PORT = int(os.environ["PORT"])
-TOKENS = {"rep": "rep-0123456789abcdef", "gateway": "gateway-0123456789abcdef"}
+from relay import Client, running_relay
+
 FULL = "ERR full (there's no room for more)"
-
-# The relay is given a zone where it's about noon, so that the date can't change during the run.
-ZONE = f"NOON{datetime.datetime.now(datetime.timezone.utc).hour - 12:+}"
-
-
-@contextlib.contextmanager
-def relay():
-    tokens = ",".join(f"{role}:{token}" for role, token in TOKENS.items())
-    server = subprocess.Popen(
-        [os.environ["PROGRAM"], "--listen", f"127.0.0.1:{PORT}"],
-        env={**os.environ, "TOKENS": tokens, "TZ": ZONE},
-        stdout=subprocess.PIPE,
-        stderr=subprocess.DEVNULL,  # It gets a line for each call that the day's log has no room for.
-    )
-    try:
-        assert server.stdout.readline().startswith(b"listening")
-        yield
-    finally:
-        server.kill()
-        server.wait()
-
-
-class Client:
-    def __init__(self, role):
-        self.socket = socket.create_connection(("127.0.0.1", PORT), timeout=120)
-        self.lines = self.socket.makefile(encoding="utf-8")
-        assert self.ask(f"LOGIN {TOKENS[role]}") == f"OK {role}"
-
-    def ask(self, line):
-        self.socket.sendall(line.encode() + b"\n")
-        return self.lines.readline().rstrip("\n")
 
 
 def set_up(*commands):
     rep = Client("rep")
     for command in commands:
-        assert rep.ask(command) == "OK", command
+        rep.expect(command)
 
 
 def messages():
-    rep = Client("rep")
-    return [rep.lines.readline() for _ in range(int(rep.ask("MESSAGES")[len("OK "):]))]
+    return Client("rep").listing("MESSAGES")
 
 
 def reach_voicemail(number):
     caller = Client("gateway")
-    assert caller.ask(f"CALL {number} ".ljust(2048, "x")) == "OK voicemail"
+    caller.expect(f"CALL {number} ".ljust(2048, "x"), "OK voicemail")
     return caller
 
 
@@ -106,8 +70,9 @@ def the_book_is_read_when_the_message_is_left():
     assert added.ask("MESSAGE Hello") == "OK"
 
 
-with relay():
+# The relay's own log gets a line for each call that the day has no room for, so it's discarded.
+with running_relay(stderr=subprocess.DEVNULL):
     strangers_leave_room()
-with relay():
+with running_relay(stderr=subprocess.DEVNULL):
     her_callers_fill_the_rest()
     the_book_is_read_when_the_message_is_left()

@@ -4,44 +4,20 @@
 An argument is the number of full past days to import, which is 1 by default. The forecast uses 20.
 """
 import datetime
-import os
-import socket
-import subprocess
 import sys
 import time
 from concurrent.futures import ThreadPoolExecutor
 
-PORT = int(os.environ["PORT"])
-TOKENS = {"rep": "rep-0123456789abcdef", "gateway": "gateway-0123456789abcdef"}
+from relay import TODAY, Client, running_relay
+
 PAST_DAYS = int(sys.argv[1]) if len(sys.argv) > 1 else 1
 
-# The relay is given a zone where it's about noon, so that the date can't change during the run.
-UTC_NOW = datetime.datetime.now(datetime.timezone.utc)
-ZONE = f"NOON{UTC_NOW.hour - 12:+}"
 
-
-class Client:
-    def __init__(self, role):
-        self.socket = socket.create_connection(("127.0.0.1", PORT), timeout=120)
-        self.lines = self.socket.makefile(encoding="utf-8")
-        self.expect(f"LOGIN {TOKENS[role]}", f"OK {role}")
-
-    def read(self):
-        return self.lines.readline().rstrip("\n")
-
-    def ask(self, line):
-        self.socket.sendall(line.encode() + b"\n")
-        return self.read()
-
-    def expect(self, line, expected="OK"):
-        reply = self.ask(line)
-        assert reply == expected, (line[:60], reply)
-
-    def listing(self, line):
-        began = time.monotonic()
-        lines = [self.read() for _ in range(int(self.ask(line)[len("OK "):]))]
-        print(f"{line}: {len(lines)} lines in {time.monotonic() - began:.3f} s")
-        return lines
+def timed_listing(rep, line):
+    began = time.monotonic()
+    lines = rep.listing(line)
+    print(f"{line}: {len(lines)} lines in {time.monotonic() - began:.3f} s")
+    return lines
 
 
 def longest(start, filler):
@@ -65,7 +41,7 @@ def fill(rep):
     # Scores that fall through the evening give the forecast the most work.
     send_all([f"ACCOUNT a{i} {i} +1{i}" for i in range(3000)])
     for age in range(1, PAST_DAYS + 1):
-        date = UTC_NOW.date() - datetime.timedelta(age)
+        date = TODAY - datetime.timedelta(age)
         send_all([longest(f"IMPORT {date} 23:{59 - i // 60} +1{i}", " words") for i in range(3000)])
 
     send_all([longest(f"ACCOUNT a{i} 1000000000 +1{i}", " +999999999999999") for i in range(5000)])
@@ -77,7 +53,7 @@ def fill(rep):
 
 def import_newest_first(rep):
     """Imports a full day in which each call lowers all that its number has been logged with."""
-    date = UTC_NOW.date() - datetime.timedelta(PAST_DAYS + 1)
+    date = TODAY - datetime.timedelta(PAST_DAYS + 1)
     known = " ".join(f"+4{n:02}" for n in range(20))  # The last 1,000 places are for these.
     send_all([f"ACCOUNT a{i} {2 * i}" for i in range(1, 50)] + [f"ACCOUNT a0 0 {known}"])
     filler = " words" if PAST_DAYS > 1 else " "  # Spaces are trimmed, for a quicker run.
@@ -86,13 +62,13 @@ def import_newest_first(rep):
             starts = [f"IMPORT {date} 12:{i:02} {prefix}{n:02} a{i}" for n in range(numbers)]
             send_all([longest(start, filler) for start in starts])
 
-    calls = rep.listing(f"CALLS {date}")
+    calls = timed_listing(rep, f"CALLS {date}")
     assert len(calls) == 3000 and all(" score=0 " in call for call in calls)
 
 
 def make_plans(rep):
     """Makes long plans of every kind for today, which leave her out only from 20:00 to 23:30."""
-    weekday = "mon tue wed thu fri sat sun".split()[UTC_NOW.weekday()]
+    weekday = "mon tue wed thu fri sat sun".split()[TODAY.weekday()]
     starts = [f"{i // 60:02}:{i % 60:02}" for i in range(500)]
     commands = [f"OUT {weekday} {start} 20:00" for start in starts]
     commands += [f"IN today {start} 24:00" for start in starts[:499]]
@@ -125,15 +101,15 @@ def leave_message(i):
 
 
 def forget_everyone(rep):
-    calls = rep.listing("CALLS")
+    calls = timed_listing(rep, "CALLS")
     began = time.monotonic()
     assert rep.ask("FORGET +3").startswith("ERR missing ")  # This searches the whole log.
     print(f"FORGET: {time.monotonic() - began:.3f} s")
 
     send_all([f"FORGET +1{i}" for i in range(3000)])
-    assert rep.listing("CALLS") == calls
-    assert all(row.split()[1:] == ["1"] * 100 for row in rep.listing("BARS")[1:21])
-    assert "left 0" in rep.listing("STATUS")
+    assert timed_listing(rep, "CALLS") == calls
+    assert all(row.split()[1:] == ["1"] * 100 for row in timed_listing(rep, "BARS")[1:21])
+    assert "left 0" in timed_listing(rep, "STATUS")
 
 
 def check(rep):
@@ -144,43 +120,30 @@ def check(rep):
     with ThreadPoolExecutor(50) as pool:
         list(pool.map(leave_message, range(100, 3000)))
 
-    assert len(rep.listing("BOOK")) == 11000
-    assert len(rep.listing("CALLS")) == 3000
-    assert len(rep.listing("MESSAGES")) == 2900
-    assert len(rep.listing("PLANS")) == 1000
-    bars = rep.listing("BARS")
+    assert len(timed_listing(rep, "BOOK")) == 11000
+    assert len(timed_listing(rep, "CALLS")) == 3000
+    assert len(timed_listing(rep, "MESSAGES")) == 2900
+    assert len(timed_listing(rep, "PLANS")) == 1000
+    bars = timed_listing(rep, "BARS")
     assert [row.count("out") for row in bars] == [0] * 21 + [100] * 4
-    assert "left 0" in rep.listing("STATUS")
-    assert rep.listing("SUMMARY")[2].endswith("(50%)")
+    assert "left 0" in timed_listing(rep, "STATUS")
+    assert timed_listing(rep, "SUMMARY")[2].endswith("(50%)")
 
     assert bars[1].split()[1] != "1"
     forget_everyone(rep)
 
     # The day's log is still full, which doesn't stop voicemail or the always-connect list.
     leave_message(4999)
-    assert len(rep.listing("CALLS")) == 3000
+    assert len(timed_listing(rep, "CALLS")) == 3000
 
     # Nor does being out.
     rep.expect("DROP out today 20:00")
     rep.expect("OUT today 00:00 24:00")
-    assert rep.listing("STATUS")[-1] == "out until 24:00"
+    assert timed_listing(rep, "STATUS")[-1] == "out until 24:00"
     Client("gateway").expect("CALL +20", "OK ringing")
 
 
-def main():
-    tokens = ",".join(f"{role}:{token}" for role, token in TOKENS.items())
-    server = subprocess.Popen(
-        [os.environ["PROGRAM"], "--listen", f"127.0.0.1:{PORT}"],
-        env={**os.environ, "TOKENS": tokens, "TZ": ZONE},
-        stdout=subprocess.PIPE,
-    )
-    try:
-        assert server.stdout.readline().startswith(b"listening")
-        check(Client("rep"))
-        server.terminate()
-        assert server.wait(30) == 0
-    finally:
-        server.kill()
-
-
-main()
+with running_relay() as server:
+    check(Client("rep"))
+    server.terminate()
+    assert server.wait(30) == 0
