@@ -79,8 +79,8 @@ pub fn ring_if_worthy(
   false
 }
 
-// Returns the verdict that the call ends up with. If others are ahead of it, it's screened
-// as if they had the line, and rescreened when its turn comes.
+// Returns the verdict that the call ends up with. If others are ahead of it, it's screened as if
+// they had the line, and rescreened when its turn comes.
 fn screen_in_turn(
   edit connection: listener.Connection,
   caller: SessionId,

@@ -15,18 +15,25 @@ pub inline fn CallLog.add_import(
   edit self,
   date: Date,
   allowance: Allowance,
-  call: Call,
+  take call: Call,
   is_known: Bool,
 ) fails Refusal {
-  own = @calls_on(date).filter(other => other.number == call.number)
-  limiting = own.filter(other => other.minute <= call.minute and not @is_forgotten_import(other))
-  score = lowest_score(call.score, call.number, limiting)
+  proved require call.verdict is :imported
+
+  (minute, number) = (call.minute, copy call.number)
+  own = @calls_on(date).filter(other => other.number == number)
+  limiting = own.filter(other => other.minute <= minute and not @is_forgotten_import(other))
+  score = lowest_score(call.score, number, limiting)
+
+  // The calls that were picked are the ones that `limits` describes.
+  prove @is_within_limits(date, Call { ..call, score })
+  prove score == call.score
+    or any id: CallId { @limits(id, date, call) and @calls.row(id)?.score == score }
+
   _ = @add(date, allowance, Call { ..call, score }, is_known)
 
   // This test is only for speed. It spares most imports another pass over the whole day.
-  if own.any(other => other.minute > call.minute) {
-    @lower_later_imports(date, call.minute, call.number, score)
-  }
+  if own.any(other => other.minute > minute) { @lower_later_imports(date, minute, number, score) }
 }
 
 // One of these limits no new import, so that she can put a bad import right.
