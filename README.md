@@ -1,40 +1,78 @@
 # A budget for interruptions
-A call screener that spends a sales representative's few daily interruptions on the callers who are worth most, allowing for who is likely to call later. It's a TCP server with a line protocol. A phone gateway places each call, with the caller's number and words as text, and the relay either rings her or takes a message. In the evening it compares its choices with the best ones in hindsight.
+This relay screens calls for a sales representative who can take only a few unplanned ones a day. It scores each call against her *book* of accounts and deals, and works out from past days how good a call has to be to deserve one of the interruptions that she has left. That least score is the *bar*. A call that reaches it rings her phone, and any other can leave a message. In the evening, a summary compares the relay's choices with the best ones in hindsight.
 
-## Running it
+The relay is a TCP server with a line protocol, and carries no audio. She connects to it, and so does a phone gateway, which vouches for each caller's number and passes on their words as text.
+
+## Trying it
+Build the relay, and start it with an empty data folder:
+
     stet build
-    REP=$(openssl rand -hex 16) GATEWAY=$(openssl rand -hex 16)
-    echo "rep: $REP gateway: $GATEWAY"
-    TOKENS=rep:$REP,gateway:$GATEWAY tmp/main --listen 127.0.0.1:7000
+    TOKENS=rep:rep-0123456789abcdef,gateway:gateway-0123456789abcdef \
+      tmp/main --listen 127.0.0.1:7000 --data "$(mktemp -d)"
 
-It saves to ./data, or to `--data DIR`. Set TZ if her time zone isn't the machine's. There's no encryption, so use a tunnel to reach it from another machine.
+The example has three connections: `rep` is hers, and `bolt` and `acme` are two calls from the gateway. Open each when you come to it, in a terminal of its own, with a line client such as `nc 127.0.0.1 7000`. You type what follows `>`, and the relay sends what follows `<`. It runs on any date and at any time before 23:59, and you'll see your own date and time in place of 2027-01-08 and 10:00.
 
-Connect twice with any line client, such as `nc 127.0.0.1 7000`. Here, what's typed follows `rep>` or `gateway>`, and what arrives follows `rep<` or `gateway<`.
+She allows one interruption a day, at any hour. Acme is worth 100 to her and Bolt is worth 10. She imports one call from her old phone log, which leads the relay to expect Acme at 23:59.
 
-    rep> LOGIN <her token>
+    rep> LOGIN rep-0123456789abcdef
     rep< OK rep
     rep> HOURS 00:00 24:00 mon tue wed thu fri sat sun
     rep< OK
-    rep> ACCOUNT acme 30 +15550100
+    rep> ALLOWANCE 1
     rep< OK
-    rep> DEAL acme renewal 50 contract
+    rep> ACCOUNT acme 100 +1100
+    rep< OK
+    rep> ACCOUNT bolt 10 +1200
+    rep< OK
+    rep> IMPORT 2020-01-06 23:59 +1100 Our order
     rep< OK
     rep> READY
     rep< OK
-    gateway> LOGIN <its token>
-    gateway< OK gateway
-    gateway> CALL +15550100 It's about our contract
-    gateway< OK ringing
-    rep< * RING +15550100 80 It's about our contract
-    rep> ANSWER +15550100
+
+Bolt calls first. She's free, but her interruption is being saved for Acme, so Bolt goes to voicemail.
+
+    bolt> LOGIN gateway-0123456789abcdef
+    bolt< OK gateway
+    bolt> CALL +1200 A quick question
+    bolt< OK voicemail
+    bolt> MESSAGE Please call me back.
+    bolt< OK
+
+Then Acme calls, and her phone rings. She has 30 seconds to answer.
+
+    acme> LOGIN gateway-0123456789abcdef
+    acme< OK gateway
+    acme> CALL +1100 Our new order
+    acme< OK ringing
+    rep< * RING +1100 100 Our new order
+    rep> ANSWER +1100
     rep< OK
-    gateway< * ANSWERED
-    gateway> SAY We're ready to sign.
-    gateway< OK
+    acme< * ANSWERED
+    acme> SAY We're ready to sign.
+    acme< OK
     rep< * SAID We're ready to sign.
-    gateway> HANGUP
-    gateway< OK
+    acme> HANGUP
+    acme< OK
     rep< * ENDED
+
+Afterward she reads the day's calls, the summary and Bolt's message.
+
+    rep> CALLS
+    rep< OK 2
+    rep< 10:00 +1200 low score=10 bar=100 (A quick question)
+    rep< 10:00 +1100 rang score=100 bar=100 (Our new order)
+    rep> SUMMARY
+    rep< OK 5
+    rep< 2027-01-08: 2 calls, 0 from the always-connect list
+    rep< interruptions: 1 of 1
+    rep< points: 100 of the 100 that were possible in hindsight (100%)
+    rep< messages waiting: 1
+    rep< right  10:00 +1100 rang score=100 bar=100 (Our new order)
+    rep> MESSAGES
+    rep< OK 1
+    rep< 1 2027-01-08 10:00 +1200 (A quick question) Please call me back.
+
+For real use, make each token with `openssl rand -hex 16`. Without `--data`, the relay saves to ./data. Set TZ if her time zone isn't the machine's. There's no encryption, so use a tunnel to reach the relay from another machine.
 
 ## How it decides
 **The score.** A call from one of an account's numbers scores the account's worth, plus the best of its deals that the caller mentions, by name or keyword. A caller who only names the account gets half. Just the best account counts. A number never scores more than it did earlier that day, even if she has forgotten it since, and a withheld one scores 0.
