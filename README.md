@@ -83,13 +83,13 @@ For real use, make each token with `openssl rand -hex 16`. Without `--data`, the
 - A word ends at an apostrophe, so `acme` is found in "Acme's", and `won` in "I won't".
 - A name isn't found inside unspaced text, as `トヨタ` in "トヨタの件です".
 
-**The bar.** Each number's first call on each of the last 20 working days is taken to have a 1 in 20 chance of coming again today, at the same time (or 1 in n, with only n days to go on). It's dropped if she'll be out at that minute, and no later call from that number takes its place: the forecast doesn't expect a caller who finds her out to try again. The bar is what the rest of the day could be expected to lose by having one interruption fewer, and is never under 1. So it falls as the hours pass, and rises as interruptions are spent. With no history, any call that scores is good enough, so IMPORT an old phone log if there is one.
+**The bar** comes from a forecast of the rest of the day. Each number's first call in her hours, on each of the last 20 working days, is taken to have a 1 in 20 chance of coming again today, at the same time (or 1 in n, with only n days to go on). It's dropped if she'll be out at that minute, and no later call from that number takes its place: the forecast doesn't expect a caller who finds her out to try again. The bar is what the rest of the day could be expected to lose by having one interruption fewer, and is never under 1. So it falls as the hours pass, and rises as interruptions are spent. With no history, any call that scores is good enough, so IMPORT an old phone log if there is one.
 
 **Imports** can come in any order. A number's calls count by their times, and within one minute by the order logged. That decides which is its first in the forecast, and which limit an import's score. So an import may lower that number's imports for later on that date. A screened call's score never changes, and CALLS lists calls in the order logged.
 
 **Fill the book before importing,** since an import is scored by the book as it is then. To redo one, put the book right, FORGET the number, and import its calls again: all that should count, since FORGET covers every date. A forgotten import limits no new import, and stays in CALLS with its own score.
 
-**The call.** An ordinary call rings if it reaches the bar in her hours while she's free and not out, and that number hasn't already interrupted her that day. A ring spends an interruption, and lasts 30 seconds. People on the always-connect list ring whenever she's free, at any hour, and spend nothing. An ordinary call that comes in her hours while one of theirs has the line, or finds that one has just taken it, is logged as `engaged`. Anyone who doesn't get through can leave a message.
+**The call.** She's *free* when her phone is READY and is neither ringing nor in a call. People on the always-connect list ring whenever she's free, at any hour, and spend nothing, but nobody is pushed off the line for them. Every other call is *ordinary*. It rings if it reaches the bar in her hours while she's free and not out, and that number hasn't already interrupted her that day. Its ring spends an interruption. A ring lasts 30 seconds, and anyone who doesn't get through can leave a message.
 
 **Refunds.** An interruption is saved to disk before her phone rings, and is refunded if by then the caller has hung up or she's no longer free. So that this costs nobody else their ring, ordinary calls take turns: each waits until those ahead of it have rung, been refunded or been turned away, and is still judged by the minute when it came. Always-connect callers never wait. A refund that can't be saved is tried again every second, and goes to the call's own date. If the server stops first, that interruption is lost.
 
@@ -101,7 +101,29 @@ While she's out, an ordinary call in her hours goes to voicemail like any other,
 
 The record stays: CALLS and SUMMARY still show forgotten calls, they keep their places in the log, and her book, plans and messages are left alone. An interruption that one spent stays spent, and one that was screened still limits that number's later calls on its own date, imported or not.
 
-**Hindsight** gives the day's allowance to the best callers, one call each, leaving out calls that came after hours, came while she was out or away, or were `engaged`. A number that calls again after a FORGET is a new caller. It takes ordinary calls to last no time, so it may count two that overlapped. The summary marks each choice `right`, `regret` or `missed`.
+## Reading CALLS and the summary
+CALLS gives each call's time, number, verdict, score, bar and business. An ordinary call gets the first of these verdicts that fits it.
+
+| Verdict | What happened | Does hindsight count it? |
+|-|-|-|
+| `imported` | It's from her old phone log, and was never screened. | No |
+| `closed` | It came outside her hours. | No |
+| `out` | It came while she had planned to be out. | No |
+| `away` | She had no phone READY. | No |
+| `engaged` | An always-connect call had the line, or took it just before this one could ring. | No |
+| `repeat` | Its number had already interrupted her that day. | Yes |
+| `spent` | No interruptions were left, so there was no bar. | Yes |
+| `low` | Its score was under the bar. A tie is good enough. | Yes |
+| `gone` | It would have rung, but the caller hung up while it was being saved or waiting for its turn. | Yes |
+| `busy` | It would have rung, but another ordinary call had the line. | Yes |
+| `rang` | Her phone rang, whether or not she answered. | Yes |
+
+An always-connect call shows `always` in place of its score and bar. It's `rang`, `away`, or `busy` if any call had the line, and hindsight never counts it.
+
+**Hindsight** gives the day's allowance to the best of the calls that it counts, one for each caller. A number that calls again after a FORGET is a new caller. It takes ordinary calls to last no time, so it may count two that overlapped. The summary compares the points won, which are the scores of the ordinary calls that rang, with that best total. It marks calls in three ways:
+- `right` means that the call rang, and was among the best.
+- `regret` means that it rang, but the interruption had a better use.
+- `missed` means that it was among the best, and didn't ring.
 
 ## The protocol
 Each command is a line of UTF-8, and the first is `LOGIN token`. The reply is `OK …` or `ERR word (why)`, and a listing is `OK n` followed by n lines. A line that begins with `*` is a notice, which can arrive before any reply. After `ERR down` or no reply, a change may or may not have been saved.
@@ -119,7 +141,7 @@ Each command is a line of UTF-8, and the first is `LOGIN token`. The reply is `O
 | `DROP out day from`, `DROP in day from` | Removes a plan. Day words, and the second word of any DROP, can be in either case |
 | `PLANS` | Lists her plans as the commands that would make them: weekly ones from Monday, and then dated ones |
 | `IMPORT date time number business` | Logs a call from before today, as in `IMPORT 2027-01-04 14:30 +15550100 The renewal` |
-| `FORGET number` | Forgets that number's calls so far, for good. A number with no logged call gets `ERR missing` |
+| `FORGET number` | Forgets that number's calls so far, for good. A number with no call left in the log gets `ERR missing` |
 | `BOOK`, `STATUS`, `BARS` | Lists the book, how today stands, or the bar for each hour and each count of interruptions left |
 | `CALLS [date]`, `SUMMARY [date]` | Lists a day's calls with their reasons, or its summary. If she's connected at closing time, the summary also comes as `* SUMMARY` notices |
 | `MESSAGES`, `DELETE id` | Lists the messages, or deletes one |
@@ -134,7 +156,18 @@ Each command is a line of UTF-8, and the first is `LOGIN token`. The reply is `O
 | `MESSAGE words` | Leaves a message at voicemail, within five minutes, and ends the call |
 | `HANGUP` | Ends the call, as closing the connection does |
 
-**Limits.** A line has up to 2,048 bytes, a worth is up to a billion, and an allowance up to 100. There's room for 5,000 accounts, 5,000 deals, 1,000 always-connect numbers, 1,000 plans and 11,000 messages, of which one number can have 50 waiting from one day. Once 10,000 are waiting, a message is taken only from a number that's an account's or always-connect when it's left, so a caller can then tell whether she knows their number. The log keeps 366 days, each of up to 3,000 calls and 50 from one number. A day's last 1,000 places are kept for the numbers in her book. Past that, an ordinary call goes to voicemail without being logged. All withheld numbers count as one.
+## Limits
+- The bar still saves interruptions for a number that has rung today, has become always-connect or has lost its account, and for a past day's junk calls. FORGET takes each such number out.
+- The forecast takes a number's first call in her hours. So with calls at 08:00 and 14:00, it expects the second if she opens at 09:00, and only the first if she opens at 08:00.
+- A ring that's dropped or unanswered is spent and counts as points won, and the redial is a `repeat`. So she should say AWAY when she leaves her desk.
+- A new allowance changes today's summary, even after closing time. If she moves closing time back past the present, no summary is sent that day, though she can still ask for it.
+- While nothing can be saved, ordinary calls go to voicemail, and STATUS and the summary look like a quiet day's.
+- A line over 2,048 bytes ends its connection, so a long message is lost. A gateway that signs in and sends nothing is closed after 60 seconds.
+- Strangers who name an account can use up the allowance, and one who gets through can tell that the account is hers.
+- Callers at voicemail can take every connection. The relay then answers `ERR full`, even to an always-connect caller.
+- All withheld numbers count as one, so those callers share 50 messages a day.
+
+**Sizes.** A worth is up to a billion, and an allowance up to 100. There's room for 5,000 accounts, 5,000 deals, 1,000 always-connect numbers, 1,000 plans and 11,000 messages, of which one number can have 50 waiting from one day. Once 10,000 are waiting, a message is taken only from a number that's an account's or always-connect when it's left, so a caller can then tell whether she knows their number. The log keeps 366 days, each of up to 3,000 calls and 50 from one number, forgotten or not. A day's last 1,000 places are kept for the numbers in her book. Past that, an ordinary call goes to voicemail without being logged.
 
 ## What's proved, and what isn't
 The numbers are those of the rules in NOTES.md. What's "proved of every change" holds for any change to what's saved, even by a command that's added later. All the rules share these gaps:

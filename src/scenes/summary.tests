@@ -144,6 +144,17 @@ test "a call is engaged exactly if it's ordinary, in her hours, and an always-co
   })
 }
 
+test "no summary arrives on a day when she moves closing time back past the present" {
+  at_her_desk(1, () => {
+    wait(30s)
+    set_up(["HOURS 09:00 09:30"])
+    set_clock("2027-01-04", "16:58")
+    wait(5m)
+    expect receive("rep") == ""
+    expect send("rep", "SUMMARY").starts_with("OK 4\n2027-01-04: 0 calls")
+  })
+}
+
 test "the summary arrives by itself, once, at closing time" {
   at_her_desk(2, () => {
     ring_and_give_up("ann", "+100")
