@@ -169,75 +169,45 @@ Each command is a line of UTF-8, and the first is `LOGIN token`. The reply is `O
 
 **Sizes.** A worth is up to a billion, and an allowance up to 100. There's room for 5,000 accounts, 5,000 deals, 1,000 always-connect numbers, 1,000 plans and 11,000 messages, of which one number can have 50 waiting from one day. Once 10,000 are waiting, a message is taken only from a number that's an account's or always-connect when it's left, so a caller can then tell whether she knows their number. The log keeps 366 days, each of up to 3,000 calls and 50 from one number, forgotten or not. A day's last 1,000 places are kept for the numbers in her book. Past that, an ordinary call goes to voicemail without being logged.
 
-## What's proved, and what isn't
-The numbers are those of the rules in NOTES.md. What's "proved of every change" holds for any change to what's saved, even by a command that's added later. All the rules share these gaps:
-- The proofs assume that the program doesn't panic, and that Stet's store and listener work as they say.
-- They start once a connection has signed in. A server with no connections to spare answers `ERR full`, even to an always-connect caller.
-- What they say of scores, verdicts and hindsight is about logged calls. An ordinary call that can't be logged goes to voicemail however good it is, and the summary leaves it out.
-- Only tested: That each command of hers is carried out when it gets `OK`, that what's saved survives crashes and power cuts, and how listings and notices are worded.
+## What's proved, and what's only tested
+Stet's compiler proves the claims in the source for every input, while a test tries only some. The proofs assume that the program doesn't panic, and that Stet's store and listener work as they say. They start once a connection has signed in, and what they say of scores, verdicts and hindsight is about the calls that could be logged.
 
-**1. The allowance**
-- Proved: An ordinary call rings at most once, and only after its verdict and the interruption that pays for it have been saved. It's refunded only if it never rang, because by then she was busy or away, or the caller had hung up. A new allowance applies at once, and leaves logged past days alone.
-- Proved: An ordinary call can be chosen to ring only in its turn, and keeps that turn until it has rung, or its refund has been saved or left to be tried again.
-- Proved: An ordinary call that needn't wait is chosen to ring exactly when it reaches the bar, in her hours, while she's free and not out, and its number has no ordinary call logged as ringing that day, other than a forgotten one. When a call that waited is logged again, it's chosen exactly when she's free, its caller is still there, it reaches the bar of its own minute for what's now left, and its number has no such ring with no FORGET between them.
-- Proved of every change: A day has spent one interruption for each ordinary call that's logged as ringing, and its spending never rises past the allowance that she set. A day starts with her allowance, and no change that logs or refunds a call alters it.
-- Checked on every save: Each day whose budget or verdicts the change touches has spent as many interruptions as it has ordinary calls logged as ringing.
-- Only tested: Which day it is, which times are in her hours, and noticing that a caller has hung up. That turns come one at a time and in order, that a waiting call is logged again whenever its verdict would change, that a refund which is tried again is the same one and is saved in the end, and so that a call which never rang turns nobody away.
+**The allowance.** It's proved that an ordinary call rings at most once, and only after the interruption that pays for it has been saved. A day's spending never rises past her allowance, and only a call that never rang is refunded. A call is chosen to ring only in its turn, and if it needn't wait, exactly as "The call" above says. It's only tested that the date and her hours are read correctly, that a hang-up is noticed, that turns come in order, and that a call which never rang turns nobody away.
 
-**2. The always-connect list**
-- Proved: A call is always-connect exactly when its number is on the saved list. Whatever her plans, it tries her phone before anything is saved and without taking a turn, gets the line exactly when she's free, and spends nothing. Its ring is then queued for her phone.
-- Only tested: That her commands edit the list as she asks, and that her phone's connection sends the ring and takes her answer at once, even while a change of hers is being saved.
+**The always-connect list.** It's proved that a number on the saved list gets the line exactly when she's free, whatever her plans, without waiting for the disk or spending anything. It's only tested that her connection then delivers the ring at once.
 
-**3. The bar**
-- Proved: With the same hours, plans and past days (less their forgotten calls), and at the same minute, more interruptions left never means a higher bar. Calls are judged by that bar and logged with it. STATUS shows it in her hours unless she's out, and BARS is made from it.
-- Only tested: That logging today's calls doesn't reorder a past day's, and that the bar is the best one for its forecast (against an exhaustive search).
+**The bar.** It's proved that at the same minute, and with all else the same, neither more interruptions left nor more time out ever raises the bar, and that calls are judged by that bar. Which past calls go into the forecast is only tested, and so is that the bar is the best one for it.
 
-**4 and 12. Repeat calls and imports**
-- Proved: A screened call gets what a first call would score, or its number's lowest logged score that day if that's less, even a forgotten one. So does an import, but leaving out later calls and forgotten imports. It lowers to its own score that number's imports for later that day, unless they're forgotten, and changes no other call of that day. A withheld number gets 0.
-- Proved of every change: A new call scores no more than any call that limits it in that way. A logged call keeps its score for as long as its day is in the log, except that the score of an import that isn't forgotten may fall.
-- Only tested: What a first call scores, and which names it's found to mention (against a list of every way to say one). That the forecast takes a number's first call by its time, and that the order of imports changes no score and no bar.
+**Repeat calls.** It's proved that a screened call scores the least of what a first call would and what its number has scored that day. So does an import, leaving out later calls and forgotten imports. No logged score ever rises. What a first call scores and which names it mentions are only tested, and so is that the order of imports makes no difference.
 
-**5. Messages**
-- Proved: Every well-formed call rings or goes to voicemail, even if the log is full or nothing can be saved. A MESSAGE gets OK only once it's saved, in the caller's words. The inbox refuses one exactly when 11,000 are waiting, when 10,000 are and the number isn't in her book, or when 50 are waiting from that number that day. Only she can delete a message, and DELETE removes just the one that she names.
-- Proved of every change: No message is edited and no id is used twice. A stranger's message never takes one of the last 1,000 places. A change that removes a message removes just that one, and edits nothing outside the inbox.
-- Only tested: Counting a number's messages toward those 50.
+**Messages.** It's proved that every well-formed call rings or goes to voicemail, and that a message gets `OK` only once it's saved in the caller's words. It's never edited, only her DELETE removes it, and strangers never take the inbox's last 1,000 places. Counting a number's 50 messages is only tested.
 
-**6. Who hears what**
-- Proved: The line has one caller at a time, and speech passes only between that caller and her phone, once she has answered. On the line, a caller is passed nothing but that speech, her answering and the end of the call. Only a connection of hers becomes her phone or is sent the summary.
-- Proved: An ANSWER or DECLINE that names a number acts only if it's from her phone and that number is ringing. It touches no other caller, and if it doesn't act, it changes nothing.
-- Proved: The code that talks to a caller is given only their own call's details and whether it rang, and its one use of what's saved is to leave a message. A call is refused only for how it's written. With fewer than 10,000 messages waiting, the book has no say in whether the inbox takes one.
-- Only tested: Signing in, that ANSWER answers and DECLINE declines, that a refused message is given the inbox's own reason, and that all callers who ring are sent the same words, as are all who don't.
-- Not hidden: A stranger who names an account and gets through can tell that it's hers. A caller can also time the reply, which takes longer with a larger book and with what they mention.
+**Privacy.** It's proved that the line has one caller at a time, that speech passes only between that caller and her phone, and that an ANSWER or DECLINE which names a number touches no other caller. The code that talks to a caller learns only whether their call rang and whether their message was taken. Signing in is only tested, and so is that callers hear the same words whatever the reason. The time that a reply takes isn't hidden, and it depends on her book.
 
-**7. Hindsight**
-- Proved, for a day of any size: No choice of calls within the day's allowance, one for each caller, beats the summary's best. A number is a new caller after each FORGET. The calls marked `right` or `missed` are such a choice, and add up to that best. Those marked `right` or `regret` are the ordinary calls that are logged as ringing, and add up to the points won.
-- Proved: Hindsight leaves out an ordinary call exactly when it was imported, came after hours or while she was out, or found her away or an always-connect call on the line. That includes a call that was about to ring, and didn't for one of those last two reasons.
-- Only tested: That an `engaged` call still counts toward the forecast, that a call that rang wins a tie, and that the points won never pass the best.
+**Hindsight.** It's proved that the calls marked `right` or `missed` fit the allowance and add up to the summary's best, and that no other choice of the calls it counts beats them. It's only tested that the points won never pass that best.
 
-**8. While she's out**
-- Proved: By the saved plans, she's out exactly when a dated OUT covers the minute, or a weekly OUT does and no IN. A call is logged as `out` exactly when it's ordinary and arrives then, in her hours. It doesn't ring, no refund rewrites it, and hindsight never counts it. Only her own commands make or drop a plan.
-- Proved of every change: A new ordinary call for a minute when she's out costs nothing, and is logged with a verdict that hindsight leaves out. No call with such a verdict is ever changed to ringing. A change to her plans edits nothing else.
-- Only tested: That her commands edit the plans as she asks, the limit on plans and their expiry, and when `out until` and the `out` rows of BARS are shown.
+**Plans.** It's proved that an ordinary call which arrives while she's out, by her saved plans, never rings, costs nothing and stays out of hindsight. The limit on plans and their expiry are only tested.
 
-**9. Plans and the bar**
-- Proved: With the same hours and past days (less their forgotten calls), at the same minute and with as many interruptions left, being out for more of the day never means a higher bar.
-- Only tested: Which calls the forecast drops, and so that a plan lowers the bar at all.
+**Forgetting.** It's proved that FORGET forgets all of that number's logged calls and no others, for good, and edits no call or message. The forecast reads no forgotten call, though one may have lowered a later call's score. It's only tested that CALLS and SUMMARY still show them.
 
-**10 and 11. Forgetting**
-- Proved: Only her FORGET forgets a number, and it's the one that she wrote. All of that number's logged calls are forgotten, and no others. If it has none, nothing changes.
-- Proved: The forecast depends only on her hours and plans, which past days are logged, and their calls that aren't forgotten. But by rule 4, a forgotten call still holds down the score of its number's later calls on the same date, unless both are imports, and that lower score does go into the forecast.
-- Proved of every change: A forgotten call stays forgotten, and a new call isn't forgotten. A change that forgets a number forgets no other, and edits no call, budget or message, and nothing in her book or her plans.
-- Only tested: That the bar is then what it would have been without those calls, with as many past days, that CALLS and SUMMARY still show them, and FORGET's `ERR` replies.
-
-The whole server is also tested against a plain model of rules 1, 2, 4, 5, 8 and 11, of whom she answers and of hindsight's total, and with callers who race. In a test of three months of random calls, the relay wins 93% of hindsight's points, where first come, first served wins 43%.
+Throughout, it's only tested that her commands edit what she asks, that what's saved survives crashes and power cuts, and that listings and notices are worded correctly. The whole server is also tested against a plain model, and with callers who race. In a test of three months of random calls, the relay wins 93% of hindsight's points, where first come, first served wins 43%.
 
 ## The code
-| In src/ | |
+`stet test` runs the tests, and `stet prove` proves the claims. NOTES.md has the rules that must always hold, and the finer ones that this page leaves out.
+
+| In src/ | What it's about |
 |-|-|
 | book, phrase, points, phone_number | What a call is worth |
+| repeat_limit | How far a repeat's score is held down |
 | forecast, proofs/forecast, budget, hours, plans, screening | The bar, and the verdict on a call |
 | state, call_log, inbox | What's saved |
 | change_rules | What's proved of every change to it |
 | hindsight, proofs/hindsight, reports | What she's shown |
-| switchboard, session, turns | Her one line, each connection's notices, and whose turn it is to ring |
-| main, talk, wire, refusal, desk, commands, gateway | The protocol |
+| dispatch, turns, refunds | Getting a call to her phone, in its turn, and refunding one that doesn't ring |
+| switchboard, session | Her one line, and each connection's notices |
+| main, talk, wire, refusal | Starting up, signing in, and the protocol's lines |
+| desk, commands | Her connections |
+| gateway | A caller's connection |
+| scenes/ | Tests of the whole server, on a simulated network, disk and clock |
+
+The scripts in test/ run the built relay at its largest sizes, under `stet test --scripts`.
