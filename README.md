@@ -102,7 +102,7 @@ While she's out, an ordinary call in her hours goes to voicemail like any other,
 The record stays: CALLS and SUMMARY still show forgotten calls, they keep their places in the log, and her book, plans and messages are left alone. An interruption that one spent stays spent, and one that was screened still limits that number's later calls on its own date, imported or not.
 
 ## Reading CALLS and the summary
-CALLS gives each call's time, number, verdict, score, bar and business. An ordinary call gets the first of these verdicts that fits it.
+CALLS gives each call's time, number, verdict, score, bar and business. If several of these verdicts fit an ordinary call when it arrives, it gets the first.
 
 | Verdict | What happened | Does hindsight count it? |
 |-|-|-|
@@ -172,7 +172,7 @@ Each command is a line of UTF-8, and the first is `LOGIN token`. The reply is `O
 ## What's proved, and what's only tested
 Stet's compiler proves the claims in the source for every input, while a test tries only some. The proofs assume that the program doesn't panic, and that Stet's store and listener work as they say. They start once a connection has signed in, and what they say of scores, verdicts and hindsight is about the calls that could be logged.
 
-**The allowance.** It's proved that an ordinary call rings at most once, and only after the interruption that pays for it has been saved. A day's spending never rises past her allowance, and only a call that never rang is refunded. A call is chosen to ring only in its turn, and if it needn't wait, exactly as "The call" above says. It's only tested that the date and her hours are read correctly, that a hang-up is noticed, that turns come in order, and that a call which never rang turns nobody away.
+**The allowance.** It's proved that an ordinary call rings at most once, and only after the interruption that pays for it has been saved. A day's spending never rises past her allowance, and only a call that never rang is refunded. A call is chosen to ring only in its turn. One that needn't wait is chosen exactly when it reaches the bar in her hours, she's free and not out, and its number hasn't interrupted her that day, other than before a FORGET. It's only tested that the date and her hours are read correctly, that a hang-up is noticed, that turns come in order, and that a call which never rang turns nobody away.
 
 **The always-connect list.** It's proved that a number on the saved list gets the line exactly when she's free, whatever her plans, without waiting for the disk or spending anything. It's only tested that her connection then delivers the ring at once.
 
@@ -182,9 +182,9 @@ Stet's compiler proves the claims in the source for every input, while a test tr
 
 **Messages.** It's proved that every well-formed call rings or goes to voicemail, and that a message gets `OK` only once it's saved in the caller's words. It's never edited, only her DELETE removes it, and strangers never take the inbox's last 1,000 places. Counting a number's 50 messages is only tested.
 
-**Privacy.** It's proved that the line has one caller at a time, that speech passes only between that caller and her phone, and that an ANSWER or DECLINE which names a number touches no other caller. The code that talks to a caller learns only whether their call rang and whether their message was taken. Signing in is only tested, and so is that callers hear the same words whatever the reason. The time that a reply takes isn't hidden, and it depends on her book.
+**Privacy.** It's proved that the line has one caller at a time, that speech passes only between that caller and her phone, and that an ANSWER or DECLINE which names a number touches no other caller. Of what's saved, the code that talks to a caller learns only whether their call rang and whether their message could be taken. Signing in is only tested, and so is that callers hear the same words whatever the reason. The time that a reply takes isn't hidden, and it depends on her book.
 
-**Hindsight.** It's proved that the calls marked `right` or `missed` fit the allowance and add up to the summary's best, and that no other choice of the calls it counts beats them. It's only tested that the points won never pass that best.
+**Hindsight.** It's proved that the calls marked `right` or `missed` fit the allowance and add up to the summary's best, and that no other choice of the calls that it counts, one for each caller, beats them. It's only tested that the points won never pass that best.
 
 **Plans.** It's proved that an ordinary call which arrives while she's out, by her saved plans, never rings, costs nothing and stays out of hindsight. The limit on plans and their expiry are only tested.
 
