@@ -71,6 +71,8 @@ fn best_calls(calls: [Call], allowance: Allowance) -> List<Int> {
     .filled_by(calls.size, index => index)
     .sorted_by(index => (-calls[index].score, calls[index].verdict is not :rang))
   var best = List<Int>()
+
+  // The ranking puts the highest scores first.
   prove every j in 0..ranked.size {
     every i in 0..j { calls[ranked[i]].score >= calls[ranked[j]].score }
   }
@@ -78,6 +80,7 @@ fn best_calls(calls: [Call], allowance: Allowance) -> List<Int> {
   // If the allowance runs out, this is the score of the best call that wasn't looked at.
   spec var cutoff = 0
   for done, index in ranked {
+    // The cutoff is set only on the way out, so until then there is room for what was chosen.
     invariant cutoff == 0 and best.size <= allowance
     invariant every at in best { 0 <= at < calls.size and could_be_bought(calls[at]) }
     invariant best.all_distinct(at => calls[at].caller())
@@ -119,6 +122,8 @@ fn best_calls(calls: [Call], allowance: Allowance) -> List<Int> {
   }
 
   prove best.all_distinct(at => calls[at].caller())
+
+  // No call that was passed over beats both the cutoff and the one chosen from its caller.
   prove every at in 0..calls.size {
     if could_be_bought(calls[at]) { is_outscored(calls[at], calls_at(best, calls), cutoff) }
   }
